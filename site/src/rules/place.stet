@@ -1,0 +1,59 @@
+// Where districts are. The clearing is at (0, 0), x grows to the east and y grows to the south.
+import json { Json }
+
+pub data Place { x: Int, y: Int }
+Place is Json
+
+pub const clearing = Place { x: 0, y: 0 }
+
+pub table Side | dx: Int | dy: Int {
+  north        | 0       | -1
+  east         | 1       | 0
+  south        | 0       | 1
+  west         | -1      | 0
+}
+
+pub fn Place.beside(self, side: Side) -> Place { Place { x: @x + side.dx, y: @y + side.dy } }
+
+// How many borders have to be crossed to get from one district to the other.
+pub fn Place.steps_to(self, other: Place) -> Int { (@x - other.x).abs() + (@y - other.y).abs() }
+
+// Whether crossing this side leads toward the clearing.
+pub fn Place.is_homeward(self, side: Side) -> Bool {
+  claim result == (@beside(side).steps_to(clearing) < @steps_to(clearing))
+
+  match side {
+    :north => @y > 0
+    :east => @x < 0
+    :south => @y < 0
+    :west => @x > 0
+  }
+}
+
+// This district, and all that are up to `reach` away from it across or down.
+pub fn Place.surroundings(self, reach: Int) -> List<Place> {
+  var places = List<Place>()
+  for y in @y - reach..=@y + reach {
+    for x in @x - reach..=@x + reach { places.push(Place { x, y }) }
+  }
+
+  places
+}
+
+// The way here from the clearing, such as "2 north, 1 west".
+pub fn Place.directions(self) -> Text {
+  var legs = List<Text>()
+  if @y != 0 {
+    legs.push("{@y.abs()} {if @y < 0 { "north" } else { "south" }}")
+  }
+
+  if @x != 0 {
+    legs.push("{@x.abs()} {if @x < 0 { "west" } else { "east" }}")
+  }
+
+  legs.join(", ")
+}
+
+expect Place { x: -1, y: -2 }.directions() == "2 north, 1 west"
+expect Place { x: 3, y: 0 }.directions() == "3 east"
+expect clearing.surroundings(1).size == 9
