@@ -1,0 +1,79 @@
+// A clue sits in a cell, and counts the shaded cells in a small shape that includes that cell.
+import ./sheet { Mark, Marks, Shading, Spot, border_of, column_of, is_own, row_of, sheet_width }
+
+// Each picture is three rows of three, with the clue's own cell in the middle. `turns` is how many
+// different ways it can face.
+pub table Kind | picture: Str  | turns: Int {
+  cell         | "... .#. ..." | 1
+  line         | "... ### ..." | 2
+  corner       | ".#. .## ..." | 4
+  square       | ".## .## ..." | 4
+  tee          | ".#. ### ..." | 4
+  cross        | ".#. ### .#." | 1
+  slab         | "### ### ..." | 4
+  block        | "### ### ###" | 1
+}
+
+// `turn` is in quarter turns, clockwise.
+pub data Shape { kind: Kind, turn: Int = 0 }
+
+// Whether the shape has the cell that's this far right and down from its clue.
+pub fn Shape.covers(self, right: Int, down: Int) -> Bool {
+  if right.abs() > 1 or down.abs() > 1 { return false }
+  var x = right, y = down
+  for _ in 0..@turn { (x, y) = (y, -x) }
+  @kind.picture[(y + 1) * 4 + x + 1] == '#'
+}
+
+pub type Clue {
+  pub readonly at: Spot,
+  pub readonly shape: Shape,
+  pub readonly cells: List<Spot>,
+  pub readonly count: Int,
+}
+  // No cell is counted twice.
+  claim is_increasing(@cells)
+
+pub spec fn is_increasing(cells: [Spot]) -> Bool {
+  every later in 0..cells.size {
+    every earlier in 0..later { cells[earlier] < cells[later] }
+  }
+}
+
+// The clue that this shape gives at this spot.
+pub fn Clue.new(answer: Shading, at: Spot, shape: Shape) -> Clue {
+  claim result.fits(answer)
+
+  var cells = List<Spot>()
+  for spot in max(at - sheet_width - 1, 0)..min(at + sheet_width + 2, answer.size) {
+    if shape.covers(column_of(spot) - column_of(at), row_of(spot) - row_of(at)) { cells.push(spot) }
+  }
+
+  Clue { at, shape, count: cells.count(spot => answer[spot]), cells }
+}
+
+pub fn Clue.fits(self, shading: Shading) -> Bool { @cells.count(spot => shading[spot]) == @count }
+
+pub fn Clue.straddles(self) -> Bool { @cells.any(spot => not is_own(spot)) }
+
+// Whether it reaches a district that only touches this one at a corner.
+pub fn Clue.cuts_corner(self) -> Bool {
+  @cells.any(spot => not is_own(spot) and border_of(spot) is none)
+}
+
+// All of its cells are alike, so it can be used with nothing else to go on.
+pub fn Clue.is_giveaway(self) -> Bool { @count == 0 or @count == @cells.size }
+
+pub fn Clue.tally(self, marks: Marks, mark: Mark) -> Int {
+  @cells.count(spot => marks[spot] == mark)
+}
+
+// A clue is `spent` when none of its cells is left for the player to mark, and `broken` when the
+// marks so far make its count impossible.
+pub type Standing = pending | spent | broken
+
+pub fn Clue.standing(self, marks: Marks) -> Standing {
+  shaded = @tally(marks, :shaded)
+  if shaded > @count or shaded + @tally(marks, :blank) < @count { return :broken }
+  if @cells.any(spot => is_own(spot) and marks[spot] == :blank) { :pending } else { :spent }
+}
