@@ -54,6 +54,12 @@ pub fn Clue.new(answer: Shading, at: Spot, shape: Shape) -> Clue {
 
 pub fn Clue.fits(self, shading: Shading) -> Bool { @cells.count(spot => shading[spot]) == @count }
 
+// With only one cell in common, comparing two clues is too obscure a step to ask of anyone.
+pub fn Clue.overlaps(self, other: Clue) -> Bool {
+  0 < (@at - other.at).abs() <= 2 * sheet_width + 2
+    and @cells.count(spot => other.cells.has(spot)) >= 2
+}
+
 pub fn Clue.straddles(self) -> Bool { @cells.any(spot => not is_own(spot)) }
 
 // Whether it reaches a district that only touches this one at a corner.

@@ -1,0 +1,89 @@
+// Solves a district as a person would, without ever guessing. It reads one clue at a time, and
+// when that's not enough, it compares two that overlap. It only marks the district's own cells, so
+// a neighbor's cell that isn't known at the start is never known.
+import ./clue { Clue, is_increasing }
+import ./sheet { Mark, Marks, Shading, Spot, agrees, is_full, is_own }
+
+// Where a step comes from. `filled` is a clue that has all of its shaded cells, and `starved` is
+// one that needs every cell that it has left.
+pub type Reason = filled(Clue) | starved(Clue) | compared(larger: Clue, smaller: Clue)
+
+// Every reason comes to the same thing: `more` has `lead` more shaded cells than `fewer` has.
+pub data Balance { more: List<Spot>, fewer: List<Spot>, lead: Int, reason: Reason }
+
+pub spec fn Balance.holds(self, shading: Shading) -> Bool {
+  @more.count(spot => shading[spot]) - @fewer.count(spot => shading[spot]) == @lead
+}
+
+// Whether the lead can only be reached by shading every blank in `more`, and none in `fewer`.
+fn Balance.is_tight(self, marks: Marks) -> Bool {
+  @more.count(spot => marks[spot] != :clear) - @fewer.count(spot => marks[spot] == :shaded) == @lead
+}
+
+fn Balance.is_useful(self, marks: Marks) -> Bool {
+  @is_tight(marks) and (has_blank(@more, marks) or has_blank(@fewer, marks))
+}
+
+fn has_blank(cells: [Spot], marks: Marks) -> Bool {
+  cells.any(spot => marks[spot] == :blank and is_own(spot))
+}
+
+// Returns the marks with all that a tight balance forces.
+pub fn Balance.applied_to(self, marks: Marks) -> Marks {
+  filled_in(filled_in(marks, @more, :shaded), @fewer, :clear)
+}
+
+fn filled_in(marks: Marks, cells: [Spot], mark: Mark) -> Marks {
+  var after = marks
+  for spot in cells {
+    if marks[spot] == :blank and is_own(spot) { after[spot] = mark }
+  }
+
+  after
+}
+
+// The cells that two clues share add the same to both counts, so they can be left out.
+fn compare(larger: Clue, smaller: Clue) -> Balance {
+  Balance {
+    more: larger.cells.filter(spot => not smaller.cells.has(spot)),
+    fewer: smaller.cells.filter(spot => not larger.cells.has(spot)),
+    lead: larger.count - smaller.count,
+    reason: :compared(larger, smaller),
+  }
+}
+
+// All that can be said about these clues, with the single clues first.
+fn balances_of(clues: [Clue]) -> List<Balance> {
+  var balances = List<Balance>()
+  for clue in clues {
+    balances.push(Balance { more: [], fewer: clue.cells, lead: -clue.count, reason: :filled(clue) })
+    balances.push(Balance { more: clue.cells, fewer: [], lead: clue.count, reason: :starved(clue) })
+  }
+
+  for first in clues {
+    for second in clues {
+      if first.overlaps(second) { balances.push(compare(first, second)) }
+    }
+  }
+
+  balances
+}
+
+// The easiest step that marks another cell, if there is one.
+pub fn next_step(clues: [Clue], marks: Marks) -> Balance? {
+  balances_of(clues).first_where(balance => balance.is_useful(marks))
+}
+
+// `comparisons` is how often no single clue was enough, which is what makes a district hard.
+pub data Outcome { marks: Marks, comparisons: Int }
+
+pub fn solve(clues: [Clue], start: Marks) -> Outcome {
+  balances = balances_of(clues)
+  var marks = start, comparisons = 0
+  while balances.first_where(balance => balance.is_useful(marks)) is some(step) {
+    marks = step.applied_to(marks)
+    if step.reason is :compared(..) { comparisons += 1 }
+  }
+
+  Outcome { marks, comparisons }
+}
