@@ -82,7 +82,13 @@ fn Land.post_height(self, post: Place) -> Int {
   @percent(:height, post.x, post.y)
 }
 
-pub type Grade = gentle | moderate | difficult
+// `patience` is how many times the solver may have to compare two clues, and `effort` is how many
+// times it ought to have to.
+pub table Grade | label: Str  | effort: Int | patience: Int {
+  gentle        | "Gentle"    | 0           | 0
+  moderate      | "Moderate"  | 2           | 4
+  difficult     | "Difficult" | 6           | 64
+}
 
 // Low ground is gentle and high ground is difficult, so the map shows which way is which.
 pub fn Land.grade(self, place: Place) -> Grade {

@@ -4,9 +4,9 @@
 import ./clue { Clue, is_increasing }
 import ./sheet { Mark, Marks, Shading, Spot, agrees, is_full, is_own }
 
-// Where a step comes from. `filled` is a clue that has all of its shaded cells, and `starved` is
-// one that needs every cell that it has left.
-pub type Reason = filled(Clue) | starved(Clue) | compared(larger: Clue, smaller: Clue)
+// Which clues a step comes from. `filled` is a clue that has all of its shaded cells, and `starved`
+// is one that needs every cell that it has left.
+pub type Reason = filled(Spot) | starved(Spot) | compared(larger: Spot, smaller: Spot)
 
 // Every reason comes to the same thing: `more` has `lead` more shaded cells than `fewer` has.
 pub data Balance { more: List<Spot>, fewer: List<Spot>, lead: Int, reason: Reason }
@@ -48,18 +48,30 @@ fn compare(larger: Clue, smaller: Clue) -> Balance {
     more: larger.cells.filter(spot => not smaller.cells.has(spot)),
     fewer: smaller.cells.filter(spot => not larger.cells.has(spot)),
     lead: larger.count - smaller.count,
-    reason: :compared(larger, smaller),
+    reason: :compared(larger.at, smaller.at),
   }
 }
 
 // All that can be said about these clues, with the single clues first.
-fn balances_of(clues: [Clue]) -> List<Balance> {
+fn balances_of(clues: [Clue], may_compare: Bool) -> List<Balance> {
   var balances = List<Balance>()
   for clue in clues {
-    balances.push(Balance { more: [], fewer: clue.cells, lead: -clue.count, reason: :filled(clue) })
-    balances.push(Balance { more: clue.cells, fewer: [], lead: clue.count, reason: :starved(clue) })
+    balances.push(Balance {
+      more: [],
+      fewer: clue.cells,
+      lead: -clue.count,
+      reason: :filled(clue.at),
+    })
+
+    balances.push(Balance {
+      more: clue.cells,
+      fewer: [],
+      lead: clue.count,
+      reason: :starved(clue.at),
+    })
   }
 
+  if not may_compare { return balances }
   for first in clues {
     for second in clues {
       if first.overlaps(second) { balances.push(compare(first, second)) }
@@ -71,19 +83,28 @@ fn balances_of(clues: [Clue]) -> List<Balance> {
 
 // The easiest step that marks another cell, if there is one.
 pub fn next_step(clues: [Clue], marks: Marks) -> Balance? {
-  balances_of(clues).first_where(balance => balance.is_useful(marks))
+  balances_of(clues, true).first_where(balance => balance.is_useful(marks))
 }
 
 // `comparisons` is how often no single clue was enough, which is what makes a district hard.
 pub data Outcome { marks: Marks, comparisons: Int }
 
-pub fn solve(clues: [Clue], start: Marks) -> Outcome {
-  balances = balances_of(clues)
+// Goes as far as it can with no more than `patience` comparisons.
+pub fn solve(clues: [Clue], start: Marks, patience: Int) -> Outcome {
+  balances = balances_of(clues, patience > 0)
   var marks = start, comparisons = 0
   while balances.first_where(balance => balance.is_useful(marks)) is some(step) {
+    if step.reason is :compared(..) {
+      if comparisons == patience { break }
+      comparisons += 1
+    }
+
     marks = step.applied_to(marks)
-    if step.reason is :compared(..) { comparisons += 1 }
   }
 
   Outcome { marks, comparisons }
+}
+
+pub fn finishes(clues: [Clue], start: Marks, patience: Int) -> Bool {
+  is_full(solve(clues, start, patience).marks)
 }

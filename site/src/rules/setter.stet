@@ -1,0 +1,89 @@
+// Chooses a district's clues. It solves from each entrance, adds a clue wherever it gets stuck, and
+// then takes away those that turn out not to be needed.
+import random { Rng }
+import ./choices
+import ./clue { Clue, Kind, Shape }
+import ./land { Grade }
+import ./sheet { Marks, Shading, is_full, no_marks, own_spots }
+import ./solver { Outcome, finishes, solve }
+
+const most_attempts = 12
+
+// How many cells of a district may be found with no help from a neighbor.
+const tolerated_headway = 8
+
+// What the clues are for. Each entrance is the evidence that a player might arrive with.
+pub data Brief { answer: Shading, grade: Grade, entrances: List<Marks> }
+
+pub fn Brief.is_met_by(self, clues: [Clue]) -> Bool {
+  @entrances.all(start => finishes(clues, start, @grade.patience))
+}
+
+// Clues for a district that has to be begun from its borders.
+pub fn Brief.set(self, edit rng: Rng) -> List<Clue> {
+  var stock = choices.every_clue(@answer), best = @attempt(edit rng, edit stock)
+  for _ in 1..most_attempts {
+    if @shortfall(best) == 0 { break }
+    clues = @attempt(edit rng, edit stock)
+    if @shortfall(clues) < @shortfall(best) { best = clues }
+  }
+
+  best
+}
+
+// Clues for the clearing, which has several easy places to begin, and keeps its spare clues.
+pub fn Brief.set_generously(self, edit rng: Rng) -> List<Clue> {
+  var stock = choices.every_clue(@answer)
+  rng.shuffle(edit stock)
+  @completed(choices.openers(stock), stock)
+}
+
+fn Brief.attempt(self, edit rng: Rng, edit stock: [Clue]) -> List<Clue> {
+  rng.shuffle(edit stock)
+  @without_spares(@completed([], stock))
+}
+
+// How much too easy the clues are for their grade, and how little they depend on the neighbors.
+fn Brief.shortfall(self, clues: [Clue]) -> Int {
+  patience = @grade.patience
+  headway = solve(clues, no_marks, patience).marks.count(mark => mark != :blank)
+  ease = @entrances.sum(start => max(@grade.effort - solve(clues, start, patience).comparisons, 0))
+  ease + max(headway - tolerated_headway, 0)
+}
+
+fn Brief.completed(self, first: [Clue], stock: [Clue]) -> List<Clue> {
+  var clues: List<Clue> = first
+  while @where_stuck(clues) is some(stuck) {
+    more = choices.way_forward(stock, clues, stuck, @grade)
+    if more.is_empty() { @give_one_cell(edit clues, stuck.marks) } else { clues.extend(more) }
+  }
+
+  clues
+}
+
+fn Brief.where_stuck(self, clues: [Clue]) -> Outcome? {
+  for start in @entrances {
+    outcome = solve(clues, start, @grade.patience)
+    if not is_full(outcome.marks) { return outcome }
+  }
+
+  none
+}
+
+// The last resort is a clue of one cell. Each call leaves one more of those than there was, and
+// otherwise clues only go in empty cells, so the search always ends.
+fn Brief.give_one_cell(self, edit clues: List<Clue>, marks: Marks) {
+  at = own_spots.first_where(spot => marks[spot] == :blank) else panic("the solver isn't stuck")
+  clues.retain(clue => clue.at != at)
+  clues.push(Clue(@answer, at, Shape { kind: Kind.cell }))
+}
+
+fn Brief.without_spares(self, clues: [Clue]) -> List<Clue> {
+  var kept: List<Clue> = clues
+  for spare in clues {
+    fewer = kept.filter(clue => clue.at != spare.at)
+    if @is_met_by(fewer) { kept = fewer }
+  }
+
+  kept
+}
