@@ -64,7 +64,7 @@ pub fn Land.smooth(self, stream: Stream, cell: Cell, spacing: Int) -> Int {
 
 // The puzzle's answer. Shaded cells clump enough to make lakes and woods, but not enough to guess.
 pub fn Land.is_shaded(self, cell: Cell) -> Bool {
-  @percent(:speckle, cell.x, cell.y) + @smooth(:clumps, cell, 3) > 103
+  3 * @percent(:speckle, cell.x, cell.y) + 2 * @smooth(:clumps, cell, 3) > 260
 }
 
 // How high the ground is, from 0 to 100.

@@ -7,7 +7,7 @@ import ./land { Grade }
 import ./sheet { Marks, Shading, is_full, no_marks, own_spots }
 import ./solver { Outcome, finishes, solve }
 
-const most_attempts = 12
+const most_attempts = 20
 
 // How many cells of a district may be found with no help from a neighbor.
 const tolerated_headway = 8

@@ -1,0 +1,65 @@
+// One district's puzzle. It's made from the land and its place, and knows nothing of what has been
+// visited, so the order of visits can't change it.
+import random
+import ./clue { Clue }
+import ./land { Grade, Land }
+import ./place { Place, Side, clearing }
+import ./setter { Brief }
+import ./sheet { Shading, answer_for, evidence }
+import ./solver { finishes }
+
+// Some sides whose borders, between them, are enough to finish a district.
+pub type Way = List<Side>
+
+pub type District {
+  pub readonly land: Land,
+  pub readonly place: Place,
+  pub readonly grade: Grade,
+  pub readonly answer: Shading,
+  pub readonly clues: List<Clue>,
+  pub readonly ways_in: List<Way>,
+}
+
+pub fn District.new(land: Land, place: Place) -> District {
+  answer = answer_for(land, place)
+  grade = land.grade(place)
+  clues = clues_for(land, place)
+  ways_in =
+    possible_ways(place).filter(way => finishes(clues, evidence(answer, way), grade.patience))
+  District { land, place, grade, answer, clues, ways_in }
+}
+
+// The clues are set so that any one side that faces the clearing is enough. The other sides often
+// help, but may not be enough by themselves.
+fn clues_for(land: Land, place: Place) -> List<Clue> {
+  answer = answer_for(land, place)
+  grade = land.grade(place)
+  var rng = random.new(land.chance(:clues, place.x, place.y))
+  if place == clearing {
+    return Brief { answer, grade, entrances: [evidence(answer, [])] }.set_generously(edit rng)
+  }
+
+  entrances = Side.all.filter(side => place.is_homeward(side)).map(side => evidence(answer, [side]))
+  Brief { answer, grade, entrances }.set(edit rng)
+}
+
+// Every choice of sides, beginning with each side alone. Only the clearing is entered from nowhere.
+fn possible_ways(place: Place) -> List<Way> {
+  if place == clearing { return [[]] }
+  var ways: List<Way> = [[:north], [:east], [:south], [:west]]
+  for bits in 1..16 {
+    way = Side.all.filter(side => (bits >> Int(side)) & 1 == 1)
+    if way.size > 1 { ways.push(way) }
+  }
+
+  ways
+}
+
+pub fn District.opens_with(self, finished_sides: [Side]) -> Bool {
+  @ways_in.any(way => way.all(side => finished_sides.has(side)))
+}
+
+// The sides on which finishing one more neighbor would open the district.
+pub fn District.waits_for(self, finished_sides: [Side]) -> List<Side> {
+  Side.all.filter(side => @opens_with(finished_sides + [side]))
+}
