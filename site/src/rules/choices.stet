@@ -65,10 +65,10 @@ fn pair(usable: [Clue], placed: [Clue], marks: Marks) -> (Clue, Clue)? {
   quiet = usable.filter(clue => not works_alone(clue, marks))
   for first in quiet {
     if first.tally(marks, :blank) == first.cells.size or gives_foothold(first, placed) { continue }
-    partner = quiet.first_where(
+    partner = quiet.find_where(
       second => are_partners(first, second, marks) and not gives_foothold(second, placed)
     )
-    if partner is some(second) { return (first, second) }
+    if partner is some(index) { return (first, quiet[index]) }
   }
 
   none
@@ -91,7 +91,7 @@ fn gives_foothold(clue: Clue, placed: [Clue]) -> Bool {
     or placed.any(
       other => other.overlaps(clue)
         and not other.is_giveaway()
-        and gain([other, clue], no_marks) > 0
+        and gain([copy other, copy clue], no_marks) > 0
     )
 }
 

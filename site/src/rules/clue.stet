@@ -54,6 +54,10 @@ pub fn Clue.new(answer: Shading, at: Spot, shape: Shape) -> Clue {
 
 pub fn Clue.fits(self, shading: Shading) -> Bool { @cells.count(spot => shading[spot]) == @count }
 
+pub spec fn all_fit(clues: [Clue], shading: Shading) -> Bool {
+  every clue in clues { clue.fits(shading) }
+}
+
 // With only one cell in common, comparing two clues is too obscure a step to ask of anyone.
 pub fn Clue.overlaps(self, other: Clue) -> Bool {
   0 < (@at - other.at).abs() <= 2 * sheet_width + 2

@@ -1,8 +1,10 @@
 // Solves a district as a person would, without ever guessing. It reads one clue at a time, and
 // when that's not enough, it compares two that overlap. It only marks the district's own cells, so
 // a neighbor's cell that isn't known at the start is never known.
-import ./clue { Clue, is_increasing }
-import ./sheet { Mark, Marks, Shading, Spot, agrees, is_full, is_own }
+import ./clue { Clue, all_fit, is_increasing }
+import ./sheet { Mark, Marks, Shading, Spot, agrees, is_full, is_own, sheet_size }
+
+part solver_lemmas
 
 // Which clues a step comes from. `filled` is a clue that has all of its shaded cells, and `starved`
 // is one that needs every cell that it has left.
@@ -30,10 +32,21 @@ fn has_blank(cells: [Spot], marks: Marks) -> Bool {
 
 // Returns the marks with all that a tight balance forces.
 pub fn Balance.applied_to(self, marks: Marks) -> Marks {
+  claim every shading: Shading {
+    if @is_tight(marks) and @holds(shading) and agrees(marks, shading) { agrees(result, shading) }
+  } by {
+    tight_forces(self, marks, shading)
+  }
+
   filled_in(filled_in(marks, @more, :shaded), @fewer, :clear)
 }
 
 fn filled_in(marks: Marks, cells: [Spot], mark: Mark) -> Marks {
+  claim every spot in 0..sheet_size {
+    result[spot]
+      == if marks[spot] == :blank and is_own(spot) and cells.has(spot) { mark } else { marks[spot] }
+  }
+
   var after = marks
   for spot in cells {
     if marks[spot] == :blank and is_own(spot) { after[spot] = mark }
@@ -44,6 +57,12 @@ fn filled_in(marks: Marks, cells: [Spot], mark: Mark) -> Marks {
 
 // The cells that two clues share add the same to both counts, so they can be left out.
 fn compare(larger: Clue, smaller: Clue) -> Balance {
+  claim every shading: Shading {
+    if larger.fits(shading) and smaller.fits(shading) { result.holds(shading) }
+  } by {
+    shared_cells_cancel(larger.cells, smaller.cells, shading)
+  }
+
   Balance {
     more: larger.cells.filter(spot => not smaller.cells.has(spot)),
     fewer: smaller.cells.filter(spot => not larger.cells.has(spot)),
@@ -54,6 +73,12 @@ fn compare(larger: Clue, smaller: Clue) -> Balance {
 
 // All that can be said about these clues, with the single clues first.
 fn balances_of(clues: [Clue], may_compare: Bool) -> List<Balance> {
+  claim every shading: Shading {
+    if all_fit(clues, shading) {
+      every balance in result { balance.holds(shading) }
+    }
+  }
+
   var balances = List<Balance>()
   for clue in clues {
     balances.push(Balance {
@@ -83,6 +108,13 @@ fn balances_of(clues: [Clue], may_compare: Bool) -> List<Balance> {
 
 // The easiest step that marks another cell, if there is one.
 pub fn next_step(clues: [Clue], marks: Marks) -> Balance? {
+  // The step's marks are right in every shading that the clues and the marks so far allow.
+  claim every shading: Shading {
+    if result is some(step) and all_fit(clues, shading) and agrees(marks, shading) {
+      agrees(step.applied_to(marks), shading)
+    }
+  }
+
   balances_of(clues, true).first_where(balance => balance.is_useful(marks))
 }
 
@@ -91,6 +123,11 @@ pub data Outcome { marks: Marks, comparisons: Int }
 
 // Goes as far as it can with no more than `patience` comparisons.
 pub fn solve(clues: [Clue], start: Marks, patience: Int) -> Outcome {
+  // It never guesses: its marks are right in every shading that the clues and the start allow.
+  claim every shading: Shading {
+    if all_fit(clues, shading) and agrees(start, shading) { agrees(result.marks, shading) }
+  }
+
   balances = balances_of(clues, patience > 0)
   var marks = start, comparisons = 0
   while balances.first_where(balance => balance.is_useful(marks)) is some(step) {
@@ -107,4 +144,22 @@ pub fn solve(clues: [Clue], start: Marks, patience: Int) -> Outcome {
 
 pub fn finishes(clues: [Clue], start: Marks, patience: Int) -> Bool {
   is_full(solve(clues, start, patience).marks)
+}
+
+// If the solver finishes, then any two shadings that fit the clues and the start are the same
+// throughout the district, whatever they do in the neighbors that aren't known.
+pub proof fn finishing_means_one_answer(
+  clues: [Clue],
+  start: Marks,
+  patience: Int,
+  one: Shading,
+  other: Shading,
+) {
+  require finishes(clues, start, patience)
+  require all_fit(clues, one) and agrees(start, one)
+  require all_fit(clues, other) and agrees(start, other)
+
+  claim every spot in 0..sheet_size {
+    if is_own(spot) { one[spot] == other[spot] }
+  }
 }
