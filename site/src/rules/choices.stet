@@ -1,6 +1,6 @@
 // The setter's taste: which clue to add when the solver is stuck. A poor choice here can make a
 // dull district, but not an unfair one, since the setter goes on until the solver finishes.
-import ./clue { Clue, Kind, Shape }
+import ./clue { Clue, Kind, Shape, all_fit }
 import ./land { Grade }
 import ./sheet { Marks, Shading, is_own, no_marks, own_spots }
 import ./solver { Outcome, next_step }
@@ -10,6 +10,8 @@ const shortlist_size = 40
 const opener_count = 4
 
 pub fn every_clue(answer: Shading) -> List<Clue> {
+  claim all_fit(result, answer)
+
   var clues = List<Clue>()
   for kind in Kind.all.filter(kind => kind != :cell) {
     for turn in 0..kind.turns {
@@ -22,6 +24,8 @@ pub fn every_clue(answer: Shading) -> List<Clue> {
 
 // A few giveaways, which share no cells and stay inside the district.
 pub fn openers(stock: [Clue]) -> List<Clue> {
+  claim every clue in result { stock.has(clue) }
+
   var chosen = List<Clue>()
   for clue in stock {
     is_apart = chosen.all(other => not other.cells.any(spot => clue.cells.has(spot)))
@@ -34,6 +38,8 @@ pub fn openers(stock: [Clue]) -> List<Clue> {
 
 // One or two clues from the stock that would get the solver moving, or none if there aren't any.
 pub fn way_forward(stock: [Clue], placed: [Clue], stuck: Outcome, grade: Grade) -> List<Clue> {
+  claim every clue in result { stock.has(clue) }
+
   marks = stuck.marks
   usable =
     stock.filter(clue => clue.standing(marks) == :pending and placed.all(it => it.at != clue.at))
@@ -49,6 +55,8 @@ pub fn way_forward(stock: [Clue], placed: [Clue], stuck: Outcome, grade: Grade) 
 
 // Prefers a clue that marks many cells, and one that straddles a border.
 fn best_alone(usable: [Clue], placed: [Clue], marks: Marks) -> Clue? {
+  claim if result is some(clue) { usable.has(clue) }
+
   var shortlist = List<Clue>()
   for clue in usable {
     if works_alone(clue, marks) and not gives_foothold(clue, placed) { shortlist.push(copy clue) }
@@ -62,6 +70,8 @@ fn best_alone(usable: [Clue], placed: [Clue], marks: Marks) -> Clue? {
 // Two clues that mark some cells together, though neither does alone. The first builds on what's
 // known, so that the work spreads out from the border.
 fn pair(usable: [Clue], placed: [Clue], marks: Marks) -> (Clue, Clue)? {
+  claim if result is some((first, second)) { usable.has(first) and usable.has(second) }
+
   quiet = usable.filter(clue => not works_alone(clue, marks))
   for first in quiet {
     if first.tally(marks, :blank) == first.cells.size or gives_foothold(first, placed) { continue }

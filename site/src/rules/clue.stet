@@ -29,7 +29,7 @@ pub type Clue {
   pub readonly at: Spot,
   pub readonly shape: Shape,
   pub readonly cells: List<Spot>,
-  pub readonly count: Int,
+  pub readonly count: Size,
 }
   // No cell is counted twice.
   claim is_increasing(@cells)

@@ -1,12 +1,12 @@
 // One district's puzzle. It's made from the land and its place, and knows nothing of what has been
 // visited, so the order of visits can't change it.
 import random
-import ./clue { Clue }
+import ./clue { Clue, all_fit }
 import ./land { Grade, Land }
 import ./place { Place, Side, clearing }
 import ./setter { Brief }
 import ./sheet { Shading, answer_for, evidence }
-import ./solver { finishes }
+import ./solver { finishes, is_solvable }
 
 // Some sides whose borders, between them, are enough to finish a district.
 pub type Way = List<Side>
@@ -19,8 +19,22 @@ pub type District {
   pub readonly clues: List<Clue>,
   pub readonly ways_in: List<Way>,
 }
+  // The cells and the clues depend on the land and the place, and on nothing else.
+  claim @answer == answer_for(@land, @place) and @clues == clues_for(@land, @place)
+  // Every clue tells the truth.
+  claim all_fit(@clues, @answer)
+  // The solver can finish from each way in.
+  claim every way in @ways_in { is_solvable(@clues, evidence(@answer, way), @grade.patience) }
+  // The clearing needs no border, and every other district needs at least one.
+  claim @ways_in.has([]) == (@place == clearing)
+  // Any side that faces the clearing is a way in, so no district is out of reach.
+  claim every side: Side {
+    if @place.is_homeward(side) { @ways_in.has([side]) }
+  }
 
 pub fn District.new(land: Land, place: Place) -> District {
+  claim result.land == land and result.place == place
+
   answer = answer_for(land, place)
   grade = land.grade(place)
   clues = clues_for(land, place)
@@ -32,6 +46,14 @@ pub fn District.new(land: Land, place: Place) -> District {
 // The clues are set so that any one side that faces the clearing is enough. The other sides often
 // help, but may not be enough by themselves.
 fn clues_for(land: Land, place: Place) -> List<Clue> {
+  spec answer_here = answer_for(land, place)
+  spec patience = land.grade(place).patience
+  claim all_fit(result, answer_here)
+  claim if place == clearing { is_solvable(result, evidence(answer_here, []), patience) }
+  claim every side: Side {
+    if place.is_homeward(side) { is_solvable(result, evidence(answer_here, [side]), patience) }
+  }
+
   answer = answer_for(land, place)
   grade = land.grade(place)
   var rng = random.new(land.chance(:clues, place.x, place.y))
@@ -45,6 +67,9 @@ fn clues_for(land: Land, place: Place) -> List<Clue> {
 
 // Every choice of sides, beginning with each side alone. Only the clearing is entered from nowhere.
 fn possible_ways(place: Place) -> List<Way> {
+  claim result.has([]) == (place == clearing)
+  claim every side: Side { place == clearing or result.has([side]) }
+
   if place == clearing { return [[]] }
   var ways: List<Way> = [[:north], [:east], [:south], [:west]]
   for bits in 1..16 {

@@ -2,10 +2,10 @@
 // then takes away those that turn out not to be needed.
 import random { Rng }
 import ./choices
-import ./clue { Clue, Kind, Shape }
+import ./clue { Clue, Kind, Shape, all_fit }
 import ./land { Grade }
 import ./sheet { Marks, Shading, is_full, no_marks, own_spots }
-import ./solver { Outcome, finishes, solve }
+import ./solver { Outcome, is_solvable, solve }
 
 const most_attempts = 20
 
@@ -15,12 +15,15 @@ const tolerated_headway = 8
 // What the clues are for. Each entrance is the evidence that a player might arrive with.
 pub data Brief { answer: Shading, grade: Grade, entrances: List<Marks> }
 
-pub fn Brief.is_met_by(self, clues: [Clue]) -> Bool {
-  @entrances.all(start => finishes(clues, start, @grade.patience))
+pub spec fn Brief.is_met_by(self, clues: [Clue]) -> Bool {
+  every start in @entrances { is_solvable(clues, start, @grade.patience) }
 }
 
 // Clues for a district that has to be begun from its borders.
 pub fn Brief.set(self, edit rng: Rng) -> List<Clue> {
+  claim @is_met_by(result)
+  claim all_fit(result, @answer)
+
   var stock = choices.every_clue(@answer), best = @attempt(edit rng, edit stock)
   for _ in 1..most_attempts {
     if @shortfall(best) == 0 { break }
@@ -33,14 +36,23 @@ pub fn Brief.set(self, edit rng: Rng) -> List<Clue> {
 
 // Clues for the clearing, which has several easy places to begin, and keeps its spare clues.
 pub fn Brief.set_generously(self, edit rng: Rng) -> List<Clue> {
+  claim @is_met_by(result)
+  claim all_fit(result, @answer)
+
   var stock = choices.every_clue(@answer)
   rng.shuffle(edit stock)
   @completed(choices.openers(stock), stock)
 }
 
 fn Brief.attempt(self, edit rng: Rng, edit stock: [Clue]) -> List<Clue> {
+  proved require all_fit(stock, @answer)
+  claim @is_met_by(result)
+  claim all_fit(result, @answer)
+  claim all_fit(stock, @answer)
+
   rng.shuffle(edit stock)
-  @without_spares(@completed([], stock))
+  clues = @completed([], stock)
+  @without_spares(clues)
 }
 
 // How much too easy the clues are for their grade, and how little they depend on the neighbors.
@@ -52,6 +64,10 @@ fn Brief.shortfall(self, clues: [Clue]) -> Int {
 }
 
 fn Brief.completed(self, first: [Clue], stock: [Clue]) -> List<Clue> {
+  proved require all_fit(first, @answer) and all_fit(stock, @answer)
+  claim @is_met_by(result)
+  claim all_fit(result, @answer)
+
   var clues: List<Clue> = first
   while @where_stuck(clues) is some(stuck) {
     more = choices.way_forward(stock, clues, stuck, @grade)
@@ -62,6 +78,8 @@ fn Brief.completed(self, first: [Clue], stock: [Clue]) -> List<Clue> {
 }
 
 fn Brief.where_stuck(self, clues: [Clue]) -> Outcome? {
+  claim if result is none { @is_met_by(clues) }
+
   for start in @entrances {
     outcome = solve(clues, start, @grade.patience)
     if not is_full(outcome.marks) { return outcome }
@@ -79,10 +97,14 @@ fn Brief.give_one_cell(self, edit clues: List<Clue>, marks: Marks) {
 }
 
 fn Brief.without_spares(self, clues: [Clue]) -> List<Clue> {
+  proved require @is_met_by(clues)
+  claim @is_met_by(result)
+  claim every clue in result { clues.has(clue) }
+
   var kept: List<Clue> = clues
   for spare in clues {
     fewer = kept.filter(clue => clue.at != spare.at)
-    if @is_met_by(fewer) { kept = fewer }
+    if @where_stuck(fewer) is none { kept = fewer }
   }
 
   kept

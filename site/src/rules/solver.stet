@@ -8,7 +8,7 @@ part solver_lemmas
 
 // Which clues a step comes from. `filled` is a clue that has all of its shaded cells, and `starved`
 // is one that needs every cell that it has left.
-pub type Reason = filled(Spot) | starved(Spot) | compared(larger: Spot, smaller: Spot)
+pub type Reason = filled(Spot) | starved(Spot) | compared(first: Spot, second: Spot)
 
 // Every reason comes to the same thing: `more` has `lead` more shaded cells than `fewer` has.
 pub data Balance { more: List<Spot>, fewer: List<Spot>, lead: Int, reason: Reason }
@@ -26,12 +26,15 @@ fn Balance.is_useful(self, marks: Marks) -> Bool {
   @is_tight(marks) and (has_blank(@more, marks) or has_blank(@fewer, marks))
 }
 
+spec fn blanks(marks: Marks) -> Int { marks.count(mark => mark == :blank) }
+
 fn has_blank(cells: [Spot], marks: Marks) -> Bool {
   cells.any(spot => marks[spot] == :blank and is_own(spot))
 }
 
 // Returns the marks with all that a tight balance forces.
 pub fn Balance.applied_to(self, marks: Marks) -> Marks {
+  claim if @is_useful(marks) { blanks(result) < blanks(marks) }
   claim every shading: Shading {
     if @is_tight(marks) and @holds(shading) and agrees(marks, shading) { agrees(result, shading) }
   } by {
@@ -42,6 +45,8 @@ pub fn Balance.applied_to(self, marks: Marks) -> Marks {
 }
 
 fn filled_in(marks: Marks, cells: [Spot], mark: Mark) -> Marks {
+  proved require mark != :blank
+  claim blanks(result) <= blanks(marks) - Int(has_blank(cells, marks))
   claim every spot in 0..sheet_size {
     result[spot]
       == if marks[spot] == :blank and is_own(spot) and cells.has(spot) { mark } else { marks[spot] }
@@ -56,18 +61,18 @@ fn filled_in(marks: Marks, cells: [Spot], mark: Mark) -> Marks {
 }
 
 // The cells that two clues share add the same to both counts, so they can be left out.
-fn compare(larger: Clue, smaller: Clue) -> Balance {
+fn compare(first: Clue, second: Clue) -> Balance {
   claim every shading: Shading {
-    if larger.fits(shading) and smaller.fits(shading) { result.holds(shading) }
+    if first.fits(shading) and second.fits(shading) { result.holds(shading) }
   } by {
-    shared_cells_cancel(larger.cells, smaller.cells, shading)
+    shared_cells_cancel(first.cells, second.cells, shading)
   }
 
   Balance {
-    more: larger.cells.filter(spot => not smaller.cells.has(spot)),
-    fewer: smaller.cells.filter(spot => not larger.cells.has(spot)),
-    lead: larger.count - smaller.count,
-    reason: :compared(larger.at, smaller.at),
+    more: first.cells.filter(spot => not second.cells.has(spot)),
+    fewer: second.cells.filter(spot => not first.cells.has(spot)),
+    lead: first.count - second.count,
+    reason: :compared(first.at, second.at),
   }
 }
 
@@ -131,8 +136,10 @@ pub fn solve(clues: [Clue], start: Marks, patience: Int) -> Outcome {
   balances = balances_of(clues, patience > 0)
   var marks = start, comparisons = 0
   while balances.first_where(balance => balance.is_useful(marks)) is some(step) {
+    decreases blanks(marks)
+
     if step.reason is :compared(..) {
-      if comparisons == patience { break }
+      if comparisons >= patience { break }
       comparisons += 1
     }
 
@@ -142,7 +149,13 @@ pub fn solve(clues: [Clue], start: Marks, patience: Int) -> Outcome {
   Outcome { marks, comparisons }
 }
 
+pub spec fn is_solvable(clues: [Clue], start: Marks, patience: Int) -> Bool {
+  solve(clues, start, patience) returns _ and is_full(solve(clues, start, patience).marks)
+}
+
 pub fn finishes(clues: [Clue], start: Marks, patience: Int) -> Bool {
+  claim result == is_solvable(clues, start, patience)
+
   is_full(solve(clues, start, patience).marks)
 }
 
@@ -155,7 +168,7 @@ pub proof fn finishing_means_one_answer(
   one: Shading,
   other: Shading,
 ) {
-  require finishes(clues, start, patience)
+  require is_solvable(clues, start, patience)
   require all_fit(clues, one) and agrees(start, one)
   require all_fit(clues, other) and agrees(start, other)
 
