@@ -1,0 +1,133 @@
+// What a player has done on one seed's map. This is all that's saved. Which districts are open is
+// never saved, and is always worked out from it.
+import json { Json }
+import time { Date }
+import ./district { District }
+import ./land { Land }
+import ./place { Place, Side, clearing }
+import ./sheet { Marks, Shading, border_of, evidence, is_own, mark_for, no_marks, sheet_size }
+import ./solver { is_solvable }
+
+pub type Journey {
+  pub readonly seed: Text,
+  pub readonly finished: Map<Place, Date> = Map(),
+  drafts: Map<Place, Marks> = Map(),
+}
+  // A finished district stays finished.
+  claim every method {
+    every place, day in old @finished { @finished.get(place) == day }
+  }
+
+Journey is Json
+
+pub fn Journey.new(seed: Str) -> Journey {
+  claim result.seed == seed and result.finished.is_empty()
+
+  Journey { seed }
+}
+
+pub fn Journey.finished_sides(self, place: Place) -> List<Side> {
+  claim every side: Side { result.has(side) == @finished.has(place.beside(side)) }
+
+  Side.all.filter(side => @finished.has(place.beside(side)))
+}
+
+pub fn Journey.is_open(self, district: District) -> Bool {
+  // It only opens if the solver can finish it, given no borders but those of finished neighbors.
+  claim if result {
+    any way in district.ways_in {
+      (every side in way { @finished.has(district.place.beside(side)) })
+        and is_solvable(district.clues, evidence(district.answer, way), district.grade.patience)
+    }
+  }
+
+  // The player is never stranded. The clearing is open from the start, and finishing a district
+  // opens each of its neighbors that's further out.
+  claim if district.land == Land(@seed) and not @finished.has(district.place) {
+    (if district.place == clearing { result }) and every side: Side {
+      if district.place.is_homeward(side) and @finished.has(district.place.beside(side)) { result }
+    }
+  }
+
+  district.land == Land(@seed)
+    and not @finished.has(district.place)
+    and district.opens_with(@finished_sides(district.place))
+}
+
+// The player's own marks, inside the borders of the neighbors that are finished.
+pub fn Journey.marks_on(self, district: District) -> Marks {
+  // Every finished border is shown as it really is, and nothing is shown of any other neighbor.
+  claim every spot in 0..sheet_size {
+    if not is_own(spot) {
+      result[spot]
+        == if border_of(spot) is some(side) and @finished.has(district.place.beside(side)) {
+          mark_for(district.answer[spot])
+        } else {
+          :blank
+        }
+    }
+  }
+
+  var marks = evidence(district.answer, @finished_sides(district.place))
+  draft = @drafts.get(district.place) else no_marks
+  for spot in 0..sheet_size {
+    if is_own(spot) { marks[spot] = draft[spot] }
+  }
+
+  marks
+}
+
+// Only the shading has to be right. Marking the clear cells is just an aid to thought.
+fn is_solution(marks: Marks, answer: Shading) -> Bool {
+  every spot in 0..sheet_size { not is_own(spot) or (marks[spot] == :shaded) == answer[spot] }
+}
+
+// Keeps the player's marks, and finishes the district if they're right.
+pub fn Journey.write(edit self, district: District, marks: Marks, today: Date) {
+  // Nothing can be written in a district that isn't open.
+  claim if not (old self).is_open(district) { identical(self, old self) }
+
+  // An open district is finished exactly when the cells that are shaded are the right ones.
+  claim if (old self).is_open(district) {
+    @finished.has(district.place) == every spot in 0..sheet_size {
+      if is_own(spot) { (marks[spot] == :shaded) == district.answer[spot] }
+    }
+  }
+
+  // No other district is finished, and no other loses its marks.
+  claim every other: Place {
+    other == district.place
+      or (@finished.get(other) == (old @finished).get(other)
+        and @drafts.get(other) == (old @drafts).get(other))
+  }
+
+  if not @is_open(district) { return }
+  if is_solution(marks, district.answer) {
+    @finished[district.place] = today
+    _ = @drafts.swap_remove(district.place)
+  } else {
+    @drafts[district.place] = marks
+  }
+}
+
+pub fn Journey.finished_on(self, day: Date) -> Int { @finished.count((_, it) => it == day) }
+
+pub fn Journey.days_out(self) -> Int { Set.of(@finished.values()).size }
+
+// How many steps each nearby district is from the finished land, up to `reach`. Before anything is
+// finished, it's measured from the clearing.
+pub fn Journey.horizon(self, reach: Int) -> Map<Place, Int> {
+  var ring: List<Place> = if @finished.is_empty() { [clearing] } else { @finished.keys() }
+  var steps = Map.of(ring, place => (place, 0))
+  for distance in 1..=reach {
+    beyond = ring.flat_map(place => Side.all.map(side => place.beside(side)))
+    ring.clear()
+    for place in beyond {
+      if steps.has(place) { continue }
+      steps[place] = distance
+      ring.push(place)
+    }
+  }
+
+  steps
+}
