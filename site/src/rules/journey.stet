@@ -18,7 +18,7 @@ pub type Journey {
     every place, day in old @finished { @finished.get(place) == day }
   }
 
-Journey is Json
+pub Journey is Json
 
 pub fn Journey.new(seed: Str) -> Journey {
   claim result.seed == seed and result.finished.is_empty()

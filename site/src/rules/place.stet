@@ -2,7 +2,7 @@
 import json { Json }
 
 pub data Place { x: Int, y: Int }
-Place is Json
+pub Place is Json
 
 pub const clearing = Place { x: 0, y: 0 }
 

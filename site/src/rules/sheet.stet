@@ -45,7 +45,7 @@ pub fn spot_of(place: Place, cell: Cell) -> Spot? {
 }
 
 pub type Mark = blank | shaded | clear
-Mark is Json
+pub Mark is Json
 
 pub type Marks = [Mark; sheet_size]
 pub const no_marks: Marks = [Mark.blank; sheet_size]

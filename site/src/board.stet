@@ -1,0 +1,41 @@
+// The canvas, which is painted again whenever something that it shows has changed.
+import browser
+import ./game
+import ./paint/pen { paper }
+import ./paint/pencil
+import ./rules/land { cell_in }
+import ./rules/outlook { Frame, Outlook }
+import ./survey
+
+var frame = Frame { width: 0.0, height: 0.0 }
+
+fn measure(canvas: HTMLCanvasElement) {
+  ResizeObserver(_ => @frame = Frame { width: F64(canvas.client_width), height: F64(canvas.client_height) }).observe(canvas)
+}
+
+task repaint {
+  restart on @frame, game.journey, survey.districts.size
+
+  await next_draw()
+  canvas = document.element("canvas#board")
+  ratio = window.device_pixel_ratio
+  canvas.width = (@frame.width * ratio).round()
+  canvas.height = (@frame.height * ratio).round()
+  pen = canvas.get_context("2d") else return
+  pen.fill_style = paper
+  pen.fill_rect(0, 0, canvas.width, canvas.height)
+  district = survey.districts.get(game.focus) else return
+  outlook = Outlook.on(game.focus)
+  (x, y) = outlook.corner_of(@frame, cell_in(game.focus, 0, 0))
+  scale = outlook.scale(@frame) * ratio
+  pen.set_transform(scale, 0, 0, scale, x * ratio, y * ratio)
+  marks = game.journey.marks_on(district)
+  pencil.draw_marks(pen, district.clues, marks)
+  pencil.draw_clues(pen, district.clues, marks)
+}
+
+pub view Board() {
+  <div class="board">
+    <canvas id="board" role="img" aria-label="The puzzle" on.mount={measure(element)}></canvas>
+  </div>
+}

@@ -1,0 +1,63 @@
+// Small drawing helpers. Every painter works in cells, and leaves the scale to its caller.
+import browser
+import math { tau }
+
+pub type Pen = CanvasRenderingContext2D
+
+pub const paper = "#f1ead9"
+pub const graphite = "#3c3f48"
+
+pub fn disc(pen: Pen, x: F64, y: F64, radius: F64, color: Str) {
+  pen.fill_style = color
+  pen.begin_path()
+  pen.arc(x, y, radius, 0, tau)
+  pen.fill()
+}
+
+pub fn tile(pen: Pen, x: F64, y: F64, width: F64, height: F64, radius: F64, color: Str) {
+  pen.fill_style = color
+  pen.begin_path()
+  pen.round_rect(x, y, width, height, [radius])
+  pen.fill()
+}
+
+// Adds a line to the current path.
+pub fn segment(pen: Pen, x: F64, y: F64, to_x: F64, to_y: F64) {
+  pen.move_to(x, y)
+  pen.line_to(to_x, to_y)
+}
+
+// Strokes the current path.
+pub fn trace_path(pen: Pen, width: F64, color: Str) {
+  pen.line_width = width
+  pen.stroke_style = color
+  pen.line_cap = :round
+  pen.line_join = :round
+  pen.stroke()
+}
+
+// `halo` is a color to outline the letters with, where they lie over a picture.
+pub data Lettering { size: F64, color: Text, font: Text, halo: Text? = none }
+
+// Browsers lay out a font of under one pixel badly, so this scales down a larger one.
+pub fn write(pen: Pen, text: Str, x: F64, y: F64, style: Lettering) {
+  pen.save()
+  pen.translate(x, y)
+  pen.scale(style.size / 32.0, style.size / 32.0)
+  pen.font = style.font
+  pen.text_align = :center
+  if style.halo is some(halo) {
+    pen.line_width = 7
+    pen.line_join = :round
+    pen.stroke_style = halo
+    pen.stroke_text(text, 0, 11.5)
+  }
+
+  pen.fill_style = style.color
+  pen.fill_text(text, 0, 11.5)
+  pen.restore()
+}
+
+// Both fonts are 32 pixels, as `write` expects.
+pub const digits = "700 32px system-ui, 'Liberation Sans', sans-serif"
+pub const script = "italic 32px 'Iowan Old Style', Palatino, Georgia, 'Liberation Serif', serif"
