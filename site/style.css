@@ -45,3 +45,42 @@ h1 {
   touch-action: none;
   user-select: none;
 }
+
+.panel {
+  grid-area: panel;
+  display: flex;
+  flex-direction: column;
+  gap: 1rem;
+  padding: 0.5rem 1.5rem 1.25rem;
+  overflow-y: auto;
+}
+
+.progress {
+  display: flex;
+  align-items: center;
+  gap: 0.75rem;
+  white-space: nowrap;
+  font-variant-numeric: tabular-nums;
+}
+
+.progress progress { flex: 1; min-width: 0 }
+
+.tools {
+  display: flex;
+  align-items: center;
+  gap: 0.125rem;
+}
+
+.tools .segmented { margin-right: auto }
+
+.swatch {
+  width: 0.9rem;
+  height: 0.9rem;
+  border-radius: 2px;
+  background: #4d505b;
+}
+
+.swatch.dot {
+  background: radial-gradient(circle, #6f9150 20%, #dcecc4 26%);
+  box-shadow: inset 0 0 0 1px #a9bd8f;
+}

@@ -1,20 +1,25 @@
 // The canvas, which is painted again whenever something that it shows has changed.
 import browser
+import ./desk
 import ./game
 import ./paint/pen { paper }
 import ./paint/pencil
 import ./rules/land { cell_in }
 import ./rules/outlook { Frame, Outlook }
+import ./rules/sheet { Spot, spot_of }
 import ./survey
 
 var frame = Frame { width: 0.0, height: 0.0 }
 
 fn measure(canvas: HTMLCanvasElement) {
-  ResizeObserver(_ => @frame = Frame { width: F64(canvas.client_width), height: F64(canvas.client_height) }).observe(canvas)
+  ResizeObserver(_ => @frame = Frame {
+    width: F64(canvas.client_width),
+    height: F64(canvas.client_height),
+  }).observe(canvas)
 }
 
 task repaint {
-  restart on @frame, game.journey, survey.districts.size
+  restart on @frame, desk.marks, survey.districts.size
 
   await next_draw()
   canvas = document.element("canvas#board")
@@ -29,13 +34,32 @@ task repaint {
   (x, y) = outlook.corner_of(@frame, cell_in(game.focus, 0, 0))
   scale = outlook.scale(@frame) * ratio
   pen.set_transform(scale, 0, 0, scale, x * ratio, y * ratio)
-  marks = game.journey.marks_on(district)
+  marks = desk.marks
   pencil.draw_marks(pen, district.clues, marks)
   pencil.draw_clues(pen, district.clues, marks)
 }
 
+fn spot_under(event: PointerEvent) -> Spot? {
+  spot_of(game.focus, Outlook.on(game.focus).cell_under(@frame, event.x, event.y))
+}
+
+fn press(event: PointerEvent) {
+  spot = spot_under(event) else return
+  desk.press(spot, if event.button == 2 or event.shift { desk.tool.other() } else { desk.tool })
+}
+
 pub view Board() {
   <div class="board">
-    <canvas id="board" role="img" aria-label="The puzzle" on.mount={measure(element)}></canvas>
+    <canvas
+      id="board"
+      role="img"
+      aria-label="The puzzle"
+      on.mount={measure(element)}
+      on.pointerdown={press(event)}
+      on.pointermove={if spot_under(event) is some(spot) { desk.drag_to(spot) }}
+      on.pointerup={desk.lift()}
+      on.pointercancel={desk.drop_stroke()}
+      on.contextmenu={event.prevent_default()}
+    ></canvas>
   </div>
 }

@@ -3,7 +3,7 @@ import test_tabs { BrowserTab, TestColor, css, open_tab, wait }
 import ./rules/district { District }
 import ./rules/land { Land }
 import ./rules/place { Place }
-import ./rules/sheet { Spot }
+import ./rules/sheet { Mark, Spot, own_spots }
 
 pub fn district_at(x: Int, y: Int) -> District { District(Land("heron"), Place { x, y }) }
 
@@ -27,4 +27,30 @@ pub fn point_in(tab: BrowserTab, spot: Spot, across: F64 = 0.5, down: F64 = 0.5)
 pub fn color_in(tab: BrowserTab, spot: Spot, across: F64, down: F64) -> TestColor {
   (x, y) = point_in(tab, spot, across, down)
   tab.color_at(css("#board"), x, y)
+}
+
+pub fn point_at(tab: BrowserTab, spot: Spot) {
+  (x, y) = point_in(tab, spot)
+  tab.point_at(css("#board"), x, y)
+}
+
+pub fn click_cell(tab: BrowserTab, spot: Spot) {
+  point_at(tab, spot)
+  tab.pointer_down()
+  tab.pointer_up()
+}
+
+// Reads a cell's color close to its edge, where there's never a clue.
+pub fn mark_at(tab: BrowserTab, spot: Spot) -> Mark {
+  color = color_in(tab, spot, 0.5, 0.055)
+  if color.g < 140 { return :shaded }
+  if color.g > color.r + 8 { :clear } else { :blank }
+}
+
+pub fn marks_at(tab: BrowserTab, spots: [Spot]) -> List<Mark> {
+  spots.map(spot => mark_at(tab, spot))
+}
+
+pub fn shade_answer(tab: BrowserTab, district: District) {
+  for spot in own_spots.filter(spot => district.answer[spot]) { click_cell(tab, spot) }
 }

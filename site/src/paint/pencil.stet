@@ -58,7 +58,9 @@ fn shade(pen: Pen, x: F64, y: F64, spot: Spot) {
 }
 
 pub fn draw_clues(pen: Pen, clues: [Clue], marks: Marks) {
-  for clue in clues { draw_clue(pen, clue, inks(clue.standing(marks), marks[clue.at] == :shaded)) }
+  for clue in clues {
+    draw_clue(pen, clue, inks(clue.standing(marks), marks[clue.at] == :shaded))
+  }
 }
 
 // The colors of a clue's little shape, and of its number.
@@ -79,7 +81,11 @@ pub fn draw_clue(pen: Pen, clue: Clue, colors: (Str, Str)) {
     tile(pen, x + left, y + top, width, height, 0.045, colors.0)
   }
 
-  write(pen, "{clue.count}", x + 0.5, y + 0.5, Lettering { size: 0.36, color: colors.1, font: digits })
+  write(pen, "{clue.count}", x + 0.5, y + 0.5, Lettering {
+    size: 0.36,
+    color: colors.1,
+    font: digits,
+  })
 }
 
 // Where a row or a column of the miniature starts, and how wide it is.

@@ -18,9 +18,7 @@ pub fn Outlook.on(place: Place, span: F64 = sheet_span) -> Outlook {
 }
 
 // How many pixels wide a cell is.
-pub fn Outlook.scale(self, frame: Frame) -> F64 {
-  max(min(frame.width, frame.height), 1.0) / @span
-}
+pub fn Outlook.scale(self, frame: Frame) -> F64 { max(min(frame.width, frame.height), 1.0) / @span }
 
 pub fn Outlook.cell_under(self, frame: Frame, x: F64, y: F64) -> Cell {
   scale = @scale(frame)

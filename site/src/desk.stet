@@ -1,0 +1,84 @@
+// The work on the district that's in hand: the pencil, the stroke in progress, and Undo.
+import extra/undo
+import ./game
+import ./rules/district { District }
+import ./rules/sheet { Marks, Spot, is_own, no_marks, own_spots }
+import ./rules/stroke { Stroke, Tool }
+import ./survey
+
+pub var tool = Tool.shade
+pub var history = undo.History<Marks>.new()
+var stroke: Stroke? = none
+
+// The district in hand, if it's open.
+pub live district: District? = if survey.districts.get(game.focus) is some(found)
+    and game.journey.is_open(found) {
+  found
+} else {
+  none
+}
+
+live saved_marks = if @district is some(district) {
+  game.journey.marks_on(district)
+} else {
+  no_marks
+}
+
+// A stroke shows at once, but isn't saved until the pencil is lifted.
+pub live marks = if @stroke is some(stroke) {
+  stroke.applied_to(@saved_marks)
+} else {
+  @saved_marks
+}
+
+pub live marked_count = own_spots.count(spot => @marks[spot] != :blank)
+
+// Undo must never carry marks to another district, or rub out another tab's work.
+task start_afresh {
+  restart on game.land, game.focus, game.outside_changes
+
+  @stroke = none
+  @history.clear()
+}
+
+pub fn pick_up(choice: Tool) { @tool = choice }
+
+pub fn press(spot: Spot, pencil: Tool) {
+  if @district is not none and is_own(spot) { @stroke = Stroke(pencil, @saved_marks, spot) }
+}
+
+pub fn drag_to(spot: Spot) {
+  if edit @stroke is some(stroke) { stroke.extend_to(spot) }
+}
+
+pub fn lift() {
+  after = copy @marks
+  @stroke = none
+  write(after)
+}
+
+pub fn drop_stroke() { @stroke = none }
+
+pub fn rub_out() { write(no_marks) }
+
+// Makes one step that can be undone.
+fn write(after: Marks) {
+  if own_spots.all(spot => after[spot] == @saved_marks[spot]) { return }
+  @history.record(@saved_marks)
+  save(after)
+}
+
+pub fn step_back() {
+  var earlier = copy @saved_marks
+  if @history.undo(edit earlier) { save(earlier) }
+}
+
+pub fn step_forward() {
+  var later = copy @saved_marks
+  if @history.redo(edit later) { save(later) }
+}
+
+fn save(after: Marks) {
+  @stroke = none
+  if @district is some(district) { game.save_marks(district, after) }
+}

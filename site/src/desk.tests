@@ -1,0 +1,83 @@
+import test_tabs { css, wait }
+import ./playing {
+  click_cell, district_at, mark_at, marks_at, open_game, point_at, point_in, shade_answer,
+}
+
+import ./rules/sheet { Mark }
+
+with test_tabs
+
+test "clicks go from shaded to dotted to blank, and the other way with the other tool" {
+  tab = open_game()
+  for mark in [Mark.shaded, :clear, :blank] {
+    click_cell(tab, 12)
+    expect mark_at(tab, 12) == mark
+  }
+
+  tab.click("Dot")
+  click_cell(tab, 21)
+  click_cell(tab, 22)
+  click_cell(tab, 22)
+  expect marks_at(tab, [21, 22, 23]) == [:clear, :shaded, :blank]
+}
+
+test "a right click dots a cell" {
+  tab = open_game()
+  point_at(tab, 12)
+  tab.right_click(css("#board"))
+  expect marks_at(tab, [12, 21]) == [:clear, :blank]
+}
+
+test "a drag is one step to undo and redo, and rubbing out can be undone" {
+  tab = open_game()
+  expect tab.is_disabled("Undo") and tab.is_disabled("Rub it all out")
+  point_at(tab, 51)
+  tab.pointer_down()
+  point_at(tab, 54)
+  tab.pointer_up()
+  point_at(tab, 55)
+  expect marks_at(tab, [51, 53, 54, 55]) == [:shaded, :shaded, :shaded, :blank]
+  expect tab.is_visible("4 of 64 marked")
+  tab.click("Undo")
+  expect tab.is_visible("0 of 64 marked") and tab.is_disabled("Undo")
+  tab.click("Redo")
+  tab.click("Rub it all out")
+  expect mark_at(tab, 53) == :blank
+  tab.click("Undo")
+  expect tab.is_visible("4 of 64 marked")
+}
+
+test "a stroke that's interrupted leaves nothing behind" {
+  tab = open_game()
+  (x, y) = point_in(tab, 51)
+  tab.finger_down(css("#board"), x, y)
+  expect tab.is_visible("1 of 64 marked")
+  tab.cancel_touch()
+  expect tab.is_visible("0 of 64 marked") and tab.is_disabled("Undo")
+}
+
+test "marks last through a reload" {
+  tab = open_game()
+  click_cell(tab, 18)
+  tab.reload()
+  wait(1s)
+  expect marks_at(tab, [18, 81]) == [:shaded, :blank]
+}
+
+test "two tabs share their marks, and neither can undo the other's" {
+  first = open_game()
+  click_cell(first, 11)
+  second = open_game()
+  click_cell(second, 88)
+  expect first.is_visible("2 of 64 marked") and first.is_disabled("Undo")
+  click_cell(first, 55)
+  expect second.is_visible("3 of 64 marked") and second.is_disabled("Undo")
+}
+
+test "the right shading finishes the district" {
+  set_time_limit(120s)
+
+  tab = open_game()
+  shade_answer(tab, district_at(0, 0))
+  expect tab.is_visible("Finished")
+}
