@@ -1,5 +1,6 @@
 import test_tabs { TestColor }
-import ./playing { color_in, district_at, open_game }
+import ./playing { color_in, district_at, journey_through, open_game, resume }
+import ./rules/sheet { own_spots }
 
 with test_tabs
 
@@ -16,4 +17,18 @@ test "each clue is drawn as a miniature of the cells that it counts" {
       expect (color == clue_blue) == clue.cells.has(clue.at + step)
     }
   }
+}
+
+test "in a finished clearing, the woods stand where the shaded cells were" {
+  set_time_limit(120s)
+
+  tab = resume(journey_through([(0, 0)]))
+  district = district_at(0, 0)
+  var woods = List<Int>(), meadows = List<Int>()
+  for spot in own_spots {
+    color = color_in(tab, spot, 0.5, 0.5)
+    if district.answer[spot] { woods.push(color.g) } else { meadows.push(color.g) }
+  }
+
+  expect woods.sum() / woods.size + 25 < meadows.sum() / meadows.size
 }

@@ -4,12 +4,14 @@ import ./desk
 import ./game
 import ./paint/pen { paper }
 import ./paint/pencil
+import ./paint/tiles { Tiles }
 import ./rules/land { cell_in }
 import ./rules/outlook { Frame, Outlook }
 import ./rules/sheet { Spot, spot_of }
 import ./survey
 
 var frame = Frame { width: 0.0, height: 0.0 }
+var tiles = Tiles()
 
 fn measure(canvas: HTMLCanvasElement) {
   ResizeObserver(_ => @frame = Frame {
@@ -34,6 +36,12 @@ task repaint {
   (x, y) = outlook.corner_of(@frame, cell_in(game.focus, 0, 0))
   scale = outlook.scale(@frame) * ratio
   pen.set_transform(scale, 0, 0, scale, x * ratio, y * ratio)
+  if game.journey.finished.has(game.focus) {
+    _ = @tiles.prepare(game.journey, [game.focus], scale)
+    if @tiles.picture_of(game.land, game.focus) is some(picture) { pen.draw_image(picture, 0, 0, 8, 8) }
+    return
+  }
+
   marks = desk.marks
   pencil.draw_marks(pen, district.clues, marks)
   pencil.draw_clues(pen, district.clues, marks)

@@ -1,9 +1,12 @@
 // Helpers for the page's tests, which play as a person would and read the canvas back.
-import test_tabs { BrowserTab, TestColor, css, open_tab, wait }
+import test_tabs { BrowserTab, TestColor, css, open_blank_tab, open_tab, wait }
+import json
+import time { Date }
 import ./rules/district { District }
+import ./rules/journey { Journey }
 import ./rules/land { Land }
 import ./rules/place { Place }
-import ./rules/sheet { Mark, Spot, own_spots }
+import ./rules/sheet { Mark, Spot, no_marks, own_spots }
 
 pub fn district_at(x: Int, y: Int) -> District { District(Land("heron"), Place { x, y }) }
 
@@ -11,6 +14,28 @@ pub fn open_game() -> BrowserTab {
   tab = open_tab("/?seed=heron")
   tab.set_frame_rate(10)
   wait(1s)
+  tab
+}
+
+// A journey in which these districts were finished, in this order, some days before the test.
+pub fn journey_through(places: [(Int, Int)]) -> Journey {
+  var journey = Journey("heron"), marks = no_marks
+  for (x, y) in places {
+    district = district_at(x, y)
+    for spot in own_spots { marks[spot] = if district.answer[spot] { :shaded } else { :blank } }
+    journey.write(district, marks, Date.parse("2027-02-20") else panic("it's a date"))
+  }
+
+  expect journey.finished.size == places.size
+  journey
+}
+
+pub fn resume(journey: Journey) -> BrowserTab {
+  tab = open_blank_tab()
+  tab.store(:local, "atlas", `{"journeys":{"heron":` + json.encode(journey) + "}}")
+  tab.visit("/?seed=heron")
+  tab.set_frame_rate(10)
+  wait(2s)
   tab
 }
 

@@ -7,6 +7,14 @@ pub type Pen = CanvasRenderingContext2D
 pub const paper = "#f1ead9"
 pub const graphite = "#3c3f48"
 
+// A pen on a new canvas, which isn't in the page.
+pub fn new_pen(width: Int, height: Int) -> Pen {
+  canvas = document.create_element("canvas")
+  canvas.width = width
+  canvas.height = height
+  canvas.get_context("2d") else panic("a new canvas has a 2D context")
+}
+
 pub fn disc(pen: Pen, x: F64, y: F64, radius: F64, color: Str) {
   pen.fill_style = color
   pen.begin_path()
@@ -18,6 +26,13 @@ pub fn tile(pen: Pen, x: F64, y: F64, width: F64, height: F64, radius: F64, colo
   pen.fill_style = color
   pen.begin_path()
   pen.round_rect(x, y, width, height, [radius])
+  pen.fill()
+}
+
+pub fn polygon(pen: Pen, corners: [(F64, F64)], color: Str) {
+  pen.fill_style = color
+  pen.begin_path()
+  for (x, y) in corners { pen.line_to(x, y) }
   pen.fill()
 }
 

@@ -24,6 +24,10 @@ pub table Stream | salt: Int {
   height         | 3
   slope          | 4
   clues          | 5
+  grain | 6
+  season | 7
+  rain | 8
+  detail | 9
 }
 
 pub data Land { key: u32 }
@@ -90,9 +94,12 @@ pub table Grade | label: Str  | effort: Int | patience: Int {
   difficult     | "Difficult" | 6           | 64
 }
 
+pub const lowland_limit = 42
+pub const woodland_limit = 62
+
 // Low ground is gentle and high ground is difficult, so the map shows which way is which.
 pub fn Land.grade(self, place: Place) -> Grade {
   height = @height(cell_in(place, district_size / 2, district_size / 2))
-  if place == clearing or height < 42 { return :gentle }
-  if height < 62 { :moderate } else { :difficult }
+  if place == clearing or height < lowland_limit { return :gentle }
+  if height < woodland_limit { :moderate } else { :difficult }
 }
