@@ -1,59 +1,75 @@
 // The canvas, which is painted again whenever something that it shows has changed.
 import browser
+import extra/zoomable/buttons
+import ./camera
 import ./desk
 import ./game
-import ./paint/pen { paper }
+import ./paint/pen { Pen }
 import ./paint/pencil
 import ./paint/tiles { Tiles }
-import ./rules/land { cell_in }
-import ./rules/outlook { Frame, Outlook }
-import ./rules/sheet { Spot, spot_of }
+import ./paint/world { Lens }
+import ./pointer
+import ./rules/outlook { closest_span, widest_span }
 import ./survey
+import ./travel
 
-var frame = Frame { width: 0.0, height: 0.0 }
 var tiles = Tiles()
 
-fn measure(canvas: HTMLCanvasElement) {
-  ResizeObserver(_ => @frame = Frame {
-    width: F64(canvas.client_width),
-    height: F64(canvas.client_height),
-  }).observe(canvas)
-}
-
 task repaint {
-  restart on @frame, desk.marks, survey.districts.size
+  restart on camera.frame,
+    camera.outlook,
+    game.journey,
+    game.focus,
+    desk.marks,
+    survey.districts.size
 
   await next_draw()
   canvas = document.element("canvas#board")
-  ratio = window.device_pixel_ratio
-  canvas.width = (@frame.width * ratio).round()
-  canvas.height = (@frame.height * ratio).round()
+  lens = Lens { outlook: camera.outlook, frame: camera.frame, ratio: window.device_pixel_ratio }
+  fit(canvas, lens)
   pen = canvas.get_context("2d") else return
-  pen.fill_style = paper
-  pen.fill_rect(0, 0, canvas.width, canvas.height)
-  district = survey.districts.get(game.focus) else return
-  outlook = Outlook.on(game.focus)
-  (x, y) = outlook.corner_of(@frame, cell_in(game.focus, 0, 0))
-  scale = outlook.scale(@frame) * ratio
-  pen.set_transform(scale, 0, 0, scale, x * ratio, y * ratio)
-  if game.journey.finished.has(game.focus) {
-    _ = @tiles.prepare(game.journey, [game.focus], scale)
-    if @tiles.picture_of(game.land, game.focus) is some(picture) { pen.draw_image(picture, 0, 0, 8, 8) }
-    return
+  while not paint(pen, lens) { _ = await Window.next_frame() }
+}
+
+// Setting a canvas's size is slow, even if it's the same as before.
+fn fit(canvas: HTMLCanvasElement, lens: Lens) {
+  width = (lens.frame.width * lens.ratio).round().to_int_clamped()
+  height = (lens.frame.height * lens.ratio).round().to_int_clamped()
+  if canvas.width != width { canvas.width = width }
+  if canvas.height != height { canvas.height = height }
+}
+
+// Returns false if some of the landscape was left for the next frame.
+fn paint(pen: Pen, lens: Lens) -> Bool {
+  finished = game.journey.finished.keys()
+    .filter(place => lens.shows(place))
+    .sorted_by(place => place.steps_to(game.focus))
+  is_complete = @tiles.prepare(game.journey, finished, lens.scale() * lens.ratio)
+
+  world.draw_paper(pen)
+  world.draw_horizon(pen, lens, game.land, survey.horizon)
+  for place in finished { world.draw_finished(pen, lens, game.land, place, @tiles) }
+  for district in survey.open {
+    if district.place != game.focus and lens.shows(district.place) {
+      world.draw_open(pen, lens, game.journey, district)
+    }
   }
 
-  marks = desk.marks
-  pencil.draw_marks(pen, district.clues, marks)
-  pencil.draw_clues(pen, district.clues, marks)
+  paint_desk(pen, lens)
+  is_complete
 }
 
-fn spot_under(event: PointerEvent) -> Spot? {
-  spot_of(game.focus, Outlook.on(game.focus).cell_under(@frame, event.x, event.y))
+fn paint_desk(pen: Pen, lens: Lens) {
+  district = desk.district else return
+  lens.aim(pen, district.place)
+  pencil.draw_margin(pen, district.clues, desk.marks)
+  pencil.draw_marks(pen, district.clues, desk.marks)
+  pencil.draw_clues(pen, district.clues, desk.marks)
 }
 
-fn press(event: PointerEvent) {
-  spot = spot_under(event) else return
-  desk.press(spot, if event.button == 2 or event.shift { desk.tool.other() } else { desk.tool })
+fn measure(canvas: HTMLCanvasElement) {
+  ResizeObserver(_ => camera.resize(F64(canvas.client_width), F64(canvas.client_height)))
+    .observe(canvas)
 }
 
 pub view Board() {
@@ -63,11 +79,17 @@ pub view Board() {
       role="img"
       aria-label="The puzzle"
       on.mount={measure(element)}
-      on.pointerdown={press(event)}
-      on.pointermove={if spot_under(event) is some(spot) { desk.drag_to(spot) }}
-      on.pointerup={desk.lift()}
-      on.pointercancel={desk.drop_stroke()}
+      on.pointerdown={pointer.press(event)}
+      on.pointermove={pointer.move(event)}
+      on.pointerup={pointer.lift(event)}
+      on.pointercancel={pointer.cancel(event)}
+      on.wheel={pointer.turn_wheel(event)}
       on.contextmenu={event.prevent_default()}
     ></canvas>
+    <buttons.Buttons
+      can_zoom_in={camera.outlook.span > closest_span}
+      can_zoom_out={camera.outlook.span < widest_span}
+      on.zoom={if value == 0.0 { travel.show_whole_map() } else { camera.zoom(value) }}
+    />
   </div>
 }

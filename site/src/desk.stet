@@ -41,6 +41,8 @@ task start_afresh {
   @history.clear()
 }
 
+pub fn is_drawing() -> Bool { @stroke is not none }
+
 pub fn pick_up(choice: Tool) { @tool = choice }
 
 pub fn press(spot: Spot, pencil: Tool) {

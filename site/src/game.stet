@@ -7,7 +7,7 @@ import time { Date }
 import ./rules/district { District }
 import ./rules/journey { Journey }
 import ./rules/land { Land }
-import ./rules/place { clearing }
+import ./rules/place { Place }
 import ./rules/sheet { Marks }
 
 // Everything that's saved in the browser.
@@ -24,7 +24,9 @@ pub live land = Land(@seed)
 pub live journey = @atlas.value.journeys.get(@seed) else Journey(@seed)
 
 // The district that the player is working on, or looking at.
-pub var focus = clearing
+pub var focus = @journey.latest
+
+pub fn turn_to(place: Place) { @focus = place }
 
 fn local_day() -> Date { locale.local_date(Clock.now()) else time.date(Clock.now()) }
 

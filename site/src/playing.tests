@@ -1,6 +1,6 @@
 // Helpers for the page's tests, which play as a person would and read the canvas back.
-import test_tabs { BrowserTab, TestColor, css, open_blank_tab, open_tab, wait }
 import json
+import test_tabs { BrowserTab, TestColor, css, open_blank_tab, open_tab, wait }
 import time { Date }
 import ./rules/district { District }
 import ./rules/journey { Journey }
@@ -22,7 +22,10 @@ pub fn journey_through(places: [(Int, Int)]) -> Journey {
   var journey = Journey("heron"), marks = no_marks
   for (x, y) in places {
     district = district_at(x, y)
-    for spot in own_spots { marks[spot] = if district.answer[spot] { :shaded } else { :blank } }
+    for spot in own_spots {
+      marks[spot] = if district.answer[spot] { :shaded } else { :blank }
+    }
+
     journey.write(district, marks, Date.parse("2027-02-20") else panic("it's a date"))
   }
 

@@ -1,12 +1,35 @@
 // Makes districts as the player approaches them, and keeps them for the rest of the visit.
 import worker
+import ./camera
 import ./game
 import ./rules/district { District }
-import ./rules/place { Place }
+import ./rules/place { Place, Side }
+
+// How many districts along the edge of the finished land are made, round the middle of the view.
+const frontier_size = 32
 
 pub var districts = Map<Place, District>()
 
-live wanted: Place? = if @districts.has(game.focus) { none } else { game.focus }
+// How many steps each district is from the finished land, for those that are sketched on the map.
+pub live horizon = game.journey.horizon(4)
+
+live viewpoint = camera.outlook.place()
+live nearest_frontier = nearest(@horizon.keys().filter(place => @horizon[place] == 1), @viewpoint)
+
+// The district in hand comes first, and then its neighbors, so that they're ready when it's done.
+live approached = [game.focus] + Side.all.map(side => game.focus.beside(side)) + @nearest_frontier
+
+live wanted = @approached.first_where(
+  place => not @districts.has(place) and not game.journey.finished.has(place)
+)
+
+pub live open = @districts.values().filter(district => game.journey.is_open(district))
+
+fn nearest(places: [Place], from: Place) -> List<Place> {
+  var sorted = places.sorted_by(place => place.steps_to(from))
+  sorted.truncate(frontier_size)
+  sorted
+}
 
 // A difficult district can take a few tenths of a second, so it's made away from the page's thread.
 task make_districts {

@@ -4,7 +4,9 @@ import ../rules/scenery { altitude, season }
 
 pub data Color { red: Int, green: Int, blue: Int }
 
-pub fn hex(rgb: Int) -> Color { Color { red: rgb >> 16, green: (rgb >> 8) & 0xff, blue: rgb & 0xff } }
+pub fn hex(rgb: Int) -> Color {
+  Color { red: rgb >> 16, green: (rgb >> 8) & 0xff, blue: rgb & 0xff }
+}
 
 pub fn Color.css(self) -> Text { "rgb({@red} {@green} {@blue})" }
 
@@ -33,14 +35,17 @@ fn ramp(stops: [(Int, Int)], value: Int) -> Color {
 
 pub fn ground(land: Land, cell: Cell) -> Color {
   height = altitude(land, cell)
-  green = ramp([(15, 0xc2dd8e), (48, 0xa6cd79), (62, 0xb4c283), (72, 0xcbc6a3), (88, 0xeceeea)], height)
+  green =
+    ramp([(15, 0xc2dd8e), (48, 0xa6cd79), (62, 0xb4c283), (72, 0xcbc6a3), (88, 0xeceeea)], height)
   if height > 72 { return green }
   green.toward(hex(0xe0ca7d), min(season(land, cell) - 52, (72 - height) * 3))
 }
 
 // `shift` moves one tree a little ahead of the season, or behind it.
 pub fn foliage(land: Land, cell: Cell, shift: Int) -> Color {
-  stops = [(20, 0xf0b3c4), (23, 0x7db356), (45, 0x4a934f), (60, 0x6c9c43), (68, 0xe0a838), (85, 0xcf6236)]
+  stops = [
+    (20, 0xf0b3c4), (23, 0x7db356), (45, 0x4a934f), (60, 0x6c9c43), (68, 0xe0a838), (85, 0xcf6236),
+  ]
   ramp(stops, season(land, cell) + shift)
 }
 

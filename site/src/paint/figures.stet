@@ -19,9 +19,14 @@ pub fn tree(pen: Pen, x: F64, y: F64, size: F64, leaves: Color) {
   shadow(pen, x, y, size)
   pen.fill_style = wood
   pen.fill_rect(x - 0.025, y - size, 0.05, size)
-  disc(pen, x, y - size * 1.35, size, leaves.shadowed(24))
-  disc(pen, x - size * 0.14, y - size * 1.5, size * 0.8, leaves.css())
-  disc(pen, x - size * 0.34, y - size * 1.72, size * 0.36, leaves.lit(24))
+  crown(pen, x, y - size * 1.3, size, leaves.shadowed(24))
+  crown(pen, x - size * 0.16, y - size * 1.5, size * 0.8, leaves.css())
+}
+
+fn crown(pen: Pen, x: F64, y: F64, size: F64, color: Str) {
+  for (right, down) in [(-0.5, 0.2), (0.5, 0.2), (0.0, -0.35)] {
+    disc(pen, x + right * size, y + down * size, size * 0.68, color)
+  }
 }
 
 pub fn pine(pen: Pen, x: F64, y: F64, size: F64) {
@@ -65,7 +70,11 @@ pub fn tuft(pen: Pen, x: F64, y: F64, color: Str) {
 }
 
 pub fn stone(pen: Pen, x: F64, y: F64, color: Color) {
-  polygon(pen, [(x - 0.11, y), (x - 0.06, y - 0.11), (x + 0.06, y - 0.13), (x + 0.13, y)], color.shadowed(22))
+  polygon(
+    pen,
+    [(x - 0.11, y), (x - 0.06, y - 0.11), (x + 0.06, y - 0.13), (x + 0.13, y)],
+    color.shadowed(22),
+  )
   polygon(pen, [(x - 0.11, y), (x - 0.06, y - 0.11), (x + 0.06, y - 0.13), (x, y)], color.lit(20))
 }
 
@@ -80,14 +89,22 @@ pub fn sheep(pen: Pen, x: F64, y: F64, facing: F64) {
 
 pub fn cottage(pen: Pen, x: F64, y: F64, roof: Color) {
   shadow(pen, x, y, 0.32)
-  polygon(pen, [(x - 0.27, y), (x - 0.27, y - 0.22), (x - 0.14, y - 0.42), (x, y - 0.22), (x, y)], whitewash)
+  polygon(
+    pen,
+    [(x - 0.27, y), (x - 0.27, y - 0.22), (x - 0.14, y - 0.42), (x, y - 0.22), (x, y)],
+    whitewash,
+  )
   pen.fill_style = "#ddd2ba"
   pen.fill_rect(x, y - 0.22, 0.27, 0.22)
   pen.fill_style = wood
   pen.fill_rect(x - 0.175, y - 0.15, 0.08, 0.15)
   pen.fill_rect(x + 0.1, y - 0.15, 0.07, 0.07)
   pen.fill_rect(x + 0.06, y - 0.5, 0.06, 0.1)
-  polygon(pen, [(x - 0.15, y - 0.43), (x + 0.17, y - 0.43), (x + 0.32, y - 0.2), (x, y - 0.2)], roof.css())
+  polygon(
+    pen,
+    [(x - 0.15, y - 0.43), (x + 0.17, y - 0.43), (x + 0.32, y - 0.2), (x, y - 0.2)],
+    roof.css(),
+  )
 }
 
 pub fn windmill(pen: Pen, x: F64, y: F64, angle: F64) {
@@ -106,13 +123,21 @@ pub fn windmill(pen: Pen, x: F64, y: F64, angle: F64) {
 
 pub fn tent(pen: Pen, x: F64, y: F64) {
   shadow(pen, x, y, 0.38)
-  polygon(pen, [(x - 0.12, y - 0.46), (x + 0.16, y - 0.48), (x + 0.42, y - 0.05), (x + 0.14, y)], "#c4553b")
+  polygon(
+    pen,
+    [(x - 0.12, y - 0.46), (x + 0.16, y - 0.48), (x + 0.42, y - 0.05), (x + 0.14, y)],
+    "#c4553b",
+  )
   polygon(pen, [(x - 0.38, y), (x - 0.12, y - 0.46), (x + 0.14, y)], "#ef8a54")
   polygon(pen, [(x - 0.21, y), (x - 0.12, y - 0.28), (x - 0.03, y)], "#59342b")
 }
 
 pub fn boat(pen: Pen, x: F64, y: F64) {
-  polygon(pen, [(x - 0.18, y - 0.06), (x + 0.18, y - 0.06), (x + 0.11, y + 0.02), (x - 0.12, y + 0.02)], "#a24d36")
+  polygon(
+    pen,
+    [(x - 0.18, y - 0.06), (x + 0.18, y - 0.06), (x + 0.11, y + 0.02), (x - 0.12, y + 0.02)],
+    "#a24d36",
+  )
   polygon(pen, [(x - 0.02, y - 0.08), (x - 0.02, y - 0.42), (x + 0.17, y - 0.08)], "#fffef8")
   polygon(pen, [(x - 0.05, y - 0.08), (x - 0.05, y - 0.33), (x - 0.16, y - 0.08)], "#f3e3c3")
 }

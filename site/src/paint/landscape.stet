@@ -26,7 +26,13 @@ pub fn paint(pen: Pen, land: Land, place: Place, finished: [Place]) {
     for column in -1..=district_size {
       cell = cell_in(place, column, row)
       if not finished.has(cell.place()) { continue }
-      plots.push(Plot { land, cell, x: F64(column) + 0.5, y: F64(row) + 0.5, feature: feature(land, cell) })
+      plots.push(Plot {
+        land,
+        cell,
+        x: F64(column) + 0.5,
+        y: F64(row) + 0.5,
+        feature: feature(land, cell),
+      })
     }
   }
 
@@ -51,7 +57,8 @@ fn paint_ground(pen: Pen, land: Land, place: Place) {
 
 // Joins the touching cells of one feature into rounded shapes. Each coat has a width and a color.
 fn flood(pen: Pen, plots: [Plot], kind: Feature, coats: [(F64, Str)]) {
-  points = Map.of(plots.filter(plot => plot.feature == kind), plot => (plot.cell, plot.point(0, 0.09)))
+  points =
+    Map.of(plots.filter(plot => plot.feature == kind), plot => (plot.cell, plot.point(0, 0.09)))
   pen.begin_path()
   for cell, (x, y) in points {
     segment(pen, x - 0.02, y, x + 0.02, y)
@@ -88,7 +95,15 @@ fn paint_water(pen: Pen, plot: Plot) {
 
 fn paint_crops(pen: Pen, plot: Plot) {
   color = crop(plot.land, plot.cell)
-  tile(pen, plot.x - 0.46, plot.y - 0.46, 0.92, 0.92, 0.12, color.lit((plot.whim(9) * 28.0).to_int_clamped()))
+  tile(
+    pen,
+    plot.x - 0.46,
+    plot.y - 0.46,
+    0.92,
+    0.92,
+    0.12,
+    color.lit((plot.whim(9) * 28.0).to_int_clamped()),
+  )
   pen.begin_path()
   for furrow in [-0.3, -0.1, 0.1, 0.3] {
     if plot.whim(10) < 0.5 {
@@ -120,7 +135,15 @@ fn paint_peak(pen: Pen, plot: Plot) {
   height = 0.62 + 0.16 * min(rise, 1.0) + 0.26 * plot.whim(9)
   snow = if rise > 0.2 { min(0.2 + rise * 0.3, 0.5) } else { 0.0 }
   (x, y) = plot.point(1, 0.06)
-  figures.peak(pen, x, y + 0.4, height, (plot.whim(10) - 0.5) * 0.2, snow, rock(plot.land, plot.cell))
+  figures.peak(
+    pen,
+    x,
+    y + 0.4,
+    height,
+    (plot.whim(10) - 0.5) * 0.2,
+    snow,
+    rock(plot.land, plot.cell),
+  )
 }
 
 fn paint_ornament(pen: Pen, plot: Plot) {
@@ -130,7 +153,12 @@ fn paint_ornament(pen: Pen, plot: Plot) {
     :flowers => paint_flowers(pen, plot)
     :sheep => figures.sheep(pen, x, y + 0.1, if plot.whim(9) < 0.5 { -1.0 } else { 1.0 })
     :stones => figures.stone(pen, x, y, rock(plot.land, plot.cell))
-    :cottage => figures.cottage(pen, plot.x, plot.y + 0.25, hex(if plot.whim(9) < 0.7 { 0xc4553b } else { 0x56708f }))
+    :cottage => figures.cottage(
+      pen,
+      plot.x,
+      plot.y + 0.25,
+      hex(if plot.whim(9) < 0.7 { 0xc4553b } else { 0x56708f }),
+    )
     :windmill => figures.windmill(pen, plot.x, plot.y + 0.36, plot.whim(9))
     :tent => figures.tent(pen, plot.x, plot.y + 0.25)
   }

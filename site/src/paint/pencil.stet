@@ -2,11 +2,12 @@
 import browser
 import ../rules/clue { Clue, Standing }
 import ../rules/land { district_size }
-import ../rules/sheet { Mark, Marks, Spot, column_of, own_spots, row_of }
+import ../rules/sheet { Mark, Marks, Spot, all_spots, column_of, is_own, own_spots, row_of }
 import ./pen { Lettering, Pen, digits, disc, graphite, segment, tile, trace_path, write }
 
 const size = F64(district_size)
 const blank_color = "#fffdf7"
+const grid_color = "#a9a496"
 const clear_color = "#dcecc4"
 
 pub fn corner_of(spot: Spot) -> (F64, F64) { (F64(column_of(spot) - 1), F64(row_of(spot) - 1)) }
@@ -24,10 +25,27 @@ pub fn draw_marks(pen: Pen, clues: [Clue], marks: Marks) {
     segment(pen, 0.0, F64(line), size, F64(line))
   }
 
-  trace_path(pen, 0.022, "#a9a496")
+  trace_path(pen, 0.022, grid_color)
   pen.begin_path()
   pen.rect(0, 0, size, size)
   trace_path(pen, 0.06, graphite)
+}
+
+// A finished neighbor's border is copied back into pencil, as evidence. Any other cell that a clue
+// reaches gets a question mark.
+pub fn draw_margin(pen: Pen, clues: [Clue], marks: Marks) {
+  for spot in all_spots.filter(spot => not is_own(spot)) {
+    (x, y) = corner_of(spot)
+    if marks[spot] != :blank {
+      draw_mark(pen, spot, marks[spot])
+      pen.begin_path()
+      pen.rect(x, y, 1, 1)
+      trace_path(pen, 0.022, grid_color)
+    } else if clues.any(clue => clue.cells.has(spot)) {
+      tile(pen, x + 0.04, y + 0.04, 0.92, 0.92, 0.1, "#f7f3e8")
+      write(pen, "?", x + 0.5, y + 0.5, Lettering { size: 0.36, color: "#a29b88", font: digits })
+    }
+  }
 }
 
 pub fn draw_mark(pen: Pen, spot: Spot, mark: Mark, has_clue: Bool = false) {

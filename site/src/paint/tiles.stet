@@ -31,7 +31,8 @@ pub fn Tiles.picture_of(self, land: Land, place: Place) -> HTMLCanvasElement? {
 // they're all up to date.
 pub fn Tiles.prepare(edit self, journey: Journey, places: [Place], cell_pixels: F64) -> Bool {
   land = Land(journey.seed)
-  resolution = resolutions.first_where(it => F64(it) >= cell_pixels) else resolutions[resolutions.size - 1]
+  resolution =
+    resolutions.first_where(it => F64(it) >= cell_pixels) else resolutions[resolutions.size - 1]
   if @kept.values().sum(tile => (tile.resolution * district_size).pow(2)) > most_pixels {
     @kept.retain((place, _) => places.has(place))
   }
@@ -39,7 +40,8 @@ pub fn Tiles.prepare(edit self, journey: Journey, places: [Place], cell_pixels: 
   var painted = 0
   for place in places {
     finished = place.surroundings(1).filter(it => journey.finished.has(it))
-    if @kept.get(place) is some(tile) and (tile.land, tile.resolution, tile.neighbor_count) == (land, resolution, finished.size) {
+    if @kept.get(place) is some(tile)
+        and (tile.land, tile.resolution, tile.neighbor_count) == (land, resolution, finished.size) {
       continue
     }
 

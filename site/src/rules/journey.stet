@@ -12,6 +12,7 @@ pub type Journey {
   pub readonly seed: Text,
   pub readonly finished: Map<Place, Date> = Map(),
   drafts: Map<Place, Marks> = Map(),
+  pub readonly latest: Place = clearing,  // Where the last mark was made.
 }
   // A finished district stays finished.
   claim every method {
@@ -102,6 +103,7 @@ pub fn Journey.write(edit self, district: District, marks: Marks, today: Date) {
   }
 
   if not @is_open(district) { return }
+  @latest = district.place
   if is_solution(marks, district.answer) {
     @finished[district.place] = today
     _ = @drafts.swap_remove(district.place)

@@ -24,10 +24,10 @@ pub table Stream | salt: Int {
   height         | 3
   slope          | 4
   clues          | 5
-  grain | 6
-  season | 7
-  rain | 8
-  detail | 9
+  grain          | 6
+  season         | 7
+  rain           | 8
+  detail         | 9
 }
 
 pub data Land { key: u32 }

@@ -11,6 +11,9 @@ pub data Outlook { x: F64, y: F64, span: F64 }
 
 // A district with its margin, and a little room to spare.
 pub const sheet_span = 10.5
+pub const neighborhood_span = 26.0
+pub const closest_span = 6.0
+pub const widest_span = 400.0
 
 pub fn Outlook.on(place: Place, span: F64 = sheet_span) -> Outlook {
   size = F64(district_size)
@@ -32,6 +35,48 @@ pub fn Outlook.cell_under(self, frame: Frame, x: F64, y: F64) -> Cell {
 pub fn Outlook.corner_of(self, frame: Frame, cell: Cell) -> (F64, F64) {
   scale = @scale(frame)
   (frame.width / 2.0 + (F64(cell.x) - @x) * scale, frame.height / 2.0 + (F64(cell.y) - @y) * scale)
+}
+
+// The district that's in the middle of the frame.
+pub fn Outlook.place(self) -> Place {
+  Cell { x: @x.floor().to_int_clamped(), y: @y.floor().to_int_clamped() }.place()
+}
+
+pub fn Outlook.shows(self, frame: Frame, place: Place) -> Bool {
+  middle = Outlook.on(place)
+  (scale, half) = (@scale(frame), F64(district_size) / 2.0)
+  ((middle.x - @x).abs() - half) * scale < frame.width / 2.0
+    and ((middle.y - @y).abs() - half) * scale < frame.height / 2.0
+}
+
+// Part of the way to another outlook. The zoom changes by equal ratios, which looks steady.
+pub fn Outlook.toward(self, other: Outlook, share: F64) -> Outlook {
+  Outlook {
+    x: @x + (other.x - @x) * share,
+    y: @y + (other.y - @y) * share,
+    span: @span * (other.span / @span).pow(share),
+  }
+}
+
+// Takes in all of these districts, and those next to them.
+pub fn Outlook.over(places: [Place], frame: Frame) -> Outlook {
+  (xs, ys) = (places.map(place => place.x), places.map(place => place.y))
+  first = Outlook.on(Place { x: xs.min() else 0, y: ys.min() else 0 })
+  last = Outlook.on(Place { x: xs.max() else 0, y: ys.max() else 0 })
+  crowding = max(
+    (last.x - first.x + neighborhood_span) / max(frame.width, 1.0),
+    (last.y - first.y + neighborhood_span) / max(frame.height, 1.0),
+  )
+  span = crowding * min(frame.width, frame.height)
+  Outlook { ..first.toward(last, 0.5), span: span.clamp(neighborhood_span, widest_span) }
+}
+
+test "an outlook over some districts shows them and their neighbors" {
+  frame = Frame { width: 400.0, height: 700.0 }
+  outlook = Outlook.over([Place { x: -3, y: 1 }, Place { x: 5, y: 2 }], frame)
+  expect (outlook.x, outlook.y, outlook.span.round()) == (12.0, 16.0, 90.0)
+  expect outlook.shows(frame, Place { x: 6, y: 2 })
+    and not outlook.shows(frame, Place { x: 8, y: 2 })
 }
 
 test "pixels and cells convert both ways, west and north of the clearing too" {

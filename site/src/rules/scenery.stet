@@ -27,17 +27,20 @@ pub fn feature(land: Land, cell: Cell) -> Feature? {
 // What stands in this cell, if it's clear.
 pub fn ornament(land: Land, cell: Cell) -> Ornament {
   // The journey begins at a camp, in the first clear cell along the middle of the clearing.
-  if cell.y == 4 and 2 <= cell.x < 8 and every x in 2..cell.x { land.is_shaded(Cell { x, y: 4 }) } { return :tent }
+  if cell.y == 4 and 2 <= cell.x < 8 and every x in 2..cell.x { land.is_shaded(Cell { x, y: 4 }) } {
+    return :tent
+  }
+
   ornament_for(altitude(land, cell), land.chance(:detail, cell.x, cell.y) % 100)
 }
 
 table ornament_for(height: Int, roll: Int) -> Ornament {
-  ..=41 | 0 => :windmill
-  ..=65 | 1..=4 => :cottage
-  ..=72 | 5..=10 => :sheep
+  ..=41 | 0       => :windmill
+  ..=65 | 1..=4   => :cottage
+  ..=72 | 5..=10  => :sheep
   ..=61 | 11..=35 => :flowers
-  62.. | 11..=40 => :stones
-  _ | _ => :grass
+  62..  | 11..=40 => :stones
+  _     | _       => :grass
 }
 
 // One of many numbers from 0 to 1 that belong to a cell, for varying how it's drawn.

@@ -1,0 +1,70 @@
+// Paints the whole map: the finished land, the open districts, and the sketches beyond them.
+import browser
+import ../rules/district { District }
+import ../rules/journey { Journey }
+import ../rules/land { Land, cell_in, district_size }
+import ../rules/outlook { Frame, Outlook }
+import ../rules/place { Place }
+import ./color { ground }
+import ./pen { Pen, paper }
+import ./pencil
+import ./sketch
+import ./tiles { Tiles }
+
+// Where the map is on a canvas. `ratio` is how many of the canvas's pixels make one of the page's.
+pub data Lens { outlook: Outlook, frame: Frame, ratio: F64 }
+
+pub fn Lens.scale(self) -> F64 { @outlook.scale(@frame) }
+pub fn Lens.shows(self, place: Place) -> Bool { @outlook.shows(@frame, place) }
+
+// Puts the origin at the district's top left corner, with a cell as the unit. The corners fall on
+// whole pixels, so that no hairline shows between two districts.
+pub fn Lens.aim(self, pen: Pen, place: Place) {
+  (left, top) = @pixel_at(place, 0)
+  (right, bottom) = @pixel_at(place, district_size)
+  size = F64(district_size)
+  pen.set_transform((right - left) / size, 0, 0, (bottom - top) / size, left, top)
+}
+
+fn Lens.pixel_at(self, place: Place, cells: Int) -> (F64, F64) {
+  (x, y) = @outlook.corner_of(@frame, cell_in(place, cells, cells))
+  ((x * @ratio).round(), (y * @ratio).round())
+}
+
+pub fn draw_paper(pen: Pen) {
+  pen.reset_transform()
+  pen.fill_style = paper
+  pen.fill_rect(0, 0, pen.canvas.width, pen.canvas.height)
+}
+
+// The sketches fade with each step from the finished land.
+pub fn draw_horizon(pen: Pen, lens: Lens, land: Land, horizon: Map<Place, Int>) {
+  for place, steps in horizon {
+    if steps == 0 or not lens.shows(place) { continue }
+    lens.aim(pen, place)
+    pen.global_alpha = 1.15 - 0.24 * F64(steps)
+    sketch.draw(pen, land, place)
+  }
+
+  pen.global_alpha = 1
+}
+
+pub fn draw_finished(pen: Pen, lens: Lens, land: Land, place: Place, tiles: Tiles) {
+  lens.aim(pen, place)
+  if tiles.picture_of(land, place) is some(picture) {
+    pen.draw_image(picture, 0, 0, district_size, district_size)
+  } else {
+    pen.fill_style = ground(land, cell_in(place, 4, 4)).css()
+    pen.fill_rect(0, 0, district_size, district_size)
+  }
+}
+
+// An open district that isn't in hand. It fades as the view closes in on one that is.
+pub fn draw_open(pen: Pen, lens: Lens, journey: Journey, district: District) {
+  lens.aim(pen, district.place)
+  pen.global_alpha = ((lens.outlook.span - 11.0) / 8.0).clamp(0.0, 1.0)
+  marks = journey.marks_on(district)
+  pencil.draw_marks(pen, district.clues, marks)
+  if lens.scale() > 12.0 { pencil.draw_clues(pen, district.clues, marks) }
+  pen.global_alpha = 1
+}
