@@ -6,7 +6,8 @@ import ../rules/place { Place }
 import ../rules/scenery { Feature, altitude, feature, ornament, whim }
 import ./color { crop, foliage, ground, hex, rock }
 import ./figures
-import ./pen { Pen, disc, new_pen, segment, tile, trace_path }
+import ./pen { Pen, disc, new_pen, rounded_loop, segment, tile, trace_path }
+import ./shore
 
 // One cell to paint. (`x`, `y`) is its middle, measured from the district's top left corner.
 data Plot { land: Land, cell: Cell, x: F64, y: F64, feature: Feature? }
@@ -37,9 +38,14 @@ pub fn paint(pen: Pen, land: Land, place: Place, finished: [Place]) {
   }
 
   paint_ground(pen, land, place)
-  flood(pen, plots, :trees, [(1.0, "#2f6b4530")])
-  flood(pen, plots, :peak, [(1.0, "#5a566020")])
-  flood(pen, plots, :water, [(1.06, "#efe6b8"), (0.9, "#8ccbd8"), (0.62, "#6db5d1")])
+  for (kind, color) in [(Feature.trees, "#2f6b4534"), (:peak, "#5a566022")] {
+    outline(pen, land, place, plots.filter(plot => plot.feature == kind))
+    pen.fill_style = color
+    pen.fill()
+  }
+
+  outline(pen, land, place, plots.filter(plot => plot.feature == :water))
+  fill_lake(pen)
   for plot in plots { paint_plot(pen, plot) }
 }
 
@@ -55,23 +61,29 @@ fn paint_ground(pen: Pen, land: Land, place: Place) {
   pen.draw_image(swatches.canvas, -1, -1)
 }
 
-// Joins the touching cells of one feature into rounded shapes. Each coat has a width and a color.
-fn flood(pen: Pen, plots: [Plot], kind: Feature, coats: [(F64, Str)]) {
-  points =
-    Map.of(plots.filter(plot => plot.feature == kind), plot => (plot.cell, plot.point(0, 0.09)))
+// Makes a path round these plots, with its corners nudged and rounded off.
+fn outline(pen: Pen, land: Land, place: Place, plots: [Plot]) {
+  origin = cell_in(place, 0, 0)
   pen.begin_path()
-  for cell, (x, y) in points {
-    segment(pen, x - 0.02, y, x + 0.02, y)
-    for (right, down) in [(1, 0), (0, 1), (1, 1), (-1, 1)] {
-      next = points.get(Cell { x: cell.x + right, y: cell.y + down }) else continue
-      is_joined = right * down == 0
-        or points.has(Cell { x: cell.x + right, y: cell.y })
-        or points.has(Cell { x: cell.x, y: cell.y + down })
-      if is_joined { segment(pen, x, y, next.0, next.1) }
-    }
+  for corners in shore.outlines(Set.of(plots.map(plot => plot.cell))) {
+    points = corners.map(corner => (
+      F64(corner.x - origin.x) + (whim(land, corner, 24) - 0.5) * 0.4,
+      F64(corner.y - origin.y) + (whim(land, corner, 25) - 0.5) * 0.4,
+    ))
+    rounded_loop(pen, points)
   }
+}
 
-  for (width, color) in coats { trace_path(pen, width, color) }
+// Paints the current path as water, with sand outside its edge and shallows inside.
+fn fill_lake(pen: Pen) {
+  trace_path(pen, 0.15, "#efe6b8")
+  pen.fill_style = "#69b2d0"
+  pen.fill()
+  pen.save()
+  pen.clip()
+  trace_path(pen, 0.52, "#79bfd5")
+  trace_path(pen, 0.22, "#96d3dc")
+  pen.restore()
 }
 
 fn paint_plot(pen: Pen, plot: Plot) {
@@ -132,7 +144,7 @@ fn paint_trees(pen: Pen, plot: Plot) {
 
 fn paint_peak(pen: Pen, plot: Plot) {
   rise = F64(altitude(plot.land, plot.cell) - 62) / 30.0
-  height = 0.62 + 0.16 * min(rise, 1.0) + 0.26 * plot.whim(9)
+  height = 0.6 + 0.2 * min(rise, 1.0) + 0.42 * plot.whim(9)
   snow = if rise > 0.2 { min(0.2 + rise * 0.3, 0.5) } else { 0.0 }
   (x, y) = plot.point(1, 0.06)
   figures.peak(

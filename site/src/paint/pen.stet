@@ -42,6 +42,18 @@ pub fn segment(pen: Pen, x: F64, y: F64, to_x: F64, to_y: F64) {
   pen.line_to(to_x, to_y)
 }
 
+// Adds a smooth closed curve to the current path, which cuts each of these corners.
+pub fn rounded_loop(pen: Pen, corners: [(F64, F64)]) {
+  for i in 0..=corners.size {
+    (x, y) = corners[i % corners.size]
+    (next_x, next_y) = corners[(i + 1) % corners.size]
+    (middle_x, middle_y) = ((x + next_x) / 2.0, (y + next_y) / 2.0)
+    if i == 0 { pen.move_to(middle_x, middle_y) } else { pen.quadratic_curve_to(x, y, middle_x, middle_y) }
+  }
+
+  pen.close_path()
+}
+
 // Strokes the current path.
 pub fn trace_path(pen: Pen, width: F64, color: Str) {
   pen.line_width = width
