@@ -26,7 +26,7 @@ test "in a finished clearing, the woods stand where the shaded cells were" {
   district = district_at(0, 0)
   var woods = List<Int>(), meadows = List<Int>()
   for spot in own_spots {
-    color = color_in(tab, spot, 0.5, 0.5)
+    color = color_in(tab, spot, 0.5, 0.5, span: 26.0)
     if district.answer[spot] { woods.push(color.g) } else { meadows.push(color.g) }
   }
 

@@ -43,17 +43,18 @@ pub fn resume(journey: Journey) -> BrowserTab {
 }
 
 // A point in a cell of the district that's in the middle of the canvas, as fractions of that cell.
-pub fn point_in(tab: BrowserTab, spot: Spot, across: F64 = 0.5, down: F64 = 0.5) -> (F64, F64) {
+// `span` is how many cells fit across the canvas, which is 26 if it shows the neighbors too.
+pub fn point_in(tab: BrowserTab, spot: Spot, across: F64 = 0.5, down: F64 = 0.5, span: F64 = 10.5) -> (F64, F64) {
   box = tab.bounding_box(css("#board"))
-  cell = min(box.width, box.height) / 10.5
+  cell = min(box.width, box.height) / span
   (
     box.width / 2.0 + (F64(spot % 10 - 5) + across) * cell,
     box.height / 2.0 + (F64(spot / 10 - 5) + down) * cell,
   )
 }
 
-pub fn color_in(tab: BrowserTab, spot: Spot, across: F64, down: F64) -> TestColor {
-  (x, y) = point_in(tab, spot, across, down)
+pub fn color_in(tab: BrowserTab, spot: Spot, across: F64, down: F64, span: F64 = 10.5) -> TestColor {
+  (x, y) = point_in(tab, spot, across, down, span)
   tab.color_at(css("#board"), x, y)
 }
 
