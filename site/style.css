@@ -24,6 +24,8 @@
   padding: 1.25rem 1rem 1rem 1.5rem;
 }
 
+h1, h2, h3 { font-family: var(--font-heading) }
+
 h1 {
   flex: 1;
   font-size: 1.35rem;
@@ -84,3 +86,52 @@ h1 {
   background: radial-gradient(circle, #6f9150 20%, #dcecc4 26%);
   box-shadow: inset 0 0 0 1px #a9bd8f;
 }
+
+.panel:focus { outline: none }
+
+.heading { border-top: 1px solid var(--rule); padding-top: 1.25rem }
+.heading h2 { font-size: 1.9rem; font-weight: 400; line-height: 1.15 }
+.heading p { display: flex; align-items: center; gap: 0.6rem; margin-top: 0.4rem }
+
+.grade {
+  padding: 0.1rem 0.6rem;
+  border-radius: 1rem;
+  font-size: 0.78rem;
+  font-weight: 600;
+}
+
+/* These match the washes on the map. */
+.grade-gentle { background: #c5dfdd; color: #1c566c }
+.grade-moderate { background: #d0dcb0; color: #385a21 }
+.grade-difficult { background: #e6d0c9; color: #7d3a2a }
+
+.note { font-size: 0.95rem; line-height: 1.5 }
+
+.choices { display: grid; gap: 0.4rem }
+.choices h3 { font-size: 1.1rem; font-style: italic; font-weight: 400 }
+
+.choices button {
+  display: flex;
+  align-items: center;
+  justify-content: space-between;
+  gap: 0.75rem;
+  padding: 0.55rem 0.75rem;
+  border: 1px solid var(--rule);
+  border-radius: var(--radius);
+  background: #fffdf7;
+  text-align: start;
+}
+
+.choices button:hover { border-color: var(--primary) }
+.choices b { display: block; font: 1.1rem var(--font-heading) }
+
+.totals {
+  display: grid;
+  grid-template-columns: repeat(3, 1fr);
+  margin-top: auto;
+  padding-top: 1rem;
+  border-top: 1px solid var(--rule);
+}
+
+.totals dt { color: var(--muted-foreground); font-size: 0.78rem }
+.totals dd { margin: 0; font: 1.6rem var(--font-heading) }

@@ -55,6 +55,7 @@ fn paint(pen: Pen, lens: Lens) -> Bool {
     }
   }
 
+  if desk.district is none { world.draw_ring(pen, lens, game.focus) }
   paint_desk(pen, lens)
   is_complete
 }

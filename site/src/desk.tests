@@ -79,5 +79,5 @@ test "the right shading finishes the district" {
 
   tab = open_game()
   shade_answer(tab, district_at(0, 0))
-  expect tab.is_visible("Finished")
+  expect tab.is_visible("Finished on Mar 1, 2027.")
 }

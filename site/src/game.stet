@@ -26,11 +26,22 @@ pub live journey = @atlas.value.journeys.get(@seed) else Journey(@seed)
 // The district that the player is working on, or looking at.
 pub var focus = @journey.latest
 
+pub var today = local_day()
+
+// A tab may be left open overnight.
+task keep_the_date {
+  loop {
+    await sleep(1m)
+    @today = local_day()
+  }
+}
+
 pub fn turn_to(place: Place) { @focus = place }
 
 fn local_day() -> Date { locale.local_date(Clock.now()) else time.date(Clock.now()) }
 
 pub fn save_marks(district: District, marks: Marks) {
-  (name, day) = (@seed, local_day())
+  @today = local_day()
+  (name, day) = (@seed, @today)
   @atlas.change(it => it.journeys.get_or_insert(name, Journey(name)).write(district, marks, day))
 }

@@ -1,67 +1,89 @@
 // The panel beside the map, which is about the district in hand.
-import icons { Icon }
+import locale
+import ./camera
 import ./desk
 import ./game
-import ./rules/sheet { own_spots }
-import ./rules/stroke { Tool }
+import ./rules/district { District }
+import ./rules/land { Grade }
+import ./rules/names { name_of }
+import ./rules/place { Place, clearing }
+import ./survey
+import ./tools
+import ./travel
 
 pub view Panel() {
-  <aside class="panel">
-    if game.journey.finished.has(game.focus) {
-      <p>"Finished"</p>
+  <aside class="panel" tabindex="-1">
+    <Heading/>
+    if game.journey.finished.get(game.focus) is some(day) {
+      <p class="note" role="status">"Finished on {locale.date(day)}."</p>
+      <Choices/>
     } else if desk.district is not none {
-      <Progress/>
-      <Tools/>
+      <Solving/>
+    } else if survey.districts.get(game.focus) is some(district) {
+      <p class="note" role="status">{why_closed(district)}</p>
+      <Choices/>
+    } else {
+      <p class="note" role="status">"Sharpening the pencil…"</p>
     }
+    <Totals/>
   </aside>
 }
 
-view Progress() {
-  <div class="progress">
-    <progress aria-label="Cells marked" max={own_spots.size} value={desk.marked_count}></progress>
-    <small>"{desk.marked_count} of {own_spots.size} marked"</small>
+view Heading() {
+  <div class="heading">
+    <h2>{name_of(game.land, game.focus)}</h2>
+    <p>
+      <GradeBadge grade={game.land.grade(game.focus)}/>
+      <span class="muted">{whereabouts(game.focus)}</span>
+    </p>
   </div>
 }
 
-view Tools() {
-  <div class="tools">
-    <div class="segmented" role="group" aria-label="Pencil">
-      <ToolButton tool={:shade} label="Shade"/>
-      <ToolButton tool={:dot} label="Dot"/>
-    </div>
-    <button
-      class="ghost icon"
-      aria-label="Undo"
-      data-tip="Undo"
-      disabled={not desk.history.can_undo()}
-      on.click={desk.step_back()}
-    >
-      <Icon name={icons.undo_2}/>
-    </button>
-    <button
-      class="ghost icon"
-      aria-label="Redo"
-      data-tip="Redo"
-      disabled={not desk.history.can_redo()}
-      on.click={desk.step_forward()}
-    >
-      <Icon name={icons.redo_2}/>
-    </button>
-    <button
-      class="ghost icon"
-      aria-label="Rub it all out"
-      data-tip="Rub it all out"
-      disabled={desk.marked_count == 0}
-      on.click={desk.rub_out()}
-    >
-      <Icon name={icons.eraser}/>
-    </button>
-  </div>
+fn whereabouts(place: Place) -> Text {
+  if place == clearing { "Where it all begins" } else { place.directions() }
 }
 
-view ToolButton(tool: Tool, label: Str) {
-  <button aria-pressed={desk.tool == tool} on.click={desk.pick_up(tool)}>
-    <span class="swatch {tool.name}"></span>
-    {label}
-  </button>
+view GradeBadge(grade: Grade) {
+  <span class="grade grade-{grade.name}">{grade.label}</span>
+}
+
+view Solving() {
+  <tools.Progress/>
+  <tools.Tools/>
+  if not camera.is_close or camera.outlook.place() != game.focus {
+    <button class="primary" on.click={travel.visit(game.focus)}>"Back to the puzzle"</button>
+  }
+}
+
+fn why_closed(district: District) -> Text {
+  finished_sides = game.journey.finished_sides(district.place)
+  if finished_sides.is_empty() {
+    return "Not open yet. None of its neighbors is finished, so there's no evidence to begin from."
+  }
+
+  sides = district.waits_for(finished_sides).map(side => side.name).join(" or ")
+  "Not open yet. The borders so far aren't enough to solve it. Finish the district to its {sides}."
+}
+
+view Choices() {
+  <nav class="choices" aria-label="Where next?">
+    <h3>"Where next?"</h3>
+    for place in survey.choices key place {
+      <button class="plain" on.click={travel.visit(place)}>
+        <span>
+          <b>{name_of(game.land, place)}</b>
+          <small>{whereabouts(place)}</small>
+        </span>
+        <GradeBadge grade={game.land.grade(place)}/>
+      </button>
+    }
+  </nav>
+}
+
+view Totals() {
+  <dl class="totals">
+    <div><dt>"Districts"</dt><dd>{game.journey.finished.size.with_commas()}</dd></div>
+    <div><dt>"Today"</dt><dd>{game.journey.finished_on(game.today)}</dd></div>
+    <div><dt>"Days out"</dt><dd>{game.journey.days_out()}</dd></div>
+  </dl>
 }

@@ -14,7 +14,9 @@ pub var districts = Map<Place, District>()
 pub live horizon = game.journey.horizon(4)
 
 live viewpoint = camera.outlook.place()
-live nearest_frontier = nearest(@horizon.keys().filter(place => @horizon[place] == 1), @viewpoint)
+
+live nearest_frontier =
+  nearest(@horizon.keys().filter(place => @horizon[place] == 1), @viewpoint, frontier_size)
 
 // The district in hand comes first, and then its neighbors, so that they're ready when it's done.
 live approached = [game.focus] + Side.all.map(side => game.focus.beside(side)) + @nearest_frontier
@@ -25,9 +27,12 @@ live wanted = @approached.first_where(
 
 pub live open = @districts.values().filter(district => game.journey.is_open(district))
 
-fn nearest(places: [Place], from: Place) -> List<Place> {
+// The open districts that are closest to the one in hand.
+pub live choices = nearest(@open.map(district => district.place), game.focus, 4)
+
+fn nearest(places: [Place], from: Place, count: Size) -> List<Place> {
   var sorted = places.sorted_by(place => place.steps_to(from))
-  sorted.truncate(frontier_size)
+  sorted.truncate(count)
   sorted
 }
 

@@ -1,18 +1,11 @@
-import test_tabs { BrowserTab, css, wait }
-import ./playing { click_cell, district_at, journey_through, mark_at, open_game, point_in, resume }
+import test_tabs { css, wait }
+import ./playing {
+  click_cell, click_neighbor, district_at, journey_through, mark_at, open_game, point_at, point_in,
+  resume,
+}
 import ./rules/sheet { mark_for }
 
 with test_tabs
-
-// Clicks a neighbor of the district in the middle, while the map shows it among its neighbors.
-fn click_neighbor(tab: BrowserTab, right: F64, down: F64) {
-  box = tab.bounding_box(css("#board"))
-  step = box.height * 8.0 / 26.0
-  tab.point_at(css("#board"), box.width / 2.0 + right * step, box.height / 2.0 + down * step)
-  tab.pointer_down()
-  tab.pointer_up()
-  wait(1s)
-}
 
 test "a click on an open district brings it close, with the finished border as evidence" {
   tab = resume(journey_through([(0, 0)]))
@@ -39,9 +32,9 @@ test "a click on the margin neither marks it nor leaves the district" {
 
 test "a drag from the margin moves the map, and clicks still land on the right cells" {
   tab = open_game()
-  playing.point_at(tab, 50)
+  point_at(tab, 50)
   tab.pointer_down()
-  playing.point_at(tab, 52)
+  point_at(tab, 52)
   tab.pointer_up()
   expect tab.is_visible("0 of 64 marked")
   click_cell(tab, 55)

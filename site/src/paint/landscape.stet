@@ -66,10 +66,12 @@ fn outline(pen: Pen, land: Land, place: Place, plots: [Plot]) {
   origin = cell_in(place, 0, 0)
   pen.begin_path()
   for corners in shore.outlines(Set.of(plots.map(plot => plot.cell))) {
-    points = corners.map(corner => (
-      F64(corner.x - origin.x) + (whim(land, corner, 24) - 0.5) * 0.4,
-      F64(corner.y - origin.y) + (whim(land, corner, 25) - 0.5) * 0.4,
-    ))
+    points = corners.map(
+      corner => (
+        F64(corner.x - origin.x) + (whim(land, corner, 24) - 0.5) * 0.4,
+        F64(corner.y - origin.y) + (whim(land, corner, 25) - 0.5) * 0.4,
+      )
+    )
     rounded_loop(pen, points)
   }
 }

@@ -48,7 +48,11 @@ pub fn rounded_loop(pen: Pen, corners: [(F64, F64)]) {
     (x, y) = corners[i % corners.size]
     (next_x, next_y) = corners[(i + 1) % corners.size]
     (middle_x, middle_y) = ((x + next_x) / 2.0, (y + next_y) / 2.0)
-    if i == 0 { pen.move_to(middle_x, middle_y) } else { pen.quadratic_curve_to(x, y, middle_x, middle_y) }
+    if i == 0 {
+      pen.move_to(middle_x, middle_y)
+    } else {
+      pen.quadratic_curve_to(x, y, middle_x, middle_y)
+    }
   }
 
   pen.close_path()

@@ -3,9 +3,11 @@ import browser
 import ../rules/district { District }
 import ../rules/journey { Journey }
 import ../rules/land { Land, cell_in, district_size }
+import ../rules/names { name_of }
 import ../rules/outlook { Frame, Outlook }
 import ../rules/place { Place }
 import ./color { ground }
+import ./labels
 import ./pen { Pen, paper }
 import ./pencil
 import ./sketch
@@ -16,6 +18,10 @@ pub data Lens { outlook: Outlook, frame: Frame, ratio: F64 }
 
 pub fn Lens.scale(self) -> F64 { @outlook.scale(@frame) }
 pub fn Lens.shows(self, place: Place) -> Bool { @outlook.shows(@frame, place) }
+
+// How strongly the names and the other open districts show, from 0 to 1. They fade as the view
+// closes in on one sheet, where they would only distract.
+fn Lens.map_presence(self) -> F64 { ((@outlook.span - 11.0) / 8.0).clamp(0.0, 1.0) }
 
 // Puts the origin at the district's top left corner, with a cell as the unit. The corners fall on
 // whole pixels, so that no hairline shows between two districts.
@@ -57,14 +63,30 @@ pub fn draw_finished(pen: Pen, lens: Lens, land: Land, place: Place, tiles: Tile
     pen.fill_style = ground(land, cell_in(place, 4, 4)).css()
     pen.fill_rect(0, 0, district_size, district_size)
   }
+
+  pen.global_alpha = lens.map_presence()
+  labels.name_finished(pen, name_of(land, place), lens.scale())
+  pen.global_alpha = 1
 }
 
-// An open district that isn't in hand. It fades as the view closes in on one that is.
+// An open district that isn't in hand, under a veil of its grade's color.
 pub fn draw_open(pen: Pen, lens: Lens, journey: Journey, district: District) {
+  presence = lens.map_presence()
+  if presence == 0.0 { return }
   lens.aim(pen, district.place)
-  pen.global_alpha = ((lens.outlook.span - 11.0) / 8.0).clamp(0.0, 1.0)
+  pen.global_alpha = presence
   marks = journey.marks_on(district)
   pencil.draw_marks(pen, district.clues, marks)
-  if lens.scale() > 12.0 { pencil.draw_clues(pen, district.clues, marks) }
+  if lens.scale() > 16.0 { pencil.draw_clues(pen, district.clues, marks) }
+  pen.global_alpha = 0.62 * presence
+  pen.fill_style = sketch.wash(district.grade)
+  pen.fill_rect(0, 0, district_size, district_size)
+  pen.global_alpha = presence
+  labels.name_open(pen, name_of(district.land, district.place), district.grade, lens.scale())
   pen.global_alpha = 1
+}
+
+pub fn draw_ring(pen: Pen, lens: Lens, place: Place) {
+  lens.aim(pen, place)
+  labels.ring(pen, lens.scale())
 }

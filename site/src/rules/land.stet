@@ -28,6 +28,7 @@ pub table Stream | salt: Int {
   season         | 7
   rain           | 8
   detail         | 9
+  name           | 10
 }
 
 pub data Land { key: u32 }

@@ -13,6 +13,8 @@ pub fn altitude(land: Land, cell: Cell) -> Int {
 // From 0, for spring, to 100, for autumn. It changes over a few districts.
 pub fn season(land: Land, cell: Cell) -> Int { land.smooth(:season, cell, 19) }
 
+pub fn is_wet(land: Land, cell: Cell) -> Bool { land.smooth(:rain, cell, 11) >= 36 }
+
 // What stands in this cell, if it's shaded.
 pub fn feature(land: Land, cell: Cell) -> Feature? {
   claim (result is not none) == land.is_shaded(cell)
@@ -21,7 +23,7 @@ pub fn feature(land: Land, cell: Cell) -> Feature? {
   height = altitude(land, cell)
   if height >= woodland_limit { return :peak }
   if height >= lowland_limit { return :trees }
-  if land.smooth(:rain, cell, 11) < 36 { :crops } else { :water }
+  if is_wet(land, cell) { :water } else { :crops }
 }
 
 // What stands in this cell, if it's clear.
