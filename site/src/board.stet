@@ -21,7 +21,7 @@ task repaint {
     game.journey,
     game.focus,
     desk.marks,
-    survey.districts.size
+    survey.districts.size, travel.bloom?.progress
 
   await next_draw()
   canvas = document.element("canvas#board")
@@ -55,6 +55,7 @@ fn paint(pen: Pen, lens: Lens) -> Bool {
     }
   }
 
+  if travel.bloom is some(bloom) { world.draw_bloom(pen, lens, bloom, @tiles) }
   if desk.district is none { world.draw_ring(pen, lens, game.focus) }
   paint_desk(pen, lens)
   is_complete

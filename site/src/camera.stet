@@ -3,7 +3,7 @@ import extra/gestures { Motion, Placement }
 import ./game
 import ./rules/outlook { Frame, Outlook, closest_span, widest_span }
 
-const flight_ms = 750.0
+
 
 pub var frame = Frame { width: 0.0, height: 0.0 }
 pub var outlook = Outlook.on(game.focus)
@@ -18,21 +18,24 @@ pub fn jump_to(target: Outlook) {
   @outlook = target
 }
 
-pub fn prefers_stillness() -> Bool { Window.matches_media("(prefers-reduced-motion: reduce)") }
+
+
+// Calls `step` at each frame with the share of `time` that has passed, until that's all of it.
+pub fn animate(time: Duration, step: fn(F64)) {
+  if Window.matches_media("(prefers-reduced-motion: reduce)") { return }
+  began = await Window.next_frame()
+  loop {
+    share = (await Window.next_frame() - began) / F64(time.ms())
+    if share >= 1.0 { return }
+    step(share)
+  }
+}
 
 pub action fly_to(target: Outlook) {
   restart if running
 
   start = copy @outlook
-  if not prefers_stillness() {
-    began = await Window.next_frame()
-    loop {
-      share = (await Window.next_frame() - began) / flight_ms
-      if share >= 1.0 { break }
-      @outlook = start.toward(target, share * share * (3.0 - 2.0 * share))
-    }
-  }
-
+  await animate(750ms, share => @outlook = start.toward(target, share * share * (3.0 - 2.0 * share)))
   @outlook = target
 }
 

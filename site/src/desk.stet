@@ -1,10 +1,12 @@
 // The work on the district that's in hand: the pencil, the stroke in progress, and Undo.
 import extra/undo
 import ./game
+import ./paint/bloom { Bloom }
 import ./rules/district { District }
 import ./rules/sheet { Marks, Spot, is_own, no_marks, own_spots }
 import ./rules/stroke { Stroke, Tool }
 import ./survey
+import ./travel
 
 pub var tool = Tool.shade
 pub var history = undo.History<Marks>.new()
@@ -82,5 +84,10 @@ pub fn step_forward() {
 
 fn save(after: Marks) {
   @stroke = none
-  if @district is some(district) { game.save_marks(district, after) }
+  current = copy @district else return
+  origin = own_spots.first_where(spot => after[spot] != @saved_marks[spot]) else return
+  game.save_marks(current, after)
+  if game.journey.finished.has(current.place) {
+    travel.celebrate(Bloom { district: current, marks: after, origin })
+  }
 }

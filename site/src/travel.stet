@@ -1,9 +1,12 @@
 // Moving from one district to another.
 import ./camera
 import ./game
+import ./paint/bloom { Bloom }
 import ./rules/outlook { Outlook, neighborhood_span }
 import ./rules/place { Place }
 import ./survey
+
+pub var bloom: Bloom? = none
 
 // An open district is brought close enough to write in, and any other is shown among its neighbors.
 pub fn visit(place: Place) {
@@ -18,10 +21,23 @@ pub fn show_whole_map() {
   camera.fly_to(Outlook.over(game.journey.finished.keys(), camera.frame))
 }
 
+// Colors in a district that has just been finished, and then stands back to show what it opened.
+pub action celebrate(start: Bloom) {
+  restart if running
+
+  @bloom = start
+  await camera.animate(1.8s, share => if edit @bloom is some(bloom) { bloom.progress = share })
+  @bloom = none
+  await sleep(700ms)
+  if game.focus == start.district.place { camera.fly_to(among_neighbors(game.focus)) }
+}
+
 // A visit begins where the last one left off.
 task resume {
   restart on game.land
 
+  celebrate.stop()
+  @bloom = none
   place = game.journey.latest
   game.turn_to(place)
   camera.jump_to(

@@ -1,7 +1,7 @@
-import test_tabs { css, wait }
+import test_tabs { TestColor, css, wait }
 import ./playing {
-  click_cell, click_neighbor, district_at, journey_through, mark_at, open_game, point_at, point_in,
-  resume,
+  click_cell, click_neighbor, color_in, district_at, journey_through, mark_at, open_game, point_at,
+  point_in, resume, shade_answer,
 }
 import ./rules/sheet { mark_for }
 
@@ -68,4 +68,31 @@ test "a visit begins in the district where the last mark was made" {
   tab.reload()
   wait(1s)
   expect tab.is_visible("1 of 64 marked") and mark_at(tab, 44) == :shaded
+}
+
+test "color spreads from the last mark, and then the map stands back to show the neighbors" {
+  set_time_limit(120s)
+
+  tab = open_game()
+  shade_answer(tab, district_at(0, 0))
+  pencil_white = TestColor { r: 0xff, g: 0xfd, b: 0xf7, a: 255 }
+  wait(600ms)
+  expect color_in(tab, 11, 0.5, 0.5) == pencil_white
+    and color_in(tab, 87, 0.5, 0.055) != pencil_white
+  wait(1.5s)
+  expect color_in(tab, 11, 0.5, 0.5) != pencil_white
+  wait(2s)
+  click_neighbor(tab, 0.0, 1.0)
+  expect tab.texts(css("h2")) == ["Raven Farm"]
+}
+
+test "choosing the next district while the color spreads isn't interrupted" {
+  set_time_limit(120s)
+
+  tab = open_game()
+  shade_answer(tab, district_at(0, 0))
+  tab.click(css(".choices button", showing: "1 south"))
+  wait(5s)
+  click_cell(tab, 11)
+  expect tab.is_visible("1 of 64 marked") and mark_at(tab, 11) == :shaded
 }

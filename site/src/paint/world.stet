@@ -6,6 +6,7 @@ import ../rules/land { Land, cell_in, district_size }
 import ../rules/names { name_of }
 import ../rules/outlook { Frame, Outlook }
 import ../rules/place { Place }
+import ./bloom { Bloom }
 import ./color { ground }
 import ./labels
 import ./pen { Pen, paper }
@@ -67,6 +68,14 @@ pub fn draw_finished(pen: Pen, lens: Lens, land: Land, place: Place, tiles: Tile
   pen.global_alpha = lens.map_presence()
   labels.name_finished(pen, name_of(land, place), lens.scale())
   pen.global_alpha = 1
+}
+
+pub fn draw_bloom(pen: Pen, lens: Lens, bloom: Bloom, tiles: Tiles) {
+  lens.aim(pen, bloom.district.place)
+  pen.save()
+  bloom.draw_and_clip(pen)
+  draw_finished(pen, lens, bloom.district.land, bloom.district.place, tiles)
+  pen.restore()
 }
 
 // An open district that isn't in hand, under a veil of its grade's color.
