@@ -135,3 +135,9 @@ h1 {
 
 .totals dt { color: var(--muted-foreground); font-size: 0.78rem }
 .totals dd { margin: 0; font: 1.6rem var(--font-heading) }
+
+.advice {
+  display: flex;
+  flex-direction: column-reverse;
+  gap: 1rem;
+}

@@ -4,6 +4,7 @@ import extra/zoomable/buttons
 import ./camera
 import ./desk
 import ./game
+import ./paint/emphasis
 import ./paint/pen { Pen }
 import ./paint/pencil
 import ./paint/tiles { Tiles }
@@ -20,8 +21,7 @@ task repaint {
     camera.outlook,
     game.journey,
     game.focus,
-    desk.marks,
-    survey.districts.size, travel.bloom?.progress
+    desk.marks, desk.hint, survey.districts.size, travel.bloom?.progress
 
   await next_draw()
   canvas = document.element("canvas#board")
@@ -67,6 +67,7 @@ fn paint_desk(pen: Pen, lens: Lens) {
   pencil.draw_margin(pen, district.clues, desk.marks)
   pencil.draw_marks(pen, district.clues, desk.marks)
   pencil.draw_clues(pen, district.clues, desk.marks)
+  if desk.hint is some(hint) { emphasis.draw_hint(pen, hint, district, desk.marks) }
 }
 
 fn measure(canvas: HTMLCanvasElement) {

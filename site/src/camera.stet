@@ -11,6 +11,8 @@ pub var outlook = Outlook.on(game.focus)
 // Whether the cells are large enough to write in. Further out, a press moves the map.
 pub live is_close = @outlook.span < 15.0 or @outlook.scale(@frame) >= 44.0
 
+pub live is_on_sheet = @is_close and @outlook.place() == game.focus
+
 pub fn resize(width: F64, height: F64) { @frame = Frame { width, height } }
 
 pub fn jump_to(target: Outlook) {
@@ -34,6 +36,7 @@ pub fn animate(time: Duration, step: fn(F64)) {
 pub action fly_to(target: Outlook) {
   restart if running
 
+  if @outlook == target { return }
   start = copy @outlook
   await animate(750ms, share => @outlook = start.toward(target, share * share * (3.0 - 2.0 * share)))
   @outlook = target

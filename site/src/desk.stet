@@ -1,8 +1,10 @@
 // The work on the district that's in hand: the pencil, the stroke in progress, and Undo.
 import extra/undo
+import ./camera
 import ./game
 import ./paint/bloom { Bloom }
 import ./rules/district { District }
+import ./rules/hint { Hint, hint_for }
 import ./rules/sheet { Marks, Spot, is_own, no_marks, own_spots }
 import ./rules/stroke { Stroke, Tool }
 import ./survey
@@ -35,11 +37,16 @@ pub live marks = if @stroke is some(stroke) {
 
 pub live marked_count = own_spots.count(spot => @marks[spot] != :blank)
 
+// The marks that a hint was asked for. It shows until they change.
+var hint_asked_for: Marks? = none
+pub live hint: Hint? = if @district is some(district) and @hint_asked_for == @marks { hint_for(district, @marks) } else { none }
+
 // Undo must never carry marks to another district, or rub out another tab's work.
 task start_afresh {
   restart on game.land, game.focus, game.outside_changes
 
   @stroke = none
+  @hint_asked_for = none
   @history.clear()
 }
 
@@ -65,6 +72,13 @@ pub fn drop_stroke() { @stroke = none }
 
 pub fn rub_out() { write(no_marks) }
 
+// The first call shows a hint, and a second takes it.
+pub fn ask_or_take_hint() {
+  if @hint is some(hint) { return write(copy hint.after) }
+  @hint_asked_for = @marks
+  if not camera.is_on_sheet { travel.visit(game.focus) }
+}
+
 // Makes one step that can be undone.
 fn write(after: Marks) {
   if own_spots.all(spot => after[spot] == @saved_marks[spot]) { return }
@@ -84,6 +98,7 @@ pub fn step_forward() {
 
 fn save(after: Marks) {
   @stroke = none
+  @hint_asked_for = none
   current = copy @district else return
   origin = own_spots.first_where(spot => after[spot] != @saved_marks[spot]) else return
   game.save_marks(current, after)

@@ -50,7 +50,8 @@ view GradeBadge(grade: Grade) {
 view Solving() {
   <tools.Progress/>
   <tools.Tools/>
-  if not camera.is_close or camera.outlook.place() != game.focus {
+  <tools.Advice/>
+  if not camera.is_on_sheet {
     <button class="primary" on.click={travel.visit(game.focus)}>"Back to the puzzle"</button>
   }
 }

@@ -83,7 +83,7 @@ pub fn click_cell(tab: BrowserTab, spot: Spot) {
 
 // Reads a cell's color close to its edge, where there's never a clue.
 pub fn mark_at(tab: BrowserTab, spot: Spot) -> Mark {
-  color = color_in(tab, spot, 0.5, 0.055)
+  color = color_in(tab, spot, 0.5, 0.06)
   if color.g < 140 { return :shaded }
   if color.g > color.r + 8 { :clear } else { :blank }
 }

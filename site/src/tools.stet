@@ -1,6 +1,8 @@
 // The controls for solving the district in hand.
 import icons { Icon }
 import ./desk
+import ./rules/district { District }
+import ./rules/place { clearing }
 import ./rules/sheet { own_spots }
 import ./rules/stroke { Tool }
 
@@ -52,4 +54,39 @@ view ToolButton(tool: Tool, label: Str) {
     <span class="swatch {tool.name}"></span>
     {label}
   </button>
+}
+
+pub view Advice() {
+  <div class="advice">
+    <p class="note" role="status">{@advice}</p>
+    <button on.click={desk.ask_or_take_hint()}>
+      <Icon name={icons.lightbulb}/>
+      match desk.hint?.finding {
+        none => "Hint"
+        some(:mistakes) => "Rub out"
+        some(:step(_)) => "Fill in"
+      }
+    </button>
+  </div>
+}
+
+live advice = if desk.district is some(district) { advice_on(district) } else { "" }
+
+fn advice_on(district: District) -> Text {
+  if desk.hint is some(hint) { return hint.explanation(district, desk.marks) }
+  if district.clues.any(clue => clue.standing(desk.marks) == :broken) {
+    return "A red clue can't reach its number with the marks as they are."
+  }
+
+  if desk.marked_count == own_spots.size {
+    return "Every cell is marked, but something is wrong. A hint will find it."
+  }
+
+  if district.place == clearing {
+    "Each number counts the shaded cells in the little shape that's drawn round it. Look for a 0, or for a number that fills its shape."
+  } else if desk.marked_count == 0 {
+    "Begin with the clues that reach across a finished border."
+  } else {
+    ""
+  }
 }

@@ -84,7 +84,7 @@ pub fn draw_clues(pen: Pen, clues: [Clue], marks: Marks) {
 // The colors of a clue's little shape, and of its number.
 pub table inks(standing: Standing, is_on_shade: Bool) -> (Str, Str) {
   :pending | false => ("#b4cdea", "#16335c")
-  :pending | true  => ("#b4cdea", "#16335c")
+  :pending | true  => ("#5a7db4", "#ffffff")
   :spent   | false => ("#3c3f4818", "#7b8272")
   :spent   | true  => ("#ffffff20", "#b4b7c0")
   :broken  | _     => ("#d6453a", "#ffffff")

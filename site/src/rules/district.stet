@@ -5,7 +5,7 @@ import ./clue { Clue, all_fit }
 import ./land { Grade, Land }
 import ./place { Place, Side, clearing }
 import ./setter { Brief }
-import ./sheet { Shading, answer_for, evidence }
+import ./sheet { Shading, Spot, answer_for, evidence }
 import ./solver { finishes, is_solvable }
 
 // Some sides whose borders, between them, are enough to finish a district.
@@ -79,6 +79,8 @@ fn possible_ways(place: Place) -> List<Way> {
 
   ways
 }
+
+pub fn District.clue_at(self, spot: Spot) -> Clue? { @clues.first_where(clue => clue.at == spot) }
 
 pub fn District.opens_with(self, finished_sides: [Side]) -> Bool {
   @ways_in.any(way => way.all(side => finished_sides.has(side)))

@@ -1,5 +1,5 @@
 import ./clue { Shape }
-import ./sheet { Spot, is_own, no_marks, own_spots }
+import ./sheet { no_marks, own_spots }
 import ./solver { solve }
 
 fn sample() -> List<District> {

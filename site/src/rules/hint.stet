@@ -1,0 +1,91 @@
+// Help for a player who's stuck. It points out a mistake if there is one, and otherwise gives the
+// solver's next step.
+import ./clue { Clue }
+import ./district { District }
+import ./sheet { Marks, Spot, agrees, mark_for, own_spots, sheet_size }
+import ./solver { Reason, next_step }
+
+pub type Finding = mistakes | step(Reason)
+
+// `after` is what the marks become if the hint is taken.
+pub data Hint { finding: Finding, after: Marks }
+
+pub fn hint_for(district: District, marks: Marks) -> Hint? {
+  // Taking a hint never leaves a wrong mark on the sheet.
+  claim if result is some(hint) { agrees(hint.after, district.answer) }
+
+  // A mark that's right is never called a mistake.
+  claim if result is some(hint) and hint.finding is :mistakes {
+    every spot in 0..sheet_size {
+      if marks[spot] == mark_for(district.answer[spot]) { hint.after[spot] == marks[spot] }
+    }
+  }
+
+  if not agrees(marks, district.answer) {
+    var after = marks
+    for spot in 0..sheet_size {
+      if marks[spot] != mark_for(district.answer[spot]) { after[spot] = :blank }
+    }
+
+    return Hint { finding: :mistakes, after }
+  }
+
+  step = try next_step(district.clues, marks)
+  Hint { finding: :step(step.reason), after: step.applied_to(marks) }
+}
+
+pub fn Hint.changes(self, marks: Marks) -> List<Spot> {
+  own_spots.filter(spot => @after[spot] != marks[spot])
+}
+
+// The clues that it's about. The first is drawn in orange, and any second in purple.
+pub fn Hint.clues(self, district: District) -> List<Clue> {
+  spots: List<Spot> = match @finding {
+    :mistakes => []
+    :step(:filled(at)) | :step(:starved(at)) => [at]
+    :step(:compared(first, second)) => [first, second]
+  }
+
+  spots.filter_map(spot => district.clue_at(spot))
+}
+
+pub fn Hint.explanation(self, district: District, marks: Marks) -> Text {
+  changes = @changes(marks)
+  match (@finding, @clues(district)) {
+    (:step(:filled(_)), [clue]) => explain_filled(clue)
+    (:step(:starved(_)), [clue]) => explain_starved(clue, marks)
+    (_, [first, second]) => explain_comparison(first, second, marks)
+    _ if changes.size == 1 => "The mark that's ringed in red is wrong."
+    else => "The {changes.size} marks that are ringed in red are wrong."
+  }
+}
+
+fn explain_filled(clue: Clue) -> Text {
+  if clue.count == 0 {
+    return "The orange clue is a 0, so all of its cells are clear."
+  }
+
+  "The orange {clue.count} already has {clue.count.with_noun("shaded cell")}, so the rest of its shape is clear."
+}
+
+fn explain_starved(clue: Clue, marks: Marks) -> Text {
+  left = clue.tally(marks, :blank)
+  if left == clue.count {
+    return "The orange {clue.count} has just {left.with_noun("cell")} that could be shaded."
+  }
+
+  "The orange {clue.count} needs {left} more, and has just {left.with_noun("cell")} left."
+}
+
+fn explain_comparison(first: Clue, second: Clue, marks: Marks) -> Text {
+  first_needs = first.count - first.tally(marks, :shaded)
+  second_needs = second.count - second.tally(marks, :shaded)
+  outside = first_needs - second_needs
+  needs = "The orange {first.count} needs {first_needs} more, and the purple {second.count} needs {second_needs}."
+  if outside == 0 {
+    return "{needs} All that the orange one has left is shared, so that uses up the purple one too."
+  }
+
+  "{needs} So the orange one gets at most {second_needs} from the cells that they share, and has just "
+    + "{outside.with_noun("other cell")}. It needs all of that, which uses up the purple one."
+}

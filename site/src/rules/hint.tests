@@ -1,0 +1,51 @@
+import random
+import ./clue { Shape }
+import ./land { Land }
+import ./pictures { marks_of, shading_of }
+import ./place { Place, Side, clearing }
+import ./sheet { evidence, is_full, no_marks }
+
+test "mistakes come first, whether they're shaded or dotted" {
+  district = District(Land("heron"), clearing)
+
+  // The clearing's first row begins: clear, shaded, clear, shaded.
+  marks = marks_of("..... .#oo#")
+  hint = hint_for(district, marks) else panic("there's a hint")
+  expect hint.after == marks_of("..... ...o#")
+  expect hint.explanation(district, marks) == "The 2 marks that are ringed in red are wrong."
+}
+
+test "a step is explained with the right numbers" {
+  answer = shading_of("..... .##..")
+  (two, one) = (Clue(answer, 12, Shape { kind: :line }), Clue(answer, 13, Shape { kind: :line }))
+  expect explain_filled(one)
+    == "The orange 1 already has 1 shaded cell, so the rest of its shape is clear."
+  expect explain_starved(two, marks_of("..... .#.o"))
+    == "The orange 2 needs 1 more, and has just 1 cell left."
+  expect explain_starved(two, marks_of("..... ...o"))
+    == "The orange 2 has just 2 cells that could be shaded."
+  expect explain_comparison(two, one, no_marks).starts_with(
+    "The orange 2 needs 2 more, and the purple 1 needs 1. So the orange one gets at most 1 from the cells that they share, and has just 1 other cell."
+  )
+  expect explain_comparison(two, one, marks_of("..... .#")).starts_with(
+    "The orange 2 needs 1 more, and the purple 1 needs 1. All that the orange one has left is shared"
+  )
+}
+
+test "hints lead to the end of an open district, whatever else is known or was marked wrongly" {
+  set_time_limit(120s)
+
+  round = each(0..12)
+  var rng = random.new(round)
+  district = District(Land("heron"), Place { x: round % 3 - 1, y: round / 3 - 2 })
+  for way in district.ways_in {
+    var marks = evidence(district.answer, way + [Side.all[rng.below(4)]])
+    for spot in rng.sample(own_spots, rng.below(12)) { marks[spot] = mark_for(rng.chance(0.5)) }
+    while hint_for(district, marks) is some(hint) {
+      expect not hint.changes(marks).is_empty()
+      marks = copy hint.after
+    }
+
+    expect is_full(marks)
+  }
+}

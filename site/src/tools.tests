@@ -1,0 +1,52 @@
+import test_tabs { css, wait }
+import ./playing {
+  click_cell, click_neighbor, color_in, district_at, journey_through, mark_at, marks_at, open_game,
+  resume,
+}
+
+with test_tabs
+
+test "a hint finds a wrong mark, and rubs out only that one" {
+  tab = open_game()
+  click_cell(tab, 11)
+  click_cell(tab, 12)
+  tab.click("Hint")
+  expect tab.texts(css(".note")) == ["The mark that's ringed in red is wrong."]
+  tab.click("Rub out")
+  expect marks_at(tab, [11, 12]) == [:blank, :shaded]
+  tab.click("Undo")
+  expect mark_at(tab, 11) == :shaded and tab.is_visible("Hint")
+}
+
+test "a hint marks nothing until it's taken, and goes when the player makes a mark" {
+  tab = open_game()
+  tab.click("Hint")
+  expect tab.is_visible("0 of 64 marked") and tab.has_text(css(".note"), "The orange")
+  click_cell(tab, 12)
+  expect tab.is_visible("1 of 64 marked") and not tab.has_text(css(".note"), "The orange")
+}
+
+test "a clue that can't be met turns red" {
+  tab = open_game()
+  zero =
+    district_at(0, 0).clues.first_where(clue => clue.count == 0) else panic("the clearing has a 0")
+  click_cell(tab, zero.at)
+  expect tab.has_text(css(".note"), "A red clue")
+  color = color_in(tab, zero.at, 0.5, 0.19)
+  expect color.r > 200 and color.g < 100
+}
+
+test "hints alone finish a difficult district, and some of them compare two clues" {
+  set_time_limit(120s)
+
+  tab = resume(journey_through([(0, 0)]))
+  click_neighbor(tab, 0.0, -1.0)
+  var comparisons = 0
+  while tab.count(css(".advice")) == 1 {
+    tab.click("Hint")
+    if tab.has_text(css(".note"), "purple") { comparisons += 1 }
+    tab.click("Fill in")
+  }
+
+  expect tab.texts(css(".note")) == ["Finished on Mar 1, 2027."] and comparisons >= 5
+}
