@@ -141,3 +141,7 @@ h1 {
   flex-direction: column-reverse;
   gap: 1rem;
 }
+
+.reading { font-size: 0.85rem; line-height: 1.45 }
+
+#board:focus-visible { outline-offset: -2px }

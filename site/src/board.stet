@@ -2,6 +2,7 @@
 import browser
 import extra/zoomable/buttons
 import ./camera
+import ./cursor
 import ./desk
 import ./game
 import ./paint/emphasis
@@ -21,7 +22,12 @@ task repaint {
     camera.outlook,
     game.journey,
     game.focus,
-    desk.marks, desk.hint, survey.districts.size, travel.bloom?.progress
+    desk.marks,
+    desk.hint,
+    cursor.spot,
+    cursor.is_ringed,
+    survey.districts.size,
+    travel.bloom?.progress
 
   await next_draw()
   canvas = document.element("canvas#board")
@@ -67,7 +73,13 @@ fn paint_desk(pen: Pen, lens: Lens) {
   pencil.draw_margin(pen, district.clues, desk.marks)
   pencil.draw_marks(pen, district.clues, desk.marks)
   pencil.draw_clues(pen, district.clues, desk.marks)
-  if desk.hint is some(hint) { emphasis.draw_hint(pen, hint, district, desk.marks) }
+  if desk.hint is some(hint) {
+    emphasis.draw_hint(pen, hint, district, desk.marks)
+  } else if cursor.clue is some(clue) and clue.standing(desk.marks) == :pending {
+    emphasis.draw_shape(pen, clue, emphasis.blue)
+  }
+
+  if cursor.is_ringed and cursor.spot is some(spot) { emphasis.ring(pen, spot, emphasis.amber) }
 }
 
 fn measure(canvas: HTMLCanvasElement) {
@@ -79,13 +91,15 @@ pub view Board() {
   <div class="board">
     <canvas
       id="board"
-      role="img"
-      aria-label="The puzzle"
+      role="application"
+      tabindex="0"
+      aria-label="The puzzle. The arrow keys move, S shades and D dots."
       on.mount={measure(element)}
       on.pointerdown={pointer.press(event)}
       on.pointermove={pointer.move(event)}
       on.pointerup={pointer.lift(event)}
       on.pointercancel={pointer.cancel(event)}
+      on.pointerleave={pointer.leave(event)}
       on.wheel={pointer.turn_wheel(event)}
       on.contextmenu={event.prevent_default()}
     ></canvas>

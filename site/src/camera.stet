@@ -3,8 +3,6 @@ import extra/gestures { Motion, Placement }
 import ./game
 import ./rules/outlook { Frame, Outlook, closest_span, widest_span }
 
-
-
 pub var frame = Frame { width: 0.0, height: 0.0 }
 pub var outlook = Outlook.on(game.focus)
 
@@ -19,8 +17,6 @@ pub fn jump_to(target: Outlook) {
   fly_to.stop()
   @outlook = target
 }
-
-
 
 // Calls `step` at each frame with the share of `time` that has passed, until that's all of it.
 pub fn animate(time: Duration, step: fn(F64)) {
@@ -38,7 +34,10 @@ pub action fly_to(target: Outlook) {
 
   if @outlook == target { return }
   start = copy @outlook
-  await animate(750ms, share => @outlook = start.toward(target, share * share * (3.0 - 2.0 * share)))
+  await animate(
+    750ms,
+    share => @outlook = start.toward(target, share * share * (3.0 - 2.0 * share)),
+  )
   @outlook = target
 }
 

@@ -5,7 +5,7 @@ import ./game
 import ./paint/bloom { Bloom }
 import ./rules/district { District }
 import ./rules/hint { Hint, hint_for }
-import ./rules/sheet { Marks, Spot, is_own, no_marks, own_spots }
+import ./rules/sheet { Mark, Marks, Spot, is_own, no_marks, own_spots }
 import ./rules/stroke { Stroke, Tool }
 import ./survey
 import ./travel
@@ -39,7 +39,12 @@ pub live marked_count = own_spots.count(spot => @marks[spot] != :blank)
 
 // The marks that a hint was asked for. It shows until they change.
 var hint_asked_for: Marks? = none
-pub live hint: Hint? = if @district is some(district) and @hint_asked_for == @marks { hint_for(district, @marks) } else { none }
+
+pub live hint: Hint? = if @district is some(district) and @hint_asked_for == @marks {
+  hint_for(district, @marks)
+} else {
+  none
+}
 
 // Undo must never carry marks to another district, or rub out another tab's work.
 task start_afresh {
@@ -69,6 +74,12 @@ pub fn lift() {
 }
 
 pub fn drop_stroke() { @stroke = none }
+
+pub fn toggle(spot: Spot, mark: Mark) {
+  var after = copy @saved_marks
+  after[spot] = if after[spot] == mark { :blank } else { mark }
+  write(after)
+}
 
 pub fn rub_out() { write(no_marks) }
 

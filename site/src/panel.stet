@@ -1,6 +1,7 @@
 // The panel beside the map, which is about the district in hand.
 import locale
 import ./camera
+import ./cursor
 import ./desk
 import ./game
 import ./rules/district { District }
@@ -51,6 +52,9 @@ view Solving() {
   <tools.Progress/>
   <tools.Tools/>
   <tools.Advice/>
+  <p class="reading muted" aria-live="polite">
+    {cursor.reading}<span class="sr-only">{cursor.shape_in_words}</span>
+  </p>
   if not camera.is_on_sheet {
     <button class="primary" on.click={travel.visit(game.focus)}>"Back to the puzzle"</button>
   }

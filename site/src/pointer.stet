@@ -2,6 +2,7 @@
 // a press anywhere else moves the map or chooses a district.
 import extra/gestures
 import ./camera
+import ./cursor
 import ./desk
 import ./game
 import ./rules/land { Cell }
@@ -30,6 +31,7 @@ fn spot_under(event: PointerEvent) -> Spot? {
 
 pub fn press(event: PointerEvent) {
   @pointers.press(event)
+  cursor.point_at(spot_under(event))
 
   // A second finger means that the first was the start of a pinch.
   if @pointers.count() > 1 { return desk.drop_stroke() }
@@ -48,6 +50,7 @@ pub fn press(event: PointerEvent) {
 
 pub fn move(event: PointerEvent) {
   motion = @pointers.move(event)
+  cursor.point_at(spot_under(event))
   if desk.is_drawing() {
     if motion is not none and spot_under(event) is some(spot) { desk.drag_to(spot) }
   } else if motion is some(moved) and (not @began_drawing or moved.pointer_count > 1) {
@@ -62,6 +65,11 @@ pub fn lift(event: PointerEvent) {
   // A tap that just misses the sheet's edge shouldn't carry the player off to the neighbor.
   place = cell_under(event).place()
   if is_tap and spot_under(event) is none and survey.horizon.has(place) { travel.visit(place) }
+}
+
+// A finger leaves as soon as it's lifted, and the clue that it touched should stay outlined.
+pub fn leave(event: PointerEvent) {
+  if not event.touch and not cursor.is_ringed { cursor.point_at(none) }
 }
 
 pub fn cancel(event: PointerEvent) {

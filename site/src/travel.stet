@@ -15,6 +15,13 @@ pub fn visit(place: Place) {
   camera.fly_to(if is_open { Outlook.on(place) } else { among_neighbors(place) })
 }
 
+// Turns to a district without closing in on it, as the arrow keys do on the map.
+pub fn glance(place: Place) {
+  if not survey.horizon.has(place) { return }
+  game.turn_to(place)
+  camera.fly_to(Outlook.on(place, span: max(camera.outlook.span, neighborhood_span)))
+}
+
 fn among_neighbors(place: Place) -> Outlook { Outlook.on(place, span: neighborhood_span) }
 
 pub fn show_whole_map() {

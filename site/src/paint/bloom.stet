@@ -22,7 +22,8 @@ pub fn Bloom.draw_and_clip(self, pen: Pen) {
   pen.begin_path()
   for spot in own_spots {
     (x, y) = corner_of(spot)
-    delay = (x - origin_x).hypot(y - origin_y) + 1.5 * whim(@district.land, cell_at(@district.place, spot), 40)
+    delay = (x - origin_x).hypot(y - origin_y)
+      + 1.5 * whim(@district.land, cell_at(@district.place, spot), 40)
     radius = ((@progress * full_reach - delay) * 0.5).clamp(0.0, 1.0)
     pen.move_to(x + 0.5 + radius, y + 0.5)
     pen.arc(x + 0.5, y + 0.5, radius, 0, tau)

@@ -10,6 +10,7 @@ import ./pencil { corner_of }
 import ./shore
 
 pub const blue = "#2f6fc0"
+pub const amber = "#f0a500"
 const hint_colors = ["#d96f0a", "#8a4fc7"]
 const red = "#d6453a"
 

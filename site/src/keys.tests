@@ -1,0 +1,58 @@
+import test_tabs { BrowserTab, css, wait }
+import ./playing { color_in, district_at, journey_through, marks_at, open_game, point_at, resume }
+
+with test_tabs
+
+fn press_all(tab: BrowserTab, keys: Str) {
+  for key in keys.words() { tab.press(key) }
+}
+
+test "the keys move a cursor that stays inside the district, and mark its cell" {
+  tab = open_game()
+  press_all(tab, "s down up left s right d down s s right s")
+  expect marks_at(tab, [11, 12, 22, 23]) == [:shaded, :clear, :blank, :shaded]
+  press_all(tab, "ctrl+z ctrl+z")
+  expect marks_at(tab, [22, 23]) == [:shaded, :blank]
+  tab.press("ctrl+shift+z")
+  expect tab.is_visible("2 of 64 marked")
+}
+
+test "pointing at a clue outlines its shape, and says how it stands" {
+  tab = resume(journey_through([(0, 0)]))
+  tab.click(css(".choices button", showing: "1 south"))
+  wait(1s)
+
+  // This clue is a T, with two cells in the district besides its own, and one in the clearing.
+  expect district_at(0, 1).clue_at(15)?.cells == [5, 15, 16, 25]
+  point_at(tab, 15)
+  expect tab.has_text(
+    css(".reading"),
+    "Row 1, column 5: blank. Its clue wants 3 shaded of 4, and has 1.",
+  )
+  expect color_in(tab, 25, 0.5, 1.0).r < 80 and color_in(tab, 26, 0.5, 1.0).r > 120
+  point_at(tab, 28)
+  expect tab.has_text(css(".reading"), "It also counts 1 unknown cell across the border.")
+  tab.hover("Shade")
+  expect color_in(tab, 25, 0.5, 1.0).r > 120 and not tab.has_text(css(".reading"), "Row")
+}
+
+test "on the map the arrows go from district to district, and M opens one" {
+  tab = resume(journey_through([(0, 0)]))
+  press_all(tab, "down right left")
+  expect tab.texts(css("h2")) == ["Raven Farm"]
+  tab.press("s")
+  tab.press("m")
+  wait(1s)
+  press_all(tab, "down s")
+  expect tab.is_visible("1 of 64 marked") and tab.texts(css("h2")) == ["Raven Farm"]
+}
+
+test "N goes on to the nearest open district, and H gives and takes a hint" {
+  tab = resume(journey_through([(0, 0)]))
+  press_all(tab, "h n")
+  wait(1s)
+  tab.press("h")
+  expect tab.texts(css("h2")) == ["Willow Ridge"] and tab.is_visible("0 of 64 marked")
+  tab.press("h")
+  expect not tab.is_visible("0 of 64 marked") and tab.is_enabled("Undo")
+}
