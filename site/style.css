@@ -108,7 +108,6 @@ h1 {
 .note { font-size: 0.95rem; line-height: 1.5 }
 
 .choices { display: grid; gap: 0.4rem }
-.choices h3 { font-size: 1.1rem; font-style: italic; font-weight: 400 }
 
 .choices button {
   display: flex;
@@ -145,3 +144,12 @@ h1 {
 .reading { font-size: 0.85rem; line-height: 1.45 }
 
 #board:focus-visible { outline-offset: -2px }
+
+dialog { background: var(--panel) }
+dialog > header { display: flex; align-items: center; justify-content: space-between }
+dialog h2 { font-size: 1.6rem; font-weight: 400 }
+h3 { font-size: 1.1rem; font-style: italic; font-weight: 400 }
+
+.maps form { gap: 0.4rem }
+.maps input { flex: 1 1 9rem; width: auto }
+.seed { overflow-wrap: anywhere }

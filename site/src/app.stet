@@ -1,13 +1,26 @@
+// The page: a title, the map, and a panel about the district in hand.
+import icons { Icon }
+import widgets/toasts
 import widgets/tooltips
 import ./board { Board }
 import ./keys
+import ./maps { MapsDialog }
 import ./panel { Panel }
 
 view Page() {
+  var shows_maps = false
+
   <main class="app light" on.keydown={keys.press(event)}>
-    <header><h1>"The Endless Pencil Puzzle"</h1></header>
+    <header>
+      <h1>"The Endless Pencil Puzzle"</h1>
+      <button class="ghost icon" aria-label="Maps" data-tip="Maps" on.click={@shows_maps = true}>
+        <Icon name={icons.map}/>
+      </button>
+    </header>
     <Board/>
     <Panel/>
+    if @shows_maps { <MapsDialog on.close={@shows_maps = false}/> }
+    <toasts.ToastList/>
     <tooltips.Tooltips/>
   </main>
 }

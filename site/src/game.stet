@@ -8,6 +8,7 @@ import ./rules/district { District }
 import ./rules/journey { Journey }
 import ./rules/land { Land }
 import ./rules/place { Place }
+import ./rules/seed { seed_for, seed_from }
 import ./rules/sheet { Marks }
 
 // Everything that's saved in the browser.
@@ -19,9 +20,35 @@ live atlas = storage.slot("atlas", Atlas {}, on.outside_change: @outside_changes
 // How many times another tab has saved, so that this one can drop what it has built on old marks.
 pub var outside_changes = 0
 
-pub live seed = router.query("seed") else "heron"
+// The map that was last played, which is the one to show if the address doesn't name another.
+live last_seed = storage.slot("seed", Text(""))
+
+// This is read just once, so that playing in another tab doesn't swap this tab's map.
+var home_seed = seed_from(@last_seed.value) else random_seed()
+
+task remember_first_seed {
+  if @last_seed.value.is_empty() { @last_seed.set(@seed) }
+}
+
+pub live seed = seed_from(router.query("seed") else "") else @home_seed
 pub live land = Land(@seed)
 pub live journey = @atlas.value.journeys.get(@seed) else Journey(@seed)
+
+// The seed of each other map that has been written on, and how many districts it has.
+pub live other_maps = @atlas.value.journeys.values()
+  .filter(it => it.seed != @seed)
+  .map(it => (it.seed, it.finished.size))
+
+pub live is_save_unreadable = @atlas.is_unreadable
+
+pub fn random_seed() -> Text { seed_for(Random.below(1_000_000)) }
+
+pub fn address_of(name: Str) -> Href { "?seed={name}" }
+
+pub fn open_map(name: Str) {
+  @last_seed.set(name)
+  router.push(address_of(name))
+}
 
 // The district that the player is working on, or looking at.
 pub var focus = @journey.latest
@@ -43,5 +70,6 @@ fn local_day() -> Date { locale.local_date(Clock.now()) else time.date(Clock.now
 pub fn save_marks(district: District, marks: Marks) {
   @today = local_day()
   (name, day) = (@seed, @today)
+  @last_seed.set(name)
   @atlas.change(it => it.journeys.get_or_insert(name, Journey(name)).write(district, marks, day))
 }

@@ -26,6 +26,9 @@ pub view Panel() {
     } else {
       <p class="note" role="status">"Sharpening the pencil…"</p>
     }
+    if game.is_save_unreadable {
+      <p class="alert warning">"What was saved in this browser can't be read, so this is a fresh start."</p>
+    }
     <Totals/>
   </aside>
 }

@@ -3,7 +3,7 @@ import ./land { Grade, Land, cell_in }
 import ./place { Place, clearing }
 import ./scenery
 
-const beginnings = (
+pub const beginnings = (
   "Alder Amber Ash Badger Barley Bell Birch Bramble Candle Clover Copper Crow Curlew Dawn Elder "
     + "Ember Fallow Fern Finch Fox Gorse Hare Hazel Heather Heron Holly Honey Ivy Juniper Kestrel "
     + "Lantern Lark Linnet Mallow Marten Miller's Moss Nettle Otter Owl Pedlar's Plover Quill Raven "

@@ -1,0 +1,60 @@
+// The dialog for sharing this map, going back to another, or starting a new one.
+import browser
+import icons { Icon }
+import widgets/dialog
+import widgets/toasts
+import ./game
+import ./rules/seed { seed_from }
+
+pub view MapsDialog(on.close) {
+  var typed = ""
+
+  fn open(seed: Str) {
+    game.open_map(seed)
+    on.close()
+  }
+
+  <dialog.Dialog class="maps" aria-label="Maps" on.close={on.close()}>
+    <header>
+      <h2>"Maps"</h2>
+      <button class="ghost icon" aria-label="Close" on.click={on.close()}>
+        <Icon name={icons.x}/>
+      </button>
+    </header>
+    <p>
+      "This map grows from the seed " <b class="seed">{game.seed}</b>
+      ". Anyone with the same seed gets the same cells and clues, whichever way they go."
+    </p>
+    <div class="row">
+      <button on.click={await copy_link()}><Icon name={icons.link}/>"Copy a link"</button>
+    </div>
+    <form on.submit={if seed_from(@typed) is some(seed) { open(seed) }}>
+      <h3>"Start another"</h3>
+      <div class="row">
+        <input aria-label="Seed" placeholder="Any words at all" value={edit @typed}/>
+        <button class="primary" disabled={seed_from(@typed) is none}>"Open"</button>
+        <button type="button" on.click={open(game.random_seed())}>"Surprise me"</button>
+      </div>
+    </form>
+    if not game.other_maps.is_empty() {
+      <div class="choices">
+        <h3>"Go back to one"</h3>
+        for (seed, count) in game.other_maps key seed {
+          <button class="plain" on.click={open(seed)}>
+            <b class="seed">{seed}</b>
+            <small>{count.with_noun("district")}</small>
+          </button>
+        }
+      </div>
+    }
+  </dialog.Dialog>
+}
+
+fn copy_link() {
+  link = "{window.location.origin}{window.location.pathname}{game.address_of(game.seed)}"
+  if await Clipboard.write(link) {
+    toasts.show("The link is copied.", kind: :success)
+  } else {
+    toasts.show("This browser wouldn't copy the link. Send the seed instead.", kind: :error)
+  }
+}

@@ -1,0 +1,81 @@
+import test_tabs { BrowserTab, css, open_blank_tab, open_tab, role, wait }
+import ./playing { click_cell, journey_through, mark_at, open_game, resume }
+
+with test_tabs
+
+fn seed_of(tab: BrowserTab) -> Text {
+  tab.click(role(:button, "Maps"))
+  seed = tab.texts(css("p .seed"))[0]
+  tab.click("Close")
+  seed
+}
+
+test "a first visit gets a seed of its own, and keeps it" {
+  tab = open_tab("/")
+  seed = seed_of(tab)
+  tab.reload()
+  expect seed_of(tab) == seed and seed.words().list().size == 3
+}
+
+test "each map keeps its own progress, and Back returns to the one before" {
+  tab = resume(journey_through([(0, 0), (1, 0)]))
+  tab.click(role(:button, "Maps"))
+  tab.type("Seed", "   ")
+  expect tab.is_disabled("Open")
+  tab.type("Seed", " Sand  Dunes")
+  tab.press("enter")
+  wait(1s)
+  expect tab.texts(css("h2")) == ["The Clearing"] and tab.is_visible("0 of 64 marked")
+  expect seed_of(tab) == "sand dunes"
+  click_cell(tab, 11)
+  tab.back()
+  wait(1s)
+  expect tab.texts(css("h2")) == ["Ivy Grove"] and tab.texts(css(".totals dd"))[0] == "2"
+
+  tab.click(role(:button, "Maps"))
+  expect tab.texts(css("dialog .choices small")) == ["0 districts"]
+  tab.click(css("dialog .choices button"))
+  wait(1s)
+  expect mark_at(tab, 11) == :shaded and tab.is_disabled("Undo")
+}
+
+test "looking at a friend's link doesn't replace the map that's played every day" {
+  tab = open_game()
+  click_cell(tab, 11)
+  tab.visit("/?seed=otter")
+  expect seed_of(tab) == "otter"
+  tab.visit("/")
+  expect seed_of(tab) == "heron"
+}
+
+test "a copied link opens the same map in another browser" {
+  tab = open_game()
+  tab.click(role(:button, "Maps"))
+  tab.type("Seed", "salt & pepper #1")
+  tab.click("Open")
+  tab.click(role(:button, "Maps"))
+  tab.click("Copy a link")
+  expect tab.is_visible("The link is copied.")
+  (_, query) = (tab.copied() else "").cut('?')
+  expect seed_of(open_tab("/?{query else ""}", browser: "friend")) == "salt & pepper #1"
+}
+
+test "typing a seed doesn't set off the game's keys" {
+  tab = open_game()
+  tab.press("down")
+  tab.click(role(:button, "Maps"))
+  tab.type("Seed", "sh")
+  tab.press_in("Close", "d")
+  tab.click("Close")
+  expect tab.is_visible("0 of 64 marked") and tab.is_visible("Hint")
+}
+
+test "a save that can't be read is reported, and the game still plays" {
+  tab = open_blank_tab()
+  tab.store(:local, "atlas", "not JSON")
+  tab.visit("/?seed=heron")
+  wait(1s)
+  expect tab.has_text(css(".alert"), "can't be read")
+  click_cell(tab, 11)
+  expect tab.is_visible("1 of 64 marked") and tab.stored(:local, "atlas.unread") == "not JSON"
+}
