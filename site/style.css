@@ -24,7 +24,7 @@
   padding: 1.25rem 1rem 1rem 1.5rem;
 }
 
-h1, h2, h3 { font-family: var(--font-heading) }
+h1, h2, h3 { margin: 0; font-family: var(--font-heading) }
 
 h1 {
   flex: 1;
@@ -150,6 +150,25 @@ dialog > header { display: flex; align-items: center; justify-content: space-bet
 dialog h2 { font-size: 1.6rem; font-weight: 400 }
 h3 { font-size: 1.1rem; font-style: italic; font-weight: 400 }
 
-.maps form { gap: 0.4rem }
+.maps h3 { margin-bottom: 0.4rem }
 .maps input { flex: 1 1 9rem; width: auto }
 .seed { overflow-wrap: anywhere }
+
+figure { margin: 0 }
+figure canvas { display: block; width: 100% }
+figcaption { margin-top: 0.4rem; color: var(--muted-foreground); font-size: 0.85rem; line-height: 1.4 }
+
+.postcard { margin-top: auto }
+.postcard canvas { border: 1px solid var(--rule); border-radius: var(--radius) }
+
+.help { width: min(38rem, 100% - 2rem) }
+.help p { line-height: 1.55 }
+.help h3 + p { margin-top: 0.25rem }
+
+.lessons {
+  display: grid;
+  grid-template-columns: repeat(3, minmax(0, 8.5rem));
+  justify-content: center;
+  gap: 1.25rem;
+  text-align: center;
+}

@@ -3,12 +3,14 @@ import icons { Icon }
 import widgets/toasts
 import widgets/tooltips
 import ./board { Board }
+import ./help { HelpDialog }
 import ./keys
 import ./maps { MapsDialog }
 import ./panel { Panel }
 
 view Page() {
   var shows_maps = false
+  var shows_help = false
 
   <main class="app light" on.keydown={keys.press(event)}>
     <header>
@@ -16,10 +18,19 @@ view Page() {
       <button class="ghost icon" aria-label="Maps" data-tip="Maps" on.click={@shows_maps = true}>
         <Icon name={icons.map}/>
       </button>
+      <button
+        class="ghost icon"
+        aria-label="How to play"
+        data-tip="How to play"
+        on.click={@shows_help = true}
+      >
+        <Icon name={icons.circle_question_mark}/>
+      </button>
     </header>
     <Board/>
     <Panel/>
     if @shows_maps { <MapsDialog on.close={@shows_maps = false}/> }
+    if @shows_help { <HelpDialog on.close={@shows_help = false}/> }
     <toasts.ToastList/>
     <tooltips.Tooltips/>
   </main>

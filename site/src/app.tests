@@ -1,4 +1,4 @@
-import test_tabs { TestColor }
+import test_tabs { TestColor, css }
 import ./playing { color_in, district_at, journey_through, open_game, resume }
 import ./rules/sheet { own_spots }
 
@@ -31,4 +31,17 @@ test "in a finished clearing, the woods stand where the shaded cells were" {
   }
 
   expect woods.sum() / woods.size + 25 < meadows.sum() / meadows.size
+}
+
+test "the help's examples are drawn as their captions say, and Escape closes it" {
+  tab = open_game()
+  tab.click("How to play")
+  corner = css(".lessons figure:nth-child(2) canvas")
+  cell = tab.bounding_box(corner).width / 3.2
+  shaded = List
+    .filled_by(9, i => tab.color_at(corner, (F64(i % 3) + 0.6) * cell, (F64(i / 3) + 1.02) * cell))
+    .map(color => Int(color.a == 255 and color.g < 140))
+  expect tab.is_visible("All three of a corner") and shaded == [0, 1, 0, 0, 1, 1, 0, 0, 0]
+  tab.press("escape")
+  expect tab.count(css("dialog")) == 0
 }

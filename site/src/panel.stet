@@ -4,6 +4,7 @@ import ./camera
 import ./cursor
 import ./desk
 import ./game
+import ./help { Postcard }
 import ./rules/district { District }
 import ./rules/land { Grade }
 import ./rules/names { name_of }
@@ -29,7 +30,7 @@ pub view Panel() {
     if game.is_save_unreadable {
       <p class="alert warning">"What was saved in this browser can't be read, so this is a fresh start."</p>
     }
-    <Totals/>
+    if game.journey.finished.is_empty() { <Postcard/> } else { <Totals/> }
   </aside>
 }
 

@@ -38,14 +38,19 @@ pub fn draw_margin(pen: Pen, clues: [Clue], marks: Marks) {
     (x, y) = corner_of(spot)
     if marks[spot] != :blank {
       draw_mark(pen, spot, marks[spot])
-      pen.begin_path()
-      pen.rect(x, y, 1, 1)
-      trace_path(pen, 0.022, grid_color)
+      rule_cell(pen, spot)
     } else if clues.any(clue => clue.cells.has(spot)) {
       tile(pen, x + 0.04, y + 0.04, 0.92, 0.92, 0.1, "#f7f3e8")
       write(pen, "?", x + 0.5, y + 0.5, Lettering { size: 0.36, color: "#a29b88", font: digits })
     }
   }
+}
+
+pub fn rule_cell(pen: Pen, spot: Spot) {
+  (x, y) = corner_of(spot)
+  pen.begin_path()
+  pen.rect(x, y, 1, 1)
+  trace_path(pen, 0.022, grid_color)
 }
 
 pub fn draw_mark(pen: Pen, spot: Spot, mark: Mark, has_clue: Bool = false) {

@@ -1,0 +1,67 @@
+// How to play.
+import browser
+import icons { Icon }
+import widgets/dialog
+import widgets/shortcuts
+import ./keys
+import ./paint/lesson
+import ./paint/postcard
+import ./rules/clue { Shape }
+
+pub view HelpDialog(on.close) {
+  <dialog.Dialog class="help" aria-label="How to play" on.close={on.close()}>
+    <header>
+      <h2>"How to play"</h2>
+      <button class="ghost icon" aria-label="Close" on.click={on.close()}><Icon name={icons.x}/></button>
+    </header>
+    <p>
+      "Each number counts the shaded cells in the little shape that's drawn round it. "
+      "The cell that the number sits in always counts too."
+    </p>
+    <div class="lessons">
+      <Lesson shape={Shape { kind: :line }} shaded={[]} caption="None of a line of three"/>
+      <Lesson shape={Shape { kind: :corner }} shaded={[1, 4, 5]} caption="All three of a corner"/>
+      <Lesson shape={Shape { kind: :cross }} shaded={[3, 7]} caption="Two of a cross of five"/>
+    </div>
+    <p>
+      "Click or drag to shade. Click again for a dot, which marks a cell that you know is clear. "
+      "A right click starts with the other mark. A district is finished when its shading is right, dots or no dots."
+    </p>
+    <h3>"Borders"</h3>
+    <p>
+      "Clues often reach into the next district. A finished one shows its border, and that's your way in. "
+      "A question mark is a cell that counts, but that you can't know yet. "
+      "A district only opens once it can be solved without guessing."
+    </p>
+    <h3>"Which way?"</h3>
+    <p>
+      "Lakes and fields are gentle, and one clue at a time is always enough. In the woods you'll "
+      "sometimes have to compare two clues that overlap, and in the mountains you'll do it often. "
+      "Drag outside the puzzle to move the map, and scroll or pinch to zoom."
+    </p>
+    <div class="wide-only">
+      <h3>"Keys"</h3>
+      <p>"The arrows move from cell to cell, or from district to district on the map."</p>
+      <shortcuts.Sheet commands={keys.commands}/>
+    </div>
+  </dialog.Dialog>
+}
+
+view Lesson(shape: Shape, shaded: [Int], caption: Str) {
+  <figure>
+    <canvas width="288" height="288" aria-hidden="true"
+      on.mount={if element.get_context("2d") is some(pen) { lesson.draw(pen, shape, shaded) }}
+    ></canvas>
+    <figcaption>{caption}</figcaption>
+  </figure>
+}
+
+// Shows a newcomer what they're working toward.
+pub view Postcard() {
+  <figure class="postcard">
+    <canvas width={postcard.width * 60} height={postcard.height * 60} aria-hidden="true"
+      on.mount={if element.get_context("2d") is some(pen) { postcard.draw(pen) }}
+    ></canvas>
+    <figcaption>"Each district that you finish turns into landscape, and its border is your way into the next."</figcaption>
+  </figure>
+}
