@@ -85,7 +85,7 @@ fn advice_on(district: District) -> Text {
   if district.place == clearing {
     "Each number counts the shaded cells in the little shape that's drawn round it. Look for a 0, or for a number that fills its shape."
   } else if desk.marked_count == 0 {
-    "Begin with the clues that reach across a finished border."
+    "Begin with the clues that reach across a finished border. A question mark counts too, but it could be shaded or clear."
   } else {
     ""
   }

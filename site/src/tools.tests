@@ -32,7 +32,7 @@ test "a clue that can't be met turns red" {
     district_at(0, 0).clues.first_where(clue => clue.count == 0) else panic("the clearing has a 0")
   click_cell(tab, zero.at)
   expect tab.has_text(css(".note"), "A red clue")
-  color = color_in(tab, zero.at, 0.5, 0.19)
+  color = color_in(tab, zero.at, 0.345, 0.5)
   expect color.r > 200 and color.g < 100
 }
 

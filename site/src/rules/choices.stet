@@ -7,7 +7,7 @@ import ./solver { Outcome, next_step }
 
 // How many workable clues are weighed against each other, each time that one is needed.
 const shortlist_size = 40
-const opener_count = 4
+const openers_of_each_kind = 2
 
 pub fn every_clue(answer: Shading) -> List<Clue> {
   claim all_fit(result, answer)
@@ -22,15 +22,15 @@ pub fn every_clue(answer: Shading) -> List<Clue> {
   clues.filter(clue => not clue.cuts_corner())
 }
 
-// A few giveaways, which share no cells and stay inside the district.
+// A few giveaways that share no cells: some that are all clear, and some that are all shaded.
 pub fn openers(stock: [Clue]) -> List<Clue> {
   claim every clue in result { stock.has(clue) }
 
   var chosen = List<Clue>()
   for clue in stock {
     is_apart = chosen.all(other => not other.cells.any(spot => clue.cells.has(spot)))
-    if clue.is_giveaway() and not clue.straddles() and is_apart { chosen.push(copy clue) }
-    if chosen.size == opener_count { break }
+    alike = chosen.count(other => (other.count == 0) == (clue.count == 0))
+    if clue.is_giveaway() and is_apart and alike < openers_of_each_kind { chosen.push(copy clue) }
   }
 
   chosen

@@ -84,7 +84,7 @@ fn fingerprint(district: District) -> Text {
 // If this fails, people's saved maps and half-done districts no longer match their seeds.
 test "a seed gives the cells and clues that it always has" {
   expect fingerprint(District(Land("heron"), clearing))
-    == ".#.##....#.#.#...#...#####..##.#.###.########..#####..##....##.# 29 1755618"
+    == ".#.##....#.#.#...#...#####..##.#.###.########..#####..##....##.# 27 1852119"
   expect fingerprint(District(Land("heron"), Place { x: -1000, y: 70 }))
     == "...###.##......##.#.#....#..#..........##.##..#.#.#.#.....###.## 28 1619738"
 }

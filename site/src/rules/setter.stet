@@ -34,12 +34,13 @@ pub fn Brief.set(self, edit rng: Rng) -> List<Clue> {
   best
 }
 
-// Clues for the clearing, which has several easy places to begin, and keeps its spare clues.
+// Clues for the clearing. It has several easy places to begin, keeps its spare clues, and leaves
+// borders for later.
 pub fn Brief.set_generously(self, edit rng: Rng) -> List<Clue> {
   claim @is_met_by(result)
   claim all_fit(result, @answer)
 
-  var stock = choices.every_clue(@answer)
+  var stock = choices.every_clue(@answer).filter(clue => not clue.straddles())
   rng.shuffle(edit stock)
   @completed(choices.openers(stock), stock)
 }

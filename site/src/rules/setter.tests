@@ -48,5 +48,5 @@ test "the clearing needs no borders, and has several places to begin" (key: u32)
   brief = Brief { answer, grade: :gentle, entrances: [no_marks] }
   clues = brief.set_generously(edit rng)
   expect_fair(brief, clues)
-  expect clues.count(clue => clue.is_giveaway()) >= 3
+  expect clues.count(clue => clue.is_giveaway()) >= 3 and not clues.any(clue => clue.straddles())
 }
