@@ -105,15 +105,15 @@ h1 {
 .grade-moderate { background: #d0dcb0; color: #385a21 }
 .grade-difficult { background: #e6d0c9; color: #7d3a2a }
 
-.note { font-size: 0.95rem; line-height: 1.5 }
+.note { margin: 0; font-size: 0.95rem; line-height: 1.5 }
 
 .choices { display: grid; gap: 0.4rem }
 
 .choices button {
   display: flex;
+  flex-wrap: wrap;
   align-items: center;
   justify-content: space-between;
-  gap: 0.75rem;
   padding: 0.55rem 0.75rem;
   border: 1px solid var(--rule);
   border-radius: var(--radius);
@@ -122,7 +122,7 @@ h1 {
 }
 
 .choices button:hover { border-color: var(--primary) }
-.choices b { display: block; font: 1.1rem var(--font-heading) }
+.choices b { flex-basis: 100%; font: 1.1rem var(--font-heading) }
 
 .totals {
   display: grid;
@@ -171,4 +171,46 @@ figcaption { margin-top: 0.4rem; color: var(--muted-foreground); font-size: 0.85
   justify-content: center;
   gap: 1.25rem;
   text-align: center;
+}
+
+.return {
+  position: absolute;
+  top: 0.75rem;
+  left: 50%;
+  translate: -50%;
+  box-shadow: 0 2px 10px #3c3f4850;
+}
+
+@media (max-height: 44rem) {
+  .postcard { display: none }
+}
+
+/* On a narrow screen the panel goes under the map. Its height is fixed, so that the sheet never
+   moves under a finger. */
+@media (max-width: 50rem) and (orientation: portrait) {
+  .app { grid-template: "title" auto "board" minmax(0, 1fr) "panel" 15rem / minmax(0, 1fr) }
+  .app > header { padding: 0.25rem 0.5rem 0.25rem 1rem }
+  h1 { font-size: 1.15rem }
+
+  .board { border-left: 0; border-block: 1px solid var(--rule) }
+  .panel { gap: 0.5rem; padding: 0.6rem 1rem }
+
+  .heading { display: flex; align-items: center; justify-content: space-between; border: 0; padding: 0 }
+  .heading h2 { font-size: 1.25rem }
+  .heading p { flex-direction: row-reverse; margin: 0; font-size: 0.78rem }
+
+  .advice { flex-direction: row; align-items: start; gap: 0.75rem }
+  .advice .note { flex: 1 }
+  .note { font-size: 0.85rem; line-height: 1.35 }
+
+  .choices { grid-template-columns: repeat(2, minmax(0, 1fr)) }
+  .panel .choices h3, .postcard { display: none }
+  .choices h3 { grid-column: 1 / -1 }
+  .choices button { padding: 0.35rem 0.5rem }
+  .choices b { font-size: 1rem }
+  .choices .grade { padding-inline: 0.4rem; font-size: 0.68rem }
+
+  .totals { padding-top: 0.4rem }
+  .totals div { display: flex; align-items: baseline; gap: 0.4rem }
+  .totals dd { font-size: 1.1rem }
 }

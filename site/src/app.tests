@@ -1,5 +1,5 @@
-import test_tabs { TestColor, css }
-import ./playing { color_in, district_at, journey_through, open_game, resume }
+import test_tabs { TestColor, css, wait }
+import ./playing { click_cell, color_in, district_at, journey_through, mark_at, open_game, resume }
 import ./rules/sheet { own_spots }
 
 with test_tabs
@@ -44,4 +44,18 @@ test "the help's examples are drawn as their captions say, and Escape closes it"
   expect tab.is_visible("All three of a corner") and shaded == [0, 1, 0, 0, 1, 1, 0, 0, 0]
   tab.press("escape")
   expect tab.count(css("dialog")) == 0
+}
+
+test "on a phone the sheet and its tools fit, and a hint doesn't move the sheet" {
+  tab = open_game()
+  tab.resize(360, 720, pixel_ratio: 3.0)
+  wait(1s)
+  board = tab.bounding_box(css("#board"))
+  click_cell(tab, 88)
+  tab.click("Hint")
+  expect mark_at(tab, 88) == :shaded and tab.bounding_box(css("#board")) == board
+  expect board.width == 360.0 and board.height >= 360.0
+  expect not tab.overflows_horizontally(css(".panel"))
+  note = tab.bounding_box(css(".note"))
+  expect note.y + note.height <= 720.0
 }

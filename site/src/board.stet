@@ -103,6 +103,11 @@ pub view Board() {
       on.wheel={pointer.turn_wheel(event)}
       on.contextmenu={event.prevent_default()}
     ></canvas>
+    if desk.district is not none and not camera.is_on_sheet and not camera.fly_to.running {
+      <button class="primary return" on.click={travel.visit(game.focus)}>
+        "Back to the puzzle"
+      </button>
+    }
     <buttons.Buttons
       can_zoom_in={camera.outlook.span > closest_span}
       can_zoom_out={camera.outlook.span < widest_span}

@@ -12,7 +12,9 @@ pub view HelpDialog(on.close) {
   <dialog.Dialog class="help" aria-label="How to play" on.close={on.close()}>
     <header>
       <h2>"How to play"</h2>
-      <button class="ghost icon" aria-label="Close" on.click={on.close()}><Icon name={icons.x}/></button>
+      <button class="ghost icon" aria-label="Close" on.click={on.close()}>
+        <Icon name={icons.x}/>
+      </button>
     </header>
     <p>
       "Each number counts the shaded cells in the little shape that's drawn round it. "
@@ -49,7 +51,10 @@ pub view HelpDialog(on.close) {
 
 view Lesson(shape: Shape, shaded: [Int], caption: Str) {
   <figure>
-    <canvas width="288" height="288" aria-hidden="true"
+    <canvas
+      width="288"
+      height="288"
+      aria-hidden="true"
       on.mount={if element.get_context("2d") is some(pen) { lesson.draw(pen, shape, shaded) }}
     ></canvas>
     <figcaption>{caption}</figcaption>
@@ -59,9 +64,14 @@ view Lesson(shape: Shape, shaded: [Int], caption: Str) {
 // Shows a newcomer what they're working toward.
 pub view Postcard() {
   <figure class="postcard">
-    <canvas width={postcard.width * 60} height={postcard.height * 60} aria-hidden="true"
+    <canvas
+      width={postcard.width * 60}
+      height={postcard.height * 60}
+      aria-hidden="true"
       on.mount={if element.get_context("2d") is some(pen) { postcard.draw(pen) }}
     ></canvas>
-    <figcaption>"Each district that you finish turns into landscape, and its border is your way into the next."</figcaption>
+    <figcaption>
+      "Each district that you finish turns into landscape, and its border is your way into the next."
+    </figcaption>
   </figure>
 }

@@ -1,6 +1,6 @@
 // The panel beside the map, which is about the district in hand.
 import locale
-import ./camera
+
 import ./cursor
 import ./desk
 import ./game
@@ -28,7 +28,9 @@ pub view Panel() {
       <p class="note" role="status">"Sharpening the pencil…"</p>
     }
     if game.is_save_unreadable {
-      <p class="alert warning">"What was saved in this browser can't be read, so this is a fresh start."</p>
+      <p class="alert warning">
+        "What was saved in this browser can't be read, so this is a fresh start."
+      </p>
     }
     if game.journey.finished.is_empty() { <Postcard/> } else { <Totals/> }
   </aside>
@@ -59,9 +61,6 @@ view Solving() {
   <p class="reading muted" aria-live="polite">
     {cursor.reading}<span class="sr-only">{cursor.shape_in_words}</span>
   </p>
-  if not camera.is_on_sheet {
-    <button class="primary" on.click={travel.visit(game.focus)}>"Back to the puzzle"</button>
-  }
 }
 
 fn why_closed(district: District) -> Text {
@@ -79,10 +78,8 @@ view Choices() {
     <h3>"Where next?"</h3>
     for place in survey.choices key place {
       <button class="plain" on.click={travel.visit(place)}>
-        <span>
-          <b>{name_of(game.land, place)}</b>
-          <small>{whereabouts(place)}</small>
-        </span>
+        <b>{name_of(game.land, place)}</b>
+        <small>{whereabouts(place)}</small>
         <GradeBadge grade={game.land.grade(place)}/>
       </button>
     }

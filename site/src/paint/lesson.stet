@@ -18,7 +18,10 @@ pub fn draw(pen: Pen, shape: Shape, shaded: [Int]) {
   scale = F64(pen.canvas.width) / 3.2
   pen.set_transform(scale, 0, 0, scale, 0.1 * scale, 0.1 * scale)
   for spot in spots {
-    if clue.cells.has(spot) { pencil.draw_mark(pen, spot, mark_for(answer[spot]), has_clue: spot == middle) }
+    if clue.cells.has(spot) {
+      pencil.draw_mark(pen, spot, mark_for(answer[spot]), has_clue: spot == middle)
+    }
+
     pencil.rule_cell(pen, spot)
   }
 
