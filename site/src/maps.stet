@@ -4,6 +4,7 @@ import icons { Icon }
 import widgets/dialog
 import widgets/toasts
 import ./game
+import ./paint/poster
 import ./rules/seed { seed_from }
 
 pub view MapsDialog(on.close) {
@@ -27,6 +28,9 @@ pub view MapsDialog(on.close) {
     </p>
     <div class="row">
       <button on.click={await copy_link()}><Icon name={icons.link}/>"Copy a link"</button>
+      <button disabled={game.journey.finished.is_empty()} on.click={await save_picture()}>
+        <Icon name={icons.image_down}/>"Save a picture"
+      </button>
     </div>
     <form on.submit={if seed_from(@typed) is some(seed) { open(seed) }}>
       <h3>"Start another"</h3>
@@ -56,5 +60,14 @@ fn copy_link() {
     toasts.show("The link is copied.", kind: :success)
   } else {
     toasts.show("This browser wouldn't copy the link. Send the seed instead.", kind: :error)
+  }
+}
+
+fn save_picture() {
+  canvas = await poster.paint(copy game.journey)
+  if await canvas.blob("image/png") is some(picture) {
+    Files.download(File([picture], "endless-pencil-puzzle.png"))
+  } else {
+    toasts.show("This browser couldn't make the picture.", kind: :error)
   }
 }

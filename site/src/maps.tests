@@ -1,4 +1,4 @@
-import test_tabs { BrowserTab, css, open_blank_tab, open_tab, role, wait }
+import test_tabs { BrowserTab, becomes_true, css, open_blank_tab, open_tab, role, wait }
 import ./playing { click_cell, journey_through, mark_at, open_game, resume }
 
 with test_tabs
@@ -78,4 +78,19 @@ test "a save that can't be read is reported, and the game still plays" {
   expect tab.has_text(css(".alert"), "can't be read")
   click_cell(tab, 11)
   expect tab.is_visible("1 of 64 marked") and tab.stored(:local, "atlas.unread") == "not JSON"
+}
+
+test "the saved picture is as large as the finished land, and there's none before any is finished" {
+  empty = open_tab("/", browser: "new")
+  empty.click(role(:button, "Maps"))
+  expect empty.is_disabled("Save a picture")
+
+  tab = resume(journey_through([(0, 0), (-1, 0), (-2, 0), (0, 1)]))
+  tab.click(role(:button, "Maps"))
+  tab.click("Save a picture")
+  expect becomes_true(10s, () => tab.downloads().size == 1)
+
+  // A PNG's width and height follow its first 16 bytes.
+  picture = tab.downloads()[0].body
+  expect (picture.be32(16), picture.be32(20)) == (3 * 400 + 180, 2 * 400 + 180)
 }

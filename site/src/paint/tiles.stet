@@ -39,7 +39,7 @@ pub fn Tiles.prepare(edit self, journey: Journey, places: [Place], cell_pixels: 
 
   var painted = 0
   for place in places {
-    finished = place.surroundings(1).filter(it => journey.finished.has(it))
+    finished = journey.finished_around(place)
     if @kept.get(place) is some(tile)
         and (tile.land, tile.resolution, tile.neighbor_count) == (land, resolution, finished.size) {
       continue

@@ -33,6 +33,11 @@ pub fn Journey.finished_sides(self, place: Place) -> List<Side> {
   Side.all.filter(side => @finished.has(place.beside(side)))
 }
 
+// The finished ones among this district and the eight that touch it.
+pub fn Journey.finished_around(self, place: Place) -> List<Place> {
+  place.surroundings(1).filter(it => @finished.has(it))
+}
+
 pub fn Journey.is_open(self, district: District) -> Bool {
   // It only opens if the solver can finish it, given no borders but those of finished neighbors.
   claim if result {

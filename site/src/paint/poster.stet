@@ -1,0 +1,42 @@
+// A picture of all the finished land, to keep or to send to someone.
+import browser
+import ../rules/journey { Journey }
+import ../rules/land { Land, district_size }
+import ./landscape
+import ./pen { Lettering, graphite, new_pen, paper, script, write }
+
+// Some browsers refuse a larger canvas.
+const longest_side = 4000
+const most_pixels_per_district = 400
+
+// The paper round the land, in pixels. The caption goes below it.
+const margin = 90
+
+// A large map takes seconds to paint, so this lets the page draw a frame now and then.
+pub fn paint(journey: Journey) -> HTMLCanvasElement {
+  places = journey.finished.keys()
+  (xs, ys) = (places.map(place => place.x), places.map(place => place.y))
+  (left, top) = (xs.min() else 0, ys.min() else 0)
+  (columns, rows) = ((xs.max() else 0) - left + 1, (ys.max() else 0) - top + 1)
+  size = ((longest_side - 2 * margin) / max(columns, rows)).clamp(1, most_pixels_per_district)
+  pen = new_pen(columns * size + 2 * margin, rows * size + 2 * margin)
+  pen.fill_style = paper
+  pen.fill_rect(0, 0, pen.canvas.width, pen.canvas.height)
+
+  scale = F64(size) / F64(district_size)
+  for i, place in places {
+    if i % 20 == 19 { await sleep(1ms) }
+    pen.save()
+    pen.set_transform(scale, 0, 0, scale, margin + (place.x - left) * size, margin + (place.y - top) * size)
+    pen.begin_path()
+    pen.rect(0, 0, district_size, district_size)
+    pen.clip()
+    landscape.paint(pen, Land(journey.seed), place, journey.finished_around(place))
+    pen.restore()
+  }
+
+  caption = "{journey.seed} · {places.size.with_noun("district")}"
+  style = Lettering { size: min(30.0, F64(pen.canvas.width) / F64(caption.size) * 1.8), color: graphite, font: script }
+  write(pen, caption, F64(pen.canvas.width) / 2.0, F64(pen.canvas.height - margin / 2), style)
+  pen.canvas
+}
