@@ -12,8 +12,9 @@ const resolutions = [10, 28, 80, 160]
 // Past this many pixels in all, the pictures that are out of sight are thrown away.
 const most_pixels = 24_000_000
 
-// How many pictures are painted for one frame. Any others are left for the next.
-const paintings_per_frame = 6
+// How many pictures are painted for one frame. Any others are left for the next. A frame that has
+// many districts is slow anyway, so it takes more of them.
+fn paintings_per_frame(visible: Int) -> Int { 6 + visible / 50 }
 
 // Neighbors are only ever added, so their number says whether a picture is out of date.
 data Tile { picture: HTMLCanvasElement, land: Land, resolution: Int, neighbor_count: Int }
@@ -45,7 +46,7 @@ pub fn Tiles.prepare(edit self, journey: Journey, places: [Place], cell_pixels: 
       continue
     }
 
-    if painted == paintings_per_frame { return false }
+    if painted == paintings_per_frame(places.size) { return false }
     pen = new_pen(resolution * district_size, resolution * district_size)
     pen.scale(resolution, resolution)
     landscape.paint(pen, land, place, finished)

@@ -40,6 +40,7 @@ fn Lens.pixel_at(self, place: Place, cells: Int) -> (F64, F64) {
 
 pub fn draw_paper(pen: Pen) {
   pen.reset_transform()
+  pen.image_smoothing_quality = :medium
   pen.fill_style = paper
   pen.fill_rect(0, 0, pen.canvas.width, pen.canvas.height)
 }
@@ -50,7 +51,9 @@ pub fn draw_horizon(pen: Pen, lens: Lens, land: Land, horizon: Map<Place, Int>) 
     if steps == 0 or not lens.shows(place) { continue }
     lens.aim(pen, place)
     pen.global_alpha = 1.15 - 0.24 * F64(steps)
-    sketch.draw(pen, land, place)
+    grade = land.grade(place)
+    sketch.draw_wash(pen, grade)
+    if lens.scale() > 4.0 { sketch.draw_symbols(pen, land, place, grade) }
   }
 
   pen.global_alpha = 1
@@ -65,6 +68,7 @@ pub fn draw_finished(pen: Pen, lens: Lens, land: Land, place: Place, tiles: Tile
     pen.fill_rect(0, 0, district_size, district_size)
   }
 
+  if lens.scale() < 1.6 * labels.least_scale { return }
   pen.global_alpha = lens.map_presence()
   labels.name_finished(pen, name_of(land, place), lens.scale())
   pen.global_alpha = 1
@@ -91,7 +95,7 @@ pub fn draw_open(pen: Pen, lens: Lens, journey: Journey, district: District) {
   pen.fill_style = sketch.wash(district.grade)
   pen.fill_rect(0, 0, district_size, district_size)
   pen.global_alpha = presence
-  labels.name_open(pen, name_of(district.land, district.place), district.grade, lens.scale())
+  if lens.scale() >= labels.least_scale { labels.name_open(pen, name_of(district.land, district.place), district.grade, lens.scale()) }
   pen.global_alpha = 1
 }
 

@@ -13,7 +13,7 @@ pub data Outlook { x: F64, y: F64, span: F64 }
 pub const sheet_span = 10.5
 pub const neighborhood_span = 26.0
 pub const closest_span = 6.0
-pub const widest_span = 400.0
+pub const widest_span = 1600.0
 
 pub fn Outlook.on(place: Place, span: F64 = sheet_span) -> Outlook {
   size = F64(district_size)
