@@ -28,16 +28,16 @@ pub fn draw_shape(pen: Pen, clue: Clue, color: Str, width: F64 = 0.07) {
 }
 
 pub fn draw_hint(pen: Pen, hint: Hint, district: District, marks: Marks) {
-  for i, clue in hint.clues(district) {
-    draw_shape(pen, clue, hint_colors[i], width: if i == 0 { 0.13 } else { 0.06 })
-  }
-
   for spot in hint.changes(marks) {
     match hint.after[spot] {
       :blank => ring(pen, spot, red)
       :shaded => suggest(pen, spot, "#474a55")
       :clear => suggest(pen, spot, "#5f9a3a")
     }
+  }
+
+  for i, clue in hint.clues(district) {
+    draw_shape(pen, clue, hint_colors[i], width: if i == 0 { 0.13 } else { 0.06 })
   }
 }
 

@@ -42,17 +42,25 @@ pub fn pine(pen: Pen, x: F64, y: F64, size: F64) {
 
 // `lean` moves the summit to one side, and `snow` is how much of the height is white, from 0 to 1.
 pub fn peak(pen: Pen, x: F64, y: F64, height: F64, lean: F64, snow: F64, stone: Color) {
-  half = 0.3 + height * 0.3
+  half = 0.32 + height * 0.3
   summit = (x + lean, y - height)
   left = (x - half, y)
   right = (x + half, y)
-  ridge = (x + 0.1 - lean, y + 0.07)
-  polygon(pen, [left, summit, right, ridge], stone.shadowed(36))
-  polygon(pen, [left, summit, ridge], stone.lit(14))
+  foot = (x + 0.1 - lean, y + 0.04)
+  crook = (x + lean - 0.07, y - height * 0.55)
+  knee = (x + 0.13, y - height * 0.33)
+
+  // A lower summit stands behind, on the side that the main one leans away from.
+  side = if lean < 0.0 { 1.0 } else { -1.0 }
+  shoulder = (x + side * half * 0.55, y - height * 0.66)
+  polygon(pen, [(x, y), (x, y - height * 0.2), shoulder, (x + side * (half + 0.06), y - 0.03)], stone.shadowed(18))
+
+  polygon(pen, [left, summit, right, foot], stone.shadowed(38))
+  polygon(pen, [left, summit, crook, knee, foot], stone.lit(14))
   if snow <= 0.0 { return }
-  notch = between(summit, ridge, snow * 1.15)
-  dip = between(summit, between(left, ridge, 0.5), snow * 0.7)
-  polygon(pen, [summit, between(summit, right, snow), notch], "#c9d6e8")
+  notch = between(summit, crook, min(snow * 2.4, 1.0))
+  dip = between(summit, between(left, foot, 0.4), snow * 0.75)
+  polygon(pen, [summit, between(summit, right, snow), between(summit, knee, snow), notch], "#c9d6e8")
   polygon(pen, [summit, between(summit, left, snow), dip, notch], "#ffffff")
 }
 
