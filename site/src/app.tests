@@ -1,22 +1,48 @@
-import test_tabs { TestColor, css, wait }
-import ./playing { click_cell, color_in, district_at, journey_through, mark_at, open_game, resume }
+import test_tabs { BrowserTab, TestColor, css, wait }
+import ./playing {
+  click_cell, color_in, district_at, journey_through, mark_at, open_game, point_at, resume,
+}
+import ./rules/district { District }
 import ./rules/sheet { own_spots }
 
 with test_tabs
 
 const clue_blue = TestColor { r: 0xb4, g: 0xcd, b: 0xea, a: 255 }
 
-test "each clue is drawn as a miniature of the cells that it counts" {
-  set_time_limit(120s)
-
-  tab = open_game()
-  for clue in district_at(0, 0).clues {
+// The district is made by the test, so this also shows that a browser makes the same one.
+fn expect_drawn(tab: BrowserTab, district: District) {
+  for clue in district.clues {
     for step in [-11, -10, -9, -1, 1, 9, 10, 11] {
       (right, down) = ((step + 11) % 10 - 1, (step + 11) / 10 - 1)
       color = color_in(tab, clue.at, 0.5 + 0.31 * F64(right), 0.5 + 0.31 * F64(down))
       expect (color == clue_blue) == clue.cells.has(clue.at + step)
     }
+
+    // A 0 is hollow, and a 1 has ink in the middle.
+    if clue.count <= 1 {
+      expect (color_in(tab, clue.at, 0.5, 0.5).b > 170) == (clue.count == 0)
+    }
   }
+
+  for clue in district.clues {
+    point_at(tab, clue.at)
+    expect tab.has_text(css(".reading"), "wants {clue.count} shaded of {clue.cells.size},")
+  }
+}
+
+test "each clue is drawn as a miniature of the cells that it counts" {
+  set_time_limit(120s)
+
+  expect_drawn(open_game(), district_at(0, 0))
+}
+
+test "a district has the same clues whichever way it's reached" {
+  set_time_limit(120s)
+
+  tab = resume(journey_through([(0, 0), each((1, 0), (0, 1))]))
+  tab.click(css(".choices button", showing: "1 south, 1 east"))
+  wait(1s)
+  expect_drawn(tab, district_at(1, 1))
 }
 
 test "in a finished clearing, the woods stand where the shaded cells were" {

@@ -1,4 +1,4 @@
-import test_tabs { css, wait }
+import test_tabs { TestColor, css }
 import ./playing {
   click_cell, click_neighbor, color_in, district_at, journey_through, mark_at, marks_at, open_game,
   resume,
@@ -49,4 +49,19 @@ test "hints alone finish a difficult district, and some of them compare two clue
   }
 
   expect tab.texts(css(".note")) == ["Finished on Mar 1, 2027."] and comparisons >= 5
+}
+
+test "a hint outlines the clue that it names, and a clue fades once its cells are marked" {
+  tab = open_game()
+  zero =
+    district_at(0, 0).clues.first_where(clue => clue.count == 0) else panic("the clearing has a 0")
+  while not tab.has_text(css(".note"), "is a 0") {
+    if tab.is_visible("Fill in") { tab.click("Fill in") }
+    tab.click("Hint")
+  }
+
+  expect color_in(tab, zero.at, 0.345, 0.5) == TestColor { r: 0xd9, g: 0x6f, b: 0x0a, a: 255 }
+  tab.click("Fill in")
+  faded = color_in(tab, zero.at, 0.345, 0.5)
+  expect faded.g > faded.b and marks_at(tab, zero.cells).all(mark => mark == :clear)
 }

@@ -13,6 +13,9 @@ test "a click on an open district brings it close, with the finished border as e
   expect tab.is_visible("0 of 64 marked")
   answer = district_at(0, 0).answer
   for column in 1..=8 { expect mark_at(tab, column) == mark_for(answer[80 + column]) }
+
+  // The neighbor to the south isn't finished, so none of its cells is shown as shaded.
+  for column in 1..=8 { expect mark_at(tab, 90 + column) != :shaded }
 }
 
 test "a district that isn't open can't be written in" {

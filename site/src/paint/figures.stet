@@ -53,14 +53,22 @@ pub fn peak(pen: Pen, x: F64, y: F64, height: F64, lean: F64, snow: F64, stone: 
   // A lower summit stands behind, on the side that the main one leans away from.
   side = if lean < 0.0 { 1.0 } else { -1.0 }
   shoulder = (x + side * half * 0.55, y - height * 0.66)
-  polygon(pen, [(x, y), (x, y - height * 0.2), shoulder, (x + side * (half + 0.06), y - 0.03)], stone.shadowed(18))
+  polygon(
+    pen,
+    [(x, y), (x, y - height * 0.2), shoulder, (x + side * (half + 0.06), y - 0.03)],
+    stone.shadowed(18),
+  )
 
   polygon(pen, [left, summit, right, foot], stone.shadowed(38))
   polygon(pen, [left, summit, crook, knee, foot], stone.lit(14))
   if snow <= 0.0 { return }
   notch = between(summit, crook, min(snow * 2.4, 1.0))
   dip = between(summit, between(left, foot, 0.4), snow * 0.75)
-  polygon(pen, [summit, between(summit, right, snow), between(summit, knee, snow), notch], "#c9d6e8")
+  polygon(
+    pen,
+    [summit, between(summit, right, snow), between(summit, knee, snow), notch],
+    "#c9d6e8",
+  )
   polygon(pen, [summit, between(summit, left, snow), dip, notch], "#ffffff")
 }
 

@@ -11,13 +11,11 @@ pub const least_scale = 11.0
 
 // `scale` is how many of the page's pixels a cell takes up.
 pub fn name_finished(pen: Pen, name: Str, scale: F64) {
-  
   style = Lettering { size: 15.0 / scale, color: "#2c3326", font: script, halo: "#f8f5e4d8" }
   write(pen, name, size / 2.0, size - 16.0 / scale, style)
 }
 
 pub fn name_open(pen: Pen, name: Str, grade: Grade, scale: F64) {
-  
   unit = min(0.76, 19.0 / scale)
   width = min(size - 0.5, unit * 9.6)
   tile(pen, (size - width) / 2.0, size / 2.0 - unit * 1.6, width, unit * 3.2, unit * 0.5, "#fffdf7")

@@ -27,7 +27,14 @@ pub fn paint(journey: Journey) -> HTMLCanvasElement {
   for i, place in places {
     if i % 20 == 19 { await sleep(1ms) }
     pen.save()
-    pen.set_transform(scale, 0, 0, scale, margin + (place.x - left) * size, margin + (place.y - top) * size)
+    pen.set_transform(
+      scale,
+      0,
+      0,
+      scale,
+      margin + (place.x - left) * size,
+      margin + (place.y - top) * size,
+    )
     pen.begin_path()
     pen.rect(0, 0, district_size, district_size)
     pen.clip()
@@ -36,7 +43,12 @@ pub fn paint(journey: Journey) -> HTMLCanvasElement {
   }
 
   caption = "{journey.seed} · {places.size.with_noun("district")}"
-  style = Lettering { size: min(30.0, F64(pen.canvas.width) / F64(caption.size) * 1.8), color: graphite, font: script }
+  style = Lettering {
+    size: min(30.0, F64(pen.canvas.width) / F64(caption.size) * 1.8),
+    color: graphite,
+    font: script,
+  }
+
   write(pen, caption, F64(pen.canvas.width) / 2.0, F64(pen.canvas.height - margin / 2), style)
   pen.canvas
 }

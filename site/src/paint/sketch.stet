@@ -20,7 +20,9 @@ pub table ink(grade: Grade) -> Str {
   :difficult => "#96503f"
 }
 
-pub fn draw_wash(pen: Pen, grade: Grade) { tile(pen, 0.1, 0.1, size - 0.2, size - 0.2, 0.5, wash(grade)) }
+pub fn draw_wash(pen: Pen, grade: Grade) {
+  tile(pen, 0.1, 0.1, size - 0.2, size - 0.2, 0.5, wash(grade))
+}
 
 pub fn draw_symbols(pen: Pen, land: Land, place: Place, grade: Grade) {
   pen.global_alpha = pen.global_alpha * 0.5

@@ -95,7 +95,10 @@ pub fn draw_open(pen: Pen, lens: Lens, journey: Journey, district: District) {
   pen.fill_style = sketch.wash(district.grade)
   pen.fill_rect(0, 0, district_size, district_size)
   pen.global_alpha = presence
-  if lens.scale() >= labels.least_scale { labels.name_open(pen, name_of(district.land, district.place), district.grade, lens.scale()) }
+  if lens.scale() >= labels.least_scale {
+    labels.name_open(pen, name_of(district.land, district.place), district.grade, lens.scale())
+  }
+
   pen.global_alpha = 1
 }
 
