@@ -90,6 +90,6 @@ view Totals() {
   <dl class="totals">
     <div><dt>"Districts"</dt><dd>{game.journey.finished.size.with_commas()}</dd></div>
     <div><dt>"Today"</dt><dd>{game.journey.finished_on(game.today)}</dd></div>
-    <div><dt>"Days out"</dt><dd>{game.journey.days_out()}</dd></div>
+    <div><dt>"Days played"</dt><dd>{game.journey.days_played()}</dd></div>
   </dl>
 }

@@ -11,6 +11,14 @@ test "the clearing's four neighbors are offered with their grades" {
   expect tab.texts(css("h2")) == ["Willow Ridge"] and tab.is_visible("0 of 64 marked")
 }
 
+test "deep in the mountains, a gentle district is still offered" {
+  set_time_limit(120s)
+
+  tab = resume(journey_through([(0, 0), (0, -1), (0, -2), (1, -2)]))
+  expect tab.texts(css(".choices .grade")) == ["Difficult", "Difficult", "Moderate", "Gentle"]
+  expect tab.texts(css(".choices small"))[3] == "1 south"
+}
+
 test "finishing a district adds to the totals, and offers the next ones out" {
   set_time_limit(120s)
 

@@ -3,10 +3,12 @@ import worker
 import ./camera
 import ./game
 import ./rules/district { District }
+import ./rules/land { Grade, Land }
 import ./rules/place { Place, Side }
 
 // How many districts along the edge of the finished land are made, round the middle of the view.
 const frontier_size = 32
+const choice_count = 4
 
 pub var districts = Map<Place, District>()
 
@@ -27,8 +29,19 @@ live wanted = @approached.first_where(
 
 pub live open = @districts.values().filter(district => game.journey.is_open(district))
 
-// The open districts that are closest to the one in hand.
-pub live choices = nearest(@open.map(district => district.place), game.focus, 4)
+pub live choices = offer(game.land, @open.map(district => district.place), game.focus)
+
+// The closest few of these places. The closest of each grade is always among them, so that there's
+// a way back down from the mountains.
+fn offer(land: Land, places: [Place], from: Place) -> List<Place> {
+  sorted = nearest(places, from, places.size)
+  var offered = Set.of(Grade.all.filter_map(grade => sorted.first_where(it => land.grade(it) == grade)))
+  for place in sorted {
+    if offered.size < choice_count { offered.add(place) }
+  }
+
+  sorted.filter(place => offered.has(place))
+}
 
 fn nearest(places: [Place], from: Place, count: Size) -> List<Place> {
   var sorted = places.sorted_by(place => place.steps_to(from))

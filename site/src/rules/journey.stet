@@ -119,7 +119,7 @@ pub fn Journey.write(edit self, district: District, marks: Marks, today: Date) {
 
 pub fn Journey.finished_on(self, day: Date) -> Int { @finished.count((_, it) => it == day) }
 
-pub fn Journey.days_out(self) -> Int { Set.of(@finished.values()).size }
+pub fn Journey.days_played(self) -> Int { Set.of(@finished.values()).size }
 
 // How many steps each nearby district is from the finished land, up to `reach`. Before anything is
 // finished, it's measured from the clearing.

@@ -52,7 +52,7 @@ test "a journey is counted by its days, and reads back from JSON" {
   journey.play(district_at(0, 2), day: tuesday)
   marks[11] = :shaded
   journey.write(district_at(1, 0), marks, tuesday)
-  expect (journey.finished_on(monday), journey.finished_on(tuesday), journey.days_out())
+  expect (journey.finished_on(monday), journey.finished_on(tuesday), journey.days_played())
     == (1, 2, 2)
   expect json.decode<Journey>(json.encode(journey)) == journey
 }
