@@ -1,8 +1,11 @@
 import json
-import test_tabs { BrowserTab, css, open_blank_tab, wait }
-import ./playing { click_cell, journey_through, mark_at, open_game, resume }
+import test_tabs { TestColor, css, wait }
+import ./playing { click_cell, color_in, district_at, journey_through, mark_at, open_game, resume }
 import ./rules/journey { Journey }
-import ./rules/place { clearing }
+import ./rules/land { Land }
+import ./rules/place { Place, clearing }
+import ./rules/scenery { feature }
+import ./rules/sheet { cell_at }
 
 with test_tabs
 
@@ -54,4 +57,40 @@ test "random clicks, keys and reloads break nothing" {
   tab = resume(journey_through([(0, 0)]))
   tab.run_random_steps(80)
   expect tab.count(css("#board")) == 1
+}
+
+test "a question mark stands on each unknown cell that a clue counts, and on no other" {
+  tab = resume(journey_through([(0, 0)]))
+  tab.click(css(".choices button", showing: "1 south"))
+  wait(1s)
+  card = TestColor { r: 0xf7, g: 0xf3, b: 0xe8, a: 255 }
+  clues = district_at(0, 1).clues
+  for i in 1..=8 {
+    for spot in [i * 10, i * 10 + 9, 90 + i] {
+      expect (color_in(tab, spot, 0.2, 0.5) == card) == clues.any(clue => clue.cells.has(spot))
+    }
+  }
+}
+
+test "the land ahead is washed red where it's difficult, and blue where it's gentle" {
+  tab = open_game()
+  (north, south) = (color_in(tab, 5, 0.5, 0.8), color_in(tab, 95, 0.5, 0.2))
+  expect north.r > north.g + 10 and south.b > south.r + 10
+}
+
+test "a lake only runs across a border once both sides are finished" {
+  set_time_limit(120s)
+
+  here = Place { x: -1, y: 2 }
+  is_water = List.filled_by(100, spot => feature(Land("heron"), cell_at(here, spot)) == :water)
+  spot = [21, 31, 41, 51, 61].first_where(
+    it => [it, it - 1, it + 10, it + 9].all(cell => is_water[cell])
+  ) else panic("no lake crosses the west border")
+
+  is_joined = each(false, true)
+  route: List<(Int, Int)> = [(0, 0), (-1, 0), (-1, 1)]
+  detour: List<(Int, Int)> = if is_joined { [(-2, 1), (-2, 2)] } else { [] }
+  tab = resume(journey_through(route + detour + [(-1, 2)]))
+  deep_water = TestColor { r: 0x69, g: 0xb2, b: 0xd0, a: 255 }
+  expect (color_in(tab, spot, 0.14, 1.0, span: 26.0) == deep_water) == is_joined
 }

@@ -94,3 +94,12 @@ test "the saved picture is as large as the finished land, and there's none befor
   picture = tab.downloads()[0].body
   expect (picture.be32(16), picture.be32(20)) == (3 * 400 + 180, 2 * 400 + 180)
 }
+
+test "a new map doesn't reuse the last one's districts" {
+  tab = open_game()
+  tab.click(role(:button, "Maps"))
+  tab.click("Surprise me")
+  wait(1s)
+  click_cell(tab, 11)
+  expect mark_at(tab, 11) == :shaded and seed_of(tab) != "heron"
+}

@@ -99,3 +99,12 @@ test "choosing the next district while the color spreads isn't interrupted" {
   click_cell(tab, 11)
   expect tab.is_visible("1 of 64 marked") and mark_at(tab, 11) == :shaded
 }
+
+test "a press while the map is gliding makes no mark" {
+  tab = resume(journey_through([(0, 0)]))
+  tab.click(css(".choices button", showing: "1 east"))
+  wait(650ms)
+  click_cell(tab, 55)
+  wait(1s)
+  expect tab.is_visible("0 of 64 marked")
+}
