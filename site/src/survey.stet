@@ -35,7 +35,8 @@ pub live choices = offer(game.land, @open.map(district => district.place), game.
 // a way back down from the mountains.
 fn offer(land: Land, places: [Place], from: Place) -> List<Place> {
   sorted = nearest(places, from, places.size)
-  var offered = Set.of(Grade.all.filter_map(grade => sorted.first_where(it => land.grade(it) == grade)))
+  var offered =
+    Set.of(Grade.all.filter_map(grade => sorted.first_where(it => land.grade(it) == grade)))
   for place in sorted {
     if offered.size < choice_count { offered.add(place) }
   }

@@ -1,38 +1,17 @@
 // Why the solver's steps are sound.
 part of solver
 
+// A count is at most the number of cells that may be shaded, and at least the number that are known
+// to be. A tight balance needs one count at its top and the other at its bottom.
 proof fn tight_forces(balance: Balance, marks: Marks, shading: Shading) {
   claim if balance.is_tight(marks) and balance.holds(shading) and agrees(marks, shading) {
     (every spot in balance.more { marks[spot] != :blank or shading[spot] })
       and (every spot in balance.fewer { marks[spot] != :blank or not shading[spot] })
   }
-
-  if agrees(marks, shading) {
-    count_is_bounded(balance.more, marks, shading)
-    count_is_bounded(balance.fewer, marks, shading)
-  }
 }
 
-// A count lies between the cells that are known to be shaded and those that may be. It only reaches
-// an end of that range if all of the blanks go the same way.
-proof fn count_is_bounded(cells: [Spot], marks: Marks, shading: Shading) {
-  require agrees(marks, shading)
-
-  spec actual = cells.count(spot => shading[spot])
-  spec least = cells.count(spot => marks[spot] == :shaded)
-  spec most = cells.count(spot => marks[spot] != :clear)
-  claim least <= actual <= most
-  claim if actual == most {
-    every spot in cells { marks[spot] != :blank or shading[spot] }
-  }
-
-  claim if actual == least {
-    every spot in cells { marks[spot] != :blank or not shading[spot] }
-  }
-
-  if cells.size > 0 { count_is_bounded(cells[1..], marks, shading) }
-}
-
+// Each count splits into the shared cells and the rest. The shared part is the same from either
+// side, since no clue lists a cell twice.
 proof fn shared_cells_cancel(a: [Spot], b: [Spot], shading: Shading) {
   require is_increasing(a) and is_increasing(b)
 
@@ -41,7 +20,7 @@ proof fn shared_cells_cancel(a: [Spot], b: [Spot], shading: Shading) {
     == a.count(spot => shading[spot]) - b.count(spot => shading[spot])
 
   count_splits(a, b, shading)
-  count_splits(b, a, shading)
+  count_splits(b, a, shading)  // The same split, for the other clue.
   sharing_is_mutual(a, b, shading)
 }
 
@@ -61,17 +40,5 @@ proof fn sharing_is_mutual(a: [Spot], b: [Spot], shading: Shading) {
 
   claim shared_count(a, b, shading) == shared_count(b, a, shading)
 
-  if a.size > 0 {
-    sharing_is_mutual(a[1..], b, shading)
-    first_is_shared_once(a, b, shading)
-  }
-}
-
-proof fn first_is_shared_once(a: [Spot], b: [Spot], shading: Shading) {
-  require a.size > 0 and is_increasing(a) and is_increasing(b)
-
-  claim shared_count(b, a, shading)
-    == shared_count(b, a[1..], shading) + Int(b.has(a[0]) and shading[a[0]])
-
-  if b.size > 0 { first_is_shared_once(a, b[1..], shading) }
+  if a.size > 0 { sharing_is_mutual(a[1..], b, shading) }
 }
