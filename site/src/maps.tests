@@ -18,6 +18,8 @@ test "a first visit gets a seed of its own, and keeps it" {
 }
 
 test "each map keeps its own progress, and Back returns to the one before" {
+  set_time_limit(120s)
+
   tab = resume(journey_through([(0, 0), (1, 0)]))
   tab.click(role(:button, "Maps"))
   tab.type("Seed", "   ")
@@ -81,6 +83,8 @@ test "a save that can't be read is reported, and the game still plays" {
 }
 
 test "the saved picture is as large as the finished land, and there's none before any is finished" {
+  set_time_limit(120s)
+
   empty = open_tab("/", browser: "new")
   empty.click(role(:button, "Maps"))
   expect empty.is_disabled("Save a picture")

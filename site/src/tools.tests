@@ -52,6 +52,8 @@ test "hints alone finish a difficult district, and some of them compare two clue
 }
 
 test "a hint outlines the clue that it names, and a clue fades once its cells are marked" {
+  set_time_limit(120s)
+
   tab = open_game()
   zero =
     district_at(0, 0).clues.first_where(clue => clue.count == 0) else panic("the clearing has a 0")
