@@ -45,6 +45,16 @@ test "a district has the same clues whichever way it's reached" {
   expect_drawn(tab, district_at(1, 1))
 }
 
+test "a browser makes the same gentle and difficult districts as the tests do" {
+  set_time_limit(120s)
+
+  (way, y) = each(("1 south", 1), ("1 north", -1))
+  tab = resume(journey_through([(0, 0)]))
+  tab.click(css(".choices button", showing: way))
+  wait(1s)
+  expect_drawn(tab, district_at(0, y))
+}
+
 test "in a finished clearing, the woods stand where the shaded cells were" {
   set_time_limit(120s)
 

@@ -1,3 +1,5 @@
+import codec
+import sha256 { sha256 }
 import ./clue { Shape }
 import ./sheet { no_marks, own_spots }
 import ./solver { solve }
@@ -87,4 +89,49 @@ test "a seed gives the cells and clues that it always has" {
     == ".#.##....#.#.#...#...#####..##.#.###.########..#####..##....##.# 27 1852119"
   expect fingerprint(District(Land("heron"), Place { x: -1000, y: 70 }))
     == "...###.##......##.#.#....#..#..........##.##..#.#.#.#.....###.## 28 1619738"
+}
+
+// All that a saved map relies on, written out in full, so that no two changes can cancel.
+fn transcript(district: District) -> Text {
+  cells = district.answer.map(is_shaded => if is_shaded { "#" } else { "." }).join("")
+  clues = district.clues.map(
+    clue => "{clue.count} at {clue.at} of {clue.cells.map(spot => "{spot}").join("+")}"
+  )
+  ways = district.ways_in.map(way => way.map(side => side.name).join("+"))
+  "{district.grade.name}; {cells}; {clues.join(", ")}; {ways.join(", ")}"
+}
+
+fn digest(text: Str) -> Text { codec.hex(sha256(text.bytes)[..6]) }
+
+fn pin(seed: Str, x: Int, y: Int) -> Text {
+  district = District(Land(seed), Place { x, y })
+  "{district.grade.name}, {district.clues.size} clues, {digest(transcript(district))}"
+}
+
+// These are the first release's puzzles. Never update them: mend the change that they caught.
+// Each grade is here with one side that faces the clearing, and with two.
+test pin {
+  "heron", 0, 0           => "gentle, 27 clues, 48c0788c1d05"
+  "heron", 0, 1           => "gentle, 30 clues, ea2b8bd9bfb8"
+  "heron", -1, 1          => "gentle, 30 clues, a95c88623062"
+  "heron", 1, 0           => "moderate, 33 clues, d0006dcd37e8"
+  "heron", 1, 1           => "moderate, 39 clues, a328bb8a69d1"
+  "heron", 0, -1          => "difficult, 33 clues, 846b4bd50c52"
+  "heron", 1, -1          => "difficult, 32 clues, de0148a11075"
+  "heron", 40000, -40000  => "difficult, 30 clues, 80f4139b6f48"
+  "amber otter 42", 0, 0  => "gentle, 28 clues, 6d7d8207f0ea"
+  "amber otter 42", 2, -1 => "gentle, 30 clues, 91071f6d6f38"
+  "étang 湖", 0, 0        => "gentle, 31 clues, 97dbe4d02669"
+  "étang 湖", -1, 0       => "gentle, 26 clues, 98b5279743c8"
+}
+
+test "a seed gives the same 48 districts round its clearing as it always has" {
+  set_time_limit(120s)
+
+  expect digest(sample().map(transcript).join("\n")) == "7df68dd6c3c8"
+}
+
+test "a seed gives each place the grade that it always has" {
+  grades = clearing.surroundings(30).map(place => Land("heron").grade(place).name)
+  expect digest(grades.join(" ")) == "497be5e7e717"
 }
