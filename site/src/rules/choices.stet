@@ -1,6 +1,6 @@
 // The setter's taste: which clue to add when the solver is stuck. A poor choice here can make a
 // dull district, but not an unfair one, since the setter goes on until the solver finishes.
-import ./clue { Clue, Kind, Shape, all_fit }
+import ./clue { Clue, Kind, Shape, all_fit, all_in_bounds, are_legible }
 import ./land { Grade }
 import ./sheet { Marks, Shading, is_own, no_marks, own_spots }
 import ./solver { Outcome, next_step }
@@ -10,12 +10,21 @@ const shortlist_size = 40
 const openers_of_each_kind = 2
 
 pub fn every_clue(answer: Shading) -> List<Clue> {
-  claim all_fit(result, answer)
+  claim all_fit(result, answer) and all_in_bounds(result)
 
+  prove every at in own_spots { is_own(at) }
   var clues = List<Clue>()
   for kind in Kind.all.filter(kind => kind != :cell) {
+    invariant every clue in clues { is_own(clue.at) }
+
     for turn in 0..kind.turns {
-      for at in own_spots { clues.push(Clue(answer, at, Shape { kind, turn })) }
+      invariant every clue in clues { is_own(clue.at) }
+
+      for at in own_spots {
+        invariant every clue in clues { is_own(clue.at) }
+
+        clues.push(Clue(answer, at, Shape { kind, turn }))
+      }
     }
   }
 
@@ -25,6 +34,7 @@ pub fn every_clue(answer: Shading) -> List<Clue> {
 // A few giveaways that share no cells: some that are all clear, and some that are all shaded.
 pub fn openers(stock: [Clue]) -> List<Clue> {
   claim every clue in result { stock.has(clue) }
+  claim if all_in_bounds(stock) { are_legible(result) }
 
   var chosen = List<Clue>()
   for clue in stock {
@@ -39,6 +49,13 @@ pub fn openers(stock: [Clue]) -> List<Clue> {
 // One or two clues from the stock that would get the solver moving, or none if there aren't any.
 pub fn way_forward(stock: [Clue], placed: [Clue], stuck: Outcome, grade: Grade) -> List<Clue> {
   claim every clue in result { stock.has(clue) }
+
+  // Each goes in a cell that's still empty.
+  claim every clue in result {
+    every other in placed { other.at != clue.at }
+  }
+
+  claim result.size <= 2 and (result.size < 2 or result[0].at != result[1].at)
 
   marks = stuck.marks
   usable =
@@ -70,7 +87,9 @@ fn best_alone(usable: [Clue], placed: [Clue], marks: Marks) -> Clue? {
 // Two clues that mark some cells together, though neither does alone. The first builds on what's
 // known, so that the work spreads out from the border.
 fn pair(usable: [Clue], placed: [Clue], marks: Marks) -> (Clue, Clue)? {
-  claim if result is some((first, second)) { usable.has(first) and usable.has(second) }
+  claim if result is some((first, second)) {
+    usable.has(first) and usable.has(second) and first.at != second.at
+  }
 
   quiet = usable.filter(clue => not works_alone(clue, marks))
   for first in quiet {

@@ -19,6 +19,10 @@ pub data Shape { kind: Kind, turn: Int = 0 }
 
 // Whether the shape has the cell that's this far right and down from its clue.
 pub fn Shape.covers(self, right: Int, down: Int) -> Bool {
+  claim if result { right.abs() <= 1 and down.abs() <= 1 }
+  claim if right == 0 and down == 0 { result }
+  claim if result and @kind == :cell { right == 0 and down == 0 }
+
   if right.abs() > 1 or down.abs() > 1 { return false }
   var x = right, y = down
   for _ in 0..@turn { (x, y) = (y, -x) }
@@ -33,6 +37,11 @@ pub type Clue {
 }
   // No cell is counted twice.
   claim is_increasing(@cells)
+  // It counts its own cell, and no cell that's outside the miniature of three by three.
+  claim @cells.has(@at)
+  claim every spot in @cells {
+    (column_of(spot) - column_of(@at)).abs() <= 1 and (row_of(spot) - row_of(@at)).abs() <= 1
+  }
 
 pub spec fn is_increasing(cells: [Spot]) -> Bool {
   every later in 0..cells.size {
@@ -42,10 +51,22 @@ pub spec fn is_increasing(cells: [Spot]) -> Bool {
 
 // The clue that this shape gives at this spot.
 pub fn Clue.new(answer: Shading, at: Spot, shape: Shape) -> Clue {
-  claim result.fits(answer)
+  claim result.fits(answer) and result.at == at and result.shape == shape
+  claim if shape.kind == :cell { result.cells == [at] }
+  claim every spot in 0..answer.size {
+    result.cells.has(spot)
+      == shape.covers(column_of(spot) - column_of(at), row_of(spot) - row_of(at))
+  }
 
   var cells = List<Spot>()
   for spot in max(at - sheet_width - 1, 0)..min(at + sheet_width + 2, answer.size) {
+    invariant is_increasing(cells) and (spot <= at or cells.has(at))
+    invariant every other in 0..answer.size {
+      cells.has(other)
+        == (other < spot
+          and shape.covers(column_of(other) - column_of(at), row_of(other) - row_of(at)))
+    }
+
     if shape.covers(column_of(spot) - column_of(at), row_of(spot) - row_of(at)) { cells.push(spot) }
   }
 
@@ -56,6 +77,22 @@ pub fn Clue.fits(self, shading: Shading) -> Bool { @cells.count(spot => shading[
 
 pub spec fn all_fit(clues: [Clue], shading: Shading) -> Bool {
   every clue in clues { clue.fits(shading) }
+}
+
+// It sits in one of the district's own cells, and only reaches over borders, never a corner.
+pub spec fn Clue.is_in_bounds(self) -> Bool {
+  is_own(@at) and every spot in @cells { is_own(spot) or border_of(spot) is not none }
+}
+
+pub spec fn all_in_bounds(clues: [Clue]) -> Bool {
+  every clue in clues { clue.is_in_bounds() }
+}
+
+// The player can use only what's drawn, so each clue needs a cell of the district to itself.
+pub spec fn are_legible(clues: [Clue]) -> Bool {
+  all_in_bounds(clues) and every later in 0..clues.size {
+    every earlier in 0..later { clues[earlier].at != clues[later].at }
+  }
 }
 
 // With only one cell in common, comparing two clues is too obscure a step to ask of anyone.

@@ -1,11 +1,11 @@
 // One district's puzzle. It's made from the land and its place, and knows nothing of what has been
 // visited, so the order of visits can't change it.
 import random
-import ./clue { Clue, all_fit }
+import ./clue { Clue, all_fit, are_legible }
 import ./land { Grade, Land }
 import ./place { Place, Side, clearing }
 import ./setter { Brief }
-import ./sheet { Shading, Spot, answer_for, evidence }
+import ./sheet { Shading, Spot, answer_for, cell_at, evidence }
 import ./solver { finishes, is_solvable }
 
 // Some sides whose borders, between them, are enough to finish a district.
@@ -19,10 +19,13 @@ pub type District {
   pub readonly clues: List<Clue>,
   pub readonly ways_in: List<Way>,
 }
-  // The cells and the clues depend on the land and the place, and on nothing else.
+  // The cells, the clues and the grade depend on the land and the place, and on nothing else.
   claim @answer == answer_for(@land, @place) and @clues == clues_for(@land, @place)
+  claim @grade == @land.grade(@place)
   // Every clue tells the truth.
   claim all_fit(@clues, @answer)
+  // Every clue can be drawn, so the player has all that the solver has.
+  claim are_legible(@clues)
   // The solver can finish from each way in.
   claim every way in @ways_in { is_solvable(@clues, evidence(@answer, way), @grade.patience) }
   // The clearing needs no border, and every other district needs at least one.
@@ -48,7 +51,7 @@ pub fn District.new(land: Land, place: Place) -> District {
 fn clues_for(land: Land, place: Place) -> List<Clue> {
   spec answer_here = answer_for(land, place)
   spec patience = land.grade(place).patience
-  claim all_fit(result, answer_here)
+  claim all_fit(result, answer_here) and are_legible(result)
   claim if place == clearing { is_solvable(result, evidence(answer_here, []), patience) }
   claim every side: Side {
     if place.is_homeward(side) { is_solvable(result, evidence(answer_here, [side]), patience) }
@@ -80,7 +83,24 @@ fn possible_ways(place: Place) -> List<Way> {
   ways
 }
 
-pub fn District.clue_at(self, spot: Spot) -> Clue? { @clues.first_where(clue => clue.at == spot) }
+pub fn District.clue_at(self, spot: Spot) -> Clue? {
+  // No clue is hidden by another.
+  claim every clue in @clues {
+    if clue.at == spot { result == clue }
+  }
+
+  @clues.first_where(clue => clue.at == spot)
+}
+
+// On the whole grid, a clue sits in its own district, and counts no cell of a district that only
+// touches that one at a corner.
+pub proof fn clues_stay_close(district: District) {
+  claim every clue in district.clues {
+    cell_at(district.place, clue.at).place() == district.place and every spot in clue.cells {
+      cell_at(district.place, spot).place().steps_to(district.place) <= 1
+    }
+  }
+}
 
 pub fn District.opens_with(self, finished_sides: [Side]) -> Bool {
   @ways_in.any(way => way.all(side => finished_sides.has(side)))

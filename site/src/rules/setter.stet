@@ -2,7 +2,7 @@
 // then takes away those that turn out not to be needed.
 import random { Rng }
 import ./choices
-import ./clue { Clue, Kind, Shape, all_fit }
+import ./clue { Clue, Kind, Shape, all_fit, all_in_bounds, are_legible }
 import ./land { Grade }
 import ./sheet { Marks, Shading, is_full, no_marks, own_spots }
 import ./solver { Outcome, is_solvable, solve }
@@ -22,7 +22,7 @@ pub spec fn Brief.is_met_by(self, clues: [Clue]) -> Bool {
 // Clues for a district that has to be begun from its borders.
 pub fn Brief.set(self, edit rng: Rng) -> List<Clue> {
   claim @is_met_by(result)
-  claim all_fit(result, @answer)
+  claim all_fit(result, @answer) and are_legible(result)
 
   var stock = choices.every_clue(@answer), best = @attempt(edit rng, edit stock)
   for _ in 1..most_attempts {
@@ -38,7 +38,7 @@ pub fn Brief.set(self, edit rng: Rng) -> List<Clue> {
 // borders for later.
 pub fn Brief.set_generously(self, edit rng: Rng) -> List<Clue> {
   claim @is_met_by(result)
-  claim all_fit(result, @answer)
+  claim all_fit(result, @answer) and are_legible(result)
 
   var stock = choices.every_clue(@answer).filter(clue => not clue.straddles())
   rng.shuffle(edit stock)
@@ -46,10 +46,10 @@ pub fn Brief.set_generously(self, edit rng: Rng) -> List<Clue> {
 }
 
 fn Brief.attempt(self, edit rng: Rng, edit stock: [Clue]) -> List<Clue> {
-  proved require all_fit(stock, @answer)
+  proved require all_fit(stock, @answer) and all_in_bounds(stock)
   claim @is_met_by(result)
-  claim all_fit(result, @answer)
-  claim all_fit(stock, @answer)
+  claim all_fit(result, @answer) and are_legible(result)
+  claim all_fit(stock, @answer) and all_in_bounds(stock)
 
   rng.shuffle(edit stock)
   clues = @completed([], stock)
@@ -66,11 +66,14 @@ fn Brief.shortfall(self, clues: [Clue]) -> Int {
 
 fn Brief.completed(self, first: [Clue], stock: [Clue]) -> List<Clue> {
   proved require all_fit(first, @answer) and all_fit(stock, @answer)
+  proved require are_legible(first) and all_in_bounds(stock)
   claim @is_met_by(result)
-  claim all_fit(result, @answer)
+  claim all_fit(result, @answer) and are_legible(result)
 
   var clues: List<Clue> = first
   while @where_stuck(clues) is some(stuck) {
+    invariant all_fit(clues, @answer) and are_legible(clues)
+
     more = choices.way_forward(stock, clues, stuck, @grade)
     if more.is_empty() { @give_one_cell(edit clues, stuck.marks) } else { clues.extend(more) }
   }
@@ -92,6 +95,9 @@ fn Brief.where_stuck(self, clues: [Clue]) -> Outcome? {
 // The last resort is a clue of one cell. Each call leaves one more of those than there was, and
 // otherwise clues only go in empty cells, so the search always ends.
 fn Brief.give_one_cell(self, edit clues: List<Clue>, marks: Marks) {
+  proved require all_fit(clues, @answer) and are_legible(clues)
+  claim all_fit(clues, @answer) and are_legible(clues)
+
   at = own_spots.first_where(spot => marks[spot] == :blank) else panic("the solver isn't stuck")
   clues.retain(clue => clue.at != at)
   clues.push(Clue(@answer, at, Shape { kind: Kind.cell }))
@@ -101,6 +107,7 @@ fn Brief.without_spares(self, clues: [Clue]) -> List<Clue> {
   proved require @is_met_by(clues)
   claim @is_met_by(result)
   claim every clue in result { clues.has(clue) }
+  claim if are_legible(clues) { are_legible(result) }
 
   var kept: List<Clue> = clues
   for spare in clues {
