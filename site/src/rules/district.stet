@@ -5,8 +5,8 @@ import ./clue { Clue, all_fit, are_legible }
 import ./land { Grade, Land }
 import ./place { Place, Side, clearing }
 import ./setter { Brief }
-import ./sheet { Shading, Spot, answer_for, cell_at, evidence }
-import ./solver { finishes, is_solvable }
+import ./sheet { Marks, Shading, Spot, agrees, answer_for, builds_on, cell_at, evidence, is_full }
+import ./solver { finishes, is_solvable, is_stuck, more_marks_leave_a_step }
 
 // Some sides whose borders, between them, are enough to finish a district.
 pub type Way = List<Side>
@@ -99,6 +99,30 @@ pub proof fn clues_stay_close(district: District) {
     cell_at(district.place, clue.at).place() == district.place and every spot in clue.cells {
       cell_at(district.place, spot).place().steps_to(district.place) <= 1
     }
+  }
+}
+
+// Whether a sheet shows all the borders of some way in, whatever else is on it.
+pub spec fn District.is_entered_by(self, marks: Marks) -> Bool {
+  any way in @ways_in { builds_on(marks, evidence(@answer, way)) }
+}
+
+// Once a way in is shown, no right marks can leave a player without a step. In a gentle district,
+// there's always one that needs a single clue.
+pub proof fn never_stuck(district: District, marks: Marks) {
+  require district.is_entered_by(marks) and agrees(marks, district.answer)
+
+  claim is_full(marks) or not is_stuck(district.clues, marks, district.grade != :gentle)
+
+  if district.ways_in.first_where(way => builds_on(marks, evidence(district.answer, way)))
+      is some(way) {
+    more_marks_leave_a_step(
+      district.clues,
+      evidence(district.answer, way),
+      district.grade.patience,
+      district.answer,
+      marks,
+    )
   }
 }
 

@@ -2,7 +2,7 @@ import codec
 import sha256 { sha256 }
 import ./clue { Shape }
 import ./sheet { no_marks, own_spots }
-import ./solver { solve }
+import ./solver { endless_patience, solve }
 
 fn sample() -> List<District> {
   clearing.surroundings(3)
@@ -75,6 +75,17 @@ test "a district that's reached from its far side says which neighbors would ope
   district = District(Land("heron"), Place { x: 0, y: 2 })
   expect not district.opens_with([:south])
   expect district.waits_for([:south]).has(:north)
+}
+
+// The solver takes the first comparison that marks a cell, and more evidence can offer it some that
+// it didn't need. That's why the claims about a player's real sheet allow endless patience.
+test "a second border can make the solver compare more often than the grade allows" {
+  district = District(Land("probe 16"), Place { x: -3, y: -2 })
+  ways: List<Way> = [[:east], [:south], [:east, :south]]
+  outcomes =
+    ways.map(way => solve(district.clues, evidence(district.answer, way), endless_patience))
+  expect district.grade == :moderate and outcomes.map(it => it.comparisons) == [4, 3, 5]
+  expect outcomes.all(it => is_full(it.marks)) and district.opens_with([:east, :south])
 }
 
 fn fingerprint(district: District) -> Text {

@@ -2,11 +2,15 @@
 // never saved, and is always worked out from it.
 import json { Json }
 import time { Date }
-import ./district { District }
+import ./clue { all_fit }
+import ./district { District, never_stuck }
 import ./land { Land }
 import ./place { Place, Side, clearing }
-import ./sheet { Marks, Shading, border_of, evidence, is_own, mark_for, no_marks, sheet_size }
-import ./solver { is_solvable }
+import ./sheet {
+  Marks, Shading, agrees, border_of, builds_on, evidence, is_full, is_own, mark_for, no_marks,
+  sheet_size,
+}
+import ./solver { endless_patience, is_solvable, solve }
 
 pub type Journey {
   pub readonly seed: Text,
@@ -74,6 +78,9 @@ pub fn Journey.marks_on(self, district: District) -> Marks {
     }
   }
 
+  // So an open district's sheet always shows a way in.
+  claim if @is_open(district) { district.is_entered_by(result) }
+
   var marks = evidence(district.answer, @finished_sides(district.place))
   draft = @drafts.get(district.place) else no_marks
   for spot in 0..sheet_size {
@@ -81,6 +88,29 @@ pub fn Journey.marks_on(self, district: District) -> Marks {
   }
 
   marks
+}
+
+// The solver finishes an open district from the sheet that the player really has, with every
+// finished border and any right marks. In a gentle district it never has to compare two clues.
+pub proof fn real_sheet_is_solvable(journey: Journey, district: District) {
+  require journey.is_open(district) and agrees(journey.marks_on(district), district.answer)
+
+  spec patience = if district.grade == :gentle { 0 } else { endless_patience }
+  spec solved = solve(district.clues, journey.marks_on(district), patience).marks
+  claim is_full(solved) and agrees(solved, district.answer)
+
+  never_stuck(district, solved)
+}
+
+// A player who meets every clue and border is never told that they're wrong, whatever they suppose
+// about the cells that they can't know.
+pub proof fn open_district_has_one_answer(journey: Journey, district: District, guess: Shading) {
+  require journey.is_open(district) and all_fit(district.clues, guess)
+  require agrees(evidence(district.answer, journey.finished_sides(district.place)), guess)
+
+  claim every spot in 0..sheet_size {
+    if is_own(spot) { guess[spot] == district.answer[spot] }
+  }
 }
 
 // Only the shading has to be right. Marking the clear cells is just an aid to thought.

@@ -64,6 +64,11 @@ pub fn agrees(marks: Marks, shading: Shading) -> Bool {
   }
 }
 
+// `later` has all the marks that `earlier` has, and perhaps more.
+pub spec fn builds_on(later: Marks, earlier: Marks) -> Bool {
+  every spot in 0..sheet_size { earlier[spot] == :blank or later[spot] == earlier[spot] }
+}
+
 // Every one of the district's own cells has a mark.
 pub fn is_full(marks: Marks) -> Bool {
   every spot in 0..sheet_size { not is_own(spot) or marks[spot] != :blank }

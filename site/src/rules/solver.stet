@@ -2,9 +2,12 @@
 // when that's not enough, it compares two that overlap. It only marks the district's own cells, so
 // a neighbor's cell that isn't known at the start is never known.
 import ./clue { Clue, all_fit, is_increasing }
-import ./sheet { Mark, Marks, Shading, Spot, agrees, is_full, is_own, sheet_size }
+import ./sheet { Mark, Marks, Shading, Spot, agrees, builds_on, is_full, is_own, sheet_size }
 
 part solver_lemmas
+
+// Each comparison marks a cell, so this much patience never runs out.
+pub const endless_patience = sheet_size
 
 // Which clues a step comes from. `filled` is a clue that has all of its shaded cells, and `starved`
 // is one that needs every cell that it has left.
@@ -35,8 +38,24 @@ fn has_blank(cells: [Spot], marks: Marks) -> Bool {
 // Returns the marks with all that a tight balance forces.
 pub fn Balance.applied_to(self, marks: Marks) -> Marks {
   claim if @is_useful(marks) { blanks(result) < blanks(marks) }
+  claim builds_on(result, marks)
   claim every shading: Shading {
     if @is_tight(marks) and @holds(shading) and agrees(marks, shading) { agrees(result, shading) }
+  } by {
+    tight_forces(self, marks, shading)
+  }
+
+  // More right marks leave a tight balance tight. So if it's no use on a later sheet, that sheet
+  // already has every mark that it gives.
+  claim every shading: Shading {
+    every later: Marks {
+      if @is_tight(marks)
+          and @holds(shading)
+          and agrees(later, shading)
+          and builds_on(later, marks) {
+        @is_useful(later) or builds_on(later, result)
+      }
+    }
   } by {
     tight_forces(self, marks, shading)
   }
@@ -76,13 +95,17 @@ fn compare(first: Clue, second: Clue) -> Balance {
   }
 }
 
-// All that can be said about these clues, with the single clues first.
-fn balances_of(clues: [Clue], may_compare: Bool) -> List<Balance> {
+spec fn all_hold(balances: [Balance], shading: Shading) -> Bool {
+  every balance in balances { balance.holds(shading) }
+}
+
+// All that these clues say, one at a time.
+fn readings_of(clues: [Clue]) -> List<Balance> {
   claim every shading: Shading {
-    if all_fit(clues, shading) {
-      every balance in result { balance.holds(shading) }
-    }
+    if all_fit(clues, shading) { all_hold(result, shading) }
   }
+
+  claim every balance in result { balance.reason is not :compared(..) }
 
   var balances = List<Balance>()
   for clue in clues {
@@ -101,7 +124,16 @@ fn balances_of(clues: [Clue], may_compare: Bool) -> List<Balance> {
     })
   }
 
-  if not may_compare { return balances }
+  balances
+}
+
+// All that they say two at a time.
+fn comparisons_of(clues: [Clue]) -> List<Balance> {
+  claim every shading: Shading {
+    if all_fit(clues, shading) { all_hold(result, shading) }
+  }
+
+  var balances = List<Balance>()
   for first in clues {
     for second in clues {
       if first.overlaps(second) { balances.push(compare(first, second)) }
@@ -109,6 +141,42 @@ fn balances_of(clues: [Clue], may_compare: Bool) -> List<Balance> {
   }
 
   balances
+}
+
+// All that can be said about these clues, with the single clues first.
+fn balances_of(clues: [Clue], may_compare: Bool) -> List<Balance> {
+  claim every shading: Shading {
+    if all_fit(clues, shading) { all_hold(result, shading) }
+  }
+
+  claim result
+    == if may_compare { readings_of(clues) + comparisons_of(clues) } else { readings_of(clues) }
+
+  var balances = readings_of(clues)
+  if may_compare { balances.append(comparisons_of(clues)) }
+  balances
+}
+
+spec fn none_is_useful(balances: [Balance], marks: Marks) -> Bool {
+  every balance in balances { not balance.is_useful(marks) }
+}
+
+// No step would mark another cell.
+pub spec fn is_stuck(clues: [Clue], marks: Marks, may_compare: Bool) -> Bool {
+  none_is_useful(readings_of(clues), marks)
+    and (not may_compare or none_is_useful(comparisons_of(clues), marks))
+}
+
+// A wall is a right sheet on which the solver would be stuck. Each wall that has all the marks of
+// `before` has all those of `after` too.
+spec fn passes_no_wall(clues: [Clue], may_compare: Bool, before: Marks, after: Marks) -> Bool {
+  every shading: Shading {
+    every wall: Marks {
+      if all_fit(clues, shading) and agrees(wall, shading) and is_stuck(clues, wall, may_compare) {
+        if builds_on(wall, before) { builds_on(wall, after) }
+      }
+    }
+  }
 }
 
 // The easiest step that marks another cell, if there is one.
@@ -133,10 +201,17 @@ pub fn solve(clues: [Clue], start: Marks, patience: Int) -> Outcome {
     if all_fit(clues, shading) and agrees(start, shading) { agrees(result.marks, shading) }
   }
 
+  // It rubs nothing out, doesn't stop early, and doesn't get past a sheet where it would be stuck.
+  claim builds_on(result.marks, start)
+  claim is_stuck(clues, result.marks, patience >= endless_patience)
+  claim passes_no_wall(clues, patience > 0, start, result.marks)
+
   balances = balances_of(clues, patience > 0)
   var marks = start, comparisons = 0
   while balances.first_where(balance => balance.is_useful(marks)) is some(step) {
     decreases blanks(marks)
+    invariant builds_on(marks, start) and comparisons + blanks(marks) <= sheet_size
+    invariant passes_no_wall(clues, patience > 0, start, marks)
 
     if step.reason is :compared(..) {
       if comparisons >= patience { break }
@@ -175,4 +250,19 @@ pub proof fn finishing_means_one_answer(
   claim every spot in 0..sheet_size {
     if is_own(spot) { one[spot] == other[spot] }
   }
+}
+
+// Knowing more never hurts. If the solver finishes from `start`, then it isn't stuck on any
+// unfinished sheet that adds right marks to that one.
+pub proof fn more_marks_leave_a_step(
+  clues: [Clue],
+  start: Marks,
+  patience: Int,
+  answer: Shading,
+  marks: Marks,
+) {
+  require is_solvable(clues, start, patience) and all_fit(clues, answer)
+  require agrees(marks, answer) and builds_on(marks, start)
+
+  claim is_full(marks) or not is_stuck(clues, marks, patience > 0)
 }
