@@ -1,8 +1,11 @@
 // Help for a player who's stuck. It points out a mistake if there is one, and otherwise gives the
 // solver's next step.
-import ./clue { Clue }
-import ./district { District }
-import ./sheet { Marks, Spot, agrees, mark_for, own_spots, sheet_size }
+import ./clue { Clue, all_fit }
+import ./district { District, never_stuck }
+import ./journey { Journey }
+import ./sheet {
+  Marks, Shading, builds_on, Spot, advances_on, agrees, is_full, mark_for, own_spots, sheet_size,
+}
 import ./solver { Reason, next_step }
 
 pub type Finding = mistakes | step(Reason)
@@ -21,6 +24,31 @@ pub fn hint_for(district: District, marks: Marks) -> Hint? {
     }
   }
 
+  // It speaks of mistakes exactly when there are some, and then only rubs out.
+  claim (result is some(hint) and hint.finding is :mistakes) == not agrees(marks, district.answer)
+  claim if result is some(hint) and hint.finding is :mistakes { builds_on(marks, hint.after) }
+
+  // Any other hint marks another cell, and rubs nothing out.
+  claim if result is some(hint) and hint.finding is :step(_) { advances_on(hint.after, marks) }
+
+  // Its marks follow from the marks so far and the clues that it points at, with no other help.
+  claim if result is some(hint) and hint.finding is :step(_) {
+    every shading: Shading {
+      if all_fit(hint.clues(district), shading) and agrees(marks, shading) {
+        agrees(hint.after, shading)
+      }
+    }
+  }
+
+  // With a way in, there's a hint until the sheet is full and right. A gentle one never compares.
+  claim if district.is_entered_by(marks) {
+    (result is none) == (is_full(marks) and agrees(marks, district.answer))
+  }
+
+  claim if district.is_entered_by(marks) and district.grade == :gentle {
+    result?.finding is not some(:step(:compared(..)))
+  }
+
   if not agrees(marks, district.answer) {
     var after = marks
     for spot in 0..sheet_size {
@@ -30,8 +58,17 @@ pub fn hint_for(district: District, marks: Marks) -> Hint? {
     return Hint { finding: :mistakes, after }
   }
 
+  proof if district.is_entered_by(marks) { never_stuck(district, marks) }
   step = try next_step(district.clues, marks)
   Hint { finding: :step(step.reason), after: step.applied_to(marks) }
+}
+
+// In an open district, Hint has something to say about any sheet that isn't the whole answer.
+pub proof fn open_district_has_a_hint(journey: Journey, district: District) {
+  require journey.is_open(district)
+
+  spec marks = journey.marks_on(district)
+  claim hint_for(district, marks) is not none or (is_full(marks) and agrees(marks, district.answer))
 }
 
 pub fn Hint.changes(self, marks: Marks) -> List<Spot> {
@@ -40,6 +77,10 @@ pub fn Hint.changes(self, marks: Marks) -> List<Spot> {
 
 // The clues that it's about. The first is drawn in orange, and any second in purple.
 pub fn Hint.clues(self, district: District) -> List<Clue> {
+  claim every clue in district.clues {
+    result.has(clue) == (@finding is :step(reason) and reason.names(clue.at))
+  }
+
   spots: List<Spot> = match @finding {
     :mistakes => []
     :step(:filled(at)) | :step(:starved(at)) => [at]

@@ -49,3 +49,30 @@ test "hints lead to the end of an open district, whatever else is known or was m
     expect is_full(marks)
   }
 }
+
+test "each hint's words fit the cells that it marks, all through a difficult district" {
+  set_time_limit(120s)
+
+  district = District(Land("heron"), Place { x: 0, y: -1 })
+  var marks = evidence(district.answer, [:south]), kinds = Set<Text>()
+  while hint_for(district, marks) is some(hint) {
+    (words, clues) = (hint.explanation(district, marks), hint.clues(district))
+    shaded = hint.changes(marks).filter(spot => hint.after[spot] == :shaded)
+    cleared = hint.changes(marks).filter(spot => hint.after[spot] == :clear)
+    orange = clues[0]
+    expect words.starts_with("The orange {orange.count} ") or words.contains("is a {orange.count},")
+    if clues.get(1) is some(purple) {
+      kinds.add("compared")
+      expect words.contains("the purple {purple.count} needs")
+      expect shaded.all(spot => orange.cells.has(spot) and not purple.cells.has(spot))
+      expect cleared.all(spot => purple.cells.has(spot) and not orange.cells.has(spot))
+    } else {
+      kinds.add(if shaded.is_empty() { "filled" } else { "starved" })
+      expect words.ends_with(" clear.") == shaded.is_empty()
+    }
+
+    marks = copy hint.after
+  }
+
+  expect kinds.size == 3
+}

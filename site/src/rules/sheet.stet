@@ -69,6 +69,13 @@ pub spec fn builds_on(later: Marks, earlier: Marks) -> Bool {
   every spot in 0..sheet_size { earlier[spot] == :blank or later[spot] == earlier[spot] }
 }
 
+// `later` keeps the marks of `earlier`, and has one in another of the district's own cells.
+pub spec fn advances_on(later: Marks, earlier: Marks) -> Bool {
+  builds_on(later, earlier) and any spot in 0..sheet_size {
+    is_own(spot) and earlier[spot] == :blank and later[spot] != :blank
+  }
+}
+
 // Every one of the district's own cells has a mark.
 pub fn is_full(marks: Marks) -> Bool {
   every spot in 0..sheet_size { not is_own(spot) or marks[spot] != :blank }

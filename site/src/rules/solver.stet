@@ -2,7 +2,9 @@
 // when that's not enough, it compares two that overlap. It only marks the district's own cells, so
 // a neighbor's cell that isn't known at the start is never known.
 import ./clue { Clue, all_fit, is_increasing }
-import ./sheet { Mark, Marks, Shading, Spot, agrees, builds_on, is_full, is_own, sheet_size }
+import ./sheet {
+  Mark, Marks, Shading, Spot, advances_on, agrees, builds_on, is_full, is_own, sheet_size,
+}
 
 part solver_lemmas
 
@@ -18,6 +20,19 @@ pub data Balance { more: List<Spot>, fewer: List<Spot>, lead: Int, reason: Reaso
 
 pub spec fn Balance.holds(self, shading: Shading) -> Bool {
   @more.count(spot => shading[spot]) - @fewer.count(spot => shading[spot]) == @lead
+}
+
+pub spec fn Reason.names(self, at: Spot) -> Bool {
+  match self {
+    :filled(only) | :starved(only) => at == only
+    :compared(first, second) => at == first or at == second
+  }
+}
+
+pub spec fn Balance.follows_from(self, clues: [Clue]) -> Bool {
+  every shading: Shading {
+    if every clue in clues { not @reason.names(clue.at) or clue.fits(shading) } { @holds(shading) }
+  }
 }
 
 // Whether the lead can only be reached by shading every blank in `more`, and none in `fewer`.
@@ -39,6 +54,7 @@ fn has_blank(cells: [Spot], marks: Marks) -> Bool {
 pub fn Balance.applied_to(self, marks: Marks) -> Marks {
   claim if @is_useful(marks) { blanks(result) < blanks(marks) }
   claim builds_on(result, marks)
+  claim if @is_useful(marks) { advances_on(result, marks) }
   claim every shading: Shading {
     if @is_tight(marks) and @holds(shading) and agrees(marks, shading) { agrees(result, shading) }
   } by {
@@ -105,6 +121,7 @@ fn readings_of(clues: [Clue]) -> List<Balance> {
     if all_fit(clues, shading) { all_hold(result, shading) }
   }
 
+  claim every balance in result { balance.follows_from(clues) }
   claim every balance in result { balance.reason is not :compared(..) }
 
   var balances = List<Balance>()
@@ -132,6 +149,8 @@ fn comparisons_of(clues: [Clue]) -> List<Balance> {
   claim every shading: Shading {
     if all_fit(clues, shading) { all_hold(result, shading) }
   }
+
+  claim every balance in result { balance.follows_from(clues) }
 
   var balances = List<Balance>()
   for first in clues {
@@ -187,6 +206,14 @@ pub fn next_step(clues: [Clue], marks: Marks) -> Balance? {
       agrees(step.applied_to(marks), shading)
     }
   }
+
+  // There's a step unless the solver is stuck. It marks a cell, and only compares if it has to.
+  claim (result is none) == is_stuck(clues, marks, true)
+  claim if result is some(step) { advances_on(step.applied_to(marks), marks) }
+  claim if result is some(step) and step.reason is :compared(..) { is_stuck(clues, marks, false) }
+
+  // It follows from just the clues that its reason names.
+  claim if result is some(step) { step.follows_from(clues) }
 
   balances_of(clues, true).first_where(balance => balance.is_useful(marks))
 }
