@@ -22,11 +22,28 @@ pub type Journey {
   claim every method {
     every place, day in old @finished { @finished.get(place) == day }
   }
+  // An open district stays open until it's finished.
+  claim every method {
+    every district: District {
+      if (old self).is_open(district) { @is_open(district) or @finished.has(district.place) }
+    }
+  }
+  // Nothing changes outside the open districts, whatever methods are added later.
+  claim every method {
+    every place: Place {
+      (@finished.get(place) == (old @finished).get(place)
+          and @drafts.get(place) == (old @drafts).get(place))
+        or any district: District { district.place == place and (old self).is_open(district) }
+    }
+  }
+  // A map keeps its seed.
+  claim every method { @seed == old @seed }
 
 pub Journey is Json
 
 pub fn Journey.new(seed: Str) -> Journey {
   claim result.seed == seed and result.finished.is_empty()
+  claim every district: District { have_same_own_marks(result.marks_on(district), no_marks) }
 
   Journey { seed }
 }
@@ -78,7 +95,9 @@ pub fn Journey.marks_on(self, district: District) -> Marks {
     }
   }
 
-  // So an open district's sheet always shows a way in.
+  claim have_same_own_marks(result, @drafts.get(district.place) else no_marks)
+
+  // An open district's sheet always shows a way in.
   claim if @is_open(district) { district.is_entered_by(result) }
 
   var marks = evidence(district.answer, @finished_sides(district.place))
@@ -113,6 +132,10 @@ pub proof fn open_district_has_one_answer(journey: Journey, district: District, 
   }
 }
 
+pub spec fn have_same_own_marks(one: Marks, other: Marks) -> Bool {
+  every spot in 0..sheet_size { not is_own(spot) or one[spot] == other[spot] }
+}
+
 // Only the shading has to be right. Marking the clear cells is just an aid to thought.
 fn is_solution(marks: Marks, answer: Shading) -> Bool {
   every spot in 0..sheet_size { not is_own(spot) or (marks[spot] == :shaded) == answer[spot] }
@@ -130,7 +153,17 @@ pub fn Journey.write(edit self, district: District, marks: Marks, today: Date) {
     }
   }
 
+  // Until then, the marks that come back are the ones that were written.
+  claim if (old self).is_open(district) and not @finished.has(district.place) {
+    have_same_own_marks(@marks_on(district), marks)
+  }
+
   // No other district is finished, and no other loses its marks.
+  claim every other: District {
+    other.place == district.place
+      or have_same_own_marks(@marks_on(other), (old self).marks_on(other))
+  }
+
   claim every other: Place {
     other == district.place
       or (@finished.get(other) == (old @finished).get(other)
@@ -167,4 +200,9 @@ pub fn Journey.horizon(self, reach: Int) -> Map<Place, Int> {
   }
 
   steps
+}
+
+// What's saved is read back as it was, with every finished district and every mark.
+pub proof fn reads_back(journey: Journey) {
+  claim json.try_decode<Journey>(json.encode(journey)) == journey
 }
