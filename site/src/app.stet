@@ -3,10 +3,16 @@ import icons { Icon }
 import widgets/toasts
 import widgets/tooltips
 import ./board { Board }
+import ./game
 import ./help { HelpDialog }
 import ./keys
 import ./maps { MapsDialog }
 import ./panel { Panel }
+import ./shelf
+
+// No handler, action or task changes a saved map, except by `Atlas.write`, which only writes in an
+// open district. The one other thing that's saved is which map was played last.
+claim never uses Storage.set except [shelf.write, game.remember_seed]
 
 view Page() {
   var shows_maps = false

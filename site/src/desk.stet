@@ -7,6 +7,7 @@ import ./rules/district { District }
 import ./rules/hint { Hint, hint_for }
 import ./rules/sheet { Mark, Marks, Spot, is_own, no_marks, own_spots }
 import ./rules/stroke { Stroke, Tool }
+import ./shelf
 import ./survey
 import ./travel
 
@@ -48,7 +49,7 @@ pub live hint: Hint? = if @district is some(district) and @hint_asked_for == @ma
 
 // Undo must never carry marks to another district, or rub out another tab's work.
 task start_afresh {
-  restart on game.land, game.focus, game.outside_changes
+  restart on game.land, game.focus, shelf.outside_changes
 
   @stroke = none
   @hint_asked_for = none

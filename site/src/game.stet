@@ -1,24 +1,14 @@
 // The game in progress: whose map this is, what has been done on it, and which district is in hand.
-import json { Json }
 import locale
 import router
 import storage
 import time { Date }
 import ./rules/district { District }
-import ./rules/journey { Journey }
 import ./rules/land { Land }
 import ./rules/place { Place }
 import ./rules/seed { seed_for, seed_from }
 import ./rules/sheet { Marks }
-
-// Everything that's saved in the browser.
-data Atlas { journeys: Map<Text, Journey> = Map() }
-Atlas is Json
-
-live atlas = storage.slot("atlas", Atlas {}, on.outside_change: @outside_changes += 1)
-
-// How many times another tab has saved, so that this one can drop what it has built on old marks.
-pub var outside_changes = 0
+import ./shelf
 
 // The map that was last played, which is the one to show if the address doesn't name another.
 live last_seed = storage.slot("seed", Text(""))
@@ -27,26 +17,26 @@ live last_seed = storage.slot("seed", Text(""))
 var home_seed = seed_from(@last_seed.value) else random_seed()
 
 task remember_first_seed {
-  if @last_seed.value.is_empty() { @last_seed.set(@seed) }
+  if @last_seed.value.is_empty() { remember_seed(@seed) }
 }
 
 pub live seed = seed_from(router.query("seed") else "") else @home_seed
 pub live land = Land(@seed)
-pub live journey = @atlas.value.journeys.get(@seed) else Journey(@seed)
+pub live journey = shelf.atlas.journey(@seed)
 
 // The seed of each other map that has been written on, and how many districts it has.
-pub live other_maps = @atlas.value.journeys.values()
+pub live other_maps = shelf.atlas.journeys.values()
   .filter(it => it.seed != @seed)
   .map(it => (it.seed, it.finished.size))
-
-pub live is_save_unreadable = @atlas.is_unreadable
 
 pub fn random_seed() -> Text { seed_for(Random.below(1_000_000)) }
 
 pub fn address_of(name: Str) -> Href { "?seed={name}" }
 
+fn remember_seed(name: Str) { @last_seed.set(name) }
+
 pub fn open_map(name: Str) {
-  @last_seed.set(name)
+  remember_seed(name)
   router.push(address_of(name))
 }
 
@@ -69,7 +59,6 @@ fn local_day() -> Date { locale.local_date(Clock.now()) else time.date(Clock.now
 
 pub fn save_marks(district: District, marks: Marks) {
   @today = local_day()
-  (name, day) = (@seed, @today)
-  @last_seed.set(name)
-  @atlas.change(it => it.journeys.get_or_insert(name, Journey(name)).write(district, marks, day))
+  remember_seed(@seed)
+  shelf.write(@seed, district, marks, @today)
 }

@@ -9,6 +9,7 @@ import ./rules/district { District }
 import ./rules/land { Grade }
 import ./rules/names { name_of }
 import ./rules/place { Place, clearing }
+import ./shelf
 import ./survey
 import ./tools
 import ./travel
@@ -27,7 +28,7 @@ pub view Panel() {
     } else {
       <p class="note" role="status">"Sharpening the pencil…"</p>
     }
-    if game.is_save_unreadable {
+    if shelf.is_unreadable {
       <p class="alert warning">
         "What was saved in this browser can't be read, so this is a fresh start."
       </p>

@@ -1,0 +1,20 @@
+// The maps that are saved in the browser. No other file can reach this slot.
+import storage
+import time { Date }
+import ./rules/atlas { Atlas }
+import ./rules/district { District }
+import ./rules/sheet { Marks }
+
+live slot = storage.slot("atlas", Atlas(), on.outside_change: @outside_changes += 1)
+
+// How many times another tab has saved, so that this one can drop what it has built on old marks.
+pub var outside_changes = 0
+
+pub live atlas = @slot.value
+pub live is_unreadable = @slot.is_unreadable
+
+// The claim in app.stet lets this function save, and can't see into it. So keep it to this one
+// call.
+pub fn write(seed: Text, district: District, marks: Marks, today: Date) {
+  @slot.change(it => it.write(seed, district, marks, today))
+}

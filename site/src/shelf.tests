@@ -1,0 +1,68 @@
+import test_tabs { css, open_blank_tab, open_tab, wait }
+import ./playing {
+  click_cell, click_neighbor, journey_through, marks_at, open_game, point_in, resume,
+}
+
+with test_tabs
+
+// Written by the first release: the clearing is finished, and two marks are made to its south.
+const first_save = `{"journeys":{"heron":{"seed":"heron","finished":[[{"x":0,"y":0},"2027-02-20"]],`
+  + `"drafts":[[{"x":0,"y":1},["blank","clear","clear","clear","clear","shaded","shaded","clear",`
+  + `"shaded","blank","blank","blank","shaded",`
+  + `"blank",`.repeat(8)
+  + `"clear"`
+  + `,"blank"`.repeat(78)
+  + `]]],"latest":{"x":0,"y":1}}}}`
+
+test "a map that the first release saved opens as it was left" {
+  tab = open_blank_tab()
+  tab.store(:local, "atlas", first_save)
+  tab.store(:local, "seed", `"heron"`)
+  tab.visit("/")
+  wait(2s)
+  expect tab.texts(css("h2")) == ["Raven Farm"] and tab.texts(css(".totals dd")) == ["1", "0", "1"]
+  expect tab.is_visible("2 of 64 marked") and marks_at(tab, [12, 21]) == [:shaded, :clear]
+}
+
+test "nothing is saved by keys or clicks in a district that's finished or closed" {
+  tab = resume(journey_through([(0, 0)]))
+  saved = tab.stored(:local, "atlas")
+  (way, name) = each((0.0, "The Clearing"), (1.0, "1 south, 1 east"))
+  click_neighbor(tab, way, way)
+  expect tab.has_text(css(".heading"), name)
+
+  // Zooming in makes the cells large enough to write in.
+  tab.click("Zoom in")
+  wait(1s)
+  for key in "s d h h ctrl+z ctrl+shift+z".words() { tab.press(key) }
+  click_cell(tab, 55)
+  expect saved is not none and tab.stored(:local, "atlas") == saved
+}
+
+test "three tabs that take turns, in two districts and on another map, lose no marks" {
+  set_time_limit(120s)
+
+  east = resume(journey_through([(0, 0)]))
+  south = open_game()
+  otter = open_tab("/?seed=otter")
+  click_neighbor(east, 1.0, 0.0)
+  click_neighbor(south, 0.0, 1.0)
+  for round in 0..2 {
+    for i, tab in [east, south, otter] { click_cell(tab, 11 + 10 * i + round) }
+  }
+
+  for i, tab in [east, south, otter] {
+    expect tab.is_visible("2 of 64 marked")
+    expect marks_at(tab, [11 + 10 * i, 12 + 10 * i]) == [:shaded, :shaded]
+  }
+}
+
+test "a stroke that's under way when another tab finishes the district changes nothing" {
+  tab = open_game()
+  (x, y) = point_in(tab, 11)
+  tab.finger_down(css("#board"), x, y)
+  expect tab.is_visible("1 of 64 marked")
+  saved = resume(journey_through([(0, 0)])).stored(:local, "atlas")
+  tab.finger_up()
+  expect tab.is_visible("Finished on Feb 20, 2027.") and tab.stored(:local, "atlas") == saved
+}
