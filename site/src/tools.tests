@@ -1,8 +1,10 @@
 import test_tabs { TestColor, css }
+import time
 import ./playing {
   click_cell, click_neighbor, color_in, district_at, journey_through, mark_at, marks_at, open_game,
   resume,
 }
+import ./rules/sheet { mark_for, no_marks, own_spots }
 
 with test_tabs
 
@@ -34,6 +36,34 @@ test "a clue that can't be met turns red" {
   expect tab.has_text(css(".note"), "A red clue")
   color = color_in(tab, zero.at, 0.345, 0.5)
   expect color.r > 200 and color.g < 100
+}
+
+// Several clues count the same cells of an unfinished neighbor. On this sheet each of them could be
+// met by itself, though not all at once.
+test "a full sheet that's wrong, though no clue is red, says so, and a hint finds the mistakes" {
+  set_time_limit(120s)
+
+  district = district_at(0, -1)
+  var journey = journey_through([(0, 0)]), marks = no_marks
+  for spot in own_spots {
+    marks[spot] = mark_for(district.answer[spot] != [21, 32].has(spot))
+  }
+
+  journey.write(district, marks, time.date(Clock.now()))
+  tab = resume(journey)
+  expect tab.is_visible("64 of 64 marked")
+  expect tab.texts(css(".note"))
+    == ["Every cell is marked, but something is wrong. A hint will find it."]
+  tab.click("Hint")
+  expect tab.texts(css(".note")) == ["The 2 marks that are ringed in red are wrong."]
+  tab.click("Rub out")
+  expect marks_at(tab, [21, 32]) == [:blank, :blank] and tab.is_visible("62 of 64 marked")
+  expect not tab.has_text(css(".note"), "something is wrong")
+  for spot in [21, 32] {
+    if district.answer[spot] { click_cell(tab, spot) }
+  }
+
+  expect tab.is_visible("Finished on Mar 1, 2027.")
 }
 
 test "hints alone finish a difficult district, and some of them compare two clues" {

@@ -1,5 +1,7 @@
 // A clue sits in a cell, and counts the shaded cells in a small shape that includes that cell.
-import ./sheet { Mark, Marks, Shading, Spot, border_of, column_of, is_own, row_of, sheet_width }
+import ./sheet {
+  Mark, Marks, Shading, Spot, agrees, border_of, column_of, is_own, row_of, sheet_width,
+}
 
 // Each picture is three rows of three, with the clue's own cell in the middle. `turns` is how many
 // different ways it can face.
@@ -120,6 +122,23 @@ pub fn Clue.tally(self, marks: Marks, mark: Mark) -> Int {
 pub type Standing = pending | spent | broken
 
 pub fn Clue.standing(self, marks: Marks) -> Standing {
+  // A clue only turns red if no shading could meet it, so right marks never turn one red.
+  claim every shading: Shading {
+    if @fits(shading) and agrees(marks, shading) { result != :broken }
+  }
+
+  // Once all of its cells are known, it's red exactly when its count is wrong.
+  claim every shading: Shading {
+    if agrees(marks, shading) and every spot in @cells { marks[spot] != :blank } {
+      (result == :broken) == not @fits(shading)
+    }
+  }
+
+  // It only fades when it has nothing more to tell.
+  claim if result == :spent {
+    every spot in @cells { not is_own(spot) or marks[spot] != :blank }
+  }
+
   shaded = @tally(marks, :shaded)
   if shaded > @count or shaded + @tally(marks, :blank) < @count { return :broken }
   if @cells.any(spot => is_own(spot) and marks[spot] == :blank) { :pending } else { :spent }
