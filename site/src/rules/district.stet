@@ -132,5 +132,12 @@ pub fn District.opens_with(self, finished_sides: [Side]) -> Bool {
 
 // The sides on which finishing one more neighbor would open the district.
 pub fn District.waits_for(self, finished_sides: [Side]) -> List<Side> {
+  // The advice works, names no neighbor that's finished already, and always has the way home.
+  claim every side in result { @opens_with(finished_sides + [side]) }
+  claim @opens_with(finished_sides) or every side in result { not finished_sides.has(side) }
+  claim every side: Side {
+    if @place.is_homeward(side) { result.has(side) }
+  }
+
   Side.all.filter(side => @opens_with(finished_sides + [side]))
 }

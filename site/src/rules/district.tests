@@ -77,6 +77,14 @@ test "a district that's reached from its far side says which neighbors would ope
   expect district.waits_for([:south]).has(:north)
 }
 
+test "coming round from the far side is hardly ever enough" {
+  set_time_limit(120s)
+
+  opened =
+    sample().filter(it => it.opens_with(Side.all.filter(side => not it.place.is_homeward(side))))
+  expect opened.map(it => it.place) == [Place { x: 3, y: -3 }]
+}
+
 // The solver takes the first comparison that marks a cell, and more evidence can offer it some that
 // it didn't need. That's why the claims about a player's real sheet allow endless patience.
 test "a second border can make the solver compare more often than the grade allows" {

@@ -104,3 +104,19 @@ pub fn Land.grade(self, place: Place) -> Grade {
   if place == clearing or height < lowland_limit { return :gentle }
   if height < woodland_limit { :moderate } else { :difficult }
 }
+
+// The first choice is always between gentle and difficult.
+pub proof fn clearing_offers_a_choice(land: Land) {
+  claim land.grade(clearing) == :gentle
+  claim any side: Side { land.grade(clearing.beside(side)) == :gentle }
+  claim any side: Side { land.grade(clearing.beside(side)) == :difficult }
+
+  prove land.grade(clearing.beside(:north)) == :gentle
+    or land.grade(clearing.beside(:east)) == :gentle
+    or land.grade(clearing.beside(:south)) == :gentle
+    or land.grade(clearing.beside(:west)) == :gentle
+  prove land.grade(clearing.beside(:north)) == :difficult
+    or land.grade(clearing.beside(:east)) == :difficult
+    or land.grade(clearing.beside(:south)) == :difficult
+    or land.grade(clearing.beside(:west)) == :difficult
+}
