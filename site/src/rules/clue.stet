@@ -39,6 +39,7 @@ pub type Clue {
 }
   // No cell is counted twice.
   claim is_increasing(@cells)
+  claim @count <= @cells.size
   // It counts its own cell, and no cell that's outside the miniature of three by three.
   claim @cells.has(@at)
   claim every spot in @cells {

@@ -37,6 +37,7 @@ pub type District {
 
 pub fn District.new(land: Land, place: Place) -> District {
   claim result.land == land and result.place == place
+  claim terminates
 
   answer = answer_for(land, place)
   grade = land.grade(place)

@@ -4,8 +4,8 @@ import random { Rng }
 import ./choices
 import ./clue { Clue, Kind, Shape, all_fit, all_in_bounds, are_legible }
 import ./land { Grade }
-import ./sheet { Marks, Shading, is_full, no_marks, own_spots }
-import ./solver { Outcome, is_solvable, solve }
+import ./sheet { Marks, Shading, is_full, no_marks, own_spots, sheet_size }
+import ./solver { Outcome, has_used_lone_cells, is_solvable, solve }
 
 const most_attempts = 20
 
@@ -70,10 +70,14 @@ fn Brief.completed(self, first: [Clue], stock: [Clue]) -> List<Clue> {
   claim @is_met_by(result)
   claim all_fit(result, @answer) and are_legible(result)
 
+  claim terminates
+
   var clues: List<Clue> = first
   while @where_stuck(clues) is some(stuck) {
+    decreases (sheet_size - one_cell_count(clues), sheet_size - clues.size)
     invariant all_fit(clues, @answer) and are_legible(clues)
 
+    proof pigeonhole_in_range(clues, clue => clue.at, 0, sheet_size)
     more = choices.way_forward(stock, clues, stuck, @grade)
     if more.is_empty() { @give_one_cell(edit clues, stuck.marks) } else { clues.extend(more) }
   }
@@ -83,6 +87,9 @@ fn Brief.completed(self, first: [Clue], stock: [Clue]) -> List<Clue> {
 
 fn Brief.where_stuck(self, clues: [Clue]) -> Outcome? {
   claim if result is none { @is_met_by(clues) }
+  claim if result is some(stuck) {
+    has_used_lone_cells(clues, stuck.marks) and not is_full(stuck.marks)
+  }
 
   for start in @entrances {
     outcome = solve(clues, start, @grade.patience)
@@ -92,11 +99,15 @@ fn Brief.where_stuck(self, clues: [Clue]) -> Outcome? {
   none
 }
 
+spec fn one_cell_count(clues: [Clue]) -> Int { clues.count(clue => clue.cells == [clue.at]) }
+
 // The last resort is a clue of one cell. Each call leaves one more of those than there was, and
 // otherwise clues only go in empty cells, so the search always ends.
 fn Brief.give_one_cell(self, edit clues: List<Clue>, marks: Marks) {
   proved require all_fit(clues, @answer) and are_legible(clues)
+  proved require has_used_lone_cells(clues, marks) and not is_full(marks)
   claim all_fit(clues, @answer) and are_legible(clues)
+  claim one_cell_count(clues) > one_cell_count(old clues)
 
   at = own_spots.first_where(spot => marks[spot] == :blank) else panic("the solver isn't stuck")
   clues.retain(clue => clue.at != at)

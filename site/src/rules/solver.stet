@@ -123,6 +123,9 @@ fn readings_of(clues: [Clue]) -> List<Balance> {
 
   claim every balance in result { balance.follows_from(clues) }
   claim every balance in result { balance.reason is not :compared(..) }
+  claim every marks: Marks {
+    if none_is_useful(result, marks) { has_used_lone_cells(clues, marks) }
+  }
 
   var balances = List<Balance>()
   for clue in clues {
@@ -186,6 +189,13 @@ pub spec fn is_stuck(clues: [Clue], marks: Marks, may_compare: Bool) -> Bool {
     and (not may_compare or none_is_useful(comparisons_of(clues), marks))
 }
 
+// Each clue of one cell has its mark.
+pub spec fn has_used_lone_cells(clues: [Clue], marks: Marks) -> Bool {
+  every clue in clues {
+    if clue.cells == [clue.at] and is_own(clue.at) { marks[clue.at] != :blank }
+  }
+}
+
 // A wall is a right sheet on which the solver would be stuck. Each wall that has all the marks of
 // `before` has all those of `after` too.
 spec fn passes_no_wall(clues: [Clue], may_compare: Bool, before: Marks, after: Marks) -> Bool {
@@ -228,10 +238,13 @@ pub fn solve(clues: [Clue], start: Marks, patience: Int) -> Outcome {
     if all_fit(clues, shading) and agrees(start, shading) { agrees(result.marks, shading) }
   }
 
+  claim terminates
+
   // It rubs nothing out, doesn't stop early, and doesn't get past a sheet where it would be stuck.
   claim builds_on(result.marks, start)
   claim is_stuck(clues, result.marks, patience >= endless_patience)
   claim passes_no_wall(clues, patience > 0, start, result.marks)
+  claim has_used_lone_cells(clues, result.marks)
 
   balances = balances_of(clues, patience > 0)
   var marks = start, comparisons = 0
