@@ -14,6 +14,9 @@ pub type Finding = mistakes | step(Reason)
 pub data Hint { finding: Finding, after: Marks }
 
 pub fn hint_for(district: District, marks: Marks) -> Hint? {
+  claim terminates
+  claim never panics
+
   // Taking a hint never leaves a wrong mark on the sheet.
   claim if result is some(hint) { agrees(hint.after, district.answer) }
 

@@ -21,6 +21,7 @@ pub spec fn Brief.is_met_by(self, clues: [Clue]) -> Bool {
 
 // Clues for a district that has to be begun from its borders.
 pub fn Brief.set(self, edit rng: Rng) -> List<Clue> {
+  claim never panics
   claim @is_met_by(result)
   claim all_fit(result, @answer) and are_legible(result)
 
@@ -37,6 +38,7 @@ pub fn Brief.set(self, edit rng: Rng) -> List<Clue> {
 // Clues for the clearing. It has several easy places to begin, keeps its spare clues, and leaves
 // borders for later.
 pub fn Brief.set_generously(self, edit rng: Rng) -> List<Clue> {
+  claim never panics
   claim @is_met_by(result)
   claim all_fit(result, @answer) and are_legible(result)
 

@@ -239,6 +239,7 @@ pub fn solve(clues: [Clue], start: Marks, patience: Int) -> Outcome {
   }
 
   claim terminates
+  claim never panics
 
   // It rubs nothing out, doesn't stop early, and doesn't get past a sheet where it would be stuck.
   claim builds_on(result.marks, start)
