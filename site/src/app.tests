@@ -1,6 +1,7 @@
 import test_tabs { BrowserTab, TestColor, css, wait }
 import ./playing {
-  click_cell, color_in, district_at, journey_through, mark_at, open_game, point_at, resume,
+  click_cell, color_in, district_at, journey_through, mark_at, open_game, point_at, point_in,
+  resume,
 }
 import ./rules/district { District }
 import ./rules/sheet { own_spots }
@@ -34,6 +35,33 @@ test "each clue is drawn as a miniature of the cells that it counts" {
   set_time_limit(120s)
 
   expect_drawn(open_game(), district_at(0, 0))
+}
+
+// A 0 and a 1 are known by their shapes, above. This tells the other numbers apart.
+test "two clues are written alike exactly when they have the same count" {
+  set_time_limit(120s)
+
+  // With cells of 60 pixels, every number falls on the pixels in the same way.
+  tab = open_game()
+  tab.resize(1280, 800 + 630 - tab.bounding_box(css("#board")).height.round().to_int_clamped())
+  wait(1s)
+  expect tab.bounding_box(css("#board")).height == 630.0
+  clues = district_at(0, 0).clues
+  var counts = Map<List<Int>, Int>()
+  for clue in clues {
+    (x, y) = point_in(tab, clue.at)
+
+    // These are the middles of pixels, since a point on the edge of one may be read from either
+    // side.
+    (left, top) = (x.floor() - 4.5, y.floor() - 6.5)
+    ink = List.filled_by(
+      20,
+      i => tab.color_at(css("#board"), left + F64(i % 4 * 3), top + F64(i / 4 * 3)).b,
+    )
+    expect counts.get_or_insert(ink, clue.count) == clue.count
+  }
+
+  expect counts.values().sorted() == Set.of(clues.map(clue => Int(clue.count))).keys().sorted()
 }
 
 test "a district has the same clues whichever way it's reached" {

@@ -21,11 +21,15 @@ test "clicks go from shaded to dotted to blank, and the other way with the other
   expect marks_at(tab, [21, 22, 23]) == [:clear, :shaded, :blank]
 }
 
-test "a right click dots a cell" {
+test "a right click makes the other tool's mark" {
   tab = open_game()
   point_at(tab, 12)
   tab.right_click(css("#board"))
   expect marks_at(tab, [12, 21]) == [:clear, :blank]
+  tab.click("Dot")
+  point_at(tab, 21)
+  tab.right_click(css("#board"))
+  expect marks_at(tab, [12, 21]) == [:clear, :shaded]
 }
 
 test "a drag is one step to undo and redo, and rubbing out can be undone" {

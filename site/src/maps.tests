@@ -1,5 +1,6 @@
-import test_tabs { BrowserTab, becomes_true, css, open_blank_tab, open_tab, role, wait }
-import ./playing { click_cell, journey_through, mark_at, open_game, resume }
+import json
+import test_tabs { BrowserTab, TestColor, becomes_true, css, open_blank_tab, open_tab, role, wait }
+import ./playing { click_cell, color_in, journey_through, mark_at, open_game, resume }
 
 with test_tabs
 
@@ -39,6 +40,44 @@ test "each map keeps its own progress, and Back returns to the one before" {
   tab.click(css("dialog .choices button"))
   wait(1s)
   expect mark_at(tab, 11) == :shaded and tab.is_disabled("Undo")
+}
+
+test "Undo doesn't carry marks from one map's clearing to another's" {
+  tab = open_game()
+  click_cell(tab, 11)
+  click_cell(tab, 12)
+  expect tab.is_enabled("Undo")
+  tab.click(role(:button, "Maps"))
+  tab.click("Surprise me")
+  wait(1s)
+  tab.press("ctrl+z")
+  expect tab.is_visible("0 of 64 marked") and tab.is_disabled("Undo")
+}
+
+fn clearing_colors(tab: BrowserTab) -> List<TestColor> {
+  List.filled_by(8, i => color_in(tab, 11 * (i + 1), 0.5, 0.5, span: 26.0))
+}
+
+test "going back to a map shows its own landscape, and not the last one's" {
+  set_time_limit(120s)
+
+  heron = json.encode(journey_through([(0, 0)]))
+  tab = open_blank_tab()
+  tab.store(
+    :local,
+    "atlas",
+    `{"journeys":{"heron":` + heron + `,"otter":` + heron.replace("heron", "otter") + "}}",
+  )
+  tab.visit("/?seed=heron")
+  wait(2s)
+  before = clearing_colors(tab)
+  tab.click(role(:button, "Maps"))
+  tab.click(css("dialog .choices button"))
+  wait(2s)
+  after = clearing_colors(tab)
+  tab.reload()
+  wait(2s)
+  expect after != before and after == clearing_colors(tab)
 }
 
 test "looking at a friend's link doesn't replace the map that's played every day" {

@@ -25,6 +25,8 @@ test "a map that the first release saved opens as it was left" {
 }
 
 test "nothing is saved by keys or clicks in a district that's finished or closed" {
+  set_time_limit(120s)
+
   tab = resume(journey_through([(0, 0)]))
   saved = tab.stored(:local, "atlas")
   (way, name) = each((0.0, "The Clearing"), (1.0, "1 south, 1 east"))

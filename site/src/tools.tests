@@ -5,6 +5,7 @@ import ./playing {
   resume,
 }
 import ./rules/sheet { mark_for, no_marks, own_spots }
+import ./rules/solver { next_step, solve }
 
 with test_tabs
 
@@ -79,6 +80,22 @@ test "hints alone finish a difficult district, and some of them compare two clue
   }
 
   expect tab.texts(css(".note")) == ["Finished on Mar 1, 2027."] and comparisons >= 5
+}
+
+test "the clue that a comparison calls orange is drawn in orange, and the other in purple" {
+  set_time_limit(120s)
+
+  district = district_at(0, -1)
+  var journey = journey_through([(0, 0)])
+  marks = solve(district.clues, journey.marks_on(district), 0).marks
+  journey.write(district, marks, time.date(Clock.now()))
+  step = next_step(district.clues, marks) else panic("there's a step")
+  :compared(first, second) = step.reason else panic("it has to compare")
+  tab = resume(journey)
+  tab.click("Hint")
+  expect tab.has_text(css(".note"), "The orange {district.clue_at(first)?.count else -1} needs")
+  expect color_in(tab, first, 0.345, 0.5) == TestColor { r: 0xd9, g: 0x6f, b: 0x0a, a: 255 }
+  expect color_in(tab, second, 0.345, 0.5) == TestColor { r: 0x8a, g: 0x4f, b: 0xc7, a: 255 }
 }
 
 test "a hint outlines the clue that it names, and a clue fades once its cells are marked" {

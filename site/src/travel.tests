@@ -18,6 +18,19 @@ test "a click on an open district brings it close, with the finished border as e
   for column in 1..=8 { expect mark_at(tab, 90 + column) != :shaded }
 }
 
+test "a finished border is shown cell for cell, to the east, the west and the south too" {
+  set_time_limit(120s)
+
+  // Each is a neighbor, the first spot of its margin, and the step along it.
+  (x, y, first, step) = each((1, 0, 10, 10), (-1, 0, 19, 10), (0, -1, 91, 1))
+  tab = resume(journey_through([(0, 0)]))
+  click_neighbor(tab, F64(x), F64(y))
+  answer = district_at(0, 0).answer
+  for spot in List.filled_by(8, i => first + i * step) {
+    expect mark_at(tab, spot) == mark_for(answer[spot + 8 * x + 80 * y])
+  }
+}
+
 test "a district that isn't open can't be written in" {
   tab = resume(journey_through([(0, 0)]))
   click_neighbor(tab, 1.0, 1.0)

@@ -25,6 +25,9 @@ test seed_from {
   " \t"                => none
 }
 
+// A map is saved under its tidied seed, so any other limit would lose the maps that have long ones.
+expect seed_from("abcdefghij".repeat(7)) == "abcdefghij".repeat(6)
+
 test "a seed that has been tidied stays as it is, so a link to it opens the same map" (
   typed: Text,
   roll: u32,
