@@ -15,16 +15,8 @@ pub fn every_clue(answer: Shading) -> List<Clue> {
   prove every at in own_spots { is_own(at) }
   var clues = List<Clue>()
   for kind in Kind.all.filter(kind => kind != :cell) {
-    invariant every clue in clues { is_own(clue.at) }
-
     for turn in 0..kind.turns {
-      invariant every clue in clues { is_own(clue.at) }
-
-      for at in own_spots {
-        invariant every clue in clues { is_own(clue.at) }
-
-        clues.push(Clue(answer, at, Shape { kind, turn }))
-      }
+      for at in own_spots { clues.push(Clue(answer, at, Shape { kind, turn })) }
     }
   }
 

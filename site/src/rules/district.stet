@@ -115,6 +115,7 @@ pub proof fn never_stuck(district: District, marks: Marks) {
 
   claim is_full(marks) or not is_stuck(district.clues, marks, district.grade != :gentle)
 
+  // The solver finishes from that way in, and this sheet only adds right marks to it.
   if district.ways_in.first_where(way => builds_on(marks, evidence(district.answer, way)))
       is some(way) {
     more_marks_leave_a_step(

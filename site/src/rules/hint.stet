@@ -4,7 +4,7 @@ import ./clue { Clue, all_fit }
 import ./district { District, never_stuck }
 import ./journey { Journey }
 import ./sheet {
-  Marks, Shading, builds_on, Spot, advances_on, agrees, is_full, mark_for, own_spots, sheet_size,
+  Marks, Shading, Spot, advances_on, agrees, builds_on, is_full, mark_for, own_spots, sheet_size,
 }
 import ./solver { Reason, next_step }
 

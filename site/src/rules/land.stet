@@ -111,10 +111,7 @@ pub proof fn clearing_offers_a_choice(land: Land) {
   claim any side: Side { land.grade(clearing.beside(side)) == :gentle }
   claim any side: Side { land.grade(clearing.beside(side)) == :difficult }
 
-  prove land.grade(clearing.beside(:north)) == :gentle
-    or land.grade(clearing.beside(:east)) == :gentle
-    or land.grade(clearing.beside(:south)) == :gentle
-    or land.grade(clearing.beside(:west)) == :gentle
+  // This names the sides for the prover to try.
   prove land.grade(clearing.beside(:north)) == :difficult
     or land.grade(clearing.beside(:east)) == :difficult
     or land.grade(clearing.beside(:south)) == :difficult

@@ -77,8 +77,8 @@ fn Brief.completed(self, first: [Clue], stock: [Clue]) -> List<Clue> {
   var clues: List<Clue> = first
   while @where_stuck(clues) is some(stuck) {
     decreases (sheet_size - one_cell_count(clues), sheet_size - clues.size)
-    invariant all_fit(clues, @answer) and are_legible(clues)
 
+    // No two clues share a cell, so there can't be more clues than cells.
     proof pigeonhole_in_range(clues, clue => clue.at, 0, sheet_size)
     more = choices.way_forward(stock, clues, stuck, @grade)
     if more.is_empty() { @give_one_cell(edit clues, stuck.marks) } else { clues.extend(more) }

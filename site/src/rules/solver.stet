@@ -29,6 +29,7 @@ pub spec fn Reason.names(self, at: Spot) -> Bool {
   }
 }
 
+// It holds wherever the clues that its reason names do, whatever the others say.
 pub spec fn Balance.follows_from(self, clues: [Clue]) -> Bool {
   every shading: Shading {
     if every clue in clues { not @reason.names(clue.at) or clue.fits(shading) } { @holds(shading) }
@@ -252,6 +253,8 @@ pub fn solve(clues: [Clue], start: Marks, patience: Int) -> Outcome {
   while balances.first_where(balance => balance.is_useful(marks)) is some(step) {
     decreases blanks(marks)
     invariant builds_on(marks, start) and comparisons + blanks(marks) <= sheet_size
+
+    // A step that's tight here is tight on any wall ahead, which must have its marks already.
     invariant passes_no_wall(clues, patience > 0, start, marks)
 
     if step.reason is :compared(..) {

@@ -19,7 +19,7 @@ proof fn shared_cells_cancel(a: [Spot], b: [Spot], shading: Shading) {
       - b.filter(spot => not a.has(spot)).count(spot => shading[spot])
     == a.count(spot => shading[spot]) - b.count(spot => shading[spot])
 
-  count_splits(a, b, shading)
+  count_splits(a, b, shading)  // The split for the first clue.
   count_splits(b, a, shading)  // The same split, for the other clue.
   sharing_is_mutual(a, b, shading)
 }
