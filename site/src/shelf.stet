@@ -13,8 +13,7 @@ pub var outside_changes = 0
 pub live atlas = @slot.value
 pub live is_unreadable = @slot.is_unreadable
 
-// The claim in app.stet lets this function save, and can't see into it. So keep it to this one
-// call.
+// The claim in app.stet lets this function save, and can't see into it, so keep it to one call.
 pub fn write(seed: Text, district: District, marks: Marks, today: Date) {
   @slot.change(it => it.write(seed, district, marks, today))
 }

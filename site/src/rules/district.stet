@@ -135,7 +135,12 @@ pub fn District.opens_with(self, finished_sides: [Side]) -> Bool {
 // The sides on which finishing one more neighbor would open the district.
 pub fn District.waits_for(self, finished_sides: [Side]) -> List<Side> {
   // The advice works, names no neighbor that's finished already, and always has the way home.
-  claim every side in result { @opens_with(finished_sides + [side]) }
+  claim every side in result {
+    any way in @ways_in {
+      every needed in way { needed == side or finished_sides.has(needed) }
+    }
+  }
+
   claim @opens_with(finished_sides) or every side in result { not finished_sides.has(side) }
   claim every side: Side {
     if @place.is_homeward(side) { result.has(side) }

@@ -76,6 +76,13 @@ pub fn Journey.is_open(self, district: District) -> Bool {
     }
   }
 
+  // Any way in will do, even one from the far side.
+  claim if district.land == Land(@seed) and not @finished.has(district.place) {
+    every way in district.ways_in {
+      if every side in way { @finished.has(district.place.beside(side)) } { result }
+    }
+  }
+
   district.land == Land(@seed)
     and not @finished.has(district.place)
     and district.opens_with(@finished_sides(district.place))
