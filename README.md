@@ -32,40 +32,69 @@ that gives a friend the same puzzle, or save your landscape as a picture.
 
 These are proved, for every seed and place:
 
-- **The order of visits changes nothing.** A district's cells and clues are a function of the seed
-  and its place alone, and every clue counts the true cells.
+- **The order of visits changes nothing.** A district's cells, clues and grade are a function of the
+  seed and its place alone, and every clue counts the true cells.
+- **Every clue has room to be drawn.** It sits in one of its district's own cells, and has that cell
+  to itself. It counts that cell and only cells that touch it, and none in a corner neighbor.
 - **A district opens only when the solver can finish it** from its own clues and the borders of
   neighbors that the player has finished.
+- **It can be finished from the sheet that you really have,** with every finished border and any
+  right marks. A gentle district then still needs no comparison. For the others, this is proved with
+  no limit on how often the solver compares.
 - **The solver never guesses.** Each of its marks is right in every shading that the clues and
   borders allow. So an open district has just one answer, whatever its unknown neighbors hold.
 - **You're never stranded.** The clearing is open from the start, and finishing a district opens
-  each of its unfinished neighbors that's further from the clearing.
+  each of its unfinished neighbors that's further from the clearing. An open district stays open
+  until it's finished. The search for its clues always ends, and never panics.
+- **The clearing is gentle,** and has a gentle neighbor and a difficult one.
 - **Only an open district can be written in,** and it's finished exactly when its shading is right.
-  That changes no other district, and no move unfinishes one.
+  Until then, the marks that were written are the ones that come back. Writing changes no other
+  district and no other map, and no move unfinishes a district.
+- **Saved maps read back from their JSON as they were.**
 - **A sheet's margin has the true border of each finished neighbor,** and nothing of any other.
-- **Taking a hint never leaves a wrong mark,** and a right mark is never rubbed out as a mistake.
+- **Hints lead to the end.** An open district has a hint until its sheet is full and right. If any
+  marks are wrong, the hint rubs out just those. Otherwise it adds a right mark or more, which
+  follow from the sheet and the clues that it points at.
+- **Right marks never turn a clue red.** A clue whose cells are all known is red exactly when its
+  count is wrong.
+- **A closed district's advice works.** Finishing any neighbor that it names would open it.
 
-The proofs are about calls that return. That the search for clues always ends is argued in
-setter.stet, and tested. They also leave out places so far away that a 64-bit number overflows, and
-they believe the saved list of finished districts, which anyone can edit in their own browser.
+The compiler also checks that **the page changes a saved map only by writing in an open district.**
+No handler, action or task can save anything, except through `shelf.write` and the function that
+remembers the last seed. That check doesn't look inside those two. Each is one call, and that
+`shelf.write` hands its arguments to the proved `Atlas.write` is only tested.
+
+The proofs stop here:
+
+- They're about calls that return, so they leave out running out of memory, and places so far away
+  that a 64-bit number overflows. Nothing is proved about how long the search for clues takes.
+- They believe what's saved, which anyone can edit in their own browser.
+- They don't cover the browser's storage. If two tabs save within a few milliseconds, one's marks
+  may be lost, and a browser that's killed can lose its last minute.
 
 These are only tested:
 
-- A browser makes the same districts as the tests do, and a seed gives the same ones as it always
-  has.
-- Hints lead all the way to the end, and their words have the right numbers.
-- The clearing has a gentle neighbor and a difficult one. Moderate districts take 2 to 4
-  comparisons, and difficult ones 6 or more. At least a quarter of the clues straddle a border, and
-  the solver, at a district's own grade, can't finish it with no border at all. The setter aims for
-  these, and a sample of 48 districts meets them, but a rare one may be easier.
-- All that the page does with the rules: the drawing, the pointer, the keys, Undo, saving, and
+- A seed gives the same districts as it always has, and a map from the first release still opens.
+  Some 55 districts are pinned, of every grade, and the grades of 3,721 places.
+- A browser makes the same districts as the tests do. That's tried on one or two of each grade.
+- A hint's words have the right numbers and colors.
+- From any one border that faces the clearing, moderate districts take 2 to 4 comparisons, and
+  difficult ones 6 or more. At least a quarter of the clues straddle a border, and the solver, at a
+  district's own grade, can't finish it with no border at all. The setter aims for these, and a
+  sample of 48 districts meets them, but a rare one may be easier.
+- All that the page does with the rules: the drawing, the pointer, the keys, Undo, several tabs, and
   handing the right district to the right sheet. The tests read the canvas back by its pixels.
+
+Two things that you might expect don't hold. With a second border, the solver sometimes makes more
+than 4 comparisons in a moderate district, since it takes the first that marks a cell, needed or
+not. And a player who compares clues can solve some gentle districts with no border at all.
 
 ## Choices where the brief was silent
 
 - The clearing is the first puzzle, and isn't given. Its clues stay inside it.
 - Clues are set so that any one border that faces the clearing is enough. Coming round from the far
-  side may not be, and then the panel says which neighbor to finish.
+  side is hardly ever enough: one far border opened the district in 7 of 2,160 tries. Otherwise the
+  panel says which neighbor to finish.
 - No clue reaches a district that only touches at a corner, and a neighbor's cells can't be marked.
 - There's no timer, score or streak. The page is always light, like paper.
 
@@ -73,14 +102,15 @@ These are only tested:
 
 | In site/src | What's there |
 |-|-|
-| rules/ | The land, clues, solver, setter, journey and hints, with their claims. No vars or views |
+| rules/ | The land, clues, solver, setter, journey, atlas and hints, with claims. No vars or views |
 | paint/ | Everything that's drawn on a canvas |
+| shelf | The saved maps, and the one function that changes them |
 | game, survey, desk, cursor, camera, travel | The page's state |
 | pointer, keys | Input |
 | app, board, panel, tools, maps, help | The views |
 
-Saved maps hold no cells or clues, so any change to how those are made would break them. A test in
-district.tests pins two districts to catch that.
+Saved maps hold no cells or clues, so any change to how those are made would break them. The pins in
+district.tests catch that, so never update them to make a change pass.
 
 The page uses Stet's look, icons, dialog, toasts, tooltips and shortcuts, with extra/gestures,
 extra/undo and the buttons of extra/zoomable. It leaves `Zoomable` itself, which is for a picture
