@@ -1,4 +1,4 @@
-import test_tabs { css, wait }
+import test_tabs { BrowserTab, css, wait }
 import ./playing {
   click_cell, district_at, mark_at, marks_at, open_game, point_at, point_in, shade_answer,
 }
@@ -49,6 +49,29 @@ test "a drag is one step to undo and redo, and rubbing out can be undone" {
   expect mark_at(tab, 53) == :blank
   tab.click("Undo")
   expect tab.is_visible("4 of 64 marked")
+}
+
+// Drags through these columns and rows of the sheet, which may be beyond its edge.
+fn drag_through(tab: BrowserTab, path: [(Int, Int)]) {
+  for i, (column, row) in path {
+    (x, y) = point_in(tab, 0, F64(column) + 0.5, F64(row) + 0.5)
+    tab.point_at(css("#board"), x, y)
+    if i == 0 { tab.pointer_down() }
+  }
+
+  tab.pointer_up()
+}
+
+test "a drag that leaves the sheet and comes back doesn't mark the cells in between" {
+  tab = open_game()
+  drag_through(tab, [(1, 1), (-1, 1), (-1, 8), (1, 8)])
+  expect tab.is_visible("2 of 64 marked") and marks_at(tab, [11, 81]) == [:shaded, :shaded]
+}
+
+test "a quick drag off the edge marks the cells up to it" {
+  tab = open_game()
+  drag_through(tab, [(5, 5), (10, 5)])
+  expect tab.is_visible("4 of 64 marked") and mark_at(tab, 58) == :shaded
 }
 
 test "a stroke that's interrupted leaves nothing behind" {
