@@ -1,9 +1,10 @@
+import random
 import test_tabs { BrowserTab, css, wait }
 import ./playing {
   click_cell, district_at, mark_at, marks_at, open_game, point_at, point_in, shade_answer,
 }
 
-import ./rules/sheet { Mark }
+import ./rules/sheet { Mark, column_of, own_spots, row_of }
 
 with test_tabs
 
@@ -72,6 +73,44 @@ test "a quick drag off the edge marks the cells up to it" {
   tab = open_game()
   drag_through(tab, [(5, 5), (10, 5)])
   expect tab.is_visible("4 of 64 marked") and mark_at(tab, 58) == :shaded
+}
+
+test "a drag marks just the cells that it passes over, wherever else it goes" {
+  set_time_limit(120s)
+
+  // A wide window has room beside the sheet, and a tall one has room above and below it.
+  (width, height, beside, above) = each((1280, 800, 1, 0), (600, 1200, 0, 1))
+  tab = open_game()
+  tab.resize(width, height)
+  wait(1s)
+  var rng = random.new(width)
+  for _ in 0..6 {
+    var column = 1 + rng.below(8), row = 1 + rng.below(8)
+    var path: List<(Int, Int)> = [(column, row)]
+    for leg in 0..6 {
+      if leg % 2 == 0 {
+        column = rng.below(10 + 2 * beside) - beside
+      } else {
+        row = rng.below(10 + 2 * above) - above
+      }
+
+      path.push((column, row))
+    }
+
+    drag_through(tab, path)
+    passed = own_spots.filter(spot => any i in 1..path.size {
+      is_between(column_of(spot), path[i - 1].0, path[i].0)
+        and is_between(row_of(spot), path[i - 1].1, path[i].1)
+    })
+
+    expect tab.texts(css(".progress small")) == ["{passed.size} of 64 marked"]
+    expect marks_at(tab, passed).all(mark => mark == :shaded)
+    tab.click("Undo")
+  }
+}
+
+fn is_between(number: Int, one: Int, other: Int) -> Bool {
+  min(one, other) <= number <= max(one, other)
 }
 
 test "a stroke that's interrupted leaves nothing behind" {
