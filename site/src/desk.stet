@@ -5,6 +5,7 @@ import ./game
 import ./paint/bloom { Bloom }
 import ./rules/district { District }
 import ./rules/hint { Hint, hint_for }
+import ./rules/land { Cell }
 import ./rules/sheet { Mark, Marks, Spot, is_own, no_marks, own_spots }
 import ./rules/stroke { Stroke, Tool }
 import ./shelf
@@ -61,11 +62,13 @@ pub fn is_drawing() -> Bool { @stroke is not none }
 pub fn pick_up(choice: Tool) { @tool = choice }
 
 pub fn press(spot: Spot, pencil: Tool) {
-  if @district is not none and is_own(spot) { @stroke = Stroke(pencil, @saved_marks, spot) }
+  if @district is not none and is_own(spot) {
+    @stroke = Stroke(pencil, @saved_marks, game.focus, spot)
+  }
 }
 
-pub fn drag_to(spot: Spot) {
-  if edit @stroke is some(stroke) { stroke.extend_to(spot) }
+pub fn drag_to(cell: Cell) {
+  if edit @stroke is some(stroke) { stroke.extend_to(cell) }
 }
 
 pub fn lift() {

@@ -52,7 +52,7 @@ pub fn move(event: PointerEvent) {
   motion = @pointers.move(event)
   cursor.point_at(spot_under(event))
   if desk.is_drawing() {
-    if motion is not none and spot_under(event) is some(spot) { desk.drag_to(spot) }
+    if motion is not none and camera.is_close { desk.drag_to(cell_under(event)) }
   } else if motion is some(moved) and (not @began_drawing or moved.pointer_count > 1) {
     camera.follow(moved)
   }

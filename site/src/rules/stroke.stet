@@ -1,5 +1,7 @@
 // One press of the pencil, and wherever it's dragged before it's lifted.
-import ./sheet { Mark, Marks, Spot, column_of, is_own, row_of, sheet_size, sheet_width }
+import ./land { Cell }
+import ./place { Place }
+import ./sheet { Mark, Marks, Spot, cell_at, is_own, sheet_size, spot_of }
 
 // Which mark a blank cell gets first.
 pub type Tool = shade | dot
@@ -17,21 +19,24 @@ table next_mark(tool: Tool, mark: Mark) -> Mark {
   _      | _       => :blank
 }
 
-pub type Stroke { from: Mark, to: Mark, touched: List<Spot>, pub readonly tip: Spot }
+// The tip is a cell of the whole grid, since a drag may leave the sheet and come back.
+pub type Stroke { from: Mark, to: Mark, place: Place, touched: List<Spot>, tip: Cell }
 
-pub fn Stroke.new(tool: Tool, marks: Marks, spot: Spot) -> Stroke {
-  Stroke { from: marks[spot], to: next_mark(tool, marks[spot]), touched: [spot], tip: spot }
+pub fn Stroke.new(tool: Tool, marks: Marks, place: Place, spot: Spot) -> Stroke {
+  from = marks[spot]
+  Stroke { from, to: next_mark(tool, from), place, touched: [spot], tip: cell_at(place, spot) }
 }
 
 // A quick drag skips cells, so this takes in all those on the way.
-pub fn Stroke.extend_to(edit self, spot: Spot) {
-  (right, down) = (column_of(spot) - column_of(@tip), row_of(spot) - row_of(@tip))
+pub fn Stroke.extend_to(edit self, cell: Cell) {
+  (right, down) = (cell.x - @tip.x, cell.y - @tip.y)
   steps = max(right.abs(), down.abs())
   for step in 1..=steps {
-    @touched.push(@tip + share(down, step, steps) * sheet_width + share(right, step, steps))
+    passed = Cell { x: @tip.x + share(right, step, steps), y: @tip.y + share(down, step, steps) }
+    if spot_of(@place, passed) is some(spot) { @touched.push(spot) }
   }
 
-  @tip = spot
+  @tip = cell
 }
 
 // `step / steps` of `whole`, to the nearest cell.

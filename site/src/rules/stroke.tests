@@ -1,8 +1,9 @@
 import ./pictures { marks_of }
 
 fn after_drag(tool: Tool, picture: Str, from: Spot, to: Spot) -> Marks {
-  var stroke = Stroke(tool, marks_of(picture), from)
-  stroke.extend_to(to)
+  place = Place { x: -2, y: 3 }
+  var stroke = Stroke(tool, marks_of(picture), place, from)
+  stroke.extend_to(cell_at(place, to))
   stroke.applied_to(marks_of(picture))
 }
 
