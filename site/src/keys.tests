@@ -56,3 +56,10 @@ test "N goes on to the nearest open district, and H gives and takes a hint" {
   tab.press("h")
   expect not tab.is_visible("0 of 64 marked") and tab.is_enabled("Undo")
 }
+
+test "+ zooms in, on a keyboard where it's typed with Shift" {
+  tab = open_game()
+  tab.press("+")
+  wait(1s)
+  expect tab.attribute("Zoom in", "aria-disabled") == "true"
+}
