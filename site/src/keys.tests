@@ -63,3 +63,13 @@ test "+ zooms in, on a keyboard where it's typed with Shift" {
   wait(1s)
   expect tab.attribute("Zoom in", "aria-disabled") == "true"
 }
+
+test "each sign in the help works whether or not a keyboard needs Shift for it" (shift: Bool) {
+  signs =
+    commands.filter(it => it.keys == "plus" or (it.keys.size == 1 and it.keys[0] is not 'a'..='z'))
+  expect not signs.is_empty()
+  for sign in signs {
+    heard = shortcuts.keys_of(KeyEvent { key: sign.keys.replace("plus", "+"), shift })
+    expect (commands + arrows).first_where(it => it.keys == heard)?.id == sign.id
+  }
+}
