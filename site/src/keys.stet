@@ -22,11 +22,13 @@ pub const commands: List<Command<Action>> = [
   Command { id: :zoom_out, label: "Zoom out", keys: "-" },
 ]
 
-const arrows: List<Command<Action>> = [
+// The help has a sentence for the arrows. Many keyboards need Shift to type a plus.
+const unlisted: List<Command<Action>> = [
   Command { id: :move(:north), label: "Up", keys: "up" },
   Command { id: :move(:east), label: "Right", keys: "right" },
   Command { id: :move(:south), label: "Down", keys: "down" },
   Command { id: :move(:west), label: "Left", keys: "left" },
+  Command { id: :zoom_in, label: "Zoom in", keys: "shift+plus" },
 ]
 
 var listener = shortcuts.Listener()
@@ -34,7 +36,7 @@ var listener = shortcuts.Listener()
 live is_solving = desk.district is not none and camera.is_on_sheet
 
 pub fn press(event: KeyEvent) {
-  if @listener.press(event, commands + arrows) is some(action) { run(action) }
+  if @listener.press(event, commands + unlisted) is some(action) { run(action) }
 }
 
 fn run(action: Action) {

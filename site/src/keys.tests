@@ -70,6 +70,6 @@ test "each sign in the help works whether or not a keyboard needs Shift for it" 
   expect not signs.is_empty()
   for sign in signs {
     heard = shortcuts.keys_of(KeyEvent { key: sign.keys.replace("plus", "+"), shift })
-    expect (commands + arrows).first_where(it => it.keys == heard)?.id == sign.id
+    expect (commands + unlisted).first_where(it => it.keys == heard)?.id == sign.id
   }
 }
