@@ -1,5 +1,7 @@
 import test_tabs { BrowserTab, css, wait }
-import ./playing { color_in, district_at, journey_through, marks_at, open_game, point_at, resume }
+import ./playing {
+  click_cell, color_in, district_at, journey_through, marks_at, open_game, point_at, resume,
+}
 
 with test_tabs
 
@@ -72,4 +74,26 @@ test "each sign in the help works whether or not a keyboard needs Shift for it" 
     heard = shortcuts.keys_of(KeyEvent { key: sign.keys.replace("plus", "+"), shift })
     expect (commands + unlisted).first_where(it => it.keys == heard)?.id == sign.id
   }
+}
+
+test "an arrow that's pressed while the map glides to a puzzle moves its cursor" {
+  tab = resume(journey_through([(0, 0)]))
+  press_all(tab, "n down")
+  wait(1s)
+  expect tab.texts(css("h2")) == ["Willow Ridge"]
+  expect tab.has_text(css(".reading"), "Row 1, column 1")
+}
+
+test "on a large screen, M comes back from the map to the puzzle" {
+  set_time_limit(120s)
+
+  tab = open_game()
+  tab.resize(1600, 1200)
+  for _ in 0..2 {
+    tab.press("m")
+    wait(1s)
+  }
+
+  click_cell(tab, 11)
+  expect tab.texts(css("h2")) == ["The Clearing"] and tab.is_visible("1 of 64 marked")
 }
