@@ -1,3 +1,4 @@
+import random
 import test_tabs { BrowserTab, css, wait }
 import ./playing {
   click_cell, color_in, district_at, journey_through, marks_at, open_game, point_at, resume,
@@ -96,4 +97,34 @@ test "on a large screen, M comes back from the map to the puzzle" {
 
   click_cell(tab, 11)
   expect tab.texts(css("h2")) == ["The Clearing"] and tab.is_visible("1 of 64 marked")
+}
+
+fn whereabouts(tab: BrowserTab) -> List<Text> { tab.texts(css(".heading, .progress, .reading")) }
+
+test "the same keys do the same things, however fast they come and however large the screen is" {
+  set_time_limit(180s)
+
+  journey = journey_through([(0, 0)])
+
+  // With reduced motion, the map has always arrived before the next key.
+  steady = resume(journey)
+  steady.set_reduced_motion(true)
+  other = resume(journey, browser: "other")
+  if each(false, true) {
+    other.set_reduced_motion(true)
+    other.resize(1600, 1200)
+  }
+
+  // Each pair of arrows comes back, which keeps the walk among the open districts.
+  moves = ["up down", "down up", "left right", "right left", "n", "m", "m", "s", "d", "h", "+", "-"]
+  var rng = random.new(1)
+  for _ in 0..30 {
+    for key in moves[rng.below(moves.size)].words() {
+      steady.press(key)
+      other.press(key)
+      expect whereabouts(other) == whereabouts(steady)
+    }
+  }
+
+  expect steady.is_enabled("Undo")
 }

@@ -33,8 +33,8 @@ pub fn journey_through(places: [(Int, Int)]) -> Journey {
   journey
 }
 
-pub fn resume(journey: Journey) -> BrowserTab {
-  tab = open_blank_tab()
+pub fn resume(journey: Journey, browser: Str = "tab") -> BrowserTab {
+  tab = open_blank_tab(browser)
   tab.store(:local, "atlas", `{"journeys":{"heron":` + json.encode(journey) + "}}")
   tab.visit("/?seed=heron")
   tab.set_frame_rate(10)
