@@ -109,8 +109,8 @@ pub view Board() {
       </button>
     }
     <buttons.Buttons
-      can_zoom_in={camera.outlook.span > closest_span}
-      can_zoom_out={camera.outlook.span < widest_span}
+      can_zoom_in={camera.destination.span > closest_span}
+      can_zoom_out={camera.destination.span < widest_span}
       on.zoom={if value == 0.0 { travel.show_whole_map() } else { camera.zoom(value) }}
     />
   </div>

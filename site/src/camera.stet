@@ -6,15 +6,23 @@ import ./rules/outlook { Frame, Outlook, closest_span, widest_span }
 pub var frame = Frame { width: 0.0, height: 0.0 }
 pub var outlook = Outlook.on(game.focus)
 
-// Whether the cells are large enough to write in. Further out, a press moves the map.
-pub live is_close = @outlook.span < 15.0 or @outlook.scale(@frame) >= 44.0
+// Where the camera is, or is gliding to. Commands start from here, so that their timing doesn't
+// change what they do.
+pub var destination = @outlook
 
-pub live is_on_sheet = @is_close and @outlook.place() == game.focus
+// A view that's narrower than this is of one sheet, and any other is of the map.
+const map_span = 15.0
+
+// Whether the cells are large enough to write in. Further out, a press moves the map.
+pub live is_close = @outlook.span < map_span or @outlook.scale(@frame) >= 44.0
+
+pub live is_on_sheet = @destination.span < map_span and @destination.place() == game.focus
 
 pub fn resize(width: F64, height: F64) { @frame = Frame { width, height } }
 
 pub fn jump_to(target: Outlook) {
   fly_to.stop()
+  @destination = target
   @outlook = target
 }
 
@@ -32,6 +40,7 @@ pub fn animate(time: Duration, step: fn(F64)) {
 pub action fly_to(target: Outlook) {
   restart if running
 
+  @destination = target
   if @outlook == target { return }
   start = copy @outlook
   await animate(
@@ -57,5 +66,6 @@ pub fn follow(motion: Motion) {
 }
 
 pub fn zoom(factor: F64) {
-  fly_to(Outlook { ..@outlook, span: (@outlook.span / factor).clamp(closest_span, widest_span) })
+  span = (@destination.span / factor).clamp(closest_span, widest_span)
+  fly_to(Outlook { ..@destination, span })
 }

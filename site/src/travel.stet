@@ -19,7 +19,7 @@ pub fn visit(place: Place) {
 pub fn glance(place: Place) {
   if not survey.horizon.has(place) { return }
   game.turn_to(place)
-  camera.fly_to(Outlook.on(place, span: max(camera.outlook.span, neighborhood_span)))
+  camera.fly_to(Outlook.on(place, span: max(camera.destination.span, neighborhood_span)))
 }
 
 fn among_neighbors(place: Place) -> Outlook { Outlook.on(place, span: neighborhood_span) }
@@ -36,7 +36,9 @@ pub action celebrate(start: Bloom) {
   await camera.animate(1.8s, share => if edit @bloom is some(bloom) { bloom.progress = share })
   @bloom = none
   await sleep(700ms)
-  if game.focus == start.district.place { camera.fly_to(among_neighbors(game.focus)) }
+  if game.focus == start.district.place and camera.is_on_sheet {
+    camera.fly_to(among_neighbors(game.focus))
+  }
 }
 
 // A visit begins where the last one left off.

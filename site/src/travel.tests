@@ -113,6 +113,16 @@ test "choosing the next district while the color spreads isn't interrupted" {
   expect tab.is_visible("1 of 64 marked") and mark_at(tab, 11) == :shaded
 }
 
+test "zooming out while the color spreads isn't interrupted" {
+  set_time_limit(120s)
+
+  tab = open_game()
+  shade_answer(tab, district_at(0, 0))
+  for _ in 0..8 { tab.press("-") }
+  wait(5s)
+  expect tab.attribute("Zoom out", "aria-disabled") == "true"
+}
+
 test "a press while the map is gliding makes no mark" {
   tab = resume(journey_through([(0, 0)]))
   tab.click(css(".choices button", showing: "1 east"))
