@@ -1,5 +1,5 @@
 import random
-import test_tabs { BrowserTab, css, wait }
+import test_tabs { BrowserTab, TestColor, css, wait }
 import ./playing {
   click_cell, color_in, district_at, journey_through, marks_at, open_game, point_at, resume,
 }
@@ -127,4 +127,41 @@ test "the same keys do the same things, however fast they come and however large
   }
 
   expect steady.is_enabled("Undo")
+}
+
+// The row and the column that the panel says the cursor is in.
+fn cursor_in(tab: BrowserTab) -> (Int, Int) {
+  reading = tab.texts(css(".reading"))[0]
+  (Int(reading["Row ".size] - '0'), Int(reading["Row 1, column ".size] - '0'))
+}
+
+// Six cells fit across the closest view, so one that's within two of the middle one is in sight.
+fn expect_cursor_in_sight(tab: BrowserTab) {
+  (row, column) = cursor_in(tab)
+  point_at_middle(tab)
+  (middle_row, middle_column) = cursor_in(tab)
+  expect (row - middle_row).abs() <= 2 and (column - middle_column).abs() <= 2
+}
+
+fn point_at_middle(tab: BrowserTab) {
+  box = tab.bounding_box(css("#board"))
+  tab.hover("Shade")
+  tab.point_at(css("#board"), box.width / 2.0, box.height / 2.0)
+}
+
+test "zoomed in, the keys don't mark a cell that's out of sight" {
+  tab = open_game()
+  press_all(tab, "+ down s")
+  wait(1s)
+  expect cursor_in(tab) == (1, 1) and tab.is_visible("1 of 64 marked")
+  expect_cursor_in_sight(tab)
+}
+
+test "zoomed in, a hint is brought into sight" {
+  tab = open_game()
+  click_cell(tab, 11)
+  press_all(tab, "+ h")
+  wait(1s)
+  expect tab.texts(css(".note")) == ["The mark that's ringed in red is wrong."]
+  expect color_in(tab, 11, 0.5, 0.04) == TestColor { r: 0xd6, g: 0x45, b: 0x3a, a: 255 }
 }
