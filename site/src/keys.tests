@@ -165,3 +165,21 @@ test "zoomed in, a hint is brought into sight" {
   expect tab.texts(css(".note")) == ["The mark that's ringed in red is wrong."]
   expect color_in(tab, 11, 0.5, 0.04) == TestColor { r: 0xd6, g: 0x45, b: 0x3a, a: 255 }
 }
+
+test "wherever the arrows take the cursor, it's in sight, whether the zoom came before or after" {
+  set_time_limit(120s)
+
+  tab = open_game()
+  tab.set_reduced_motion(true)
+  var rng = random.new(2)
+  for _ in 0..12 {
+    is_zoom_first = rng.chance(0.5)
+    press_all(tab, if is_zoom_first { "m m +" } else { "m m" })
+    for arrows in [["up ", "down "], ["left ", "right "]] {
+      press_all(tab, arrows[rng.below(2)].repeat(1 + rng.below(5)))
+    }
+
+    if not is_zoom_first { tab.press("+") }
+    expect_cursor_in_sight(tab)
+  }
+}
