@@ -2,6 +2,7 @@
 import extra/gestures { Motion, Placement }
 import ./game
 import ./rules/outlook { Frame, Outlook, closest_span, widest_span }
+import ./rules/sheet { Spot, cell_at, own_spots }
 
 pub var frame = Frame { width: 0.0, height: 0.0 }
 pub var outlook = Outlook.on(game.focus)
@@ -17,6 +18,14 @@ const map_span = 15.0
 pub live is_close = @outlook.span < map_span or @outlook.scale(@frame) >= 44.0
 
 pub live is_on_sheet = @destination.span < map_span and @destination.place() == game.focus
+
+pub live shows_whole_sheet = @is_on_sheet and own_spots.all(spot => taking_in(spot) == @destination)
+
+fn taking_in(spot: Spot) -> Outlook { @destination.taking_in(@frame, cell_at(game.focus, spot)) }
+
+pub fn bring_into_sight(spot: Spot) {
+  if taking_in(spot) != @destination { fly_to(taking_in(spot)) }
+}
 
 pub fn resize(width: F64, height: F64) { @frame = Frame { width, height } }
 

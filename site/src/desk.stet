@@ -91,7 +91,7 @@ pub fn rub_out() { write(no_marks) }
 pub fn ask_or_take_hint() {
   if @hint is some(hint) { return write(copy hint.after) }
   @hint_asked_for = @marks
-  if not camera.is_on_sheet { travel.visit(game.focus) }
+  if not camera.shows_whole_sheet { travel.visit(game.focus) }
 }
 
 // Makes one step that can be undone.

@@ -58,4 +58,9 @@ fn run(action: Action) {
     :zoom_in => camera.zoom(2.0)
     :zoom_out => camera.zoom(0.5)
   }
+
+  // No key drags the sheet, so the view follows the cursor.
+  if @is_solving and cursor.is_ringed and cursor.spot is some(spot) {
+    camera.bring_into_sight(spot)
+  }
 }

@@ -49,6 +49,14 @@ pub fn Outlook.shows(self, frame: Frame, place: Place) -> Bool {
     and ((middle.y - @y).abs() - half) * scale < frame.height / 2.0
 }
 
+// Moves no further than it must to show this cell and those that touch it, which a clue may count.
+pub fn Outlook.taking_in(self, frame: Frame, cell: Cell) -> Outlook {
+  slack_x = max(frame.width / @scale(frame) / 2.0 - 1.5, 0.0)
+  slack_y = max(frame.height / @scale(frame) / 2.0 - 1.5, 0.0)
+  (x, y) = (F64(cell.x) + 0.5, F64(cell.y) + 0.5)
+  Outlook { ..self, x: @x.clamp(x - slack_x, x + slack_x), y: @y.clamp(y - slack_y, y + slack_y) }
+}
+
 // Part of the way to another outlook. The zoom changes by equal ratios, which looks steady.
 pub fn Outlook.toward(self, other: Outlook, share: F64) -> Outlook {
   Outlook {
@@ -85,4 +93,11 @@ test "pixels and cells convert both ways, west and north of the clearing too" {
   expect outlook.corner_of(frame, Cell { x: -8, y: -16 }) == (140.0, 50.0)
   expect outlook.cell_under(frame, 141.0, 51.0) == Cell { x: -8, y: -16 }
   expect outlook.cell_under(frame, 139.0, 49.0) == Cell { x: -9, y: -17 }
+}
+
+test "an outlook only moves for a cell that's near its edge, or beyond it" {
+  frame = Frame { width: 800.0, height: 600.0 }
+  (whole, close) = (Outlook.on(Place { x: -1, y: 0 }), Outlook { x: -4.0, y: 4.0, span: 6.0 })
+  expect whole.taking_in(frame, Cell { x: -8, y: 7 }) == whole
+  expect close.taking_in(frame, Cell { x: -8, y: 7 }) == Outlook { x: -5.0, y: 6.0, span: 6.0 }
 }
