@@ -183,3 +183,15 @@ test "wherever the arrows take the cursor, it's in sight, whether the zoom came 
     expect_cursor_in_sight(tab)
   }
 }
+
+fn hold(tab: BrowserTab, key: Str, repeats: Int) {
+  tab.key_down(key)
+  for _ in 0..repeats { tab.key_repeat(key) }
+  tab.key_up(key)
+}
+
+test "holding H shows a hint, and doesn't go on to solve the puzzle" {
+  tab = open_game()
+  hold(tab, "h", 6)
+  expect tab.is_visible("Fill in") and tab.is_visible("0 of 64 marked")
+}
