@@ -3,6 +3,7 @@ import test_tabs { BrowserTab, TestColor, css, wait }
 import ./playing {
   click_cell, color_in, district_at, journey_through, marks_at, open_game, point_at, resume,
 }
+import ./rules/journey { Journey }
 
 with test_tabs
 
@@ -194,4 +195,20 @@ test "holding H shows a hint, and doesn't go on to solve the puzzle" {
   tab = open_game()
   hold(tab, "h", 6)
   expect tab.is_visible("Fill in") and tab.is_visible("0 of 64 marked")
+}
+
+test "holding a letter does what one press does, and holding an arrow goes on moving" {
+  set_time_limit(120s)
+
+  (pressed, held) = (resume(Journey("heron")), resume(Journey("heron"), browser: "other"))
+  press_all(pressed, "right right right")
+  hold(held, "right", 2)
+  for command in commands.filter(it => it.keys.size == 1 and it.keys[0] is 'a'..='z') {
+    pressed.press(command.keys)
+    hold(held, command.keys, 1)
+    wait(1s)
+    expect held.screen() == pressed.screen()
+  }
+
+  expect cursor_in(held) == (1, 3)
 }
