@@ -36,8 +36,12 @@ var listener = shortcuts.Listener()
 live is_solving = desk.district is not none and camera.is_on_sheet
 
 pub fn press(event: KeyEvent) {
-  if @listener.press(event, commands + unlisted) is some(action) { run(action) }
+  action = @listener.press(event, commands + unlisted) else return
+  if not event.repeat or repeats(action) { run(action) }
 }
+
+// Whether holding the key does it again and again. The rest would flicker, or give the puzzle away.
+fn repeats(action: Action) -> Bool { action is :move(_) | :undo | :redo | :zoom_in | :zoom_out }
 
 fn run(action: Action) {
   match action {
