@@ -1,5 +1,5 @@
 import random
-import test_tabs { BrowserTab, css, wait }
+import test_tabs { BrowserTab, css, open_tab, wait }
 import ./playing {
   click_cell, district_at, mark_at, marks_at, open_game, point_at, point_in, shade_answer,
 }
@@ -138,6 +138,20 @@ test "two tabs share their marks, and neither can undo the other's" {
   expect first.is_visible("2 of 64 marked") and first.is_disabled("Undo")
   click_cell(first, 55)
   expect second.is_visible("3 of 64 marked") and second.is_disabled("Undo")
+}
+
+test "marks that were rubbed out can be brought back, though another tab plays another map" {
+  set_time_limit(120s)
+
+  tab = open_game()
+  click_cell(tab, 11)
+  tab.click("Rub it all out")
+  other = open_tab("/?seed=otter")
+  wait(1s)
+  click_cell(other, 11)
+  expect other.is_visible("1 of 64 marked") and tab.is_enabled("Undo")
+  tab.click("Undo")
+  expect mark_at(tab, 11) == :shaded
 }
 
 test "the right shading finishes the district" {
