@@ -1,6 +1,7 @@
 import test_tabs { css, open_blank_tab, open_tab, wait }
 import ./playing {
-  click_cell, click_neighbor, journey_through, marks_at, open_game, point_in, resume,
+  click_cell, click_neighbor, district_at, journey_through, marks_at, open_game, point_in, resume,
+  shade_answer,
 }
 
 with test_tabs
@@ -57,6 +58,24 @@ test "three tabs that take turns, in two districts and on another map, lose no m
     expect tab.is_visible("2 of 64 marked")
     expect marks_at(tab, [11 + 10 * i, 12 + 10 * i]) == [:shaded, :shaded]
   }
+}
+
+test "another tab takes Undo away exactly when it changes this district's marks" {
+  set_time_limit(180s)
+
+  // The other tab marks this district, marks its neighbor, or finishes that and so adds a border.
+  (right, down, finishes) = each((0.0, 1.0, false), (-1.0, 1.0, false), (-1.0, 1.0, true))
+  tab = resume(journey_through([(0, 0), (1, 0)]))
+  other = open_game()
+  click_neighbor(tab, 0.0, 1.0)
+  click_neighbor(other, right, down)
+  click_cell(tab, 11)
+  click_cell(tab, 12)
+  tab.click("Undo")
+  if finishes { shade_answer(other, district_at(0, 1)) } else { click_cell(other, 88) }
+  expect other.is_visible(if finishes { "Where next?" } else { "Hint" })
+  is_kept = right != 0.0
+  expect (tab.is_enabled("Undo"), tab.is_enabled("Redo")) == (is_kept, is_kept)
 }
 
 test "a stroke that's under way when another tab finishes the district changes nothing" {
