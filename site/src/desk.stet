@@ -8,7 +8,6 @@ import ./rules/hint { Hint, hint_for }
 import ./rules/land { Cell }
 import ./rules/sheet { Mark, Marks, Spot, is_own, no_marks, own_spots }
 import ./rules/stroke { Stroke, Tool }
-import ./shelf
 import ./survey
 import ./travel
 
@@ -48,14 +47,26 @@ pub live hint: Hint? = if @district is some(district) and @hint_asked_for == @ma
   none
 }
 
-// Undo must never carry marks to another district, or rub out another tab's work.
+// Undo must never carry marks to another district.
 task start_afresh {
-  restart on game.land, game.focus, shelf.outside_changes
+  restart on game.land, game.focus
 
   @stroke = none
   @hint_asked_for = none
   @history.clear()
 }
+
+// The marks that this tab saved last, which are what Undo's steps lead back from.
+var last_written = no_marks
+
+// Nor may Undo rub out another tab's work.
+task yield_to_other_tabs {
+  restart on @saved_marks
+
+  if not is_saved(@last_written) { @history.clear() }
+}
+
+fn is_saved(marks: Marks) -> Bool { own_spots.all(spot => marks[spot] == @saved_marks[spot]) }
 
 pub fn is_drawing() -> Bool { @stroke is not none }
 
@@ -96,7 +107,7 @@ pub fn ask_or_take_hint() {
 
 // Makes one step that can be undone.
 fn write(after: Marks) {
-  if own_spots.all(spot => after[spot] == @saved_marks[spot]) { return }
+  if is_saved(after) { return }
   @history.record(@saved_marks)
   save(after)
 }
@@ -116,6 +127,7 @@ fn save(after: Marks) {
   @hint_asked_for = none
   current = copy @district else return
   origin = own_spots.first_where(spot => after[spot] != @saved_marks[spot]) else return
+  @last_written = after
   game.save_marks(current, after)
   if game.journey.finished.has(current.place) {
     travel.celebrate(Bloom { district: current, marks: after, origin })

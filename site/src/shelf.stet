@@ -5,10 +5,7 @@ import ./rules/atlas { Atlas }
 import ./rules/district { District }
 import ./rules/sheet { Marks }
 
-live slot = storage.slot("atlas", Atlas(), on.outside_change: @outside_changes += 1)
-
-// How many times another tab has saved, so that this one can drop what it has built on old marks.
-pub var outside_changes = 0
+live slot = storage.slot("atlas", Atlas())
 
 pub live atlas = @slot.value
 pub live is_unreadable = @slot.is_unreadable
