@@ -1,10 +1,10 @@
-import test_tabs { BrowserTab, TestColor, css, wait }
+import test_tabs { BoundingBox, BrowserTab, TestColor, css, wait }
 import ./playing {
   click_cell, color_in, district_at, journey_through, mark_at, open_game, point_at, point_in,
   resume,
 }
 import ./rules/district { District }
-import ./rules/sheet { own_spots }
+import ./rules/sheet { Spot, all_spots, border_of, is_own, own_spots }
 
 with test_tabs
 
@@ -122,4 +122,29 @@ test "on a phone the sheet and its tools fit, and a hint doesn't move the sheet"
   expect not tab.overflows_horizontally(css(".panel"))
   note = tab.bounding_box(css(".note"))
   expect note.y + note.height <= 720.0
+}
+
+// The cells of the sheet and its borders that have a button over their middle.
+fn covered_spots(tab: BrowserTab) -> List<Spot> {
+  board = tab.bounding_box(css("#board"))
+  buttons = tab.bounding_boxes(css(".board button"))
+  cell = min(board.width, board.height) / 10.5
+  all_spots.filter(spot => {
+    middle = BoundingBox {
+      x: board.x + board.width / 2.0 + (F64(spot % 10) - 4.6) * cell,
+      y: board.y + board.height / 2.0 + (F64(spot / 10) - 4.6) * cell,
+      width: 0.2 * cell,
+      height: 0.2 * cell,
+    }
+
+    (is_own(spot) or border_of(spot) is not none) and buttons.any(it => it.overlaps(middle))
+  })
+}
+
+test "on a short phone, no button hides the border that's needed as evidence" {
+  tab = resume(journey_through([(0, 0)]))
+  tab.click(css(".choices button", showing: "1 north"))
+  tab.resize(375, 553)
+  wait(1s)
+  expect covered_spots(tab) == []
 }
