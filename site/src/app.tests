@@ -1,4 +1,4 @@
-import test_tabs { BoundingBox, BrowserTab, TestColor, css, wait }
+import test_tabs { BoundingBox, BrowserTab, TestColor, css, open_blank_tab, wait }
 import ./playing {
   click_cell, color_in, district_at, journey_through, mark_at, open_game, point_at, point_in,
   resume,
@@ -147,4 +147,20 @@ test "on a short phone, no button hides the border that's needed as evidence" {
   tab.resize(375, 553)
   wait(1s)
   expect covered_spots(tab) == []
+}
+
+test "no button hides a cell or a border in a window of any size, and the map can still be reached" {
+  set_time_limit(180s)
+
+  tab = open_blank_tab()
+  if each(false, true) { tab.add_touch_screen() }
+  tab.visit("/?seed=heron")
+  wait(1s)
+  for width in [320, 375, 430, 568, 667, 844, 932, 1024] {
+    for height in [320, 390, 553, 620, 700, 820] {
+      tab.resize(width, height)
+      expect (width, height, covered_spots(tab)) == (width, height, [])
+      expect tab.is_visible("Show all")
+    }
+  }
 }
