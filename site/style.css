@@ -37,7 +37,13 @@ h1 {
 .board {
   grid-area: board;
   position: relative;
+  container-type: size;
   border-left: 1px solid var(--rule);
+}
+
+/* A small board that's nearly square has room for just one button, in the sheet's empty corner. */
+@container (max-width: 40rem) and (max-height: 40rem) and (2/3 <= aspect-ratio <= 2) {
+  .on-sheet .zoomable-buttons button:not(:last-child) { display: none }
 }
 
 #board {

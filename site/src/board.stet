@@ -88,7 +88,7 @@ fn measure(canvas: HTMLCanvasElement) {
 }
 
 pub view Board() {
-  <div class="board">
+  <div class="board" class.on-sheet={desk.district is not none and camera.is_on_sheet}>
     <canvas
       id="board"
       role="application"
