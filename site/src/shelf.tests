@@ -25,6 +25,26 @@ test "a map that the first release saved opens as it was left" {
   expect tab.is_visible("2 of 64 marked") and marks_at(tab, [12, 21]) == [:shaded, :clear]
 }
 
+test "all that's played is saved where a crash can't undo it" {
+  set_time_limit(180s)
+
+  tab = resume(journey_through([(0, 0)]))
+  click_neighbor(tab, 0.0, 1.0)
+  for key in "down s right d ctrl+z ctrl+shift+z h h".words() { tab.press(key) }
+  if each(false, true) {
+    while tab.is_visible("Shade") { tab.press("h") }
+  }
+
+  wait(4s)
+  before = tab.texts(css(".heading, .progress, .totals"))
+
+  // A crash can take back anything in this area.
+  for key in tab.stored_keys(:local) { tab.store(:local, key, none, is_heard: false) }
+  tab.reload()
+  wait(2s)
+  expect tab.texts(css(".heading, .progress, .totals")) == before
+}
+
 test "nothing is saved by keys or clicks in a district that's finished or closed" {
   set_time_limit(120s)
 
