@@ -8,7 +8,7 @@ Chromium.
 
     stet run --watch    # serves it at http://127.0.0.1:8080
     stet prove          # proves the claims
-    stet test           # runs the tests, for which the page needs Chromium
+    stet test --scripts # runs the tests, for which the page needs Chromium
     stet release        # writes the site to site/dist
 
 ## How to play
@@ -51,6 +51,8 @@ These are proved, for every seed and place:
   Until then, the marks that were written are the ones that come back. Writing changes no other
   district and no other map, and no move unfinishes a district.
 - **Saved maps read back from their JSON as they were.**
+- **Taking in the first release's save loses no map or finished district,** and finishes no other.
+  Where both saves have marks for a district, the present one's are kept.
 - **A sheet's margin has the true border of each finished neighbor,** and nothing of any other.
 - **Hints lead to the end.** An open district has a hint until its sheet is full and right. If any
   marks are wrong, the hint rubs out just those. Otherwise it adds a right mark or more, which
@@ -59,23 +61,24 @@ These are proved, for every seed and place:
   count is wrong.
 - **A closed district's advice works.** Finishing any neighbor that it names would open it.
 
-The compiler also checks that **the page changes a saved map only by writing in an open district.**
-No handler, action or task can save anything, except through `shelf.write` and the function that
-remembers the last seed. That check doesn't look inside those two. Each is one call, and that
-`shelf.write` hands its arguments to the proved `Atlas.write` is only tested.
+The compiler also checks that **no handler, action or task can save anything,** except through
+`shelf.write` and the function that remembers the last seed. That check doesn't look inside those
+two. That `shelf.write` only takes in the first release's save, and then hands its arguments to the
+proved `Atlas.write`, is only tested.
 
 The proofs stop here:
 
 - They're about calls that return, so they leave out running out of memory, and places so far away
   that a 64-bit number overflows. Nothing is proved about how long the search for clues takes.
 - They believe what's saved, which anyone can edit in their own browser.
-- They don't cover the browser's storage. If two tabs save within a few milliseconds, one's marks
-  may be lost, and a browser that's killed can lose its last minute.
+- They don't cover the browser's storage. If two tabs save within some 20 milliseconds, one's marks
+  may be lost. A browser that's killed may forget which map was played last, which is then under Maps.
 
 These are only tested:
 
 - A seed gives the same districts as it always has, and a map from the first release still opens.
   Some 55 districts are pinned, of every grade, and the grades of 3,721 places.
+- Marks outlast a browser that's killed. test/crash.mjs kills a real one.
 - A browser makes the same districts as the tests do. That's tried on one or two of each grade.
 - A hint's words have the right numbers and colors.
 - From any one border that faces the clearing, moderate districts take 2 to 4 comparisons, and

@@ -11,7 +11,8 @@ import ./panel { Panel }
 import ./shelf
 
 // No handler, action or task changes a saved map, except by `Atlas.write`, which only writes in an
-// open district. The one other thing that's saved is which map was played last.
+// open district, after taking in the first release's save. The one other thing that's saved is
+// which map was played last.
 claim never uses Storage.set except [shelf.write, game.remember_seed]
 
 view Page() {

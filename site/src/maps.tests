@@ -1,5 +1,7 @@
 import json
-import test_tabs { BrowserTab, TestColor, becomes_true, css, open_blank_tab, open_tab, role, wait }
+import test_tabs {
+  BrowserTab, TabStorageArea, TestColor, becomes_true, css, open_blank_tab, open_tab, role, wait,
+}
 import ./playing { click_cell, color_in, journey_through, mark_at, open_game, resume }
 
 with test_tabs
@@ -112,13 +114,16 @@ test "typing a seed doesn't set off the game's keys" {
 }
 
 test "a save that can't be read is reported, and the game still plays" {
-  tab = open_blank_tab()
-  tab.store(:local, "atlas", "not JSON")
-  tab.visit("/?seed=heron")
+  // The first release's save is left where it is.
+  (area, kept_as) = each((TabStorageArea.unsent, "atlas.unread"), (TabStorageArea.local, "atlas"))
+  tab = open_game()
+  tab.store(area, "atlas", "not JSON")
+  tab.reload()
   wait(1s)
   expect tab.has_text(css(".alert"), "can't be read")
   click_cell(tab, 11)
-  expect tab.is_visible("1 of 64 marked") and tab.stored(:local, "atlas.unread") == "not JSON"
+  expect tab.is_visible("1 of 64 marked") and tab.stored(area, kept_as) == "not JSON"
+  expect tab.count(css(".alert")) == 0
 }
 
 test "the saved picture is as large as the finished land, and there's none before any is finished" {

@@ -1,4 +1,5 @@
-import test_tabs { css, open_blank_tab, open_tab, wait }
+import json
+import test_tabs { BrowserTab, TabStorageArea, css, open_blank_tab, open_tab, wait }
 import ./playing {
   click_cell, click_neighbor, district_at, journey_through, marks_at, open_game, point_in, resume,
   shade_answer,
@@ -25,6 +26,23 @@ test "a map that the first release saved opens as it was left" {
   expect tab.is_visible("2 of 64 marked") and marks_at(tab, [12, 21]) == [:shaded, :clear]
 }
 
+test "play goes on from the first release's save, and takes in what an old tab finishes later" {
+  set_time_limit(120s)
+
+  tab = open_blank_tab()
+  tab.store(:local, "atlas", first_save)
+  tab.visit("/?seed=heron")
+  wait(2s)
+  click_cell(tab, 88)
+  expect tab.is_visible("3 of 64 marked") and tab.stored(:local, "atlas") == first_save
+
+  later = json.encode(journey_through([(0, 0), (1, 0)]))
+  tab.store(:local, "atlas", `{"journeys":{"heron":` + later + "}}")
+  tab.reload()
+  wait(2s)
+  expect tab.is_visible("3 of 64 marked") and tab.texts(css(".totals dd"))[0] == "2"
+}
+
 test "all that's played is saved where a crash can't undo it" {
   set_time_limit(180s)
 
@@ -45,11 +63,15 @@ test "all that's played is saved where a crash can't undo it" {
   expect tab.texts(css(".heading, .progress, .totals")) == before
 }
 
+fn all_saved(tab: BrowserTab) -> List<Text> {
+  [TabStorageArea.unsent, :local].filter_map(area => tab.stored(area, "atlas"))
+}
+
 test "nothing is saved by keys or clicks in a district that's finished or closed" {
   set_time_limit(120s)
 
   tab = resume(journey_through([(0, 0)]))
-  saved = tab.stored(:local, "atlas")
+  saved = all_saved(tab)
   (way, name) = each((0.0, "The Clearing"), (1.0, "1 south, 1 east"))
   click_neighbor(tab, way, way)
   expect tab.has_text(css(".heading"), name)
@@ -59,7 +81,7 @@ test "nothing is saved by keys or clicks in a district that's finished or closed
   wait(1s)
   for key in "s d h h ctrl+z ctrl+shift+z".words() { tab.press(key) }
   click_cell(tab, 55)
-  expect saved is not none and tab.stored(:local, "atlas") == saved
+  expect not saved.is_empty() and all_saved(tab) == saved
 }
 
 test "three tabs that take turns, in two districts and on another map, lose no marks" {
@@ -103,7 +125,7 @@ test "a stroke that's under way when another tab finishes the district changes n
   (x, y) = point_in(tab, 11)
   tab.finger_down(css("#board"), x, y)
   expect tab.is_visible("1 of 64 marked")
-  saved = resume(journey_through([(0, 0)])).stored(:local, "atlas")
+  saved = all_saved(resume(journey_through([(0, 0)])))
   tab.finger_up()
-  expect tab.is_visible("Finished on Feb 20, 2027.") and tab.stored(:local, "atlas") == saved
+  expect tab.is_visible("Finished on Feb 20, 2027.") and all_saved(tab) == saved
 }

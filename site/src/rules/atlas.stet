@@ -43,6 +43,28 @@ pub fn Atlas.write(edit self, seed: Str, district: District, marks: Marks, today
   @journeys.get_or_insert(seed, Journey(seed)).write(district, marks, today)
 }
 
+// Has the maps of both, and joins those that they share.
+pub fn Atlas.joined_with(self, other: Atlas) -> Atlas {
+  claim every seed: Text {
+    identical(result.journeys.get(seed), match (@journeys.get(seed), other.journeys.get(seed)) {
+      (some(ours), some(theirs)) => some(ours.joined_with(theirs))
+      (ours, none) => ours
+      (none, theirs) => theirs
+    })
+  }
+
+  var journeys = copy @journeys
+  for seed, theirs in other.journeys {
+    journeys[seed] = if @journeys.get(seed) is some(ours) {
+      ours.joined_with(theirs)
+    } else {
+      theirs
+    }
+  }
+
+  Atlas { journeys }
+}
+
 // For the claims, which can't call a method that edits.
 fn written(journey: Journey, district: District, marks: Marks, today: Date) -> Journey {
   var after = copy journey

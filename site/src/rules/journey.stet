@@ -187,6 +187,35 @@ pub fn Journey.write(edit self, district: District, marks: Marks, today: Date) {
   }
 }
 
+// Adds what was done on another copy of this map. Where both have something, this one's is kept.
+pub fn Journey.joined_with(self, other: Journey) -> Journey {
+  claim result.seed == @seed and result.latest == @latest
+  claim every place: Place {
+    result.finished.get(place)
+      == (if @finished.has(place) { @finished.get(place) } else { other.finished.get(place) })
+  }
+
+  claim every place: Place {
+    result.drafts.get(place)
+      == if @drafts.has(place) or @finished.has(place) {
+        @drafts.get(place)
+      } else {
+        other.drafts.get(place)
+      }
+  }
+
+  var finished = @finished, drafts = @drafts
+  for place, day in other.finished {
+    if not @finished.has(place) { finished[place] = day }
+  }
+
+  for place, marks in other.drafts {
+    if not @drafts.has(place) and not @finished.has(place) { drafts[place] = marks }
+  }
+
+  Journey { ..self, finished, drafts }
+}
+
 pub fn Journey.finished_on(self, day: Date) -> Int { @finished.count((_, it) => it == day) }
 
 pub fn Journey.days_played(self) -> Int { Set.of(@finished.values()).size }
