@@ -160,7 +160,12 @@ pub fn Journey.write(edit self, district: District, marks: Marks, today: Date) {
     }
   }
 
-  // Until then, the marks that come back are the ones that were written.
+  // It's finished today, and it's where the next visit begins.
+  claim if (old self).is_open(district) {
+    @latest == district.place and (@finished.get(district.place) else today) == today
+  }
+
+  // Until it's finished, the marks that come back are the ones that were written.
   claim if (old self).is_open(district) and not @finished.has(district.place) {
     have_same_own_marks(@marks_on(district), marks)
   }
