@@ -42,11 +42,30 @@ test "with nothing in stock, the setter still ends" {
   expect_fair(brief, brief.completed([], []))
 }
 
-test "the clearing needs no borders, and has several places to begin" (key: u32) {
+fn fair_clearing(key: u32) -> (Shading, List<Clue>) {
   var rng = random.new(key)
   answer = answer_for(Land { key }, Place { x: 0, y: 0 })
   brief = Brief { answer, grade: :gentle, entrances: [no_marks] }
   clues = brief.set_generously(edit rng)
   expect_fair(brief, clues)
-  expect clues.count(clue => clue.is_giveaway()) >= 3 and not clues.any(clue => clue.straddles())
+  expect not clues.any(clue => clue.straddles())
+  (answer, clues)
+}
+
+// Whether some shape inside the district is all shaded, and another is all clear.
+fn has_room_for_both_giveaways(answer: Shading) -> Bool {
+  giveaways = choices.every_clue(answer).filter(clue => clue.is_giveaway() and not clue.straddles())
+  giveaways.any(clue => clue.count == 0) and giveaways.any(clue => clue.count > 0)
+}
+
+test "the clearing needs no borders, and has several places to begin" (key: u32) {
+  (answer, clues) = fair_clearing(key)
+  expect clues.count(clue => clue.is_giveaway())
+    >= if has_room_for_both_giveaways(answer) { 3 } else { 2 }
+}
+
+test "a clearing that's too sparse to fill any shape begins from two zeros" {
+  (answer, clues) = fair_clearing(870)
+  expect not has_room_for_both_giveaways(answer)
+  expect clues.filter(clue => clue.is_giveaway()).map(clue => clue.count) == [0, 0]
 }
