@@ -11,6 +11,22 @@ Chromium.
     stet test --scripts # runs the tests, for which the page needs Chromium
     stet release        # writes the site to site/dist
 
+## Open questions for the owner
+
+Changing either of the first two would change the puzzles of maps that are already saved.
+
+1. **Must a district need its border?** None opens without one. But a player who compares clues
+   could solve about a third of gentle districts with no border at all, and one clue at a time is
+   enough for about 1 in 800. The other choice is to set clues that always need a border.
+2. **Must a district keep to its grade?** Grades are set for one border. With two, about 1 moderate
+   district in 70 needs no comparison, and in about 1 in 40 the hints make 5 or 6, since they take
+   the first that marks a cell. The other choice is to grade each district from both borders too.
+3. **Should a player be able to back up their maps?** They're only in this browser, so clearing its
+   data loses them all. One damaged map makes the whole save unreadable, and the page can't restore
+   it.
+4. **Do two tabs need to save at the same instant?** One person can hardly do it, so all maps share
+   one save. The other choice is a record for each district, which is a new saved format.
+
 ## How to play
 
 Each number counts the shaded cells in the little shape that's drawn round it, including its own
@@ -72,7 +88,8 @@ The proofs stop here:
   that a 64-bit number overflows. Nothing is proved about how long the search for clues takes.
 - They believe what's saved, which anyone can edit in their own browser.
 - They don't cover the browser's storage. If two tabs save within some 20 milliseconds, one's marks
-  may be lost. A browser that's killed may forget which map was played last, which is then under Maps.
+  may be lost. A browser that's killed may forget which map was played last, which is then under
+  Maps.
 
 These are only tested:
 
@@ -88,10 +105,6 @@ These are only tested:
 - All that the page does with the rules: the drawing, the pointer, the keys, Undo, several tabs, and
   handing the right district to the right sheet. The tests read the canvas back by its pixels.
 
-Two things that you might expect don't hold. With a second border, the solver sometimes makes more
-than 4 comparisons in a moderate district, since it takes the first that marks a cell, needed or
-not. And a player who compares clues can solve some gentle districts with no border at all.
-
 ## Choices where the brief was silent
 
 - The clearing is the first puzzle, and isn't given. Its clues stay inside it.
@@ -99,6 +112,11 @@ not. And a player who compares clues can solve some gentle districts with no bor
   side is hardly ever enough: one far border opened the district in 7 of 2,160 tries. Otherwise the
   panel says which neighbor to finish.
 - No clue reaches a district that only touches at a corner, and a neighbor's cells can't be marked.
+- Undo is for the district in hand. It's emptied by leaving that district, by a reload, or by
+  another tab's marks in it.
+- A held key only repeats if it moves, zooms, undoes or redoes.
+- On a small, squarish screen the buttons that zoom in and out are hidden over a sheet, since they
+  would cover its border.
 - There's no timer, score or streak. The page is always light, like paper.
 
 ## The code
@@ -114,6 +132,9 @@ not. And a player who compares clues can solve some gentle districts with no bor
 
 Saved maps hold no cells or clues, so any change to how those are made would break them. The pins in
 district.tests catch that, so never update them to make a change pass.
+
+The first release saved in another of the browser's areas, which the page still reads and never
+changes. Going back to that release would hide later play, until this one is restored.
 
 The page uses Stet's look, icons, dialog, toasts, tooltips and shortcuts, with extra/gestures,
 extra/undo and the buttons of extra/zoomable. It leaves `Zoomable` itself, which is for a picture
