@@ -11,22 +11,6 @@ Chromium.
     stet test --scripts # runs the tests, for which the page needs Chromium
     stet release        # writes the site to site/dist
 
-## Open questions for the owner
-
-Changing either of the first two would change the puzzles of maps that are already saved.
-
-1. **Must a district need its border?** None opens without one. But a player who compares clues
-   could solve about a third of gentle districts with no border at all, and one clue at a time is
-   enough for about 1 in 800. The other choice is to set clues that always need a border.
-2. **Must a district keep to its grade?** Grades are set for one border. With two, about 1 moderate
-   district in 70 needs no comparison, and in about 1 in 40 the hints make 5 or 6, since they take
-   the first that marks a cell. The other choice is to grade each district from both borders too.
-3. **Should a player be able to back up their maps?** They're only in this browser, so clearing its
-   data loses them all. One damaged map makes the whole save unreadable, and the page can't restore
-   it.
-4. **Do two tabs need to save at the same instant?** One person can hardly do it, so all maps share
-   one save. The other choice is a record for each district, which is a new saved format.
-
 ## How to play
 
 Each number counts the shaded cells in the little shape that's drawn round it, including its own
@@ -87,9 +71,8 @@ The proofs stop here:
 - They're about calls that return, so they leave out running out of memory, and places so far away
   that a 64-bit number overflows. Nothing is proved about how long the search for clues takes.
 - They believe what's saved, which anyone can edit in their own browser.
-- They don't cover the browser's storage. If two tabs save within some 20 milliseconds, one's marks
-  may be lost. A browser that's killed may forget which map was played last, which is then under
-  Maps.
+- They don't cover the browser's storage. A browser that's killed may forget which map was played
+  last, which is then under Maps.
 
 These are only tested:
 
@@ -104,6 +87,16 @@ These are only tested:
   sample of 48 districts meets them, but a rare one may be easier.
 - All that the page does with the rules: the drawing, the pointer, the keys, Undo, several tabs, and
   handing the right district to the right sheet. The tests read the canvas back by its pixels.
+
+## Limits that the owner has settled
+
+- **No puzzle changes.** A seed keeps its cells and clues for good.
+- **A district never opens without a finished border,** apart from the clearing. It's fine that a
+  clever player could solve some without one: about a third of the gentle ones, by comparing clues.
+- **A grade describes a district from one border.** A second border may change the effort.
+- **There are no backups.** Maps are only in this browser, so clearing its data loses them all.
+- **A tab that saves before it hears of another tab's save may lose marks.** All maps share one
+  save, so this can happen when two tabs save within some 20 milliseconds.
 
 ## Choices where the brief was silent
 
