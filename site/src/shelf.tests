@@ -4,6 +4,7 @@ import ./playing {
   click_cell, click_neighbor, district_at, journey_through, marks_at, open_game, point_in, resume,
   shade_answer,
 }
+import ./rules/saves { map_text, save_text, sheet_text }
 
 with test_tabs
 
@@ -128,4 +129,64 @@ test "a stroke that's under way when another tab finishes the district changes n
   saved = all_saved(resume(journey_through([(0, 0)])))
   tab.finger_up()
   expect tab.is_visible("Finished on Feb 20, 2027.") and all_saved(tab) == saved
+}
+
+const heron = map_text("heron", finished: [(0, 0), (1, 0), (0, 1)], latest: (1, 1))
+
+const short_otter =
+  map_text("otter", finished: [(0, 0), (1, 0)], sheets: [((0, 1), sheet_text(99))], latest: (0, 1))
+
+// A tab whose save has heron beside this otter.
+fn tab_with_otter(area: TabStorageArea, otter: Text) -> BrowserTab {
+  tab = open_game()
+  tab.store(area, "atlas", save_text([("otter", otter), ("heron", heron)]))
+  tab
+}
+
+fn open_map(tab: BrowserTab, seed: Str) {
+  tab.visit("/?seed={seed}")
+  tab.set_frame_rate(10)
+  wait(2s)
+}
+
+// The district in hand, its marks, the count of finished districts, and any warning.
+fn summary(tab: BrowserTab) -> List<Text> {
+  tab.texts(css("h2, .progress, .totals div:first-child dd")) + tab.texts(css(".alert"))
+}
+
+const warning = "This map's save couldn't be read."
+
+test "a map that can't be read doesn't cost another its districts" {
+  set_time_limit(180s)
+
+  tab = tab_with_otter(each(TabStorageArea.unsent, :local), each(short_otter, "null"))
+  open_map(tab, "heron")
+  expect summary(tab) == ["Sparrow Grove", "0 of 64 marked", "3"]
+  click_cell(tab, 11)
+  open_map(tab, "heron")
+  expect summary(tab) == ["Sparrow Grove", "1 of 64 marked", "3"]
+}
+
+test "a map that can't be read starts afresh, warns until it's marked, and stays in the browser" {
+  set_time_limit(180s)
+
+  tab = tab_with_otter(each(TabStorageArea.unsent, :local), short_otter)
+  open_map(tab, "heron")
+  click_cell(tab, 11)
+  open_map(tab, "otter")
+  expect summary(tab) == ["The Clearing", "0 of 64 marked", warning]
+  click_cell(tab, 11)
+  expect summary(tab) == ["The Clearing", "1 of 64 marked"]
+  open_map(tab, "otter")
+  expect summary(tab) == ["The Clearing", "1 of 64 marked"]
+  open_map(tab, "heron")
+  expect summary(tab) == ["Sparrow Grove", "1 of 64 marked", "3"]
+  click_cell(tab, 12)
+  expect kept_maps(tab) == [short_otter]
+}
+
+// What's kept of damaged maps, where README.md says that it is.
+fn kept_maps(tab: BrowserTab) -> List<Text> {
+  saved = json.parse(tab.stored(:unsent, "atlas") else "")
+  saved.at("damaged").list(f: it => it.at("text").text())
 }
