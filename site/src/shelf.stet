@@ -6,10 +6,10 @@ import ./rules/district { District }
 import ./rules/sheet { Marks }
 
 // This is the one area that outlasts a crash.
-live slot = storage.slot("atlas", Atlas(), area: :unsent)
+live slot = storage.slot("atlas", Atlas(), from_text: Atlas.read, area: :unsent)
 
 // The first release saved here, and a tab that's still running it may save more. It's only read.
-live first_slot = storage.slot("atlas", Atlas())
+live first_slot = storage.slot("atlas", Atlas(), from_text: Atlas.read)
 
 pub live atlas = @slot.value.joined_with(@first_slot.value)
 pub live is_unreadable = @slot.is_unreadable or (@slot.found is none and @first_slot.is_unreadable)

@@ -30,6 +30,9 @@ pub Atlas is Json
 
 pub fn Atlas.new() -> Atlas { Atlas {} }
 
+// Gives none for a save that can't be read.
+pub fn Atlas.read(save: Str) -> Atlas? { json.try_decode<Atlas>(save) }
+
 // A map that hasn't been written on isn't saved yet.
 pub fn Atlas.journey(self, seed: Str) -> Journey { @journeys.get(seed) else Journey(seed) }
 
