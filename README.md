@@ -28,6 +28,21 @@ outside the puzzle to move the map, and scroll or pinch to zoom. The help lists 
 Your maps are saved in this browser only. Under Maps you can start one from any words, copy a link
 that gives a friend the same puzzle, or save your landscape as a picture.
 
+## If a saved map is damaged
+
+There are two saves, the present one and the first release's, and each map in each is judged by
+itself. A map is damaged if it can't be read.
+
+- **A damaged map is left out whole.** Its seed opens from the other save's copy if that's sound,
+  and otherwise afresh. The other maps open as they were left.
+- **The panel warns on that map until a mark is made on it,** whichever save had the damage.
+- **What was stored for it stays in the browser.** It's untouched until the next mark on any map.
+  From then on it's in the present save, which is the key `atlas` in Stet's `:unsent` area. There
+  the list `damaged` has its `seed`, and its exact `text`. The first release's save, which is
+  `atlas` in the `:local` area, is never changed.
+- **A save that can't be split into maps at all** is left out, with a warning until the next mark.
+  If it was the present one, it's then kept under `atlas.unread`.
+
 ## The rules that it keeps
 
 These are proved, for every seed and place:

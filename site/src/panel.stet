@@ -33,6 +33,9 @@ pub view Panel() {
         "What was saved in this browser can't be read, so this is a fresh start."
       </p>
     }
+    if shelf.atlas.warns_of(game.seed) {
+      <p class="alert warning">"This map's save couldn't be read."</p>
+    }
     if game.journey.finished.is_empty() { <Postcard/> } else { <Totals/> }
   </aside>
 }

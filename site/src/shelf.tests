@@ -185,6 +185,23 @@ test "a map that can't be read starts afresh, warns until it's marked, and stays
   expect kept_maps(tab) == [short_otter]
 }
 
+test "a damaged map's seed opens from the other save's copy, and warns until it's marked" {
+  set_time_limit(180s)
+
+  (damaged_in, sound_in) = each((TabStorageArea.unsent, TabStorageArea.local), (:local, :unsent))
+  tab = tab_with_otter(damaged_in, short_otter)
+  tab.store(sound_in, "atlas", save_text([
+    ("otter", map_text("otter", sheets: [((0, 0), sheet_text(100))])),
+  ]))
+  open_map(tab, "heron")
+  click_cell(tab, 11)
+  open_map(tab, "otter")
+  expect summary(tab) == ["The Clearing", "1 of 64 marked", warning]
+  click_cell(tab, 12)
+  open_map(tab, "otter")
+  expect summary(tab) == ["The Clearing", "2 of 64 marked"] and kept_maps(tab) == [short_otter]
+}
+
 // What's kept of damaged maps, where README.md says that it is.
 fn kept_maps(tab: BrowserTab) -> List<Text> {
   saved = json.parse(tab.stored(:unsent, "atlas") else "")

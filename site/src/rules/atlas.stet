@@ -2,10 +2,11 @@
 import json { Json }
 import time { Date }
 import ./district { District }
+import ./filing { DamagedMap, FiledMap, split }
 import ./journey { Journey }
 import ./sheet { Marks }
 
-pub type Atlas { pub readonly journeys: Map<Text, Journey> = Map() }
+pub type Atlas { pub readonly journeys: Map<Text, Journey> = Map(), damaged: List<DamagedMap> = [] }
   // A map only changes by being written in, whatever methods are added later.
   claim every method {
     every seed: Text {
@@ -25,13 +26,71 @@ pub type Atlas { pub readonly journeys: Map<Text, Journey> = Map() }
         and every place, day in earlier.finished { @journey(seed).finished.get(place) == day }
     }
   }
+  // Nor is what was stored for a damaged map.
+  claim every method {
+    every map in old @damaged { @keeps(map.seed, map.text) }
+  }
 
-pub Atlas is Json
+pub Atlas is Json { omits_defaults = true }
 
 pub fn Atlas.new() -> Atlas { Atlas {} }
 
-// Gives none for a save that can't be read.
-pub fn Atlas.read(save: Str) -> Atlas? { json.try_decode<Atlas>(save) }
+// Judges each map by itself. Gives none for a save that can't be split into maps.
+pub fn Atlas.read(text: Str) -> Atlas? {
+  if json.try_decode<Atlas>(text) is some(atlas) { return atlas }
+  (maps, set_aside) = try split(text)
+  sifted(maps, set_aside)
+}
+
+fn sifted(maps: [FiledMap], set_aside: [DamagedMap]) -> Atlas {
+  // A sound map opens as it was left, whatever damaged maps are beside it.
+  claim every i, map in maps {
+    if map.journey() is some(journey) and is_only_sound_copy(maps, i) {
+      result.journeys.get(map.seed) == journey
+    }
+  }
+
+  // Nothing is opened but sound maps.
+  claim every seed, _ in result.journeys {
+    any map in maps { map.seed == seed and map.journey() is not none }
+  }
+
+  // The damaged maps, and no others, are added to those that were set aside before.
+  claim result.damaged
+    == set_aside + maps.filter(map => map.journey() is none).map(map => map.as_damaged())
+
+  var journeys = Map<Text, Journey>(), damaged: List<DamagedMap> = set_aside
+  for map in maps {
+    journey = map.journey() else {
+      damaged.push(map.as_damaged())
+      continue
+    }
+
+    journeys[map.seed] = if journeys.get(map.seed) is some(earlier) {
+      earlier.joined_with(journey)
+    } else {
+      journey
+    }
+  }
+
+  Atlas { journeys, damaged }
+}
+
+// Someone who edits a save can file two maps under one seed.
+spec fn is_only_sound_copy(maps: [FiledMap], at: Int) -> Bool {
+  every i, other in maps {
+    i == at or other.seed != maps[at].seed or other.journey() is none
+  }
+}
+
+fn Atlas.keeps(self, seed: Str, text: Str) -> Bool {
+  @damaged.any(map => map.seed == seed and map.text == text)
+}
+
+// Whether this seed's map was found damaged, and hasn't been written on since.
+pub fn Atlas.warns_of(self, seed: Str) -> Bool {
+  @damaged.any(map => map.seed == seed and not map.is_replaced)
+}
 
 // A map that hasn't been written on isn't saved yet.
 pub fn Atlas.journey(self, seed: Str) -> Journey { @journeys.get(seed) else Journey(seed) }
@@ -43,7 +102,15 @@ pub fn Atlas.write(edit self, seed: Str, district: District, marks: Marks, today
     other == seed or identical(@journeys.get(other), (old @journeys).get(other))
   }
 
+  // It ends this map's warning, and no other's.
+  claim every other: Text {
+    @warns_of(other) == (other != seed and (old self).warns_of(other))
+  }
+
   @journeys.get_or_insert(seed, Journey(seed)).write(district, marks, today)
+  for edit map in @damaged {
+    if map.seed == seed { map.is_replaced = true }
+  }
 }
 
 // Has the maps of both, and joins those that they share.
@@ -56,6 +123,10 @@ pub fn Atlas.joined_with(self, other: Atlas) -> Atlas {
     })
   }
 
+  // What either has kept of a damaged map is still kept.
+  claim every map in @damaged { result.damaged.has(map) }
+  claim every map in other.damaged { result.keeps(map.seed, map.text) }
+
   var journeys = copy @journeys
   for seed, theirs in other.journeys {
     journeys[seed] = if @journeys.get(seed) is some(ours) {
@@ -65,7 +136,10 @@ pub fn Atlas.joined_with(self, other: Atlas) -> Atlas {
     }
   }
 
-  Atlas { journeys }
+  // Damage that has been taken in before doesn't bring its warning back.
+  var damaged = copy @damaged
+  damaged.append(other.damaged.filter(map => not @keeps(map.seed, map.text)))
+  Atlas { journeys, damaged }
 }
 
 // For the claims, which can't call a method that edits.
@@ -76,4 +150,4 @@ fn written(journey: Journey, district: District, marks: Marks, today: Date) -> J
 }
 
 // What's saved is read back as it was, with every map, finished district and mark.
-pub proof fn reads_back(atlas: Atlas) { claim json.try_decode<Atlas>(json.encode(atlas)) == atlas }
+pub proof fn reads_back(atlas: Atlas) { claim Atlas.read(json.encode(atlas)) == atlas }

@@ -74,12 +74,63 @@ test "play goes on as if the damaged maps weren't there, and what was stored for
   }
 }
 
-test "whatever is stored for one map, the others open as they were left" (otter: Sample) {
-  (heron, stoat) =
-    (Filed { seed: :heron, condition: :explored }, Filed { seed: :stoat, condition: :begun })
-  save =
-    save_text([("heron", heron.text()), ("otter", otter.tree().json()), ("stoat", stoat.text())])
-  for it in [heron, stoat] {
-    expect json.encode(opened(save).journey(it.seed.name)) == it.text()
+test "just the seeds that have a damaged map are warned of, each until it's marked" (
+  present: Few<Filed>,
+  first: Few<Filed>,
+  turns: Few<Seed>,
+) {
+  set_time_limit(120s)
+
+  var save = save_of(present)
+  for seed in turns { save = marked(save, save_of(first), seed) }
+  atlas = opened(save).joined_with(opened(save_of(first)))
+  for seed in Seed.all {
+    is_damaged = (present + first).any(it => it.seed == seed and it.is_damaged())
+    expect atlas.warns_of(seed.name) == (is_damaged and not turns.has(seed))
   }
+}
+
+const heron = map_text("heron", finished: [(0, 0)])
+
+test "whatever is stored for one map, the others open as they were left" (otter: Sample) {
+  stoat = map_text("stoat", sheets: [((0, 0), sheet_text(100))])
+  atlas = opened(save_text([("heron", heron), ("otter", otter.tree().json()), ("stoat", stoat)]))
+  expect json.encode(atlas.journey("heron")) == heron
+  expect json.encode(atlas.journey("stoat")) == stoat
+}
+
+test "a map that's damaged again warns again, and both copies are kept" {
+  again = each("null", "7")
+  save = marked(save_text([("otter", "null")]), "\{}", :otter)
+  atlas = opened(save.replace(json.encode(opened(save).journey("otter")), again))
+  expect atlas.warns_of("otter") and atlas.damaged.map(it => it.text) == ["null", again]
+}
+
+test "damage to the list of damaged maps costs no map, and is kept too" {
+  atlas = opened(`{"damaged":[{"seed":7}],"journeys":{"heron":` + heron + "}}")
+  expect json.encode(atlas.journey("heron")) == heron and not atlas.warns_of("heron")
+  expect atlas.damaged.map(it => it.text) == [`[{"seed":7}]`]
+}
+
+test "a map is only damaged, however deep it goes or whatever its text holds" {
+  otter = each("[".repeat(20_000) + "]".repeat(20_000), `{ "seed": "\ud800", "latest": 1e999 }`)
+  atlas = opened(save_text([("otter", otter), ("heron", heron)]))
+  expect atlas.journeys.keys() == ["heron"] and atlas.damaged.map(it => it.text) == [otter]
+}
+
+test "two sound maps that are filed under one seed are joined" {
+  atlas = opened(save_text([("heron", heron), ("heron", map_text("heron", finished: [(0, 1)]))]))
+  expect atlas.journey("heron").finished.size == 2 and not atlas.warns_of("heron")
+}
+
+test "a save that can't be split into maps can't be read at all" {
+  whole = save_text([("heron", heron)])
+  save =
+    each("", "null", "[]", `{"journeys":[]}`, `{"journeys":7}`, whole.first_bytes(whole.size - 1))
+  expect Atlas.read(save) is none
+}
+
+test "a save with no damage is written just as it always was" {
+  save = save_text([("heron", heron), ("otter", map_text("otter"))])
+  expect json.encode(opened(save)) == save
 }
