@@ -1,9 +1,12 @@
 import json
-import test_tabs { BrowserTab, TabStorageArea, css, open_blank_tab, open_tab, wait }
+import test_tabs { BrowserTab, TabStorageArea, css, open_blank_tab, open_tab, role, wait }
 import ./playing {
   click_cell, click_neighbor, district_at, journey_through, marks_at, open_game, point_in, resume,
   shade_answer,
 }
+import ./rules/district { District }
+import ./rules/land { Land }
+import ./rules/place { clearing }
 import ./rules/saves { map_text, save_text, sheet_text }
 
 with test_tabs
@@ -200,6 +203,44 @@ test "a damaged map's seed opens from the other save's copy, and warns until it'
   click_cell(tab, 12)
   open_map(tab, "otter")
   expect summary(tab) == ["The Clearing", "2 of 64 marked"] and kept_maps(tab) == [short_otter]
+}
+
+fn listed_maps(tab: BrowserTab) -> List<Text> {
+  tab.click(role(:button, "Maps"))
+  listed = tab.texts(css("dialog .choices :is(b, small)"))
+  tab.click("Close")
+  listed
+}
+
+test "a map that's filed under another's seed starts afresh, and can be finished" {
+  set_time_limit(180s)
+
+  tab = tab_with_otter(each(TabStorageArea.unsent, :local), map_text("stoat"))
+  open_map(tab, "heron")
+  expect summary(tab) == ["Sparrow Grove", "0 of 64 marked", "3"] and listed_maps(tab) == []
+  open_map(tab, "otter")
+  expect summary(tab) == ["The Clearing", "0 of 64 marked", warning]
+  shade_answer(tab, District(Land("otter"), clearing))
+  open_map(tab, "otter")
+  expect summary(tab) == ["The Clearing", "1"] and tab.is_visible("Finished on Mar 1, 2027.")
+  expect listed_maps(tab) == ["heron", "3 districts"] and kept_maps(tab) == [map_text("stoat")]
+}
+
+test "a map that names a place too far away starts afresh" {
+  set_time_limit(180s)
+
+  far = (9223372036854775807, 0)
+  tab = tab_with_otter(
+    :unsent,
+    each(
+      map_text("otter", latest: far),
+      map_text("otter", finished: [far]),
+      map_text("otter", sheets: [(far, sheet_text(100))]),
+    ),
+  )
+  open_map(tab, "otter")
+  expect summary(tab) == ["The Clearing", "0 of 64 marked", warning]
+  expect listed_maps(tab) == ["heron", "3 districts"]
 }
 
 // What's kept of damaged maps, where README.md says that it is.
