@@ -4,6 +4,8 @@ import time { Date }
 import ./district { District }
 import ./filing { DamagedMap, FiledMap, split }
 import ./journey { Journey }
+import ./land { Land, cell_in, district_size }
+import ./place { clearing }
 import ./sheet { Marks }
 
 pub type Atlas { pub readonly journeys: Map<Text, Journey> = Map(), damaged: List<DamagedMap> = [] }
@@ -37,6 +39,22 @@ pub fn Atlas.new() -> Atlas { Atlas {} }
 
 // Judges each map by itself. Gives none for a save that can't be split into maps.
 pub fn Atlas.read(text: Str) -> Atlas? {
+  // Whatever the save holds, every seed opens a sound map.
+  claim if result is some(atlas) {
+    every seed: Text { atlas.journey(seed).is_sound_for(seed) }
+  }
+
+  // So there's always somewhere to begin, and the page can count the cells of where it opens.
+  claim if result is some(atlas) {
+    every seed: Text {
+      every district: District {
+        if district.land == Land(seed) and district.place == clearing {
+          atlas.journey(seed).is_open(district) or atlas.journey(seed).finished.has(clearing)
+        }
+      } and cell_in(atlas.journey(seed).latest, district_size, district_size) returns _
+    }
+  }
+
   if json.try_decode<Atlas>(text) is some(atlas) { return atlas }
   (maps, set_aside) = try split(text)
   sifted(maps, set_aside)

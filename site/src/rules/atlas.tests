@@ -1,6 +1,4 @@
 import json { Sample }
-import ./land { Land }
-import ./place { clearing }
 import ./saves { map_text, save_text, sheet_text }
 import ./sheet { no_marks, own_spots }
 
@@ -19,6 +17,12 @@ type Damage =
   | seed_twice
   | not_a_map(Sample)
   | wrong_part(Sample)
+  | wrong_seed(Seed)
+  | left_far_away(Far)
+  | finished_far_away(Far)
+  | sheet_far_away(Far)
+
+data Far { x: Int, y: Int } where min(x, y) < -1_000_000 or max(x, y) > 1_000_000
 
 data Filed { seed: Seed, condition: Condition }
 type Few<T> = List<T> where it.size <= 4
@@ -39,6 +43,10 @@ fn Filed.text(self) -> Text {
     :damaged(:not_a_map(value)) => "[{value.tree().json()}]"
     :damaged(:wrong_part(value)) =>
       begun.replace(`"finished":[]`, "\"finished\":[[{value.tree().json()}]]")
+    :damaged(:wrong_seed(other)) => map_text(if other == @seed { "wren" } else { other.name })
+    :damaged(:left_far_away(far)) => map_text(seed, latest: (far.x, far.y))
+    :damaged(:finished_far_away(far)) => map_text(seed, finished: [(0, 0), (far.x, far.y)])
+    :damaged(:sheet_far_away(far)) => map_text(seed, sheets: [((far.x, far.y), sheet_text(100))])
   }
 }
 

@@ -221,6 +221,14 @@ pub fn Journey.joined_with(self, other: Journey) -> Journey {
   Journey { ..self, finished, drafts }
 }
 
+// Whether it could be the map of this seed, and names no place that's too far away.
+pub fn Journey.is_sound_for(self, seed: Str) -> Bool {
+  @seed == seed
+    and @latest.is_in_range()
+    and @finished.all((place, _) => place.is_in_range())
+    and @drafts.all((place, _) => place.is_in_range())
+}
+
 pub fn Journey.finished_on(self, day: Date) -> Int { @finished.count((_, it) => it == day) }
 
 pub fn Journey.days_played(self) -> Int { Set.of(@finished.values()).size }

@@ -18,6 +18,11 @@ pub fn Place.beside(self, side: Side) -> Place { Place { x: @x + side.dx, y: @y 
 // How many borders have to be crossed to get from one district to the other.
 pub fn Place.steps_to(self, other: Place) -> Int { (@x - other.x).abs() + (@y - other.y).abs() }
 
+// To play this far out takes a million finished districts, which is more than a browser can save.
+pub const farthest = 1_000_000
+
+pub fn Place.is_in_range(self) -> Bool { -farthest <= @x <= farthest and -farthest <= @y <= farthest }
+
 // Whether crossing this side leads toward the clearing.
 pub fn Place.is_homeward(self, side: Side) -> Bool {
   claim result == (@beside(side).steps_to(clearing) < @steps_to(clearing))
