@@ -31,7 +31,10 @@ that gives a friend the same puzzle, or save your landscape as a picture.
 ## If a saved map is damaged
 
 There are two saves, the present one and the first release's, and each map in each is judged by
-itself. A map is damaged if it can't be read.
+itself. A map is damaged if it can't be read, has a seed other than the one it's filed under, or
+names a place that's too far away. **Too far is more than 1,000,000 districts north, south, east or
+west of the clearing.** Getting there takes a million finished districts, which is more than a
+browser can save.
 
 - **A damaged map is left out whole.** Its seed opens from the other save's copy if that's sound,
   and otherwise afresh. The other maps open as they were left.

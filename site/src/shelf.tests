@@ -243,6 +243,18 @@ test "a map that names a place too far away starts afresh" {
   expect listed_maps(tab) == ["heron", "3 districts"]
 }
 
+test "a map that reaches as far as a sound one can is still played" {
+  set_time_limit(180s)
+
+  finished = [(0, 0), (999_999, -1_000_000)]
+  tab = tab_with_otter(:unsent, map_text("otter", finished, latest: (1_000_000, -1_000_000)))
+  open_map(tab, "otter")
+  click_cell(tab, 11)
+  open_map(tab, "otter")
+  expect summary(tab)[1..] == ["1 of 64 marked", "2"]
+    and marks_at(tab, [11, 12]) == [:shaded, :blank]
+}
+
 // What's kept of damaged maps, where README.md says that it is.
 fn kept_maps(tab: BrowserTab) -> List<Text> {
   saved = json.parse(tab.stored(:unsent, "atlas") else "")

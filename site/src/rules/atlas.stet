@@ -55,10 +55,12 @@ pub fn Atlas.read(text: Str) -> Atlas? {
     }
   }
 
-  if json.try_decode<Atlas>(text) is some(atlas) { return atlas }
+  if json.try_decode<Atlas>(text) is some(atlas) and atlas.is_sound() { return atlas }
   (maps, set_aside) = try split(text)
   sifted(maps, set_aside)
 }
+
+fn Atlas.is_sound(self) -> Bool { @journeys.all((seed, journey) => journey.is_sound_for(seed)) }
 
 fn sifted(maps: [FiledMap], set_aside: [DamagedMap]) -> Atlas {
   // A sound map opens as it was left, whatever damaged maps are beside it.
@@ -69,6 +71,7 @@ fn sifted(maps: [FiledMap], set_aside: [DamagedMap]) -> Atlas {
   }
 
   // Nothing is opened but sound maps.
+  claim result.is_sound()
   claim every seed, _ in result.journeys {
     any map in maps { map.seed == seed and map.journey() is not none }
   }
@@ -168,4 +171,7 @@ fn written(journey: Journey, district: District, marks: Marks, today: Date) -> J
 }
 
 // What's saved is read back as it was, with every map, finished district and mark.
-pub proof fn reads_back(atlas: Atlas) { claim Atlas.read(json.encode(atlas)) == atlas }
+pub proof fn reads_back(atlas: Atlas) {
+  claim json.try_decode<Atlas>(json.encode(atlas)) == atlas
+  claim if atlas.is_sound() { Atlas.read(json.encode(atlas)) == atlas }
+}

@@ -131,6 +131,18 @@ test "two sound maps that are filed under one seed are joined" {
   expect atlas.journey("heron").finished.size == 2 and not atlas.warns_of("heron")
 }
 
+test "a place is too far once it's over a million districts away, in any direction" {
+  (distance, is_damaged) = each((1_000_000, false), (1_000_001, true), (Int.max_value(), true))
+  place = each((distance, 0), (-distance, 0), (0, distance), (0, -distance), (distance, -distance))
+  otter = each(
+    map_text("otter", latest: place),
+    map_text("otter", finished: [place]),
+    map_text("otter", sheets: [(place, sheet_text(100))]),
+  )
+  atlas = opened(save_text([("otter", otter)]))
+  expect (atlas.warns_of("otter"), atlas.journeys.has("otter")) == (is_damaged, not is_damaged)
+}
+
 test "a save that can't be split into maps can't be read at all" {
   whole = save_text([("heron", heron)])
   save =

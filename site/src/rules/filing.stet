@@ -6,7 +6,10 @@ import ./journey { Journey }
 pub data FiledMap { seed: Text, text: Text }
 
 // Gives none if the map is damaged.
-pub fn FiledMap.journey(self) -> Journey? { json.try_decode<Journey>(@text) }
+pub fn FiledMap.journey(self) -> Journey? {
+  journey = try json.try_decode<Journey>(@text)
+  if journey.is_sound_for(@seed) { journey } else { none }
+}
 
 // A map that was left out. It `is_replaced` once a mark has been made on its seed.
 pub data DamagedMap { seed: Text, text: Text, is_replaced: Bool = false }
