@@ -11,6 +11,15 @@ pub fn FiledMap.journey(self) -> Journey? {
   if journey.is_sound_for(@seed) { journey } else { none }
 }
 
+// A map that was made by playing is never called damaged. A new map is earned, and stays so when
+// it's written in, or joined with another that is.
+pub proof fn played_map_is_sound(journey: Journey) {
+  require journey.is_earned() and journey.finished.size <= 1_000_000
+
+  claim journey.is_sound_for(journey.seed)
+  claim FiledMap { seed: journey.seed, text: json.encode(journey) }.journey() == journey
+}
+
 // A map that was left out. It `is_replaced` once a mark has been made on its seed.
 pub data DamagedMap { seed: Text, text: Text, is_replaced: Bool = false }
 pub DamagedMap is Json
@@ -27,7 +36,10 @@ pub fn split(text: Str) -> (List<FiledMap>, List<DamagedMap>)? {
   set_aside = parts.damaged?.text() else "[]"
 
   // Damage to that list mustn't cost a map either, so it's then kept whole, under no seed.
-  (maps, json.try_decode<List<DamagedMap>>(set_aside) else [DamagedMap { seed: "", text: set_aside }])
+  (
+    maps,
+    json.try_decode<List<DamagedMap>>(set_aside) else [DamagedMap { seed: "", text: set_aside }],
+  )
 }
 
 // This doesn't look inside a map, and lets a seed be repeated.

@@ -38,11 +38,15 @@ pub type Journey {
   }
   // A map keeps its seed.
   claim every method { @seed == old @seed }
+  // Play only spreads outward from the clearing, a district at a time.
+  claim every method {
+    if (old self).is_earned() { @is_earned() }
+  }
 
 pub Journey is Json
 
 pub fn Journey.new(seed: Str) -> Journey {
-  claim result.seed == seed and result.finished.is_empty()
+  claim result.seed == seed and result.finished.is_empty() and result.is_earned()
   claim every district: District { have_same_own_marks(result.marks_on(district), no_marks) }
 
   Journey { seed }
@@ -67,6 +71,9 @@ pub fn Journey.is_open(self, district: District) -> Bool {
         and is_solvable(district.clues, evidence(district.answer, way), district.grade.patience)
     }
   }
+
+  // So it's at most a step beyond the finished land.
+  claim if result and @is_earned() { is_within(district.place, @finished.size) }
 
   // The player is never stranded. The clearing is open from the start, and finishing a district
   // opens each of its neighbors that's further out.
@@ -227,6 +234,28 @@ pub fn Journey.is_sound_for(self, seed: Str) -> Bool {
     and @latest.is_in_range()
     and @finished.all((place, _) => place.is_in_range())
     and @drafts.all((place, _) => place.is_in_range())
+}
+
+// It has finished enough districts to have reached each place that it names.
+pub spec fn Journey.is_earned(self) -> Bool {
+  is_within(@latest, @finished.size)
+    and (every place, _ in @finished { is_within(place, @finished.size - 1) })
+    and every place, _ in @drafts { is_within(place, @finished.size) }
+}
+
+spec fn is_within(place: Place, reach: Int) -> Bool {
+  -reach <= place.x <= reach and -reach <= place.y <= reach
+}
+
+// Two copies of a map have finished at least as many districts between them as either has.
+pub proof fn joining_is_earned(one: Journey, other: Journey) {
+  require one.is_earned() and other.is_earned()
+
+  spec joined = one.joined_with(other)
+  claim joined.is_earned()
+
+  pigeonhole(one.finished.keys(), place => place, joined.finished.keys())
+  pigeonhole(other.finished.keys(), place => place, joined.finished.keys())
 }
 
 pub fn Journey.finished_on(self, day: Date) -> Int { @finished.count((_, it) => it == day) }

@@ -21,7 +21,9 @@ pub fn Place.steps_to(self, other: Place) -> Int { (@x - other.x).abs() + (@y - 
 // To play this far out takes a million finished districts, which is more than a browser can save.
 pub const farthest = 1_000_000
 
-pub fn Place.is_in_range(self) -> Bool { -farthest <= @x <= farthest and -farthest <= @y <= farthest }
+pub fn Place.is_in_range(self) -> Bool {
+  -farthest <= @x <= farthest and -farthest <= @y <= farthest
+}
 
 // Whether crossing this side leads toward the clearing.
 pub fn Place.is_homeward(self, side: Side) -> Bool {
