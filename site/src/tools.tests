@@ -1,4 +1,4 @@
-import test_tabs { TestColor, css }
+import test_tabs { BrowserTab, TestColor, css, wait }
 import time
 import ./playing {
   click_cell, click_neighbor, color_in, district_at, journey_through, mark_at, marks_at, open_game,
@@ -113,4 +113,51 @@ test "a hint outlines the clue that it names, and a clue fades once its cells ar
   tab.click("Fill in")
   faded = color_in(tab, zero.at, 0.345, 0.5)
   expect faded.g > faded.b and marks_at(tab, zero.cells).all(mark => mark == :clear)
+}
+
+// What only a screen reader is told. It's announced, since it's in the same status as the words.
+fn told_aloud(tab: BrowserTab) -> List<Text> { tab.texts(css(".advice [role=status] .sr-only")) }
+
+test "a hint says where its clue is, and tells a screen reader which cells it would shade" {
+  tab = open_game()
+  tab.click("Hint")
+  expect tab.texts(css(".note"))
+    == ["The orange 4 at row 5, column 2 has just 4 cells that could be shaded."]
+  expect told_aloud(tab) == [
+    "Taking this hint would shade row 5 column 2, row 5 column 3, row 6 column 2 and row 6 column 3.",
+  ]
+  tab.click("Fill in")
+  expect marks_at(tab, [52, 53, 62, 63]).all(mark => mark == :shaded) and told_aloud(tab) == []
+}
+
+test "a screen reader is told which wrong marks a hint would rub out" {
+  tab = open_game()
+  for spot in [11, 12, 13] { click_cell(tab, spot) }
+  tab.click("Hint")
+  expect tab.texts(css(".note")) == ["The 2 marks that are ringed in red are wrong."]
+  expect told_aloud(tab) == ["Taking this hint would rub out row 1 column 1 and row 1 column 3."]
+}
+
+test "a comparison says where both clues are, and on a phone its words cover nothing" {
+  set_time_limit(120s)
+
+  tab = resume(journey_through([(0, 0)]))
+  click_neighbor(tab, 1.0, 0.0)
+  tab.resize(390, 800)
+  wait(1s)
+  board = tab.bounding_box(css("#board"))
+  for label in ["Hint", "Fill in", "Hint", "Fill in", "Hint"] { tab.click(label) }
+  expect tab.has_text(css(".note"), "The orange 8 at row 5, column 2 needs")
+  expect tab.has_text(css(".note"), "the purple 5 at row 5, column 1 needs")
+  expect told_aloud(tab) == [
+    "Taking this hint would shade row 4 column 3, row 5 column 3, row 6 column 1, row 6 column 2 and row 6 column 3.",
+  ]
+  expect tab.bounding_box(css("#board")) == board
+  for box in tab.bounding_boxes(css(".note, .advice button")) {
+    expect box.y >= board.y + board.height and box.y + box.height <= 800.0
+    expect box.x >= 0.0 and box.x + box.width <= 390.0
+  }
+
+  tab.click("Fill in")
+  expect marks_at(tab, [43, 53, 61, 62, 63]).all(mark => mark == :shaded)
 }
