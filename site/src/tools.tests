@@ -2,9 +2,10 @@ import test_tabs { BrowserTab, TestColor, css, wait }
 import time
 import ./playing {
   click_cell, click_neighbor, color_in, district_at, journey_through, mark_at, marks_at, open_game,
-  resume,
+  point_at, resume,
 }
-import ./rules/sheet { mark_for, no_marks, own_spots }
+import ./rules/listening { changes_heard, clue_heard }
+import ./rules/sheet { Mark, mark_for, no_marks, own_spots }
 import ./rules/solver { next_step, solve }
 
 with test_tabs
@@ -160,4 +161,43 @@ test "a comparison says where both clues are, and on a phone its words cover not
 
   tab.click("Fill in")
   expect marks_at(tab, [43, 53, 61, 62, 63]).all(mark => mark == :shaded)
+}
+
+test "all through a district, hints name the clues that they color and the cells that they change" {
+  set_time_limit(240s)
+
+  tab = resume(journey_through([(0, 0)]))
+  click_neighbor(tab, 0.0, -1.0)
+  var marks = no_marks, colors = Set<Text>(), made = Set<Mark>()
+  for spot in [18, 45, 46, 81, 88] {
+    click_cell(tab, spot)
+    marks[spot] = :shaded
+  }
+
+  loop {
+    tab.click("Hint")
+    for (color, red) in [("orange", 0xd9), ("purple", 0x8a)] {
+      at = clue_heard(tab.texts(css(".note"))[0], color) else continue
+      colors.add(color)
+      point_at(tab, at)
+      expect color_in(tab, at, 0.345, 0.5).r == red
+      expect tab.has_text(css(".reading"), "Row {at / 10}, column {at % 10}:")
+    }
+
+    heard = changes_heard(told_aloud(tab).join(" "))
+    expect not heard.is_empty()
+    for (spot, mark) in heard {
+      marks[spot] = mark
+      made.add(mark)
+    }
+
+    tab.click(css(".advice button"))
+    if not tab.is_visible("Hint") { break }
+    expect heard.all(((spot, mark)) => mark_at(tab, spot) == mark)
+    expect tab.is_visible("{marks.count(mark => mark != :blank)} of 64 marked")
+  }
+
+  expect colors.size == 2 and made.size == 3
+  answer = district_at(0, -1).answer
+  expect own_spots.all(spot => (marks[spot] == :shaded) == answer[spot])
 }

@@ -3,7 +3,7 @@ import ./clue { Shape }
 import ./land { Land }
 import ./pictures { marks_of, shading_of }
 import ./place { Place, Side, clearing }
-import ./sheet { evidence, is_full, no_marks }
+import ./sheet { Mark, evidence, is_full, no_marks }
 
 test "mistakes come first, whether they're shaded or dotted" {
   district = District(Land("heron"), clearing)
@@ -75,4 +75,48 @@ test "each hint's words fit the cells that it marks, all through a difficult dis
   }
 
   expect kinds.size == 3
+}
+
+type Slips = List<(Spot, Bool)> where it.size <= 12
+
+// Each sheet that hints lead through, from one that has these marks, and the hint for it.
+fn hints_through(district: District, slips: Slips) -> List<(Marks, Hint)> {
+  var marks = evidence(district.answer, district.ways_in[0]), hints = List<(Marks, Hint)>()
+  for (spot, is_shaded) in slips {
+    if own_spots.has(spot) { marks[spot] = mark_for(is_shaded) }
+  }
+
+  while hint_for(district, marks) is some(hint) {
+    hints.push((marks, hint))
+    marks = copy hint.after
+  }
+
+  hints
+}
+
+test "every clue that a hint names has its own row and column beside its color" (
+  seed: Text,
+  x: i8,
+  y: i8,
+  slips: Slips,
+) {
+  set_time_limit(180s)
+
+  district = District(Land(seed), Place { x, y })
+  for (marks, hint) in hints_through(district, slips) {
+    words = hint.explanation(district, marks)
+    named: List<(Text, Spot)> = match hint.finding {
+      :mistakes => []
+      :step(:filled(at)) | :step(:starved(at)) => [("orange", at)]
+      :step(:compared(first, second)) => [("orange", first), ("purple", second)]
+    }
+
+    expect words.split_text("row ").list().size == named.size + 1
+    for (color, at) in named {
+      clue = district.clue_at(at) else panic("there's a clue there")
+      place = "at row {at / 10}, column {at % 10} "
+      expect words.contains("{color} {clue.count} {place}")
+        or words.contains("{color} clue {place}is a {clue.count},")
+    }
+  }
 }
