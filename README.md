@@ -16,7 +16,9 @@ Chromium.
 Each number counts the shaded cells in the little shape that's drawn round it, including its own
 cell. Click or drag to shade, and click again to dot a cell that you know is clear. A district is
 finished as soon as its shading is right, so dots are optional. A clue turns red if it can't be met.
-Hint points out a wrong mark, or explains the next step.
+Hint points out a wrong mark, or explains the next step. It names each clue by its color, row and
+column, counted from 1 at the top left as the cursor counts them. A screen reader is also told each
+cell that the hint would shade, dot or rub out, in reading order.
 
 Clues often reach over a border. A finished neighbor shows its cells there. A question mark is a
 cell that counts, but that you can't know yet.

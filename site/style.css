@@ -206,7 +206,7 @@ figcaption { margin-top: 0.4rem; color: var(--muted-foreground); font-size: 0.85
   .heading p { flex-direction: row-reverse; margin: 0; font-size: 0.78rem }
 
   .advice { flex-direction: row; align-items: start; gap: 0.75rem }
-  .advice .note { flex: 1 }
+  .advice > div { flex: 1 }
   .note { font-size: 0.85rem; line-height: 1.35 }
 
   .choices { grid-template-columns: repeat(2, minmax(0, 1fr)) }

@@ -58,7 +58,10 @@ view ToolButton(tool: Tool, label: Str) {
 
 pub view Advice() {
   <div class="advice">
-    <p class="note" role="status">{@advice}</p>
+    <div role="status">
+      <p class="note">{@advice}</p>
+      if desk.hint is some(hint) { <p class="sr-only">{hint.effect(desk.marks)}</p> }
+    </div>
     <button on.click={desk.ask_or_take_hint()}>
       <Icon name={icons.lightbulb}/>
       match desk.hint?.finding {

@@ -5,7 +5,7 @@ import ./playing {
   point_at, resume,
 }
 import ./rules/listening { changes_heard, clue_heard }
-import ./rules/sheet { Mark, mark_for, no_marks, own_spots }
+import ./rules/sheet { Mark, Spot, mark_for, no_marks, own_spots }
 import ./rules/solver { next_step, solve }
 
 with test_tabs
@@ -94,7 +94,10 @@ test "the clue that a comparison calls orange is drawn in orange, and the other 
   :compared(first, second) = step.reason else panic("it has to compare")
   tab = resume(journey)
   tab.click("Hint")
-  expect tab.has_text(css(".note"), "The orange {district.clue_at(first)?.count else -1} needs")
+  expect tab.has_text(
+    css(".note"),
+    "The orange {district.clue_at(first)?.count else -1} at row {first / 10}, column {first % 10} needs",
+  )
   expect color_in(tab, first, 0.345, 0.5) == TestColor { r: 0xd9, g: 0x6f, b: 0x0a, a: 255 }
   expect color_in(tab, second, 0.345, 0.5) == TestColor { r: 0x8a, g: 0x4f, b: 0xc7, a: 255 }
 }
@@ -163,12 +166,20 @@ test "a comparison says where both clues are, and on a phone its words cover not
   expect marks_at(tab, [43, 53, 61, 62, 63]).all(mark => mark == :shaded)
 }
 
+// The clue here has this much red in its color, and the cursor gives it the same row and column.
+fn expect_clue(tab: BrowserTab, at: Spot, red: Int) {
+  point_at(tab, at)
+  expect color_in(tab, at, 0.345, 0.5).r == red
+  expect tab.has_text(css(".reading"), "Row {at / 10}, column {at % 10}:")
+}
+
 test "all through a district, hints name the clues that they color and the cells that they change" {
   set_time_limit(240s)
 
   tab = resume(journey_through([(0, 0)]))
   click_neighbor(tab, 0.0, -1.0)
-  var marks = no_marks, colors = Set<Text>(), made = Set<Mark>()
+  district = district_at(0, -1)
+  var marks = no_marks, comparisons = 0, made = Set<Mark>()
   for spot in [18, 45, 46, 81, 88] {
     click_cell(tab, spot)
     marks[spot] = :shaded
@@ -176,12 +187,17 @@ test "all through a district, hints name the clues that they color and the cells
 
   loop {
     tab.click("Hint")
-    for (color, red) in [("orange", 0xd9), ("purple", 0x8a)] {
-      at = clue_heard(tab.texts(css(".note"))[0], color) else continue
-      colors.add(color)
-      point_at(tab, at)
-      expect color_in(tab, at, 0.345, 0.5).r == red
-      expect tab.has_text(css(".reading"), "Row {at / 10}, column {at % 10}:")
+    note = tab.texts(css(".note"))[0]
+    (orange, purple) = (clue_heard(note, "orange"), clue_heard(note, "purple"))
+    if orange is some(at) {
+      // The purple clue's shape tints whatever is inside it.
+      is_tinted = purple is some(other) and district.clue_at(other)?.cells.has(at) == true
+      expect_clue(tab, at, red: if is_tinted { 0xd0 } else { 0xd9 })
+    }
+
+    if purple is some(at) {
+      comparisons += 1
+      expect_clue(tab, at, red: 0x8a)
     }
 
     heard = changes_heard(told_aloud(tab).join(" "))
@@ -197,7 +213,6 @@ test "all through a district, hints name the clues that they color and the cells
     expect tab.is_visible("{marks.count(mark => mark != :blank)} of 64 marked")
   }
 
-  expect colors.size == 2 and made.size == 3
-  answer = district_at(0, -1).answer
-  expect own_spots.all(spot => (marks[spot] == :shaded) == answer[spot])
+  expect comparisons >= 5 and made.size == 3
+  expect own_spots.all(spot => (marks[spot] == :shaded) == district.answer[spot])
 }

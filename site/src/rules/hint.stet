@@ -4,7 +4,8 @@ import ./clue { Clue, all_fit }
 import ./district { District, never_stuck }
 import ./journey { Journey }
 import ./sheet {
-  Marks, Shading, Spot, advances_on, agrees, builds_on, is_full, mark_for, own_spots, sheet_size,
+  Mark, Marks, Shading, Spot, advances_on, agrees, builds_on, column_of, is_full, is_own, mark_for,
+  own_spots, row_of, sheet_size,
 }
 import ./solver { Reason, next_step }
 
@@ -75,6 +76,12 @@ pub proof fn open_district_has_a_hint(journey: Journey, district: District) {
 }
 
 pub fn Hint.changes(self, marks: Marks) -> List<Spot> {
+  // These are the cells that taking it would change, and no others.
+  claim every spot in 0..sheet_size {
+    result.has(spot) == (is_own(spot) and @after[spot] != marks[spot])
+  }
+
+  prove every spot in 0..sheet_size { own_spots.has(spot) == is_own(spot) } by { cases spot }
   own_spots.filter(spot => @after[spot] != marks[spot])
 }
 
@@ -104,32 +111,58 @@ pub fn Hint.explanation(self, district: District, marks: Marks) -> Text {
   }
 }
 
+fn position(clue: Clue) -> Text { "at row {row_of(clue.at)}, column {column_of(clue.at)}" }
+
 fn explain_filled(clue: Clue) -> Text {
   if clue.count == 0 {
-    return "The orange clue is a 0, so all of its cells are clear."
+    return "The orange clue {position(clue)} is a 0, so all of its cells are clear."
   }
 
-  "The orange {clue.count} already has {clue.count.with_noun("shaded cell")}, so the rest of its shape is clear."
+  "The orange {clue.count} {position(clue)} already has {clue.count.with_noun("shaded cell")}, so the rest of its shape is clear."
 }
 
 fn explain_starved(clue: Clue, marks: Marks) -> Text {
   left = clue.tally(marks, :blank)
   if left == clue.count {
-    return "The orange {clue.count} has just {left.with_noun("cell")} that could be shaded."
+    return "The orange {clue.count} {position(clue)} has just {left.with_noun("cell")} that could be shaded."
   }
 
-  "The orange {clue.count} needs {left} more, and has just {left.with_noun("cell")} left."
+  "The orange {clue.count} {position(clue)} needs {left} more, and has just {left.with_noun("cell")} left."
 }
 
 fn explain_comparison(first: Clue, second: Clue, marks: Marks) -> Text {
   first_needs = first.count - first.tally(marks, :shaded)
   second_needs = second.count - second.tally(marks, :shaded)
   outside = first_needs - second_needs
-  needs = "The orange {first.count} needs {first_needs} more, and the purple {second.count} needs {second_needs}."
+  needs = "The orange {first.count} {position(first)} needs {first_needs} more, "
+    + "and the purple {second.count} {position(second)} needs {second_needs}."
   if outside == 0 {
     return "{needs} All that the orange one has left is shared, so that uses up the purple one too."
   }
 
   "{needs} So the orange one gets at most {second_needs} from the cells that they share, and has just "
     + "{outside.with_noun("other cell")}. It needs all of that, which uses up the purple one."
+}
+
+// What the canvas shows of a hint's cells, for someone who can't see it. They're in reading order,
+// so the verb is said again whenever it changes.
+pub fn Hint.effect(self, marks: Marks) -> Text {
+  changes = @changes(marks)
+  var words = "Taking this hint would"
+  for i, spot in changes {
+    if i > 0 {
+      words.add(if i == changes.size - 1 { " and" } else { "," })
+    }
+
+    if i == 0 or @after[spot] != @after[changes[i - 1]] { words.add(" {verb_for(@after[spot])}") }
+    words.add(" row {row_of(spot)} column {column_of(spot)}")
+  }
+
+  "{words}."
+}
+
+table verb_for(mark: Mark) -> Str {
+  :shaded => "shade"
+  :clear  => "dot"
+  :blank  => "rub out"
 }

@@ -1,9 +1,10 @@
 import random
 import ./clue { Shape }
 import ./land { Land }
+import ./listening { changes_heard }
 import ./pictures { marks_of, shading_of }
 import ./place { Place, Side, clearing }
-import ./sheet { Mark, evidence, is_full, no_marks }
+import ./sheet { all_spots, evidence, is_full, no_marks }
 
 test "mistakes come first, whether they're shaded or dotted" {
   district = District(Land("heron"), clearing)
@@ -19,16 +20,16 @@ test "a step is explained with the right numbers" {
   answer = shading_of("..... .##..")
   (two, one) = (Clue(answer, 12, Shape { kind: :line }), Clue(answer, 13, Shape { kind: :line }))
   expect explain_filled(one)
-    == "The orange 1 already has 1 shaded cell, so the rest of its shape is clear."
+    == "The orange 1 at row 1, column 3 already has 1 shaded cell, so the rest of its shape is clear."
   expect explain_starved(two, marks_of("..... .#.o"))
-    == "The orange 2 needs 1 more, and has just 1 cell left."
+    == "The orange 2 at row 1, column 2 needs 1 more, and has just 1 cell left."
   expect explain_starved(two, marks_of("..... ...o"))
-    == "The orange 2 has just 2 cells that could be shaded."
+    == "The orange 2 at row 1, column 2 has just 2 cells that could be shaded."
   expect explain_comparison(two, one, no_marks).starts_with(
-    "The orange 2 needs 2 more, and the purple 1 needs 1. So the orange one gets at most 1 from the cells that they share, and has just 1 other cell."
+    "The orange 2 at row 1, column 2 needs 2 more, and the purple 1 at row 1, column 3 needs 1. So the orange one gets at most 1 from the cells that they share, and has just 1 other cell."
   )
   expect explain_comparison(two, one, marks_of("..... .#")).starts_with(
-    "The orange 2 needs 1 more, and the purple 1 needs 1. All that the orange one has left is shared"
+    "The orange 2 at row 1, column 2 needs 1 more, and the purple 1 at row 1, column 3 needs 1. All that the orange one has left is shared"
   )
 }
 
@@ -63,7 +64,9 @@ test "each hint's words fit the cells that it marks, all through a difficult dis
     expect words.starts_with("The orange {orange.count} ") or words.contains("is a {orange.count},")
     if clues.get(1) is some(purple) {
       kinds.add("compared")
-      expect words.contains("the purple {purple.count} needs")
+      expect words.contains(
+        "the purple {purple.count} at row {purple.at / 10}, column {purple.at % 10} needs"
+      )
       expect shaded.all(spot => orange.cells.has(spot) and not purple.cells.has(spot))
       expect cleared.all(spot => purple.cells.has(spot) and not orange.cells.has(spot))
     } else {
@@ -119,4 +122,25 @@ test "every clue that a hint names has its own row and column beside its color" 
         or words.contains("{color} clue {place}is a {clue.count},")
     }
   }
+}
+
+test "a hint's effect has each cell that it changes, in reading order, with the right verb" (
+  seed: Text,
+  x: i8,
+  y: i8,
+  slips: Slips,
+) {
+  set_time_limit(180s)
+
+  for (marks, hint) in hints_through(District(Land(seed), Place { x, y }), slips) {
+    changed = all_spots.filter(spot => hint.after[spot] != marks[spot])
+    expect changes_heard(hint.effect(marks)) == changed.map(spot => (spot, hint.after[spot]))
+  }
+}
+
+test "a hint that both shades and dots says which at each turn" {
+  hint = Hint { finding: :step(:compared(12, 13)), after: marks_of("..... .#oo. ..#") }
+  expect hint.effect(no_marks)
+    == "Taking this hint would shade row 1 column 1, dot row 1 column 2, row 1 column 3 and shade row 2 column 2."
+  expect hint.effect(marks_of("..... .#o.. ..#")) == "Taking this hint would dot row 1 column 3."
 }
