@@ -260,3 +260,38 @@ fn kept_maps(tab: BrowserTab) -> List<Text> {
   saved = json.parse(tab.stored(:unsent, "atlas") else "")
   saved.at("damaged").list(f: it => it.at("text").text())
 }
+
+test "a mark that's newer than the first release's save outlasts a mark on another map" {
+  set_time_limit(120s)
+
+  tab = open_blank_tab()
+  tab.store(:local, "atlas", first_save)
+  open_map(tab, "heron")
+  click_cell(tab, 88)
+  open_map(tab, "otter")
+  click_cell(tab, 11)
+  open_map(tab, "heron")
+  expect summary(tab) == ["Raven Farm", "3 of 64 marked", "1"]
+}
+
+test "where the two saves differ, a mark anywhere else leaves the present one's map as it was" {
+  set_time_limit(180s)
+
+  // They differ in the clearing's date, in a sheet's marks and in where the map was left.
+  sheet = sheet_text(100)
+  present = map_text("heron", finished: [(0, 0)], sheets: [((0, 1), sheet)], latest: (1, 0))
+  first = map_text("heron", finished: [(0, 0)], sheets: [((0, 1), sheet.replace("blank", "clear"))])
+  tab = open_game()
+  tab.store(:unsent, "atlas", save_text([("heron", present)]))
+  tab.store(:local, "atlas", save_text([("heron", first.replace("02-20", "02-19"))]))
+  seed = each("heron", "otter")
+  open_map(tab, seed)
+  click_cell(tab, 11)
+  saved = json.parse(tab.stored(:unsent, "atlas") else "")
+  for part in ["finished", "latest"] {
+    expect saved.at("journeys").at("heron").at(part).json() == json.parse(present).at(part).json()
+  }
+
+  expect saved.at("journeys").at("heron").at("drafts").item(0).item(1).json() == sheet
+  expect tab.is_visible("1 of 64 marked")
+}
