@@ -42,11 +42,11 @@ browser can save.
   and otherwise afresh. The other maps open as they were left.
 - **The panel warns on that map until a mark is made on it,** whichever save had the damage.
 - **What was stored for it stays in the browser.** It's untouched until the next mark on any map.
-  From then on it's in the present save, which is the key `atlas` in Stet's `:unsent` area. There
-  the list `damaged` has its `seed`, and its exact `text`. The first release's save, which is
-  `atlas` in the `:local` area, is never changed.
+  From then on it's in the present save, which is `stet-account/:unsent/atlas` in the browser's
+  local storage. There the list `damaged` has its `seed`, and its exact `text`. The first release's
+  save, which is `atlas`, is never changed.
 - **A save that can't be split into maps at all** is left out, with a warning until the next mark.
-  If it was the present one, it's then kept under `atlas.unread`.
+  If it was the present one, it's then kept beside it, under `atlas.unread`.
 
 ## The rules that it keeps
 
@@ -70,7 +70,12 @@ These are proved, for every seed and place:
 - **Only an open district can be written in,** and it's finished exactly when its shading is right.
   Until then, the marks that were written are the ones that come back. Writing changes no other
   district and no other map, and no move unfinishes a district.
-- **Saved maps read back from their JSON as they were.**
+- **A save whose maps are all sound reads back as it was.**
+- **Damage to one map costs no other.** Once a save is split into maps, each sound one opens as it
+  was left, and each damaged one's text is set aside. No mark or joining of saves drops that text.
+  Splitting the save is only tested, and so is joining two sound maps that it files under one seed.
+- **No save opens a map that has the wrong seed, or a place that's too far away.**
+- **A map made by playing is never called damaged,** up to a million finished districts.
 - **Taking in the first release's save loses no map or finished district,** and finishes no other.
   Where both saves have marks for a district, the present one's are kept.
 - **A sheet's margin has the true border of each finished neighbor,** and nothing of any other.
@@ -90,7 +95,7 @@ The proofs stop here:
 
 - They're about calls that return, so they leave out running out of memory, and places so far away
   that a 64-bit number overflows. Nothing is proved about how long the search for clues takes.
-- They believe what's saved, which anyone can edit in their own browser.
+- They believe a sound map, which anyone can edit in their own browser.
 - They don't cover the browser's storage. A browser that's killed may forget which map was played
   last, which is then under Maps.
 
@@ -100,7 +105,10 @@ These are only tested:
   Some 55 districts are pinned, of every grade, and the grades of 3,721 places.
 - Marks outlast a browser that's killed. test/crash.mjs kills a real one.
 - A browser makes the same districts as the tests do. That's tried on one or two of each grade.
-- A hint's words have the right numbers and colors.
+- A hint's words have the right numbers, colors, rows and columns. A screen reader is told just the
+  cells that it would change, in reading order. That's read from the page's markup, and hasn't been
+  tried with a real screen reader.
+- Just the damaged maps are warned of, each until it's marked.
 - From any one border that faces the clearing, moderate districts take 2 to 4 comparisons, and
   difficult ones 6 or more. At least a quarter of the clues straddle a border, and the solver, at a
   district's own grade, can't finish it with no border at all. The setter aims for these, and a
@@ -136,7 +144,7 @@ These are only tested:
 
 | In site/src | What's there |
 |-|-|
-| rules/ | The land, clues, solver, setter, journey, atlas and hints, with claims. No vars or views |
+| rules/ | The land, clues, solver, setter, journey, atlas, filing and hints, with claims. No vars or views |
 | paint/ | Everything that's drawn on a canvas |
 | shelf | The saved maps, and the one function that changes them |
 | game, survey, desk, cursor, camera, travel | The page's state |
@@ -147,7 +155,9 @@ Saved maps hold no cells or clues, so any change to how those are made would bre
 district.tests catch that, so never update them to make a change pass.
 
 The first release saved in another of the browser's areas, which the page still reads and never
-changes. Going back to that release would hide later play, until this one is restored.
+changes. Going back to that release would hide later play, until this one is restored. A release
+that doesn't know the list `damaged` drops it when it saves, and leaves a copy of the save that had
+it under `atlas.replaced`.
 
 The page uses Stet's look, icons, dialog, toasts, tooltips and shortcuts, with extra/gestures,
 extra/undo and the buttons of extra/zoomable. It leaves `Zoomable` itself, which is for a picture

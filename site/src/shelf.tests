@@ -157,6 +157,12 @@ fn summary(tab: BrowserTab) -> List<Text> {
   tab.texts(css("h2, .progress, .totals div:first-child dd")) + tab.texts(css(".alert"))
 }
 
+// What's kept of damaged maps, where README.md says that it is.
+fn kept_maps(tab: BrowserTab) -> List<Text> {
+  saved = json.parse(tab.stored(:unsent, "atlas") else "")
+  saved.at("damaged").list(f: it => it.at("text").text())
+}
+
 const warning = "This map's save couldn't be read."
 
 test "a map that can't be read doesn't cost another its districts" {
@@ -253,12 +259,6 @@ test "a map that reaches as far as a sound one can is still played" {
   open_map(tab, "otter")
   expect summary(tab)[1..] == ["1 of 64 marked", "2"]
     and marks_at(tab, [11, 12]) == [:shaded, :blank]
-}
-
-// What's kept of damaged maps, where README.md says that it is.
-fn kept_maps(tab: BrowserTab) -> List<Text> {
-  saved = json.parse(tab.stored(:unsent, "atlas") else "")
-  saved.at("damaged").list(f: it => it.at("text").text())
 }
 
 test "a mark that's newer than the first release's save outlasts a mark on another map" {

@@ -55,6 +55,7 @@ pub fn Atlas.read(text: Str) -> Atlas? {
     }
   }
 
+  // Nearly every save has no damage, and needn't be taken apart.
   if json.try_decode<Atlas>(text) is some(atlas) and atlas.is_sound() { return atlas }
   (maps, set_aside) = try split(text)
   sifted(maps, set_aside)
@@ -143,6 +144,8 @@ pub fn Atlas.joined_with(self, other: Atlas) -> Atlas {
       (none, theirs) => theirs
     })
   }
+
+  claim if @is_sound() and other.is_sound() { result.is_sound() }
 
   // What either has kept of a damaged map is still kept.
   claim every map in @damaged { result.damaged.has(map) }
