@@ -76,8 +76,8 @@ These are proved, for every seed and place:
   Splitting the save is only tested, and so is joining two sound maps that it files under one seed.
 - **No save opens a map that has the wrong seed, or a place that's too far away.**
 - **A map made by playing is never called damaged,** up to a million finished districts.
-- **Taking in the first release's save loses no map or finished district,** and finishes no other.
-  Where both saves have marks for a district, the present one's are kept.
+- **Taking in the first release's save loses no sound map or finished district,** and finishes no
+  other. Where both saves have marks for a district, the present one's are kept.
 - **A sheet's margin has the true border of each finished neighbor,** and nothing of any other.
 - **Hints lead to the end.** An open district has a hint until its sheet is full and right. If any
   marks are wrong, the hint rubs out just those. Otherwise it adds a right mark or more, which

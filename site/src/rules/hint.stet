@@ -81,7 +81,7 @@ pub fn Hint.changes(self, marks: Marks) -> List<Spot> {
     result.has(spot) == (is_own(spot) and @after[spot] != marks[spot])
   }
 
-  prove every spot in 0..sheet_size { own_spots.has(spot) == is_own(spot) } by { cases spot }
+  prove every spot in 0..sheet_size { own_spots.has(spot) == is_own(spot) }
   own_spots.filter(spot => @after[spot] != marks[spot])
 }
 
