@@ -28,7 +28,59 @@ moderate, and mountains are difficult, since there you have to compare clues tha
 outside the puzzle to move the map, and scroll or pinch to zoom. The help lists the keys.
 
 Your maps are saved in this browser only. Under Maps you can start one from any words, copy a link
-that gives a friend the same puzzle, or save your landscape as a picture.
+that gives a friend the same puzzle, save your landscape as a picture, or save and open backups.
+
+## Backups
+
+**Save a backup** downloads one file, such as `endless-pencil-puzzle-2027-01-09.json`, with every
+map that has been played here, apart from damaged ones. Maps says when this browser last saved one,
+and how many finished districts it has gained since, whether by play or from a backup.
+
+**Open a backup** shows what a file would change, and follows your maps if they change meanwhile.
+Nothing changes until you press **Take it in**, which joins the maps seed by seed:
+
+- **A district that's finished in either is finished.** If it's finished in both, it keeps this
+  browser's date.
+- **Where it's unfinished in both, the fuller sheet is kept,** if it has every mark of the other.
+  Only the district's own 64 cells count, and a sheet that has been rubbed out has no marks.
+- **Otherwise the sheets clash,** and you choose one. They're never mixed. The choice starts at
+  "Keep mine", and goes back to that if another tab changes that sheet before you take it in.
+- **A map that changes is left where the backup left it,** in every tab that shows it. Other maps
+  stay exactly as they were. A map that isn't here is taken whole, even if it has no marks.
+- **It ends the warning on a damaged map,** even if there's nothing new. What was stored stays.
+- **It's saved as a mark is, and Undo never takes it back.** If the browser has no room for the
+  result, the page says so and takes in nothing.
+
+A file that isn't a backup, is cut short or has a later version is refused whole. Otherwise each map
+is judged by itself, and is left out whole, by name, if:
+
+- it's damaged (see below), or has a seed that typing couldn't give;
+- it names a place, other than the clearing, that can't be reached from its finished clearing, side
+  by side, through its own finished districts; or
+- it has an unfinished sheet whose shading is already right.
+
+### The file
+
+It's JSON, in UTF-8. Later releases have to go on opening version 1.
+
+    {
+      "format": "endless-pencil-puzzle-backup",
+      "version": 1,
+      "journeys": {
+        "heron": {
+          "seed": "heron",
+          "finished": [[{"x": 0, "y": 0}, "2027-01-01"], [{"x": 1, "y": 0}, "2027-01-02"]],
+          "drafts": [[{"x": 0, "y": 1}, ["blank", "clear", "shaded", …]]],
+          "latest": {"x": 0, "y": 1}
+        }
+      }
+    }
+
+Each map is filed under its seed. A place is `x` districts east of the clearing and `y` south.
+`finished` has each finished district with its date, `drafts` has the sheets, and `latest` is where
+the map was left. A sheet is 100 marks, where `clear` is a dot: ten rows of ten, with the district
+in the middle, so row 1, column 1 is item 11, counting from 0. The margin round it is ignored, as
+is a sheet on a finished district. Two maps that pass under one seed are joined, as in a save.
 
 ## If a saved map is damaged
 
@@ -40,7 +92,8 @@ browser can save.
 
 - **A damaged map is left out whole.** Its seed opens from the other save's copy if that's sound,
   and otherwise afresh. The other maps open as they were left.
-- **The panel warns on that map until a mark is made on it,** whichever save had the damage.
+- **The panel warns on that map until a mark is made on it,** or it's taken in from a backup,
+  whichever save had the damage.
 - **What was stored for it stays in the browser.** It's untouched until the next mark on any map.
   From then on it's in the present save, which is `stet-account/:unsent/atlas` in the browser's
   local storage. There the list `damaged` has its `seed`, and its exact `text`. The first release's
@@ -122,7 +175,8 @@ These are only tested:
 - **A district never opens without a finished border,** apart from the clearing. It's fine that a
   clever player could solve some without one: about a third of the gentle ones, by comparing clues.
 - **A grade describes a district from one border.** A second border may change the effort.
-- **There are no backups.** Maps are only in this browser, so clearing its data loses them all.
+- **A map in a backup that passes is believed.** Nothing shows that its districts were really
+  solved, or on those dates, and anyone can edit the file.
 - **A tab that saves before it hears of another tab's save may lose marks.** All maps share one
   save, so this can happen when two tabs save within some 20 milliseconds.
 
@@ -134,7 +188,7 @@ These are only tested:
   panel says which neighbor to finish.
 - No clue reaches a district that only touches at a corner, and a neighbor's cells can't be marked.
 - Undo is for the district in hand. It's emptied by leaving that district, by a reload, or by
-  another tab's marks in it.
+  marks in it from another tab or a backup.
 - A held key only repeats if it moves, zooms, undoes or redoes.
 - On a small, squarish screen the buttons that zoom in and out are hidden over a sheet, since they
   would cover its border.
