@@ -158,6 +158,7 @@ h3 { font-size: 1.1rem; font-style: italic; font-weight: 400 }
 
 .maps h3 { margin-bottom: 0.4rem }
 .maps input { flex: 1 1 9rem; width: auto }
+.backups .note { margin-bottom: 0.6rem }
 .seed { overflow-wrap: anywhere }
 
 figure { margin: 0 }

@@ -2,6 +2,7 @@
 import icons { Icon }
 import widgets/toasts
 import widgets/tooltips
+import ./backups
 import ./board { Board }
 import ./game
 import ./help { HelpDialog }
@@ -11,9 +12,9 @@ import ./panel { Panel }
 import ./shelf
 
 // No handler, action or task changes a saved map, except by `Atlas.write`, which only writes in an
-// open district, after taking in the first release's save. The one other thing that's saved is
-// which map was played last.
-claim never uses Storage.set except [shelf.write, game.remember_seed]
+// open district, after taking in the first release's save. The other things that are saved are
+// which map was played last, and when a backup was saved.
+claim never uses Storage.set except [shelf.write, game.remember_seed, backups.save]
 
 view Page() {
   var shows_maps = false

@@ -55,7 +55,7 @@ task keep_the_date {
 
 pub fn turn_to(place: Place) { @focus = place }
 
-fn local_day() -> Date { locale.local_date(Clock.now()) else time.date(Clock.now()) }
+pub fn local_day() -> Date { locale.local_date(Clock.now()) else time.date(Clock.now()) }
 
 pub fn save_marks(district: District, marks: Marks) {
   @today = local_day()

@@ -1,8 +1,9 @@
-// The dialog for sharing this map, going back to another, or starting a new one.
+// The dialog for sharing this map, backing them all up, going back to another, or starting one.
 import browser
 import icons { Icon }
 import widgets/dialog
 import widgets/toasts
+import ./backups { Backups }
 import ./game
 import ./paint/poster
 import ./rules/seed { seed_from }
@@ -32,6 +33,7 @@ pub view MapsDialog(on.close) {
         <Icon name={icons.image_down}/>"Save a picture"
       </button>
     </div>
+    <Backups/>
     <form on.submit={if seed_from(@typed) is some(seed) { open(seed) }}>
       <h3>"Start another"</h3>
       <div class="row">

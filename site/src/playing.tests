@@ -17,6 +17,12 @@ pub fn open_game() -> BrowserTab {
   tab
 }
 
+pub fn open_map(tab: BrowserTab, seed: Str) {
+  tab.visit("/?seed={seed}")
+  tab.set_frame_rate(10)
+  wait(2s)
+}
+
 // A journey in which these districts were finished, in this order, some days before the test.
 pub fn journey_through(places: [(Int, Int)]) -> Journey {
   var journey = Journey("heron"), marks = no_marks

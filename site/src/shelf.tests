@@ -1,8 +1,8 @@
 import json
 import test_tabs { BrowserTab, TabStorageArea, css, open_blank_tab, open_tab, role, wait }
 import ./playing {
-  click_cell, click_neighbor, district_at, journey_through, marks_at, open_game, point_in, resume,
-  shade_answer,
+  click_cell, click_neighbor, district_at, journey_through, marks_at, open_game, open_map, point_in,
+  resume, shade_answer,
 }
 import ./rules/district { District }
 import ./rules/land { Land }
@@ -144,12 +144,6 @@ fn tab_with_otter(area: TabStorageArea, otter: Text) -> BrowserTab {
   tab = open_game()
   tab.store(area, "atlas", save_text([("otter", otter), ("heron", heron)]))
   tab
-}
-
-fn open_map(tab: BrowserTab, seed: Str) {
-  tab.visit("/?seed={seed}")
-  tab.set_frame_rate(10)
-  wait(2s)
 }
 
 // The district in hand, its marks, the count of finished districts, and any warning.

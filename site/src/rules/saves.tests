@@ -24,3 +24,40 @@ pub fn map_text(
 pub fn save_text(maps: [(Text, Text)]) -> Text {
   `{"journeys":{` + maps.map(((seed, map)) => "{json.quote(seed)}:{map}").join(",") + "}}"
 }
+
+// A sheet with these spots shaded and dotted. Row 8, column 2 is spot 82.
+pub fn marked_sheet(shaded: [Int], dotted: [Int] = []) -> Text {
+  json.encode(List.filled_by(100, spot => {
+    if shaded.has(spot) { "shaded" } else if dotted.has(spot) { "clear" } else { "blank" }
+  }))
+}
+
+// Gives a map's finished districts these days of January 2027, in order.
+pub fn dated(map: Str, days: [Int]) -> Text {
+  var text = Text(map)
+  for day in days {
+    (before, after) = text.cut_text("2027-02-20")
+    text = "{before}2027-01-{day.zero_pad(2)}{after else panic("each day has a district")}"
+  }
+
+  text
+}
+
+// The maps at the desk, which the tests of backups carry elsewhere.
+pub const desk_heron = dated(
+  map_text(
+    "heron",
+    finished: [(0, 0), (1, 0)],
+    sheets: [((0, 1), marked_sheet([11, 16], dotted: [12]))],
+    latest: (0, 1),
+  ),
+  [1, 2],
+)
+
+pub const desk_otter = dated(map_text("otter", finished: [(0, 0)]), [3])
+pub const desk_maps: List<(Text, Text)> = [("heron", desk_heron), ("otter", desk_otter)]
+
+// Version 1 of the backup file, which every release has to open.
+pub fn backup_of(maps: [(Text, Text)]) -> Text {
+  `{"format":"endless-pencil-puzzle-backup","version":1,` + save_text(maps)[1..]
+}
