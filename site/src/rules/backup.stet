@@ -1,7 +1,9 @@
 // The backup file, whose format README.md gives.
-import json { Json }
+import json { Json, RawJson }
 import time { Date }
+import ./filing { FiledMap, maps_in }
 import ./journey { Journey }
+import ./seed { seed_from }
 
 const format_name = "endless-pencil-puzzle-backup"
 const present_version = 1
@@ -11,6 +13,69 @@ Contents is Json { is_saved = true }
 
 pub fn backup_text(journeys: Map<Text, Journey>) -> Text {
   json.encode(Contents { format: format_name, version: present_version, journeys })
+}
+
+// Why a whole file is refused.
+pub type Refusal = not_a_backup | cut_short | later_version
+
+// Why one map is left out.
+pub type Fault = damaged | odd_seed | out_of_reach | solved_sheet
+pub data LeftOut { seed: Text, fault: Fault }
+
+// A file that has been opened. Only this module can make one, so its maps have all been judged.
+pub type Backup {
+  pub readonly journeys: Map<Text, Journey>,
+  pub readonly left_out: List<LeftOut> = [],
+}
+
+// What every version has. The rest is left unread, since a later one may have changed it.
+data Label is Json { format: Text, version: Int, journeys: RawJson? }
+
+pub fn Backup.read(text: Str) -> Backup fails Refusal {
+  // Nearly every backup has nothing wrong, and needn't be taken apart.
+  if json.try_decode<Contents>(text) is some(contents)
+      and contents.format == format_name
+      and contents.version == present_version
+      and contents.journeys.all((seed, journey) => fault_in(journey, seed) is none) {
+    return Backup { journeys: contents.journeys }
+  }
+
+  label = json.try_decode<Label>(text)
+    else fail if text.contains(format_name) { Refusal.cut_short } else { Refusal.not_a_backup }
+  if label.format != format_name or label.version < 1 { fail Refusal.not_a_backup }
+  if label.version > present_version { fail Refusal.later_version }
+  maps = maps_in(label.journeys else fail Refusal.not_a_backup) catch json.Error(_) {
+    fail Refusal.not_a_backup
+  }
+
+  judged(maps)
+}
+
+fn judged(maps: [FiledMap]) -> Backup {
+  var journeys = Map<Text, Journey>(), left_out = List<LeftOut>()
+  for map in maps {
+    journey = map.journey() else {
+      left_out.push(LeftOut { seed: map.seed, fault: :damaged })
+      continue
+    }
+
+    if fault_in(journey, map.seed) is some(fault) {
+      left_out.push(LeftOut { seed: map.seed, fault })
+    } else if journeys.get(map.seed) is some(earlier) {
+      journeys[map.seed] = earlier.joined_with(journey)
+    } else {
+      journeys[map.seed] = journey
+    }
+  }
+
+  Backup { journeys, left_out }
+}
+
+fn fault_in(journey: Journey, seed: Str) -> Fault? {
+  if not journey.is_sound_for(seed) { return :damaged }
+  if seed_from(seed) != seed { return :odd_seed }
+  if not journey.is_in_one_piece() { return :out_of_reach }
+  if journey.has_solved_sheet() { :solved_sheet } else { none }
 }
 
 // When a backup was saved, and how many finished districts each of its maps had.

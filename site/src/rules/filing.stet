@@ -43,7 +43,7 @@ pub fn split(text: Str) -> (List<FiledMap>, List<DamagedMap>)? {
 }
 
 // This doesn't look inside a map, and lets a seed be repeated.
-fn maps_in(journeys: RawJson) -> List<FiledMap> {
+pub fn maps_in(journeys: RawJson) -> List<FiledMap> {
   options = json.Options { max_depth: 1, keep_deeper_raw: true, allow_duplicates: true }
   document = json.parse_with(journeys.text(), options)
   var maps = List<FiledMap>()

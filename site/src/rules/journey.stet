@@ -6,8 +6,9 @@ import ./clue { all_fit }
 import ./district { District, never_stuck }
 import ./land { Land }
 import ./place { Place, Side, clearing }
+import ./reach { reachable }
 import ./sheet {
-  Marks, Shading, agrees, border_of, builds_on, evidence, is_full, is_own, mark_for, no_marks,
+  Marks, Shading, agrees, answer_for, border_of, builds_on, evidence, is_full, is_own, mark_for, no_marks,
   sheet_size,
 }
 import ./solver { endless_patience, is_solvable, solve }
@@ -234,6 +235,21 @@ pub fn Journey.is_sound_for(self, seed: Str) -> Bool {
     and @latest.is_in_range()
     and @finished.all((place, _) => place.is_in_range())
     and @drafts.all((place, _) => place.is_in_range())
+}
+
+// Whether each place that it names can be reached from the clearing, through finished districts.
+pub fn Journey.is_in_one_piece(self) -> Bool {
+  reached = reachable(@finished)
+  reached.has(@latest)
+    and @finished.all((place, _) => reached.has(place))
+    and @drafts.all((place, _) => reached.has(place))
+}
+
+// Play would have finished such a district. A sheet on one that is finished is never looked at.
+pub fn Journey.has_solved_sheet(self) -> Bool {
+  @drafts.any((place, marks) => {
+    not @finished.has(place) and is_solution(marks, answer_for(Land(@seed), place))
+  })
 }
 
 // It has finished enough districts to have reached each place that it names.

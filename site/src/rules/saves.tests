@@ -1,5 +1,8 @@
 // Helpers that write a save out by hand, so that a test can damage it.
 import json
+import ./land { Land }
+import ./place { Place }
+import ./sheet { answer_for, own_spots }
 
 // A sheet of this many marks, which should be 100. Its first cell, spot 11, is shaded.
 pub fn sheet_text(size: Size) -> Text {
@@ -61,3 +64,18 @@ pub const desk_maps: List<(Text, Text)> = [("heron", desk_heron), ("otter", desk
 pub fn backup_of(maps: [(Text, Text)]) -> Text {
   `{"format":"endless-pencil-puzzle-backup","version":1,` + save_text(maps)[1..]
 }
+
+// A sheet that has just the right cells shaded.
+pub fn solved_sheet(seed: Str, x: Int, y: Int) -> Text {
+  answer = answer_for(Land(seed), Place { x, y })
+  marked_sheet(own_spots.filter(spot => answer[spot]).map(spot => Int(spot)))
+}
+
+// Copies of otter that no play could have made, each with the seed that it's filed under.
+pub const bad_otters: List<(Text, Text)> = [
+  ("otter", map_text("otter", finished: [(0, 0), (1, 1)])),
+  ("otter", map_text("otter", finished: [(0, 0)], sheets: [((2, 0), marked_sheet([11]))])),
+  ("otter", map_text("otter", finished: [(0, 0)], sheets: [((1, 0), solved_sheet("otter", 1, 0))])),
+  ("otter", map_text("otter", finished: [(0, 0)], latest: (9223372036854775807, 0))),
+  ("Otter", desk_otter.replace("otter", "Otter")),
+]
