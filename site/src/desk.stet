@@ -6,7 +6,7 @@ import ./paint/bloom { Bloom }
 import ./rules/district { District }
 import ./rules/hint { Hint, hint_for }
 import ./rules/land { Cell }
-import ./rules/sheet { Mark, Marks, Spot, is_own, no_marks, own_spots }
+import ./rules/sheet { Mark, Marks, Spot, is_own, mark_count, no_marks, own_spots }
 import ./rules/stroke { Stroke, Tool }
 import ./survey
 import ./travel
@@ -36,7 +36,7 @@ pub live marks = if @stroke is some(stroke) {
   @saved_marks
 }
 
-pub live marked_count = own_spots.count(spot => @marks[spot] != :blank)
+pub live marked_count = mark_count(@marks)
 
 // The marks that a hint was asked for. It shows until they change.
 var hint_asked_for: Marks? = none

@@ -1,16 +1,17 @@
 // All the maps that are saved in one browser.
 import json { Json }
 import time { Date }
+import ./backup { Backup }
 import ./district { District }
 import ./filing { DamagedMap, FiledMap, split }
-import ./journey { Journey }
+import ./journey { Clash, Journey }
 import ./land { Land, cell_in, district_size }
 import ./place { clearing }
 import ./sheet { Marks }
 
 pub type Atlas { pub readonly journeys: Map<Text, Journey> = Map(), damaged: List<DamagedMap> = [] }
-  // A map only changes by being written in, whatever methods are added later.
-  claim every method {
+  // A map only changes by being written in, or from a backup, whatever methods are added later.
+  claim every method except [take_in] {
     every seed: Text {
       identical(@journey(seed), (old self).journey(seed)) or any district: District {
         any marks: Marks {
@@ -109,7 +110,7 @@ fn Atlas.keeps(self, seed: Str, text: Str) -> Bool {
   @damaged.any(map => map.seed == seed and map.text == text)
 }
 
-// Whether this seed's map was found damaged, and hasn't been written on since.
+// Whether this seed's map was found damaged, and hasn't been written on or taken in since.
 pub fn Atlas.warns_of(self, seed: Str) -> Bool {
   @damaged.any(map => map.seed == seed and not map.is_replaced)
 }
@@ -133,6 +134,28 @@ pub fn Atlas.write(edit self, seed: Str, district: District, marks: Marks, today
   for edit map in @damaged {
     if map.seed == seed { map.is_replaced = true }
   }
+}
+
+// Joins a backup's maps to these, and gives the seeds of those that changed. `yielded` has the
+// clashes in which the player chose the backup's sheet.
+pub fn Atlas.take_in(edit self, backup: Backup, yielded: [Clash]) -> List<Text> {
+  var changed = List<Text>()
+  for seed, theirs in backup.journeys {
+    if @journeys.get(seed) is some(ours) {
+      if not ours.news_in(theirs, yielded).changes_map() { continue }
+      @journeys[seed] = ours.taking_in(theirs, yielded)
+    } else {
+      @journeys[seed] = theirs
+    }
+
+    changed.push(seed)
+  }
+
+  for edit map in @damaged {
+    if backup.journeys.has(map.seed) { map.is_replaced = true }
+  }
+
+  changed
 }
 
 // Has the maps of both, and joins those that they share.

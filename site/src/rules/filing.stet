@@ -20,7 +20,7 @@ pub proof fn played_map_is_sound(journey: Journey) {
   claim FiledMap { seed: journey.seed, text: json.encode(journey) }.journey() == journey
 }
 
-// A map that was left out. It `is_replaced` once a mark has been made on its seed.
+// A map that was left out. It `is_replaced` once its seed has been marked, or taken in from a backup.
 pub data DamagedMap { seed: Text, text: Text, is_replaced: Bool = false }
 pub DamagedMap is Json
 

@@ -8,7 +8,7 @@ import ./land { Land }
 import ./place { Place, Side, clearing }
 import ./reach { reachable }
 import ./sheet {
-  Marks, Shading, agrees, answer_for, border_of, builds_on, evidence, is_full, is_own, mark_for, no_marks,
+  Marks, Shading, agrees, answer_for, border_of, builds_on, covers, evidence, is_full, is_own, mark_for, no_marks,
   sheet_size,
 }
 import ./solver { endless_patience, is_solvable, solve }
@@ -227,6 +227,45 @@ pub fn Journey.joined_with(self, other: Journey) -> Journey {
   }
 
   Journey { ..self, finished, drafts }
+}
+
+pub fn Journey.sheet_at(self, place: Place) -> Marks { @drafts.get(place) else no_marks }
+
+// Two sheets for an unfinished district, each with a mark that the other lacks. It holds the sheets
+// themselves, so a choice that was made between them says nothing about any others.
+pub data Clash { seed: Text, place: Place, mine: Marks, theirs: Marks }
+
+// What a backup's copy of a map would add to this one.
+pub data News { districts: List<Place>, sheets: List<Place>, clashes: List<Clash> }
+
+pub fn News.changes_map(self) -> Bool { not @districts.is_empty() or not @sheets.is_empty() }
+
+// `yielded` has the clashes in which the player chose the backup's sheet.
+pub fn Journey.news_in(self, other: Journey, yielded: [Clash]) -> News {
+  var sheets = List<Place>(), clashes = List<Clash>()
+  for place, theirs in other.drafts {
+    mine = @sheet_at(place)
+    if @finished.has(place) or other.finished.has(place) or covers(mine, theirs) { continue }
+    clash = Clash { seed: @seed, place, mine, theirs }
+    if covers(theirs, mine) or yielded.has(clash) { sheets.push(place) }
+    if not covers(theirs, mine) { clashes.push(clash) }
+  }
+
+  News { districts: other.finished.keys().filter(place => not @finished.has(place)), sheets, clashes }
+}
+
+// This map, with the news from a backup's copy of it.
+pub fn Journey.taking_in(self, other: Journey, yielded: [Clash]) -> Journey {
+  news = @news_in(other, yielded)
+  if not news.changes_map() { return self }
+  var finished = @finished, drafts = @drafts
+  for place in news.districts {
+    finished[place] = other.finished[place]
+    _ = drafts.swap_remove(place)
+  }
+
+  for place in news.sheets { drafts[place] = other.sheet_at(place) }
+  Journey { ..self, finished, drafts, latest: other.latest }
 }
 
 // Whether it could be the map of this seed, and names no place that's too far away.

@@ -76,6 +76,16 @@ pub spec fn advances_on(later: Marks, earlier: Marks) -> Bool {
   }
 }
 
+// `fuller` has every mark that `other` has in the district's own cells. Two sheets' margins may
+// differ, since each shows the borders that were finished when it was last written on.
+pub fn covers(fuller: Marks, other: Marks) -> Bool {
+  every spot in 0..sheet_size {
+    not is_own(spot) or other[spot] == :blank or fuller[spot] == other[spot]
+  }
+}
+
+pub fn mark_count(marks: Marks) -> Int { own_spots.count(spot => marks[spot] != :blank) }
+
 // Every one of the district's own cells has a mark.
 pub fn is_full(marks: Marks) -> Bool {
   every spot in 0..sheet_size { not is_own(spot) or marks[spot] != :blank }
