@@ -161,6 +161,24 @@ h3 { font-size: 1.1rem; font-style: italic; font-weight: 400 }
 .backups .note { margin-bottom: 0.6rem }
 .seed { overflow-wrap: anywhere }
 
+.backups .alert { margin-top: 0.6rem }
+
+/* Only the list scrolls, so that the buttons are always in sight. */
+.preview[open] { display: flex; flex-direction: column }
+.arrivals { min-height: 0; padding: 0; overflow-y: auto; list-style: none }
+.arrivals li { padding-block: 0.6rem; border-top: 1px solid var(--rule) }
+.arrivals b { font: 1.1rem var(--font-heading) }
+.arrivals p { margin: 0; font-size: 0.9rem }
+.left-out p { color: #7d3a2a }
+
+.clash {
+  margin-top: 0.5rem;
+  padding: 0.4rem 0.75rem 0.6rem;
+  border: 1px solid var(--rule);
+  border-radius: var(--radius);
+  background: #fffdf7;
+}
+
 figure { margin: 0 }
 figure canvas { display: block; width: 100% }
 figcaption { margin-top: 0.4rem; color: var(--muted-foreground); font-size: 0.85rem; line-height: 1.4 }

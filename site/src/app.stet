@@ -12,9 +12,9 @@ import ./panel { Panel }
 import ./shelf
 
 // No handler, action or task changes a saved map, except by `Atlas.write`, which only writes in an
-// open district, after taking in the first release's save. The other things that are saved are
-// which map was played last, and when a backup was saved.
-claim never uses Storage.set except [shelf.write, game.remember_seed, backups.save]
+// open district, or by `Atlas.take_in`, each after taking in the first release's save. The others
+// here save which map was played last, and when a backup was saved.
+claim never uses Storage.set except [shelf.write, shelf.take_in, game.remember_seed, backups.save]
 
 view Page() {
   var shows_maps = false

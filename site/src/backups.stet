@@ -1,10 +1,12 @@
-// The part of Maps that saves a backup.
+// The part of Maps that saves a backup, or opens one.
 import browser
 import icons { Icon }
 import locale
 import storage
+import uploads
 import ./game
-import ./rules/backup { Receipt, backup_text }
+import ./preview { PreviewDialog }
+import ./rules/backup { Backup, Receipt, Refusal, backup_text }
 import ./shelf
 
 const no_receipt: Receipt? = none
@@ -13,6 +15,24 @@ const no_receipt: Receipt? = none
 live receipt = storage.slot("backup", no_receipt, area: :unsent, shows_notice: false)
 
 pub view Backups() {
+  var opened: Backup? = none
+  var refusal: Refusal? = none
+
+  action open(file: File) {
+    restart if running
+
+    @refusal = none
+    text = await Files.read_text(file) else {
+      @refusal = :not_a_backup
+      return
+    }
+
+    @opened = Backup.read(text) catch why {
+      @refusal = why
+      return
+    }
+  }
+
   <div class="backups">
     <h3>"Backups"</h3>
     <p class="note" role="status">
@@ -28,8 +48,23 @@ pub view Backups() {
       <button disabled={shelf.atlas.journeys.is_empty()} on.click={save()}>
         <Icon name={icons.download}/>"Save a backup"
       </button>
+      <uploads.FileButton
+        accept=".json,application/json"
+        multiple={false}
+        on.files={for file in value { open(file) }}
+      >
+        <Icon name={icons.folder_open}/>"Open a backup"
+      </uploads.FileButton>
     </div>
+    if @refusal is some(why) { <p class="alert warning" role="alert">{explanation_of(why)}</p> }
+    if @opened is some(backup) { <PreviewDialog backup={backup} on.close={@opened = none}/> }
   </div>
+}
+
+table explanation_of(refusal: Refusal) -> Str {
+  :not_a_backup  => "That file can't be read as a backup of these maps, so nothing has changed."
+  :cut_short     => "That backup is cut short or garbled, so nothing has changed."
+  :later_version => "That backup is from a later version of this page, so nothing has changed. Reload, and try it again."
 }
 
 pub fn save() {

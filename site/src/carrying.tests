@@ -1,7 +1,7 @@
 // Helpers for the page's tests of backups.
 import test_tabs { BrowserTab, TabStorageArea, css, open_tab, role, wait }
 import ./playing { open_map }
-import ./rules/saves { save_text }
+import ./rules/saves { backup_of, desk_maps, save_text }
 
 // 09:00 UTC on Jan 9, 2027.
 pub const january_9 = 1_799_485_200_000
@@ -21,3 +21,34 @@ pub fn browser_with(
 pub fn show_maps(tab: BrowserTab) { tab.click(role(:button, "Maps")) }
 
 pub fn last_backup(tab: BrowserTab) -> Text { tab.texts(css(".backups [role=status]"))[0] }
+
+pub const desk_backup = backup_of(desk_maps)
+
+// Chooses a file that has these bytes, in the Maps dialog.
+pub fn choose_file(tab: BrowserTab, contents: [u8]) {
+  tab.add_file("backup.json", "application/json", contents)
+  tab.type(css("input[type=file]"), "backup.json")
+  wait(1s)
+}
+
+pub fn open_backup(tab: BrowserTab, text: Str = desk_backup) {
+  show_maps(tab)
+  choose_file(tab, text.bytes)
+}
+
+// Each map's seed, and then what's said of it.
+pub fn previewed(tab: BrowserTab) -> List<Text> { tab.texts(css(".arrivals li > :is(b, p)")) }
+
+pub fn clashes(tab: BrowserTab) -> List<Text> { tab.texts(css(".clash :is(legend, p)")) }
+
+// Answers the preview, and goes back to the game.
+pub fn answer(tab: BrowserTab, button: Str) {
+  tab.click(button)
+  tab.click("Close")
+  wait(1s)
+}
+
+// The district in hand, its marks or its date, the three totals, and any warning.
+pub fn shown(tab: BrowserTab) -> List<Text> {
+  tab.texts(css(".panel :is(h2, .progress, .totals dd, .alert), .panel > .note"))
+}

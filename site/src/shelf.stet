@@ -1,8 +1,11 @@
 // The maps that are saved in the browser. No other file can reach these slots.
+import json { Json }
 import storage
 import time { Date }
 import ./rules/atlas { Atlas }
+import ./rules/backup { Backup }
 import ./rules/district { District }
+import ./rules/journey { Clash }
 import ./rules/sheet { Marks }
 
 // This is the one area that outlasts a crash.
@@ -14,11 +17,30 @@ live first_slot = storage.slot("atlas", Atlas(), from_text: Atlas.read)
 pub live atlas = @slot.value.joined_with(@first_slot.value)
 pub live is_unreadable = @slot.is_unreadable or (@slot.found is none and @first_slot.is_unreadable)
 
-// The claim in app.stet lets this function save, and can't see into it, so keep it this short.
+// How many times a backup has changed each map. It's saved so that every tab can tell that from a
+// mark, and go to where the backup left the map.
+data Arrivals is Json { counts: Map<Text, Int> = Map() }
+
+live arrivals = storage.slot("arrivals", Arrivals {}, shows_notice: false)
+
+pub fn times_taken_in(seed: Str) -> Int { @arrivals.value.counts.get(seed) else 0 }
+
+// The claim in app.stet lets the next two functions save, and can't see into them, so keep them
+// short.
 pub fn write(seed: Text, district: District, marks: Marks, today: Date) {
   first = copy @first_slot.value
   @slot.change(it => {
     it = it.joined_with(first)
     it.write(seed, district, marks, today)
   })
+}
+
+pub fn take_in(backup: Backup, yielded: [Clash]) {
+  first = copy @first_slot.value
+  changed = @slot.change(it => {
+    it = it.joined_with(first)
+    it.take_in(backup, yielded)
+  })
+
+  @arrivals.change(it => for seed in changed { it.counts.get_or_insert(seed, 0) += 1 })
 }

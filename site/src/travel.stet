@@ -4,6 +4,7 @@ import ./game
 import ./paint/bloom { Bloom }
 import ./rules/outlook { Outlook, neighborhood_span }
 import ./rules/place { Place }
+import ./shelf
 import ./survey
 
 pub var bloom: Bloom? = none
@@ -41,9 +42,9 @@ pub action celebrate(start: Bloom) {
   }
 }
 
-// A visit begins where the last one left off.
+// A visit begins where the last one left off, as does a map that a backup has changed.
 task resume {
-  restart on game.land
+  restart on game.land, shelf.times_taken_in(game.seed)
 
   celebrate.stop()
   @bloom = none

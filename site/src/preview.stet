@@ -1,0 +1,107 @@
+// The dialog that shows what a backup would change, and takes it in.
+import page
+import widgets/dialog
+import widgets/toasts
+import ./rules/backup { Backup, Fault }
+import ./rules/journey { Clash, Journey }
+import ./rules/land { Land }
+import ./rules/names { name_of }
+import ./rules/sheet { mark_count }
+import ./shelf
+
+pub view PreviewDialog(backup: Backup, on.close) {
+  // The clashes in which the player has chosen the backup's sheet.
+  var yielded = List<Clash>()
+
+  fn take_in() {
+    shelf.take_in(backup, @yielded)
+    toasts.show("The backup is taken in.", kind: :success)
+    on.close()
+  }
+
+  <dialog.AlertDialog class="preview" aria-label="This backup" on.close={on.close()}>
+    <header><h2>"This backup"</h2></header>
+    // It takes the focus so that the keys can scroll it.
+    <ul class="arrivals" tabindex="0" aria-label="Its maps" autofocus>
+      for i, map in backup.left_out key i {
+        <li class="left-out">
+          <b class="seed">{map.seed}</b>
+          <p>"Left out, because {reason_for(map.fault)}."</p>
+        </li>
+      }
+      for _, theirs in backup.journeys {
+        <Arrival theirs={theirs} yielded={edit @yielded}/>
+      }
+      if backup.journeys.is_empty() { <li><p>"It has no maps that can be taken in."</p></li> }
+    </ul>
+    <footer>
+      <button on.click={on.close()}>"Cancel"</button>
+      <button class="primary" disabled={backup.journeys.is_empty()} on.click={take_in()}>
+        "Take it in"
+      </button>
+    </footer>
+  </dialog.AlertDialog>
+}
+
+table reason_for(fault: Fault) -> Str {
+  :damaged      => "it's damaged"
+  :odd_seed     => "typing couldn't give its seed"
+  :out_of_reach => "it names a place that can't be reached from its clearing"
+  :solved_sheet => "it has an unfinished sheet whose shading is already right"
+}
+
+view Arrival(theirs: Journey, edit yielded: List<Clash>) {
+  live news = shelf.atlas.journey(theirs.seed).news_in(theirs, @yielded)
+
+  <li>
+    <b class="seed">{theirs.seed}</b>
+    <p>
+      if @news.changes_map()
+          or not @news.clashes.is_empty()
+          or not shelf.atlas.journeys.has(theirs.seed) {
+        "{@news.districts.size.with_noun("new district")}, "
+        "and {@news.sheets.size.with_noun("sheet")} would change."
+      } else {
+        "There's nothing new."
+      }
+    </p>
+    for clash in @news.clashes key clash.place {
+      <Choice clash={clash} yielded={edit @yielded}/>
+    }
+  </li>
+}
+
+view Choice(clash: Clash, edit yielded: List<Clash>) {
+  var group = page.uuid()
+
+  <fieldset class="clash">
+    <legend>
+      {name_of(Land(clash.seed), clash.place)} " "
+      <small class="muted">{clash.place.directions()}</small>
+    </legend>
+    <p>
+      "The sheets clash: {mark_count(clash.mine).with_noun("mark")} here, "
+      "and {mark_count(clash.theirs)} in the backup."
+    </p>
+    <div class="row">
+      <label>
+        <input
+          type="radio"
+          name="clash-{@group}"
+          checked={not @yielded.has(clash)}
+          on.change={@yielded.retain(it => it != clash)}
+        />
+        "Keep mine"
+      </label>
+      <label>
+        <input
+          type="radio"
+          name="clash-{@group}"
+          checked={@yielded.has(clash)}
+          on.change={@yielded.push(clash)}
+        />
+        "Use the backup's"
+      </label>
+    </div>
+  </fieldset>
+}

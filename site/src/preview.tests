@@ -1,0 +1,159 @@
+import clock { FakeClock }
+import test_tabs { BrowserTab, css, open_tab, wait }
+import ./carrying {
+  answer, browser_with, choose_file, clashes, desk_backup, january_9, open_backup, previewed,
+  show_maps, shown,
+}
+import ./playing { marks_at, open_map }
+import ./rules/saves { backup_of, bad_otters, dated, desk_heron, desk_maps, map_text, marked_sheet }
+
+with test_tabs, Clock = FakeClock { ms: january_9 }
+
+const desk_news: List<Text> = [
+  "heron",
+  "2 new districts, and 1 sheet would change.",
+  "otter",
+  "1 new district, and 0 sheets would change.",
+]
+
+fn expect_desk_heron(tab: BrowserTab) {
+  expect shown(tab) == ["Raven Farm", "3 of 64 marked", "2", "0", "2"]
+  expect marks_at(tab, [11, 12, 16, 82]) == [:shaded, :clear, :shaded, :blank]
+}
+
+test "an empty browser previews a backup, and only has its maps once it's taken in" {
+  set_time_limit(180s)
+
+  tab = open_tab("/?seed=wren")
+  open_backup(tab)
+  expect previewed(tab) == desk_news and clashes(tab) == []
+  answer(tab, "Cancel")
+  open_map(tab, "wren")
+  open_backup(tab)
+  expect not tab.is_visible("Go back to one") and tab.stored(:unsent, "atlas") is none
+  tab.click("Take it in")
+  expect tab.is_visible("Go back to one") and tab.texts(css("p .seed")) == ["wren"]
+
+  open_map(tab, "heron")
+  expect_desk_heron(tab)
+  open_map(tab, "otter")
+  expect shown(tab) == ["The Clearing", "Finished on Jan 3, 2027.", "1", "0", "1"]
+}
+
+test "a district that's finished in either is finished, and keeps this browser's date" {
+  set_time_limit(180s)
+
+  heron = map_text(
+    "heron",
+    finished: [(0, 0), (-1, 0), (0, 1)],
+    sheets: [((1, 0), marked_sheet([11]))],
+    latest: (1, 0),
+  )
+  stoat = map_text("stoat", sheets: [((0, 0), marked_sheet([11]))])
+  tab = browser_with([("heron", dated(heron, [5, 6, 6])), ("stoat", stoat)])
+  open_backup(tab)
+  expect previewed(tab)[1] == "1 new district, and 0 sheets would change." and clashes(tab) == []
+  answer(tab, "Take it in")
+  expect shown(tab) == ["Raven Farm", "Finished on Jan 6, 2027.", "4", "0", "3"]
+  tab.press("up")
+  expect shown(tab)[..2] == ["The Clearing", "Finished on Jan 5, 2027."]
+  tab.press("right")
+  expect shown(tab)[..2] == ["Ivy Grove", "Finished on Jan 2, 2027."]
+
+  saved = tab.stored(:unsent, "atlas")
+  open_backup(tab)
+  expect previewed(tab) == ["heron", "There's nothing new.", "otter", "There's nothing new."]
+  answer(tab, "Take it in")
+  expect shown(tab)[0] == "Ivy Grove" and tab.stored(:unsent, "atlas") == saved
+  open_map(tab, "stoat")
+  expect shown(tab) == ["The Clearing", "1 of 64 marked"]
+}
+
+// Its heron has finished only the clearing, and has these marks in Raven Farm.
+fn phone_with(shaded: [Int], dotted: [Int] = []) -> BrowserTab {
+  sheets = [((0, 1), marked_sheet(shaded, dotted))]
+  browser_with([("heron", map_text("heron", finished: [(0, 0)], sheets, latest: (0, 1)))])
+}
+
+test "the fuller sheet is kept, without asking" {
+  set_time_limit(180s)
+
+  is_mine_fuller = each(false, true)
+  tab = if is_mine_fuller { phone_with([11, 16, 22], dotted: [12]) } else { phone_with([11]) }
+  open_backup(tab)
+  sheets = if is_mine_fuller { "0 sheets" } else { "1 sheet" }
+  expect previewed(tab)[1] == "1 new district, and {sheets} would change." and clashes(tab) == []
+  answer(tab, "Take it in")
+  expect shown(tab)[1] == if is_mine_fuller { "4 of 64 marked" } else { "3 of 64 marked" }
+}
+
+test "sheets that clash are named, and just the chosen one is kept" {
+  set_time_limit(180s)
+
+  tab = phone_with([82], dotted: [11])
+  open_backup(tab)
+  expect clashes(tab)
+    == ["Raven Farm 1 south", "The sheets clash: 2 marks here, and 3 in the backup."]
+  expect tab.is_checked("Keep mine") and not tab.is_checked("Use the backup's")
+  tab.click("Use the backup's")
+  expect previewed(tab)[1] == "1 new district, and 1 sheet would change."
+  if each(false, true) {
+    answer(tab, "Take it in")
+    return expect_desk_heron(tab)
+  }
+
+  tab.click("Keep mine")
+  expect previewed(tab)[1] == "1 new district, and 0 sheets would change."
+  answer(tab, "Take it in")
+  expect shown(tab)[1] == "2 of 64 marked"
+  expect marks_at(tab, [11, 12, 16, 82]) == [:clear, :blank, :blank, :shaded]
+}
+
+test "a file that's refused is explained, and changes nothing" {
+  set_time_limit(180s)
+
+  tab = phone_with([11])
+  saved = tab.stored(:unsent, "atlas")
+  show_maps(tab)
+  picture: List<u8> = [0x89, 0x50, 0x4e, 0x47, 0x0d, 0x0a, 0x1a, 0x0a]
+  files: List<(List<u8>, Str)> = [
+    ([], "can't be read as a backup"),
+    (concat([desk_backup.first_bytes(desk_backup.size / 2)]), "is cut short"),
+    (picture, "can't be read as a backup"),
+    (concat([desk_backup.replace(`"version":1`, `"version":2`)]), "a later version"),
+  ]
+
+  for (contents, words) in files {
+    choose_file(tab, contents)
+    expect tab.has_text(css(".backups [role=alert]"), words) and not tab.is_visible("Take it in")
+  }
+
+  choose_file(tab, desk_backup.bytes)
+  expect tab.is_visible("Take it in") and tab.count(css(".backups [role=alert]")) == 0
+  expect tab.stored(:unsent, "atlas") == saved
+}
+
+test "a map that's left out is named, and the rest are taken in" {
+  set_time_limit(180s)
+
+  (which, why) = each(
+    (0, "it names a place that can't be reached from its clearing"),
+    (1, "it names a place that can't be reached from its clearing"),
+    (2, "it has an unfinished sheet whose shading is already right"),
+    (3, "it's damaged"),
+    (4, "typing couldn't give its seed"),
+  )
+  tab = browser_with([])
+  open_backup(tab, backup_of([("heron", desk_heron), bad_otters[which]]))
+  expect previewed(tab) == [bad_otters[which].0, "Left out, because {why}.", "heron", desk_news[1]]
+  answer(tab, "Take it in")
+  expect_desk_heron(tab)
+  expect not (tab.stored(:unsent, "atlas") else panic("it's saved")).contains("tter")
+}
+
+test "a backup with no map that passes can't be taken in" {
+  tab = browser_with([])
+  open_backup(tab, backup_of([("otter", "null")]))
+  expect previewed(tab)[2] == "It has no maps that can be taken in."
+  expect tab.is_disabled("Take it in")
+}
