@@ -12,9 +12,11 @@ import ./shelf
 pub view PreviewDialog(backup: Backup, on.close) {
   // The clashes in which the player has chosen the backup's sheet.
   var yielded = List<Clash>()
+  var has_no_room = false
 
   fn take_in() {
-    shelf.take_in(backup, @yielded)
+    @has_no_room = not shelf.take_in(backup, @yielded)
+    if @has_no_room { return }
     toasts.show("The backup is taken in.", kind: :success)
     on.close()
   }
@@ -34,6 +36,11 @@ pub view PreviewDialog(backup: Backup, on.close) {
       }
       if backup.journeys.is_empty() { <li><p>"It has no maps that can be taken in."</p></li> }
     </ul>
+    if @has_no_room {
+      <p class="alert warning" role="alert">
+        "This browser has no room to save the result, so nothing was taken in."
+      </p>
+    }
     <footer>
       <button on.click={on.close()}>"Cancel"</button>
       <button class="primary" disabled={backup.journeys.is_empty()} on.click={take_in()}>

@@ -1,11 +1,14 @@
 import clock { FakeClock }
+import json
 import test_tabs { BrowserTab, css, open_tab, wait }
 import ./carrying {
   answer, browser_with, choose_file, clashes, desk_backup, january_9, open_backup, previewed,
   show_maps, shown,
 }
-import ./playing { marks_at, open_map }
-import ./rules/saves { backup_of, bad_otters, dated, desk_heron, desk_maps, map_text, marked_sheet }
+import ./playing { click_cell, journey_through, marks_at, open_map }
+import ./rules/saves {
+  backup_of, bad_otters, dated, desk_heron, map_text, marked_sheet, vast_heron,
+}
 
 with test_tabs, Clock = FakeClock { ms: january_9 }
 
@@ -156,4 +159,55 @@ test "a backup with no map that passes can't be taken in" {
   open_backup(tab, backup_of([("otter", "null")]))
   expect previewed(tab)[2] == "It has no maps that can be taken in."
   expect tab.is_disabled("Take it in")
+}
+
+test "a map that came round to a district from its far side is restored" {
+  set_time_limit(180s)
+
+  way = [(0, 0), (0, -1), (0, -2), (0, -3), (0, -4), (1, -4), (2, -4), (3, -4), (3, -3)]
+  desk = browser_with([("heron", json.encode(journey_through(way)))], name: "desk")
+  show_maps(desk)
+  desk.click("Save a backup")
+  wait(1s)
+  tab = browser_with([])
+  open_backup(tab, desk.downloads()[0].text())
+  answer(tab, "Take it in")
+  expect shown(tab)[2] == "9" and tab.stored(:unsent, "atlas") == desk.stored(:unsent, "atlas")
+}
+
+test "a browser with no room says so, takes in nothing, and goes on saving marks" {
+  set_time_limit(180s)
+
+  // Chromium has room for 5,242,880 characters, and this leaves some 40,000 of them.
+  tab = phone_with([11])
+  tab.store(:local, "ballast", "x".repeat(5_200_000))
+  saved = tab.stored(:unsent, "atlas")
+  open_backup(tab, backup_of([("otter", map_text("otter")), ("heron", vast_heron())]))
+  expect previewed(tab)[3] == "10,200 new districts, and 0 sheets would change."
+  tab.click("Take it in")
+  expect tab.texts(css("[role=alert]"))
+    == ["This browser has no room to save the result, so nothing was taken in."]
+  answer(tab, "Cancel")
+  expect shown(tab) == ["Raven Farm", "1 of 64 marked", "1", "0", "1"]
+  expect tab.stored(:unsent, "atlas") == saved
+
+  click_cell(tab, 82)
+  open_map(tab, "heron")
+  expect shown(tab) == ["Raven Farm", "2 of 64 marked", "1", "0", "1"]
+}
+
+test "a mark that there was no room for outlasts a backup that there's no room for either" {
+  set_time_limit(180s)
+
+  tab = phone_with([11])
+  tab.set_storage_full(true)
+  click_cell(tab, 16)
+  open_backup(tab)
+  tab.click("Take it in")
+  expect tab.has_text(css(".preview [role=alert]"), "no room")
+  expect shown(tab) == ["Raven Farm", "2 of 64 marked", "1", "0", "1"]
+  tab.set_storage_full(false)
+  answer(tab, "Take it in")
+  open_map(tab, "heron")
+  expect_desk_heron(tab)
 }

@@ -35,12 +35,21 @@ pub fn write(seed: Text, district: District, marks: Marks, today: Date) {
   })
 }
 
-pub fn take_in(backup: Backup, yielded: [Clash]) {
+// Returns false, with nothing taken in, if the result can't be saved.
+pub fn take_in(backup: Backup, yielded: [Clash]) -> Bool {
   first = copy @first_slot.value
-  changed = @slot.change(it => {
+  (before, changed) = @slot.change(it => {
+    was = copy it
     it = it.joined_with(first)
-    it.take_in(backup, yielded)
+    (was, it.take_in(backup, yielded))
   })
 
+  // A slot holds on to a change that it couldn't save, and then no later mark would fit either.
+  if @slot.has_failed {
+    @slot.change(it => it = copy before)
+    return false
+  }
+
   @arrivals.change(it => for seed in changed { it.counts.get_or_insert(seed, 0) += 1 })
+  true
 }

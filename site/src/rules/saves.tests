@@ -71,6 +71,11 @@ pub fn solved_sheet(seed: Str, x: Int, y: Int) -> Text {
   marked_sheet(own_spots.filter(spot => answer[spot]).map(spot => Int(spot)))
 }
 
+// Heron, with a square of 101 by 101 districts finished round the clearing.
+pub fn vast_heron() -> Text {
+  map_text("heron", finished: List.filled_by(10_201, i => (i % 101 - 50, i / 101 - 50)))
+}
+
 // Copies of otter that no play could have made, each with the seed that it's filed under.
 pub const bad_otters: List<(Text, Text)> = [
   ("otter", map_text("otter", finished: [(0, 0), (1, 1)])),
