@@ -1,7 +1,7 @@
 // Helpers for the page's tests of backups.
 import test_tabs { BrowserTab, TabStorageArea, css, open_tab, role, wait }
-import ./playing { open_map }
-import ./rules/saves { backup_of, desk_maps, save_text }
+import ./playing { marks_at, open_map }
+import ./rules/saves { backup_of, desk_maps, map_text, marked_sheet, save_text }
 
 // 09:00 UTC on Jan 9, 2027.
 pub const january_9 = 1_799_485_200_000
@@ -51,4 +51,15 @@ pub fn answer(tab: BrowserTab, button: Str) {
 // The district in hand, its marks or its date, the three totals, and any warning.
 pub fn shown(tab: BrowserTab) -> List<Text> {
   tab.texts(css(".panel :is(h2, .progress, .totals dd, .alert), .panel > .note"))
+}
+
+// Its heron has finished only the clearing, and has these marks in Raven Farm.
+pub fn phone_with(shaded: [Int], dotted: [Int] = []) -> BrowserTab {
+  sheets = [((0, 1), marked_sheet(shaded, dotted))]
+  browser_with([("heron", map_text("heron", finished: [(0, 0)], sheets, latest: (0, 1)))])
+}
+
+pub fn expect_desk_heron(tab: BrowserTab) {
+  expect shown(tab) == ["Raven Farm", "3 of 64 marked", "2", "0", "2"]
+  expect marks_at(tab, [11, 12, 16, 82]) == [:shaded, :clear, :shaded, :blank]
 }

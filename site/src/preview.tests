@@ -1,8 +1,8 @@
 import clock { FakeClock }
 import json
-import test_tabs { BrowserTab, css, open_tab, wait }
+import test_tabs { css, open_tab, wait }
 import ./carrying {
-  answer, browser_with, choose_file, clashes, desk_backup, january_9, open_backup, previewed,
+  answer, browser_with, choose_file, clashes, desk_backup, expect_desk_heron, january_9, open_backup, phone_with, previewed,
   show_maps, shown,
 }
 import ./playing { click_cell, journey_through, marks_at, open_map }
@@ -18,11 +18,6 @@ const desk_news: List<Text> = [
   "otter",
   "1 new district, and 0 sheets would change.",
 ]
-
-fn expect_desk_heron(tab: BrowserTab) {
-  expect shown(tab) == ["Raven Farm", "3 of 64 marked", "2", "0", "2"]
-  expect marks_at(tab, [11, 12, 16, 82]) == [:shaded, :clear, :shaded, :blank]
-}
 
 test "an empty browser previews a backup, and only has its maps once it's taken in" {
   set_time_limit(180s)
@@ -70,12 +65,6 @@ test "a district that's finished in either is finished, and keeps this browser's
   expect shown(tab)[0] == "Ivy Grove" and tab.stored(:unsent, "atlas") == saved
   open_map(tab, "stoat")
   expect shown(tab) == ["The Clearing", "1 of 64 marked"]
-}
-
-// Its heron has finished only the clearing, and has these marks in Raven Farm.
-fn phone_with(shaded: [Int], dotted: [Int] = []) -> BrowserTab {
-  sheets = [((0, 1), marked_sheet(shaded, dotted))]
-  browser_with([("heron", map_text("heron", finished: [(0, 0)], sheets, latest: (0, 1)))])
 }
 
 test "the fuller sheet is kept, without asking" {
