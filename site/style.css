@@ -157,7 +157,7 @@ dialog h2 { font-size: 1.6rem; font-weight: 400 }
 h3 { font-size: 1.1rem; font-style: italic; font-weight: 400 }
 
 .maps h3 { margin-bottom: 0.4rem }
-.maps input { flex: 1 1 9rem; width: auto }
+.maps form input { flex: 1 1 9rem; width: auto }
 .backups .note { margin-bottom: 0.6rem }
 .seed { overflow-wrap: anywhere }
 
@@ -172,12 +172,20 @@ h3 { font-size: 1.1rem; font-style: italic; font-weight: 400 }
 .left-out p { color: #7d3a2a }
 
 .clash {
+  display: block;
   margin-top: 0.5rem;
-  padding: 0.4rem 0.75rem 0.6rem;
+  padding: 0.6rem 0.75rem 0.2rem;
   border: 1px solid var(--rule);
   border-radius: var(--radius);
   background: #fffdf7;
 }
+
+/* A legend that floats is laid out inside the border, and not across it. */
+.clash legend { float: left; width: 100%; margin: 0; padding: 0; font-weight: 600 }
+.clash small { font-weight: 400 }
+.clash p { clear: left }
+.clash .row { gap: 0 1.5rem }
+.clash label { padding-block: 0.6rem }
 
 figure { margin: 0 }
 figure canvas { display: block; width: 100% }

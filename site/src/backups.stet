@@ -56,8 +56,12 @@ pub view Backups() {
         <Icon name={icons.folder_open}/>"Open a backup"
       </uploads.FileButton>
     </div>
-    if @refusal is some(why) { <p class="alert warning" role="alert">{explanation_of(why)}</p> }
-    if @opened is some(backup) { <PreviewDialog backup={backup} on.close={@opened = none}/> }
+    if @refusal is some(why) {
+      <p class="alert warning" role="alert">{explanation_of(why)}</p>
+    }
+    if @opened is some(backup) {
+      <PreviewDialog backup={backup} on.close={@opened = none}/>
+    }
   </div>
 }
 

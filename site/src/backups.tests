@@ -1,5 +1,5 @@
 import clock { FakeClock }
-import test_tabs { TabStorageArea, open_blank_tab, wait }
+import test_tabs { TabStorageArea, css, open_blank_tab, role, wait }
 import ./carrying { browser_with, january_9, last_backup, show_maps }
 import ./playing { click_cell, district_at, open_map, shade_answer }
 import ./rules/saves { backup_of, desk_maps }
@@ -60,4 +60,11 @@ test "a backup is dated by the player's own clock" {
   wait(1s)
   expect tab.downloads()[0].name == "endless-pencil-puzzle-2027-01-08.json"
   expect last_backup(tab).contains("Jan 8, 2027")
+}
+
+test "the help mentions backups, on a phone too" {
+  tab = browser_with([])
+  tab.resize(390, 800)
+  tab.click(role(:button, "How to play"))
+  expect tab.is_visible("Backups") and tab.has_text(css(".help"), "Under Maps, save a backup")
 }

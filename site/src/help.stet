@@ -41,6 +41,11 @@ pub view HelpDialog(on.close) {
       "sometimes have to compare two clues that overlap, and in the mountains you'll do it often. "
       "Drag outside the puzzle to move the map, and scroll or pinch to zoom."
     </p>
+    <h3>"Backups"</h3>
+    <p>
+      "Your maps are only in this browser. Under Maps, save a backup to keep them safe, or to carry "
+      "them to another browser and open it there. You'll see what it would change before you take it in."
+    </p>
     <div class="wide-only">
       <h3>"Keys"</h3>
       <p>"The arrows move from cell to cell, or from district to district on the map."</p>

@@ -1,13 +1,13 @@
 import clock { FakeClock }
 import json
-import test_tabs { css, open_tab, wait }
+import test_tabs { css, in_row, open_tab, role, wait }
 import ./carrying {
-  answer, browser_with, choose_file, clashes, desk_backup, expect_desk_heron, january_9, open_backup, phone_with, previewed,
-  show_maps, shown,
+  answer, browser_with, choose_file, clashes, desk_backup, expect_desk_heron, january_9,
+  open_backup, phone_with, previewed, show_maps, shown,
 }
 import ./playing { click_cell, journey_through, marks_at, open_map }
 import ./rules/saves {
-  backup_of, bad_otters, dated, desk_heron, map_text, marked_sheet, vast_heron,
+  backup_of, bad_otters, dated, desk_heron, map_text, marked_sheet, save_text, vast_heron,
 }
 
 with test_tabs, Clock = FakeClock { ms: january_9 }
@@ -199,4 +199,57 @@ test "a mark that there was no room for outlasts a backup that there's no room f
   answer(tab, "Take it in")
   open_map(tab, "heron")
   expect_desk_heron(tab)
+}
+
+test "the keys alone can save a backup, cancel a preview, choose a sheet and take it in" {
+  set_time_limit(180s)
+
+  tab = phone_with([82])
+  tab.press_in(role(:button, "Maps"), "enter")
+  tab.press_in("Save a picture", "tab")
+  tab.press("enter")
+  tab.press("tab")
+  expect tab.downloads().size == 1 and tab.is_focused(role(:button, "Open a backup"))
+
+  // Escape closes just the preview, and forgets what was chosen in it.
+  for takes_it in [false, true] {
+    choose_file(tab, desk_backup.bytes)
+    tab.press("tab")
+    expect tab.is_focused("Keep mine") and tab.is_checked("Keep mine")
+    tab.press("right")
+    expect tab.is_checked("Use the backup's") and shown(tab)[1] == "1 of 64 marked"
+    for key in (if takes_it { "tab tab enter" } else { "escape" }).words() { tab.press(key) }
+    expect not tab.is_visible("Take it in") and tab.is_focused(role(:button, "Open a backup"))
+  }
+
+  tab.press("escape")
+  wait(1s)
+  expect_desk_heron(tab)
+}
+
+// Twenty maps, one with the longest seed, that each have this spot shaded in the clearing.
+fn twenty_maps(spot: Int) -> List<(Text, Text)> {
+  List.filled_by(20, i => {
+    seed = if i == 0 { "w".repeat(60) } else { "map {i}" }
+    (seed, map_text(seed, sheets: [((0, 0), marked_sheet([spot]))]))
+  })
+}
+
+test "twenty clashes fit a phone, with the buttons in sight, and each is chosen by itself" {
+  set_time_limit(180s)
+
+  tab = browser_with(twenty_maps(11))
+  tab.resize(390, 800)
+  open_backup(tab, backup_of(twenty_maps(12)))
+  expect tab.count(css(".clash")) == 20
+  for part in ["html", ".preview", ".arrivals"] { expect not tab.overflows_horizontally(css(part)) }
+  for target in [css(".preview"), "Take it in", "Cancel"] {
+    box = tab.bounding_box(target)
+    expect box.x >= 0.0 and box.x + box.width <= 390.0
+    expect box.y >= 0.0 and box.y + box.height <= 800.0
+  }
+
+  tab.click(in_row("map 19", "Use the backup's"))
+  answer(tab, "Take it in")
+  expect tab.stored(:unsent, "atlas") == save_text(twenty_maps(11)[..19] + twenty_maps(12)[19..])
 }

@@ -20,7 +20,8 @@ pub proof fn played_map_is_sound(journey: Journey) {
   claim FiledMap { seed: journey.seed, text: json.encode(journey) }.journey() == journey
 }
 
-// A map that was left out. It `is_replaced` once its seed has been marked, or taken in from a backup.
+// A map that was left out. It `is_replaced` once its seed has been marked, or taken in from a
+// backup.
 pub data DamagedMap { seed: Text, text: Text, is_replaced: Bool = false }
 pub DamagedMap is Json
 

@@ -8,8 +8,8 @@ import ./land { Land }
 import ./place { Place, Side, clearing }
 import ./reach { reachable }
 import ./sheet {
-  Marks, Shading, agrees, answer_for, border_of, builds_on, covers, evidence, is_full, is_own, mark_for, no_marks,
-  sheet_size,
+  Marks, Shading, agrees, answer_for, border_of, builds_on, covers, evidence, is_full, is_own,
+  mark_for, no_marks, sheet_size,
 }
 import ./solver { endless_patience, is_solvable, solve }
 
@@ -251,7 +251,11 @@ pub fn Journey.news_in(self, other: Journey, yielded: [Clash]) -> News {
     if not covers(theirs, mine) { clashes.push(clash) }
   }
 
-  News { districts: other.finished.keys().filter(place => not @finished.has(place)), sheets, clashes }
+  News {
+    districts: other.finished.keys().filter(place => not @finished.has(place)),
+    sheets,
+    clashes,
+  }
 }
 
 // This map, with the news from a backup's copy of it.
