@@ -1,89 +1,9 @@
 #!/usr/bin/env node
 // Kills a real browser soon after some marks are made, and expects them to be there when it's
 // started again. A page test can't do this, since its browser never loses what it has been given.
-import { spawn, spawnSync } from "node:child_process"
-import { once } from "node:events"
-import fs from "node:fs"
-import http from "node:http"
-import os from "node:os"
-import path from "node:path"
-import { setTimeout as sleep } from "node:timers/promises"
+import { crash, expectText, openGame } from "./chromium.mjs"
 
-const chromium = process.env.CHROME_PATH || process.env.CHROME || "chromium"
-if (spawnSync(chromium, ["--version"]).error) {
-  fs.writeFileSync(process.env.SKIP_FILE, "Chromium wasn't found")
-  process.exit(0)
-}
-
-const types = { ".html": "text/html", ".js": "text/javascript", ".css": "text/css" }
-const server = http.createServer((request, response) => {
-  const { pathname } = new URL(request.url, "http://127.0.0.1")
-  const file = path.join(process.env.SITE, pathname === "/" ? "index.html" : pathname)
-  if (!fs.existsSync(file)) return response.writeHead(404).end()
-  response.writeHead(200, { "content-type": types[path.extname(file)] ?? "image/svg+xml" })
-  response.end(fs.readFileSync(file))
-})
-await once(server.listen(0, "127.0.0.1"), "listening")
-
-const profile = fs.mkdtempSync(path.join(os.tmpdir(), "pencil-crash-"))
-let browser = null
-
-function kill() {
-  if (browser) process.kill(-browser.pid, "SIGKILL")
-  browser = null
-}
-
-process.on("exit", () => {
-  kill()
-  fs.rmSync(profile, { recursive: true, force: true, maxRetries: 10 })
-})
-for (const signal of ["SIGINT", "SIGTERM"]) process.on(signal, () => process.exit(1))
-setTimeout(() => fail("the browser stopped answering"), 120_000)
-
-function fail(why) {
-  console.error(why)
-  process.exit(1)
-}
-
-// Starts the browser on the game, and returns a function that sends its tab a DevTools command.
-async function openGame() {
-  const flags = ["--headless", "--remote-debugging-pipe", `--user-data-dir=${profile}`]
-  if (process.env.STET_NO_BROWSER_SANDBOX === "1") flags.push("--no-sandbox")  // As stet does.
-  const stdio = ["ignore", "ignore", "ignore", "pipe", "pipe"]
-  browser = spawn(chromium, flags, { stdio, detached: true })
-  const [commands, replies] = browser.stdio.slice(3)
-  for (const pipe of [commands, replies]) pipe.on("error", () => {})  // Killing it breaks them.
-
-  const waiting = []
-  let unread = ""
-  replies.on("data", chunk => {
-    const messages = (unread + chunk).split("\0")
-    unread = messages.pop()
-    for (const { id, result } of messages.map(it => JSON.parse(it))) waiting[id]?.(result)
-  })
-
-  const send = (method, params, sessionId) => new Promise(resolve => {
-    const id = waiting.push(resolve) - 1
-    commands.write(JSON.stringify({ id, method, params, sessionId }) + "\0")
-  })
-
-  const url = `http://127.0.0.1:${server.address().port}/?seed=heron`
-  const { targetId } = await send("Target.createTarget", { url })
-  const { sessionId } = await send("Target.attachToTarget", { targetId, flatten: true })
-  return (method, params) => send(method, params, sessionId)
-}
-
-async function expectMarked(tab, count) {
-  const expression = `document.querySelector(".progress small")?.textContent`
-  let shown
-  for (let tries = 0; tries < 300; tries++) {
-    shown = (await tab("Runtime.evaluate", { expression }))?.result.value
-    if (shown === `${count} of 64 marked`) return
-    await sleep(100)
-  }
-
-  fail(`expected ${count} marks, but the page says "${shown}"`)
-}
+const expectMarked = (tab, count) => expectText(tab, ".progress small", `${count} of 64 marked`)
 
 const tab = await openGame()
 await expectMarked(tab, 0)
@@ -92,11 +12,6 @@ for (const key of "ArrowRight s ArrowRight s ArrowRight d".split(" ")) {
 }
 
 await expectMarked(tab, 3)
-
-// Chromium waits five seconds or more before it puts local storage on disk.
-await sleep(2500)
-const exited = once(browser, "exit")
-kill()
-await exited
+await crash()
 await expectMarked(await openGame(), 3)
 process.exit(0)
