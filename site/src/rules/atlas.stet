@@ -4,10 +4,10 @@ import time { Date }
 import ./backup { Backup }
 import ./district { District }
 import ./filing { DamagedMap, FiledMap, split }
-import ./journey { Clash, Journey }
+import ./journey { Clash, Journey, joining_is_complete }
 import ./land { Land, cell_in, district_size }
-import ./place { clearing }
-import ./sheet { Marks }
+import ./place { Place, clearing }
+import ./sheet { Marks, is_own, sheet_size }
 
 pub type Atlas { pub readonly journeys: Map<Text, Journey> = Map(), damaged: List<DamagedMap> = [] }
   // A map only changes by being written in, or from a backup, whatever methods are added later.
@@ -139,8 +139,46 @@ pub fn Atlas.write(edit self, seed: Str, district: District, marks: Marks, today
 // Joins a backup's maps to these, and gives the seeds of those that changed. `yielded` has the
 // clashes in which the player chose the backup's sheet.
 pub fn Atlas.take_in(edit self, backup: Backup, yielded: [Clash]) -> List<Text> {
+  // Each of the backup's maps is joined to this seed's, or taken whole. Others stay as they were.
+  claim every seed: Text { is_taken_in(@journeys, old @journeys, backup, yielded, seed) }
+
+  // It gives the seeds of just the maps that are new here, or have gained something.
+  claim every seed: Text {
+    result.has(seed)
+      == (backup.journeys.get(seed) is some(theirs)
+        and (not (old @journeys).has(seed) or (old self).journey(seed).gains_from(theirs, yielded)))
+  }
+
+  // No mark is lost from a district that stays unfinished, unless that very sheet was given up.
+  claim every seed, earlier in old @journeys {
+    every place: Place {
+      @journey(seed).finished.has(place)
+        or keeps_marks(@journey(seed).sheet_at(place), earlier.sheet_at(place))
+        or any clash in yielded {
+          clash.seed == earlier.seed
+            and clash.place == place
+            and clash.mine == earlier.sheet_at(place)
+        }
+    }
+  }
+
+  // It ends the warnings of the maps that are taken in, and no other's.
+  claim every seed: Text {
+    @warns_of(seed) == (not backup.journeys.has(seed) and (old self).warns_of(seed))
+  }
+
+  claim if (old self).is_sound() { @is_sound() }
+
   var changed = List<Text>()
   for seed, theirs in backup.journeys {
+    invariant every it: Text {
+      if _rest.has(it) {
+        identical(@journeys.get(it), (old @journeys).get(it))
+      } else {
+        is_taken_in(@journeys, old @journeys, backup, yielded, it)
+      }
+    }
+
     if @journeys.get(seed) is some(ours) {
       if not ours.news_in(theirs, yielded).changes_map() { continue }
       @journeys[seed] = ours.taking_in(theirs, yielded)
@@ -156,6 +194,52 @@ pub fn Atlas.take_in(edit self, backup: Backup, yielded: [Clash]) -> List<Text> 
   }
 
   changed
+}
+
+spec fn is_taken_in(
+  after: Map<Text, Journey>,
+  before: Map<Text, Journey>,
+  backup: Backup,
+  yielded: [Clash],
+  seed: Text,
+) -> Bool {
+  match (before.get(seed), backup.journeys.get(seed)) {
+    (some(ours), some(theirs)) =>
+      after.get(seed) is some(joined) and joined.is_join_of(ours, theirs, yielded)
+    (ours, none) => identical(after.get(seed), ours)
+    (none, theirs) => identical(after.get(seed), theirs)
+  }
+}
+
+spec fn keeps_marks(later: Marks, earlier: Marks) -> Bool {
+  every spot in 0..sheet_size {
+    if is_own(spot) and earlier[spot] != :blank { later[spot] == earlier[spot] }
+  }
+}
+
+// Taking in the same backup again changes nothing, whether the same sheets are chosen or none are.
+pub proof fn taking_in_again(atlas: Atlas, backup: Backup, yielded: [Clash], again: [Clash]) {
+  require every clash in again { yielded.has(clash) }
+
+  spec once = taken_in(atlas, backup, yielded)
+  spec twice = taken_in(once, backup, again)
+  claim every seed: Text {
+    identical(twice.journeys.get(seed), once.journeys.get(seed))
+      and twice.warns_of(seed) == once.warns_of(seed)
+  }
+
+  prove every seed, theirs in backup.journeys {
+    not once.journey(seed).gains_from(theirs, again)
+  } by {
+    if atlas.journeys.get(seed) is some(ours) {
+      joining_is_complete(once.journey(seed), ours, theirs, yielded, again)
+    }
+  }
+}
+
+// An empty browser gets just the backup's maps, exactly as they are.
+pub proof fn restores_exactly(backup: Backup, yielded: [Clash]) {
+  claim taken_in(Atlas(), backup, yielded).journeys == backup.journeys
 }
 
 // Has the maps of both, and joins those that they share.
@@ -193,6 +277,12 @@ pub fn Atlas.joined_with(self, other: Atlas) -> Atlas {
 fn written(journey: Journey, district: District, marks: Marks, today: Date) -> Journey {
   var after = copy journey
   after.write(district, marks, today)
+  after
+}
+
+fn taken_in(atlas: Atlas, backup: Backup, yielded: [Clash]) -> Atlas {
+  var after = copy atlas
+  _ = after.take_in(backup, yielded)
   after
 }
 

@@ -27,6 +27,7 @@ pub type Backup {
   pub readonly journeys: Map<Text, Journey>,
   pub readonly left_out: List<LeftOut> = [],
 }
+  claim every seed, journey in @journeys { journey.is_sound_for(seed) }
 
 // What every version has. The rest is left unread, since a later one may have changed it.
 data Label is Json { format: Text, version: Int, journeys: RawJson? }
