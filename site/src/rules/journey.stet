@@ -6,7 +6,7 @@ import ./clue { all_fit }
 import ./district { District, never_stuck }
 import ./land { Land }
 import ./place { Place, Side, clearing }
-import ./reach { reachable }
+import ./reach { is_reachable, reach_crosses, reach_only_grows, reachable }
 import ./sheet {
   Marks, Shading, agrees, answer_for, border_of, builds_on, covers, evidence, is_full, is_own,
   mark_for, no_marks, sheet_size,
@@ -43,11 +43,16 @@ pub type Journey {
   claim every method {
     if (old self).is_earned() { @is_earned() }
   }
+  // Play does nothing that a map would be left out of a backup for.
+  claim every method {
+    if (old self).is_plausible() { @is_plausible() }
+  }
 
 pub Journey is Json
 
 pub fn Journey.new(seed: Str) -> Journey {
   claim result.seed == seed and result.finished.is_empty() and result.is_earned()
+  claim result.is_plausible()
   claim every district: District { have_same_own_marks(result.marks_on(district), no_marks) }
 
   Journey { seed }
@@ -76,6 +81,8 @@ pub fn Journey.is_open(self, district: District) -> Bool {
   // So it's at most a step beyond the finished land.
   claim if result and @is_earned() { is_within(district.place, @finished.size) }
 
+  claim if result and @is_connected() { is_reachable(district.place, @finished) }
+
   // The player is never stranded. The clearing is open from the start, and finishing a district
   // opens each of its neighbors that's further out.
   claim if district.land == Land(@seed) and not @finished.has(district.place) {
@@ -91,6 +98,7 @@ pub fn Journey.is_open(self, district: District) -> Bool {
     }
   }
 
+  proof reach_crosses(@finished, district.place)
   district.land == Land(@seed)
     and not @finished.has(district.place)
     and district.opens_with(@finished_sides(district.place))
@@ -195,6 +203,7 @@ pub fn Journey.write(edit self, district: District, marks: Marks, today: Date) {
   if is_solution(marks, district.answer) {
     @finished[district.place] = today
     _ = @drafts.swap_remove(district.place)
+    proof reach_only_grows(old @finished, @finished)
   } else {
     @drafts[district.place] = marks
   }
@@ -383,17 +392,35 @@ pub fn Journey.is_sound_for(self, seed: Str) -> Bool {
 
 // Whether each place that it names can be reached from the clearing, through finished districts.
 pub fn Journey.is_in_one_piece(self) -> Bool {
+  claim result == @is_connected()
+
   reached = reachable(@finished)
   reached.has(@latest)
     and @finished.all((place, _) => reached.has(place))
     and @drafts.all((place, _) => reached.has(place))
 }
 
+spec fn Journey.is_connected(self) -> Bool {
+  is_reachable(@latest, @finished)
+    and (every place, _ in @finished { is_reachable(place, @finished) })
+    and every place, _ in @drafts { is_reachable(place, @finished) }
+}
+
+pub spec fn Journey.is_plausible(self) -> Bool { @is_connected() and @sheets_are_unsolved() }
+
 // Play would have finished such a district. A sheet on one that is finished is never looked at.
 pub fn Journey.has_solved_sheet(self) -> Bool {
-  @drafts.any((place, marks) => {
+  claim result == not @sheets_are_unsolved()
+
+  any place, marks in @drafts {
     not @finished.has(place) and is_solution(marks, answer_for(Land(@seed), place))
-  })
+  }
+}
+
+spec fn Journey.sheets_are_unsolved(self) -> Bool {
+  every place, marks in @drafts {
+    @finished.has(place) or not is_solution(marks, answer_for(Land(@seed), place))
+  }
 }
 
 // It has finished enough districts to have reached each place that it names.
@@ -416,6 +443,34 @@ pub proof fn joining_is_earned(one: Journey, other: Journey) {
 
   pigeonhole(one.finished.keys(), place => place, joined.finished.keys())
   pigeonhole(other.finished.keys(), place => place, joined.finished.keys())
+}
+
+// Nor does joining the two saves give a backup any reason to leave a map out.
+pub proof fn joining_is_plausible(one: Journey, other: Journey) {
+  require one.seed == other.seed and one.is_plausible() and other.is_plausible()
+
+  spec joined = one.joined_with(other)
+  claim joined.is_plausible()
+
+  reach_only_grows(one.finished, joined.finished)
+  reach_only_grows(other.finished, joined.finished)
+  prove joined.is_connected()
+}
+
+// A map that has taken in another that was made by playing is as good as one that was.
+pub proof fn taking_in_is_like_play(
+  joined: Journey,
+  mine: Journey,
+  theirs: Journey,
+  yielded: [Clash],
+) {
+  require joined.is_join_of(mine, theirs, yielded) and mine.seed == theirs.seed
+
+  claim if mine.is_earned() and theirs.is_earned() { joined.is_earned() }
+  claim if mine.is_plausible() and theirs.is_plausible() { joined.is_plausible() }
+
+  pigeonhole(mine.finished.keys(), place => place, joined.finished.keys())
+  pigeonhole(theirs.finished.keys(), place => place, joined.finished.keys())
 }
 
 pub fn Journey.finished_on(self, day: Date) -> Int { @finished.count((_, it) => it == day) }
