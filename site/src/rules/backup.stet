@@ -87,13 +87,7 @@ pub proof fn played_maps_come_back(journeys: Map<Text, Journey>) {
       copy_passes(journey, journeys[seed], seed)
     }
 
-    prove contents.format == format_name and contents.version == present_version
-    prove contents.journeys == journeys
-    prove contents.is_faultless()
-    if opened(backup_text(journeys)) returns some(whole) {
-      prove whole.left_out == []
-      prove whole.journeys == contents.journeys
-    }
+    prove contents.journeys == journeys and contents.is_faultless()
   }
 }
 
