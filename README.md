@@ -94,12 +94,12 @@ browser can save.
   and otherwise afresh. The other maps open as they were left.
 - **The panel warns on that map until a mark is made on it,** or it's taken in from a backup,
   whichever save had the damage.
-- **What was stored for it stays in the browser.** It's untouched until the next mark on any map.
-  From then on it's in the present save, which is `stet-account/:unsent/atlas` in the browser's
-  local storage. There the list `damaged` has its `seed`, and its exact `text`. The first release's
-  save, which is `atlas`, is never changed.
-- **A save that can't be split into maps at all** is left out, with a warning until the next mark.
-  If it was the present one, it's then kept beside it, under `atlas.unread`.
+- **What was stored for it stays in the browser.** It's untouched until the next mark on any map, or
+  the next press of Take it in. From then on it's in the present save, which is
+  `stet-account/:unsent/atlas` in the browser's local storage. There the list `damaged` has its
+  `seed`, and its exact `text`. The first release's save, which is `atlas`, is never changed.
+- **A save that can't be split into maps at all** is left out, with a warning until the next mark or
+  press of Take it in. If it was the present one, it's then kept beside it, under `atlas.unread`.
 
 ## The rules that it keeps
 
@@ -125,12 +125,25 @@ These are proved, for every seed and place:
   district and no other map, and no move unfinishes a district.
 - **A save whose maps are all sound reads back as it was.**
 - **Damage to one map costs no other.** Once a save is split into maps, each sound one opens as it
-  was left, and each damaged one's text is set aside. No mark or joining of saves drops that text.
-  Splitting the save is only tested, and so is joining two sound maps that it files under one seed.
+  was left, and each damaged one's text is set aside. No mark, backup or joining of saves drops that
+  text. Splitting the save is only tested, and so is joining two sound maps that it files under one
+  seed.
 - **No save opens a map that has the wrong seed, or a place that's too far away.**
 - **A map made by playing is never called damaged,** up to a million finished districts.
 - **Taking in the first release's save loses no sound map or finished district,** and finishes no
   other. Where both saves have marks for a district, the present one's are kept.
+- **Taking in a backup costs no finished district or its date,** nor a mark on a district that stays
+  unfinished, unless you gave up that very sheet. Each map is joined by the rules under Backups, and
+  the others stay as they were. Just the maps that it takes in lose their warnings.
+- **A preview is worked out from just the districts and sheets that would change,** and just the
+  sheets that clash. Drawing it, and counting a sheet's marks, are only tested.
+- **Taking in the same backup again changes no map or warning,** unless you choose another sheet.
+- **A backup of maps made by playing is never refused, and restores them exactly** in an empty
+  browser. That covers maps that have taken in other such maps, up to a million finished districts
+  each. That the page only plays seeds that typing could give is only tested.
+- **No map that should be left out gets in,** whatever the file holds. Once a file is split into
+  maps, each that passes gets in, and each other is named. Splitting a file that has a bad map, the
+  reason that's given, and refusing a whole file are only tested.
 - **A sheet's margin has the true border of each finished neighbor,** and nothing of any other.
 - **Hints lead to the end.** An open district has a hint until its sheet is full and right. If any
   marks are wrong, the hint rubs out just those. Otherwise it adds a right mark or more, which
@@ -140,15 +153,16 @@ These are proved, for every seed and place:
 - **A closed district's advice works.** Finishing any neighbor that it names would open it.
 
 The compiler also checks that **no handler, action or task can save anything,** except through
-`shelf.write` and the function that remembers the last seed. That check doesn't look inside those
-two. That `shelf.write` only takes in the first release's save, and then hands its arguments to the
-proved `Atlas.write`, is only tested.
+`shelf.write`, `shelf.take_in` and the two functions that remember the last seed and the last
+backup. That check doesn't look inside those four. That the first two only take in the first
+release's save, and then hand their arguments to the proved `Atlas.write` or `Atlas.take_in`, is
+only tested.
 
 The proofs stop here:
 
 - They're about calls that return, so they leave out running out of memory, and places so far away
   that a 64-bit number overflows. Nothing is proved about how long the search for clues takes.
-- They believe a sound map, which anyone can edit in their own browser.
+- They believe a sound map, which anyone can edit in their own browser or in a backup.
 - They don't cover the browser's storage. A browser that's killed may forget which map was played
   last, which is then under Maps.
 
@@ -157,11 +171,15 @@ These are only tested:
 - A seed gives the same districts as it always has, and a map from the first release still opens.
   Some 55 districts are pinned, of every grade, and the grades of 3,721 places.
 - Marks outlast a browser that's killed. test/crash.mjs kills a real one.
+- So does a backup that's been taken in. test/backup.mjs takes in 10,201 districts, allows 3 seconds
+  each for that and its preview, and then kills the browser.
+- A browser with no room takes in nothing, and goes on saving marks. Other tabs follow a backup,
+  Undo can't take it back, and Maps gives the last one's date and the districts since.
 - A browser makes the same districts as the tests do. That's tried on one or two of each grade.
 - A hint's words have the right numbers, colors, rows and columns. A screen reader is told just the
   cells that it would change, in reading order. That's read from the page's markup, and hasn't been
   tried with a real screen reader.
-- Just the damaged maps are warned of, each until it's marked.
+- Just the damaged maps are warned of, each until it's marked or taken in.
 - From any one border that faces the clearing, moderate districts take 2 to 4 comparisons, and
   difficult ones 6 or more. At least a quarter of the clues straddle a border, and the solver, at a
   district's own grade, can't finish it with no border at all. The setter aims for these, and a
@@ -198,12 +216,12 @@ These are only tested:
 
 | In site/src | What's there |
 |-|-|
-| rules/ | The land, clues, solver, setter, journey, atlas, filing and hints, with claims. No vars or views |
+| rules/ | The land, clues, solver, setter, journey, atlas, filing, backups and hints, with claims. No vars or views |
 | paint/ | Everything that's drawn on a canvas |
-| shelf | The saved maps, and the one function that changes them |
+| shelf | The saved maps, and the two functions that change them |
 | game, survey, desk, cursor, camera, travel | The page's state |
 | pointer, keys | Input |
-| app, board, panel, tools, maps, help | The views |
+| app, board, panel, tools, maps, backups, preview, help | The views |
 
 Saved maps hold no cells or clues, so any change to how those are made would break them. The pins in
 district.tests catch that, so never update them to make a change pass.
@@ -213,6 +231,8 @@ changes. Going back to that release would hide later play, until this one is res
 that doesn't know the list `damaged` drops it when it saves, and leaves a copy of the save that had
 it under `atlas.replaced`.
 
-The page uses Stet's look, icons, dialog, toasts, tooltips and shortcuts, with extra/gestures,
-extra/undo and the buttons of extra/zoomable. It leaves `Zoomable` itself, which is for a picture
-that has edges, and menus, since there are too few commands to need one.
+The page uses Stet's look, icons, dialog, toasts, tooltips, shortcuts and the file button of uploads,
+with extra/gestures, extra/undo and the buttons of extra/zoomable. It leaves `Zoomable` itself, which
+is for a picture that has edges, and menus, since there are too few commands to need one. It leaves
+the queue of uploads, since nothing is sent, and extra/data_table, since a preview is a list of maps
+with questions under them, and has nothing to sort or filter.
