@@ -30,6 +30,23 @@ outside the puzzle to move the map, and scroll or pinch to zoom. The help lists 
 Your maps are saved in this browser only. Under Maps you can start one from any words, copy a link
 that gives a friend the same puzzle, save your landscape as a picture, or save and open backups.
 
+## Seeds
+
+A seed is easy to tell to a friend, since the box under "Start another" forgives its punctuation:
+
+- **Each of these counts as a space:** `-` `–` `—` `_` `.` `,` `!` `?` `"` `“` `”`
+- **The curly apostrophes `‘` and `’` count as `'`,** which is kept.
+- **Every other sign, and every accent, counts as itself.**
+- **Then it's tidied:** lower case, single spaces, none at either end, and no more than 60 bytes of
+  UTF-8. If nothing is left, there's nothing to open.
+
+If the seed that would open isn't exactly what you typed, a line under the box says so. For
+`Amber-Otter-42` it says "Opens amber otter 42".
+
+**Only the box forgives.** A seed in a link, a save or a backup keeps its punctuation, so a map that
+was started as `amber-otter-42` is still the same puzzle. Open it from "Go back to one", and share
+it by its link, since typing its seed now opens amber otter 42.
+
 ## Backups
 
 **Save a backup** downloads one file, such as `endless-pencil-puzzle-2027-01-09.json`, with every
@@ -54,7 +71,7 @@ Nothing changes until you press **Take it in**, which joins the maps seed by see
 A file that isn't a backup, is cut short or has a later version is refused whole. Otherwise each map
 is judged by itself, and is left out whole, by name, if:
 
-- it's damaged (see below), or has a seed that typing couldn't give;
+- it's damaged (see below), or has a seed that isn't tidy (see Seeds), whatever its punctuation;
 - it names a place, other than the clearing, that can't be reached from its finished clearing, side
   by side, through its own finished districts; or
 - it has an unfinished sheet whose shading is already right.
@@ -140,7 +157,7 @@ These are proved, for every seed and place:
 - **Taking in the same backup again changes no map or warning,** unless you choose another sheet.
 - **A backup of maps made by playing is never refused, and restores them exactly** in an empty
   browser. That covers maps that have taken in other such maps, up to a million finished districts
-  each. That the page only plays seeds that typing could give is only tested.
+  each. That the page only plays tidy seeds is only tested.
 - **No map that should be left out gets in,** whatever the file holds. Once a file is split into
   maps, each that passes gets in, and each other is named. Splitting a file that has a bad map, the
   reason that's given, and refusing a whole file are only tested.
