@@ -6,10 +6,11 @@ import widgets/toasts
 import ./backups { Backups }
 import ./game
 import ./paint/poster
-import ./rules/seed { seed_from }
+import ./rules/seed { forgiving_seed_from }
 
 pub view MapsDialog(on.close) {
   var typed = ""
+  live typed_seed = forgiving_seed_from(@typed)
 
   fn open(seed: Str) {
     game.open_map(seed)
@@ -34,11 +35,11 @@ pub view MapsDialog(on.close) {
       </button>
     </div>
     <Backups/>
-    <form on.submit={if seed_from(@typed) is some(seed) { open(seed) }}>
+    <form on.submit={if @typed_seed is some(seed) { open(seed) }}>
       <h3>"Start another"</h3>
       <div class="row">
         <input aria-label="Seed" placeholder="Any words at all" value={edit @typed}/>
-        <button class="primary" disabled={seed_from(@typed) is none}>"Open"</button>
+        <button class="primary" disabled={@typed_seed is none}>"Open"</button>
         <button type="button" on.click={open(game.random_seed())}>"Surprise me"</button>
       </div>
     </form>

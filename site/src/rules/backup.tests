@@ -82,12 +82,12 @@ test "a map is damaged in a backup if it would be in a save" (value: Sample) {
   expect fault_of("otter", otter) == :damaged
 }
 
-test "a seed is odd just if typing couldn't give it" {
+test "a seed is odd just if it isn't tidy, whatever its punctuation" {
   for seed in ["", " otter", "amber  otter", "amber\totter", "o".repeat(61)] {
     expect fault_of(seed, map_text(seed)) == :odd_seed
   }
 
-  for seed in ["salt & pepper #1", "étang", `"\`, "__proto__", "o".repeat(60)] {
+  for seed in ["salt & pepper #1", "étang", `"\`, "__proto__", "o".repeat(60), "fox’s-den.", "?!"] {
     expect fault_of(seed, map_text(seed)) is none
   }
 }

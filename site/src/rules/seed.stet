@@ -4,11 +4,29 @@ import ./names { beginnings }
 
 const longest_seed = 60
 
-// Tidies what someone typed, so that "Amber  Otter " and "amber otter" are the same map.
+// Tidies a seed, so that "Amber  Otter " and "amber otter" are the same map. It has to keep the
+// punctuation, since links, saves and backups have maps with seeds such as "amber-otter".
 pub fn seed_from(typed: Str) -> Text? {
   words = unicode.lower(unicode.trim(typed)).words().list().join(" ")
   seed = unicode.trim(words.first_bytes(longest_seed))
   if seed.is_empty() { none } else { Text(seed) }
+}
+
+// The seed that opens when this is typed into Maps, where "Amber-Otter!" is "amber otter" too.
+pub fn forgiving_seed_from(typed: Str) -> Text? { seed_from(forgiven(typed)) }
+
+fn forgiven(typed: Str) -> Text {
+  var plain = ""
+  for char in typed.chars { plain.push_char(counts_as(char)) }
+  plain
+}
+
+fn counts_as(char: Char) -> Char {
+  match char {
+    '-' | '–' | '—' | '_' | '.' | ',' | '!' | '?' | '"' | '“' | '”' => ' '
+    '‘' | '’' => '\''
+    else => char
+  }
 }
 
 // A seed such as "amber otter 42". Each `roll` up to some hundreds of thousands gives another.

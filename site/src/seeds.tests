@@ -1,0 +1,126 @@
+import test_tabs { BrowserTab, css, in_row, open_tab, wait }
+import ./carrying { browser_with, open_backup, previewed, show_maps }
+import ./playing { click_cell, mark_at, open_game, shade_answer }
+import ./rules/district { District }
+import ./rules/land { Land }
+import ./rules/place { clearing }
+import ./rules/saves { map_text, marked_sheet }
+
+with test_tabs
+
+fn type_seed(tab: BrowserTab, typed: Str) {
+  show_maps(tab)
+  tab.type("Seed", typed)
+}
+
+fn open_typed(tab: BrowserTab, typed: Str) {
+  type_seed(tab, typed)
+  tab.press("enter")
+  wait(1s)
+}
+
+// This map's seed, and then those under "Go back to one".
+fn seeds_in_maps(tab: BrowserTab) -> List<Text> {
+  show_maps(tab)
+  seeds = tab.texts(css(".maps b.seed"))
+  tab.click("Close")
+  seeds
+}
+
+// The name, place and grade of the district that's offered there.
+fn offered(tab: BrowserTab, place: Str) -> List<Text> {
+  parts = tab.texts(css(".panel .choices button > *"))
+  at = parts.find(place) else panic("it isn't offered")
+  parts[at - 1..at + 2]
+}
+
+fn finish_clearing(tab: BrowserTab, seed: Str) {
+  shade_answer(tab, District(Land(seed), clearing))
+  wait(4s)
+}
+
+test "a seed that's typed with hyphens starts the puzzle that has spaces" {
+  set_time_limit(180s)
+
+  tab = open_game()
+  type_seed(tab, "Amber-Otter-42")
+  expect tab.value("Seed") == "Amber-Otter-42"
+  tab.click("Open")
+  expect seeds_in_maps(tab) == ["amber otter 42"]
+  tab.reload()
+  wait(1s)
+  expect seeds_in_maps(tab) == ["amber otter 42"]
+  finish_clearing(tab, "amber otter 42")
+  expect offered(tab, "1 east")[0] == "Fern Mere" and offered(tab, "1 west")[0] == "Badger Scar"
+}
+
+test "a seed with other punctuation goes back to the same map, with its marks" {
+  set_time_limit(180s)
+
+  tab = open_game()
+  open_typed(tab, "amber otter 42")
+  click_cell(tab, 11)
+  open_typed(tab, "heron")
+  open_typed(tab, "“Amber_otter, 42!”")
+  expect seeds_in_maps(tab) == ["amber otter 42"]
+  expect tab.is_visible("1 of 64 marked") and mark_at(tab, 11) == :shaded
+  open_typed(tab, "heron")
+  expect seeds_in_maps(tab) == ["heron", "amber otter 42"]
+}
+
+test "a curly apostrophe counts as a straight one, which is kept" {
+  set_time_limit(180s)
+
+  tab = open_game()
+  type_seed(tab, "Fox’s den.")
+  tab.click("Open")
+  wait(1s)
+  finish_clearing(tab, "fox's den")
+  expect offered(tab, "1 east") == ["Ember Ridge", "1 east", "Difficult"]
+  open_typed(tab, "foxs den")
+  expect seeds_in_maps(tab) == ["foxs den", "fox's den"]
+  expect tab.is_visible("0 of 64 marked") and tab.count(css(".totals")) == 0
+}
+
+test "punctuation alone opens nothing" {
+  signs = each("?!...", "- _ —")
+  tab = open_game()
+  open_typed(tab, signs)
+  expect tab.is_disabled("Open") and tab.texts(css("p b.seed")) == ["heron"]
+  tab.type("Seed", "{signs}7")
+  expect tab.is_enabled("Open")
+}
+
+test "a map whose seed has punctuation still opens, by every way but typing" {
+  set_time_limit(180s)
+
+  seed = "fox’s-den_3.14"
+  desk = browser_with(
+    [(seed, map_text(seed, sheets: [((0, 0), marked_sheet([11]))]))],
+    area: each(:unsent, :local),
+  )
+  show_maps(desk)
+  desk.click(css(".maps .choices button"))
+  wait(1s)
+  expect seeds_in_maps(desk) == [seed] and desk.is_visible("1 of 64 marked")
+  desk.visit("/")
+  wait(1s)
+  expect seeds_in_maps(desk) == [seed] and desk.is_visible("1 of 64 marked")
+
+  show_maps(desk)
+  desk.click("Copy a link")
+  desk.click("Save a backup")
+  wait(1s)
+  (_, query) = (desk.copied() else panic("it's copied")).cut('?')
+  friend = open_tab("/?{query else panic("it names a seed")}", browser: "friend")
+  expect seeds_in_maps(friend) == [seed]
+  open_backup(friend, desk.downloads()[0].text())
+  expect previewed(friend) == [seed, "0 new districts, and 1 sheet would change."]
+  friend.click("Take it in")
+  friend.click("Close")
+  wait(1s)
+  expect friend.is_visible("1 of 64 marked")
+
+  open_typed(friend, seed)
+  expect seeds_in_maps(friend) == ["fox's den 3 14", seed]
+}
