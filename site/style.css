@@ -159,7 +159,15 @@ h3 { font-size: 1.1rem; font-style: italic; font-weight: 400 }
 .maps h3 { margin-bottom: 0.4rem }
 .maps form input { flex: 1 1 9rem; width: auto }
 .backups .note { margin-bottom: 0.6rem }
-.seed { overflow-wrap: anywhere }
+.seed, .opens { overflow-wrap: anywhere }
+
+/* This line comes and goes at each space. It keeps its room, so that the box stays still. */
+.opens { flex-basis: 100%; min-height: 1lh; margin-block: -0.25rem; font-size: 0.85rem }
+
+/* Where "Surprise me" fits beside the box, the line goes under both. */
+@media (min-width: 26rem) {
+  .opens { order: 1 }
+}
 
 .backups .alert { margin-top: 0.6rem }
 

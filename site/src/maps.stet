@@ -40,6 +40,10 @@ pub view MapsDialog(on.close) {
       <div class="row">
         <input aria-label="Seed" placeholder="Any words at all" value={edit @typed}/>
         <button class="primary" disabled={@typed_seed is none}>"Open"</button>
+        // It's there even when it's empty, so that a screen reader hears it fill.
+        <div class="opens muted" role="status">
+          if @typed_seed is some(seed) and seed != @typed { "Opens {seed}" }
+        </div>
         <button type="button" on.click={open(game.random_seed())}>"Surprise me"</button>
       </div>
     </form>

@@ -1,4 +1,4 @@
-import test_tabs { BrowserTab, css, in_row, open_tab, wait }
+import test_tabs { BrowserTab, css, open_tab, wait }
 import ./carrying { browser_with, open_backup, previewed, show_maps }
 import ./playing { click_cell, mark_at, open_game, shade_answer }
 import ./rules/district { District }
@@ -18,6 +18,9 @@ fn open_typed(tab: BrowserTab, typed: Str) {
   tab.press("enter")
   wait(1s)
 }
+
+// What's said under the box, which is "" if there's no line.
+fn line(tab: BrowserTab) -> Text { tab.texts(css(".maps form [role=status]")).join("") }
 
 // This map's seed, and then those under "Go back to one".
 fn seeds_in_maps(tab: BrowserTab) -> List<Text> {
@@ -44,7 +47,7 @@ test "a seed that's typed with hyphens starts the puzzle that has spaces" {
 
   tab = open_game()
   type_seed(tab, "Amber-Otter-42")
-  expect tab.value("Seed") == "Amber-Otter-42"
+  expect line(tab) == "Opens amber otter 42" and tab.value("Seed") == "Amber-Otter-42"
   tab.click("Open")
   expect seeds_in_maps(tab) == ["amber otter 42"]
   tab.reload()
@@ -58,7 +61,10 @@ test "a seed with other punctuation goes back to the same map, with its marks" {
   set_time_limit(180s)
 
   tab = open_game()
-  open_typed(tab, "amber otter 42")
+  type_seed(tab, "amber otter 42")
+  expect line(tab) == ""
+  tab.click("Open")
+  wait(1s)
   click_cell(tab, 11)
   open_typed(tab, "heron")
   open_typed(tab, "“Amber_otter, 42!”")
@@ -73,6 +79,7 @@ test "a curly apostrophe counts as a straight one, which is kept" {
 
   tab = open_game()
   type_seed(tab, "Fox’s den.")
+  expect line(tab) == "Opens fox's den"
   tab.click("Open")
   wait(1s)
   finish_clearing(tab, "fox's den")
@@ -86,9 +93,55 @@ test "punctuation alone opens nothing" {
   signs = each("?!...", "- _ —")
   tab = open_game()
   open_typed(tab, signs)
-  expect tab.is_disabled("Open") and tab.texts(css("p b.seed")) == ["heron"]
+  expect line(tab) == "" and tab.is_disabled("Open") and tab.texts(css("p b.seed")) == ["heron"]
   tab.type("Seed", "{signs}7")
-  expect tab.is_enabled("Open")
+  expect line(tab) == "Opens 7" and tab.is_enabled("Open")
+}
+
+test "the seed that the line names is the one that opens" {
+  set_time_limit(180s)
+
+  cases: List<(Text, Text)> = [
+    ("Étang & co/3", "étang & co/3"),
+    ("3.14", "3 14"),
+    ("a–b", "a b"),
+    ("heron ", "heron"),
+    ("heron{"-".repeat(70)}pond", "heron pond"),
+    ("a".repeat(59) + "-bc", "a".repeat(59)),
+    ("a".repeat(58) + "’s", "a".repeat(58) + "'s"),
+    // The seed goes by way of the address, where these signs mean something.
+    (`A+b %2D #1 &seed=\ <i>🦦`, `a+b %2d #1 &seed=\ <i>🦦`),
+  ]
+
+  tab = open_game()
+  for (typed, seed) in cases {
+    show_maps(tab)
+    tab.paste("Seed", typed)
+    expect line(tab) == "Opens {seed}" and tab.value("Seed") == typed
+    tab.press("enter")
+    expect seeds_in_maps(tab) == [seed]
+  }
+}
+
+test "the line comes and goes just under the box, which stays still, and a long one wraps" {
+  set_time_limit(180s)
+
+  (width, height) = each((390, 800), (1280, 800))
+  tab = open_game()
+  tab.resize(width, height)
+  type_seed(tab, "amber")
+  wait(1s)
+  before = tab.bounding_box("Seed")
+  tab.press("-")
+  expect line(tab) == "Opens amber" and tab.bounding_box("Seed") == before
+  tab.press("backspace")
+  expect line(tab) == "" and tab.bounding_box("Seed") == before
+
+  tab.type("Seed", "a".repeat(58) + "’s")
+  for part in ["html", ".maps", ".opens"] { expect not tab.overflows_horizontally(css(part)) }
+  (box, words) = (tab.bounding_box("Seed"), tab.bounding_box(css(".opens")))
+  expect 0.0 <= words.y - (box.y + box.height) <= 8.0 and words.y + words.height <= F64(height)
+  expect words.x == box.x and words.x + words.width <= F64(width)
 }
 
 test "a map whose seed has punctuation still opens, by every way but typing" {
