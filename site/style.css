@@ -157,6 +157,7 @@ dialog h2 { font-size: 1.6rem; font-weight: 400 }
 h3 { font-size: 1.1rem; font-style: italic; font-weight: 400 }
 
 .maps h3 { margin-bottom: 0.4rem }
+.maps form { gap: 0 }
 .maps form input { flex: 1 1 9rem; width: auto }
 .backups .note { margin-bottom: 0.6rem }
 .seed, .opens { overflow-wrap: anywhere }
@@ -170,6 +171,10 @@ h3 { font-size: 1.1rem; font-style: italic; font-weight: 400 }
 }
 
 .backups .alert { margin-top: 0.6rem }
+
+/* A preview takes the place of Maps, which would otherwise show round a short one. */
+.maps:has(.preview[open]) { visibility: hidden }
+.preview { visibility: visible }
 
 /* Only the list scrolls, so that the buttons are always in sight. */
 .preview[open] { display: flex; flex-direction: column }

@@ -151,3 +151,13 @@ test "a new map doesn't reuse the last one's districts" {
   click_cell(tab, 11)
   expect mark_at(tab, 11) == :shaded and seed_of(tab) != "heron"
 }
+
+test "the gap under Start another is the same as under Backups" {
+  tab = open_game()
+  tab.click(role(:button, "Maps"))
+  wait(1s)
+  headings = tab.bounding_boxes(css(".maps h3"))
+  under = tab.bounding_boxes(css(".maps h3 + *"))
+  gaps = List.filled_by(2, i => (under[i].y - headings[i].y - headings[i].height).round())
+  expect gaps == [6.0, 6.0]
+}

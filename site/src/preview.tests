@@ -227,6 +227,23 @@ test "the keys alone can save a backup, cancel a preview, choose a sheet and tak
   expect_desk_heron(tab)
 }
 
+test "none of Maps shows round a short preview, and Cancel brings it back as it was" {
+  set_time_limit(180s)
+
+  tab = browser_with([("otter", map_text("otter"))])
+  tab.resize(1280, 800)
+  show_maps(tab)
+  tab.type("Seed", "Wren")
+  parts = css(".maps :is(h2, h3, p, b, button, input, .opens):not(.preview *)")
+  before = tab.texts(parts)
+  expect before.has("Maps") and before.has("Copy a link") and before.has("Opens wren")
+  choose_file(tab, backup_of([("heron", desk_heron)]).bytes)
+  expect previewed(tab) == desk_news[..2] and tab.is_visible("Take it in")
+  expect tab.texts(parts) == []
+  tab.click("Cancel")
+  expect tab.texts(parts) == before and tab.value("Seed") == "Wren"
+}
+
 // Twenty maps, one with the longest seed, that each have this spot shaded in the clearing.
 fn twenty_maps(spot: Int) -> List<(Text, Text)> {
   List.filled_by(20, i => {
