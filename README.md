@@ -161,6 +161,8 @@ These are proved, for every seed and place:
 - **No map that should be left out gets in,** whatever the file holds. Once a file is split into
   maps, each that passes gets in, and each other is named. Splitting a file that has a bad map, the
   reason that's given, and refusing a whole file are only tested.
+- **Each sign in a typed seed counts as Seeds says,** so swapping it for another that counts the same
+  never changes the seed. The tidying that follows is only tested.
 - **A sheet's margin has the true border of each finished neighbor,** and nothing of any other.
 - **Hints lead to the end.** An open district has a hint until its sheet is full and right. If any
   marks are wrong, the hint rubs out just those. Otherwise it adds a right mark or more, which
@@ -187,6 +189,9 @@ These are only tested:
 
 - A seed gives the same districts as it always has, and a map from the first release still opens.
   Some 55 districts are pinned, of every grade, and the grades of 3,721 places.
+- The seed that Maps says it will open is the one that opens. Adding signs that count as a space,
+  between or round a seed's words, gives the same seed.
+- A map whose seed has punctuation still opens from "Go back to one", a link or a backup.
 - Marks outlast a browser that's killed. test/crash.mjs kills a real one.
 - So does a backup that's been taken in. test/backup.mjs takes in 10,201 districts, allows 3 seconds
   each for that and its preview, and then kills the browser.
@@ -233,7 +238,7 @@ These are only tested:
 
 | In site/src | What's there |
 |-|-|
-| rules/ | The land, clues, solver, setter, journey, atlas, filing, backups and hints, with claims. No vars or views |
+| rules/ | Seeds, the land, clues, solver, setter, journey, atlas, filing, backups and hints, with claims. No vars or views |
 | paint/ | Everything that's drawn on a canvas |
 | shelf | The saved maps, and the two functions that change them |
 | game, survey, desk, cursor, camera, travel | The page's state |

@@ -16,8 +16,16 @@ pub fn seed_from(typed: Str) -> Text? {
 pub fn forgiving_seed_from(typed: Str) -> Text? { seed_from(forgiven(typed)) }
 
 fn forgiven(typed: Str) -> Text {
+  claim utf8_chars(result) == utf8_chars(typed).map(plain_code)
+
   var plain = ""
-  for char in typed.chars { plain.push_char(counts_as(char)) }
+  for char in typed.chars {
+    invariant utf8_chars(plain) + utf8_chars(_rest).map(plain_code)
+      == utf8_chars(typed).map(plain_code)
+
+    plain.push_char(counts_as(char))
+  }
+
   plain
 }
 
@@ -27,6 +35,25 @@ fn counts_as(char: Char) -> Char {
     '‘' | '’' => '\''
     else => char
   }
+}
+
+// What each character should count as, by its code point.
+spec fn plain_code(code: Int) -> Int {
+  if [0x2d, 0x2013, 0x2014, 0x5f, 0x2e, 0x2c, 0x21, 0x3f, 0x22, 0x201c, 0x201d].has(code) {
+    return 0x20
+  }
+
+  if code == 0x2018 or code == 0x2019 { 0x27 } else { code }
+}
+
+// Swapping a sign for another that counts the same never changes the seed.
+pub proof fn signs_are_alike(one: Str, other: Str) {
+  require utf8_chars(one).map(plain_code) == utf8_chars(other).map(plain_code)
+
+  claim forgiving_seed_from(one) == forgiving_seed_from(other)
+
+  unicode.utf8_round_trips_text(forgiven(one))
+  unicode.utf8_round_trips_text(forgiven(other))
 }
 
 // A seed such as "amber otter 42". Each `roll` up to some hundreds of thousands gives another.

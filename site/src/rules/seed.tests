@@ -60,6 +60,17 @@ test "a forgiven seed is the same when it's read from the address, or typed agai
   }
 }
 
+test "no character gives a seed that the address would read as another" {
+  set_time_limit(180s)
+
+  // No character past these two planes has a case, or is a space.
+  for code in 0..0x2_0000 {
+    char = Char.of(code) else continue
+    seed = forgiving_seed_from("{char}A{char} {char}") else panic("it has a letter")
+    expect seed_from(seed) == seed
+  }
+}
+
 test "adding signs that count as a space, between or round the words, gives the same seed" (
   words: List<(List<Piece>, List<u8>)>,
   opening: List<u8>,
