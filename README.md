@@ -120,72 +120,85 @@ browser can save.
 
 ## The rules that it keeps
 
-These are proved, for every seed and place:
+These are proved, for every seed and place, apart from the parts that are called only tested. A
+*sheet* is a district's marks, with a margin that shows its neighbors' borders. A *sound* map is one
+that isn't damaged.
 
-- **The order of visits changes nothing.** A district's cells, clues and grade are a function of the
-  seed and its place alone, and every clue counts the true cells.
+### Proved about the puzzle
+
+- **The order of visits changes nothing.** A district's cells, clues and grade depend only on the
+  seed and its place, and every clue counts the true cells.
 - **Every clue has room to be drawn.** It sits in one of its district's own cells, and has that cell
   to itself. It counts that cell and only cells that touch it, and none in a corner neighbor.
 - **A district opens only when the solver can finish it** from its own clues and the borders of
-  neighbors that the player has finished.
-- **It can be finished from the sheet that you really have,** with every finished border and any
-  right marks. A gentle district then still needs no comparison. For the others, this is proved with
-  no limit on how often the solver compares.
+  neighbors that you've finished.
+- **More borders and right marks never leave the solver stuck.** A gentle district still needs only
+  one clue at a time. For the others, nothing is proved about how many comparisons it then takes.
 - **The solver never guesses.** Each of its marks is right in every shading that the clues and
   borders allow. So an open district has just one answer, whatever its unknown neighbors hold.
 - **You're never stranded.** The clearing is open from the start, and finishing a district opens
   each of its unfinished neighbors that's further from the clearing. An open district stays open
-  until it's finished. The search for its clues always ends, and never panics.
+  until it's finished. The search for its clues always ends, and never crashes.
 - **The clearing is gentle,** and has a gentle neighbor and a difficult one.
+- **Each sign in a typed seed counts as Seeds says,** so swapping it for another that counts the same
+  never changes the seed.
+
+### Proved about playing
+
 - **Only an open district can be written in,** and it's finished exactly when its shading is right.
-  Until then, the marks that were written are the ones that come back. Writing changes no other
-  district and no other map, and no move unfinishes a district.
+  Until then, it keeps the marks that you made. A mark changes no other district and no other map,
+  and no move unfinishes a district.
+- **A sheet's margin has the true border of each finished neighbor,** and nothing of any other.
+- **Hints lead to the end.** An open district has a hint until its sheet is full and right. If any
+  marks are wrong, the hint rubs out just those. Otherwise it adds one or more right marks, which
+  follow from the sheet and the clues that it points at.
+- **Right marks never turn a clue red.** A clue whose cells are all known is red exactly when its
+  count is wrong.
+- **A closed district's advice works.** Finishing any neighbor that it names would open it, though
+  that neighbor may not be open yet.
+
+### Proved about saves
+
 - **A save whose maps are all sound reads back as it was.**
-- **Damage to one map costs no other.** Once a save is split into maps, each sound one opens as it
-  was left, and each damaged one's text is set aside. No mark, backup or joining of saves drops that
-  text. Splitting the save is only tested, and so is joining two sound maps that it files under one
-  seed.
+- **Damage to one map costs no other.** Each sound map opens as it was left, and each damaged one's
+  text is set aside. No later mark or backup drops that text, and nor does joining the two saves.
 - **No save opens a map that has the wrong seed, or a place that's too far away.**
 - **A map made by playing is never called damaged,** up to a million finished districts.
 - **Taking in the first release's save loses no sound map or finished district,** and finishes no
   other. Where both saves have marks for a district, the present one's are kept.
-- **Taking in a backup costs no finished district or its date,** nor a mark on a district that stays
-  unfinished, unless you gave up that very sheet. Each map is joined by the rules under Backups, and
-  the others stay as they were. Just the maps that it takes in lose their warnings.
-- **A preview is worked out from just the districts and sheets that would change,** and just the
+- **Only four things save anything:** making a mark, taking in a backup, remembering the last seed,
+  and remembering the last backup. That each saves just what it should is only tested.
+
+### Proved about backups
+
+- **Taking in a backup costs no finished district or its date.** Nor does it cost a mark on a
+  district that stays unfinished, unless you chose the backup's sheet over that very one.
+- **Districts, dates and sheets are joined as Backups says,** and maps that aren't in the backup
+  stay as they were. Only the maps that are taken in lose their warnings.
+- **A preview counts just the districts and sheets that would change,** and asks about just the
   sheets that clash. Drawing it, and counting a sheet's marks, are only tested.
-- **Taking in the same backup again changes no map or warning,** unless you choose another sheet.
+- **Taking in a backup twice in a row changes no map or warning the second time,** unless you choose
+  another sheet. If you rub out marks in between, it can bring them back.
 - **A backup of maps made by playing is never refused, and restores them exactly** in an empty
-  browser. That covers maps that have taken in other such maps, up to a million finished districts
-  each. That the page only plays tidy seeds is only tested.
-- **No map that should be left out gets in,** whatever the file holds. Once a file is split into
-  maps, each that passes gets in, and each other is named. Splitting a file that has a bad map, the
-  reason that's given, and refusing a whole file are only tested.
-- **Each sign in a typed seed counts as Seeds says,** so swapping it for another that counts the same
-  never changes the seed. The tidying that follows is only tested.
-- **A sheet's margin has the true border of each finished neighbor,** and nothing of any other.
-- **Hints lead to the end.** An open district has a hint until its sheet is full and right. If any
-  marks are wrong, the hint rubs out just those. Otherwise it adds a right mark or more, which
-  follow from the sheet and the clues that it points at.
-- **Right marks never turn a clue red.** A clue whose cells are all known is red exactly when its
-  count is wrong.
-- **A closed district's advice works.** Finishing any neighbor that it names would open it.
+  browser. That includes maps joined from such backups, up to a million finished districts each.
+- **No map that should be left out gets in,** whatever the file holds. Each map that passes gets in,
+  and each other is named. The reason that's given, and refusing a whole file, are only tested. So
+  is that the good maps keep all their districts and marks when the file also has a bad one.
 
-The compiler also checks that **no handler, action or task can save anything,** except through
-`shelf.write`, `shelf.take_in` and the two functions that remember the last seed and the last
-backup. That check doesn't look inside those four. That the first two only take in the first
-release's save, and then hand their arguments to the proved `Atlas.write` or `Atlas.take_in`, is
-only tested.
+### Where the proofs stop
 
-The proofs stop here:
-
-- They're about calls that return, so they leave out running out of memory, and places so far away
-  that a 64-bit number overflows. Nothing is proved about how long the search for clues takes.
-- They believe a sound map, which anyone can edit in their own browser or in a backup.
-- They don't cover the browser's storage. A browser that's killed may forget which map was played
+- **Bad files.** If a save or a backup has a bad map, it first has to be split into its maps. That's
+  only tested, and so is what becomes of two maps that it files under one seed.
+- **Tidying a seed** is only tested, and so is that the page plays only tidy seeds. The rules about
+  backups rely on both.
+- **The browser's storage** isn't covered. Marks can be lost if it's full, or if two tabs save at
+  the same instant, even on different maps. A browser that's killed may forget which map was played
   last, which is then under Maps.
+- **A sound map is believed,** though anyone can edit one in their own browser or in a backup.
+- **Time and size.** Nothing is proved about how long the search for clues takes, about running out
+  of memory, or about places so far away that a 64-bit number overflows.
 
-These are only tested:
+### Only tested
 
 - A seed gives the same districts as it always has, and a map from the first release still opens.
   Some 55 districts are pinned, of every grade, and the grades of 3,721 places.
