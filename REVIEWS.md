@@ -62,3 +62,93 @@ Each was seen, and could hurt a player, but is a known gap or may be deliberate.
 6. **Two tabs that save at the same instant lose marks silently, even on different maps.** Of 16
    marks made in pairs, 7 were lost, and none when they were 50 milliseconds apart. The owner has
    settled this, and one person could hardly do it.
+
+## 2027-01-09, a second review, of commit 4a583f5
+
+The code is as it was for the review above, and this one looked elsewhere. Five more bugs were seen,
+all in the layout, the drawing or the input. None loses data, and no proved rule was broken.
+
+### What was tried
+
+Apart from the setter, it was on the built site, in a real Chromium, at 1280 by 800 unless it says
+otherwise. Phones and zoomed windows were emulated, by their sizes.
+
+- **The setter,** natively, on 6,000 districts of 600 seeds, out to 999,999 away. None panicked or
+  hung. Five took fewer comparisons than their grade aims for, and two could be solved with no border.
+- **The browser:** windows from 320 by 200 up, dark mode, reduced motion, six time zones and locales,
+  a change of day in an open tab, a reset of the graphics, and a worker that's missing or stalls.
+- **Doing things twice, or midway:** double clicks and taps, keys after a button has gone, the mouse
+  and keys together, Back after a reload, and closing Maps while a picture is painted.
+- **Files:** pictures of up to 1,000 districts, a refused download, and a backup of 100 maps with 400
+  clashes, whose preview took a quarter of a second.
+- **Some 19,000 random presses, drags, keys and resizes,** by mouse and by touch. None raised an
+  error or lost a district.
+
+### Bugs
+
+**1. In a small window that's wider than it's tall, the puzzle is a sliver, or isn't there.**
+
+- **Input:** open heron at 412 by 380, which is about half of a phone's split screen. Or open it at
+  320 by 200, which is 1280 by 800 zoomed to 400%.
+- **Right answer:** a sheet that can be read and played. README.md provides for "a small, squarish
+  screen", and someone who zooms in needs the clues larger.
+- **What it did:** the panel keeps 344 pixels. At 412 by 380 the canvas is 67 wide, so a cell is 6,
+  and the zoom buttons lie over the panel's words. At 360 by 340 it's 15 wide. At 320 by 200 it's 0
+  wide, and the page doesn't scroll to it.
+
+**2. After the browser's graphics are reset, the canvas is blank, and then the landscape is missing.**
+
+- **Input:** on heron, with some districts finished, press "Show all". Then restart the GPU process,
+  as a driver's reset does. I sent DevTools' `Browser.crashGpuProcess`, with the canvas accelerated by
+  `--enable-gpu --use-gl=angle --use-angle=swiftshader --enable-unsafe-swiftshader
+  --ignore-gpu-blocklist --enable-gpu-rasterization`.
+- **Right answer:** the map is drawn again, since the browser gives the canvas back, and says so with
+  `contextrestored`. SPEC.md says that finished districts are a colored landscape.
+- **What it did:** eight seconds later the canvas was still empty. A drag brought back the puzzles,
+  but all five finished districts were bare paper with a name on it. A reload mends it.
+
+**3. A hint speaks of a red ring that can't be seen, if the keys' cursor is on the wrong mark.**
+
+- **Input:** on heron, in an empty browser, press the right arrow, S and H. That's the usual way to
+  ask about a mark that was just made with the keys.
+- **Right answer:** row 1, column 1 is ringed in red, since the panel says "The mark that's ringed in
+  red is wrong."
+- **What it did:** the canvas has no pixel of that red. The cell has just the cursor's usual amber
+  ring, and the red one appears once the cursor moves away.
+
+**4. After a zoom by the keys, S marks a cell that's out of sight.** This one is small.
+
+- **Input:** on heron, in an empty browser, rest the mouse on row 1, column 1. Press +, wait for the
+  zoom, and press S.
+- **Right answer:** it marks the cell that's now under the mouse, or brings the other into sight, as
+  it does when the arrows chose the cell.
+- **What it did:** it shaded and saved row 1, column 1, which is off the screen. The mark is wrong,
+  and only the panel shows that one was made.
+
+**5. With reduced motion, a double click on a district makes a mark in it.** This one is small.
+
+- **Input:** turn on `prefers-reduced-motion`, finish heron's clearing, and double-click the middle
+  of 1 east on the map.
+- **Right answer:** it opens with no marks, as it does without that setting.
+- **What it did:** it opened with row 5, column 8 shaded and saved, a cell that was never aimed at.
+
+### For the owner to decide
+
+Each was seen, and could hurt a player, but is a known gap or may be deliberate.
+
+1. **On a phone, a damaged map's warning can be out of sight, and the first mark ends it.** It's at
+   the foot of the panel, which has to be scrolled. At 360 by 640 only the tops of its letters show,
+   and at 844 by 340 none of it does. The player just sees an empty clearing.
+2. **Maps says that a backup was saved when the download was refused.** With downloads denied, there
+   was no file, and it said "This browser last saved a backup on Jan 9, 2027, and has gained 0
+   finished districts since." A player could clear their browser on the strength of that.
+3. **One stray tap makes "Rub it all out" final.** It doesn't ask first. At 390 by 844, a tap above
+   the sheet's margin then turns to a neighbor, even a closed one, and that empties Undo.
+4. **Back doesn't return to the earlier map after a reload.** Play at the bare address, press
+   "Surprise me", reload, and go Back. The new map stays, and the earlier one is only under Maps.
+5. **"Days played" leaves out a day with marks but no finished district,** so someone who spends
+   three days on a mountain is credited with one.
+6. **If the worker's script stalls, there's no puzzle.** After 20 seconds the panel still said
+   "Sharpening the pencil…". If that script is simply missing, the page manages without it.
+7. **README.md reads as if nearly every district has a quarter of its clues on a border.** In 663 of
+   the 6,000, fewer did, though each had some. Its test only counts over the whole sample.
