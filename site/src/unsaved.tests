@@ -1,0 +1,87 @@
+// What the page says while it shows work that the browser wouldn't save.
+import test_tabs { BrowserTab, css, wait }
+import ./carrying { answer, open_backup, show_maps, shown }
+import ./playing { click_cell, district_at, mark_at, open_game, open_map, shade_answer }
+import ./rules/backup { Backup }
+import ./rules/place { clearing }
+
+with test_tabs
+
+const warning = "Your work isn't saved. Save a backup, under Maps, to keep it."
+
+fn is_warned(tab: BrowserTab) -> Bool { tab.texts(css(".side > [role=alert]")) == [warning] }
+
+fn go_to_map(tab: BrowserTab, seed: Str) {
+  show_maps(tab)
+  tab.type("Seed", seed)
+  tab.press("enter")
+  wait(1s)
+}
+
+test "a warning stays on every map while work is unsaved, until a save succeeds" {
+  set_time_limit(180s)
+
+  tab = open_game()
+  tab.set_storage_full(true)
+  expect not is_warned(tab)
+  tab.click("Dot")
+  click_cell(tab, 11)
+  expect is_warned(tab) and not tab.is_visible("Dismiss")
+  tab.click(css(".unsaved"))
+  tab.press("escape")
+  wait(30s)
+  tab.click("Shade")
+  shade_answer(tab, district_at(0, 0))
+  wait(4s)
+  expect shown(tab)[2] == "1" and is_warned(tab)
+  for seed in ["otter", "heron"] {
+    go_to_map(tab, seed)
+    expect is_warned(tab)
+  }
+
+  show_maps(tab)
+  tab.click("Save a backup")
+  tab.click("Close")
+  expect Backup.read(tab.downloads()[0].text()).journeys["heron"].finished.keys() == [clearing]
+  expect is_warned(tab)
+
+  tab.set_storage_full(false)
+  tab.click(css(".choices button", showing: "Ivy Grove"))
+  wait(1s)
+  expect is_warned(tab)
+  click_cell(tab, 44)
+  expect not is_warned(tab)
+  open_map(tab, "heron")
+  expect shown(tab)[..3] == ["Ivy Grove", "1 of 64 marked", "1"] and mark_at(tab, 44) == :shaded
+}
+
+test "a backup that there's no room for brings no warning, if all else is saved" {
+  set_time_limit(180s)
+
+  tab = open_game()
+  if each(false, true) { click_cell(tab, 11) }
+  tab.set_storage_full(true)
+  open_backup(tab)
+  tab.click("Take it in")
+  expect tab.has_text(css(".preview [role=alert]"), "no room")
+  answer(tab, "Cancel")
+  expect not is_warned(tab) and not tab.is_visible("Dismiss")
+  click_cell(tab, 12)
+  expect is_warned(tab)
+}
+
+test "the warning is in sight, covers no cell and doesn't move the sheet" {
+  set_time_limit(180s)
+
+  (width, height) = each((1280, 800), (360, 640), (844, 340))
+  tab = open_game()
+  tab.resize(width, height)
+  tab.set_storage_full(true)
+  wait(1s)
+  board = tab.bounding_box(css("#board"))
+  click_cell(tab, 11)
+  expect is_warned(tab) and tab.bounding_box(css("#board")) == board
+  box = tab.bounding_box(css(".unsaved"))
+  expect box.x >= 0.0 and box.x + box.width <= F64(width) and not box.overlaps(board)
+  expect box.y >= 0.0 and box.y + box.height <= F64(height)
+}
