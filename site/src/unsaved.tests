@@ -1,15 +1,18 @@
 // What the page says while it shows work that the browser wouldn't save.
+import random
 import test_tabs { BrowserTab, css, wait }
 import ./carrying { answer, open_backup, show_maps, shown }
 import ./playing { click_cell, district_at, mark_at, open_game, open_map, shade_answer }
 import ./rules/backup { Backup }
 import ./rules/place { clearing }
+import ./rules/saves { backup_of, map_text }
+import ./rules/sheet { own_spots }
 
 with test_tabs
 
 const warning = "Your work isn't saved. Save a backup, under Maps, to keep it."
 
-fn is_warned(tab: BrowserTab) -> Bool { tab.texts(css(".side > [role=alert]")) == [warning] }
+fn is_warned(tab: BrowserTab) -> Bool { tab.texts(css(".beside > [role=alert]")) == [warning] }
 
 fn go_to_map(tab: BrowserTab, seed: Str) {
   show_maps(tab)
@@ -84,4 +87,72 @@ test "the warning is in sight, covers no cell and doesn't move the sheet" {
   box = tab.bounding_box(css(".unsaved"))
   expect box.x >= 0.0 and box.x + box.width <= F64(width) and not box.overlaps(board)
   expect box.y >= 0.0 and box.y + box.height <= F64(height)
+}
+
+type Step = fill | make_room | mark | switch_map | take_in | mark_elsewhere | dismiss
+
+// The tab that's watched only shades and the other only dots, so this counts the first one's marks.
+fn saved_marks(tab: BrowserTab) -> Int {
+  (tab.stored(:unsent, "atlas") else "").split_text(`"shaded"`).list().size - 1
+}
+
+test "whatever is done, the page warns exactly while it has marks that the browser hasn't" {
+  set_time_limit(240s)
+
+  var rng = random.new(each(1, 2, 3)), marks = 0, is_on_heron = true, seen = Set<Bool>()
+  (tab, other) = (open_game(), open_game())
+  open_map(other, "stoat")
+  other.click("Dot")
+  for turn, step in [Step.fill, :mark]
+      + List.filled_by(20, _ => Step.all[rng.below(Step.all.size)]) {
+    match step {
+      :fill => tab.set_storage_full(true)
+      :make_room => tab.set_storage_full(false)
+      :mark => {
+        click_cell(tab, own_spots[turn])
+        marks += 1
+      }
+      :switch_map => {
+        is_on_heron = not is_on_heron
+        go_to_map(tab, if is_on_heron { "heron" } else { "otter" })
+      }
+      :take_in => {
+        open_backup(tab, backup_of([("wren {turn}", map_text("wren {turn}"))]))
+        tab.click("Take it in")
+        if tab.is_visible("Cancel") { tab.click("Cancel") }
+        tab.click("Close")
+        wait(6s)
+      }
+      :mark_elsewhere => click_cell(other, own_spots[turn])
+      :dismiss => if tab.is_visible("Dismiss") { tab.click("Dismiss") }
+    }
+
+    expect (turn, step, is_warned(tab)) == (turn, step, saved_marks(tab) < marks)
+    seen.add(is_warned(tab))
+  }
+
+  expect seen.size == 2
+}
+
+test "a dialog, which may hide the page, has the warning in sight however it's scrolled" {
+  set_time_limit(180s)
+
+  tab = open_game()
+  tab.resize(360, 400)
+  tab.set_storage_full(true)
+  for key in ["right", "s"] { tab.press(key) }
+  dialog = each(".maps", ".preview", ".help")
+  match dialog {
+    ".maps" => show_maps(tab)
+    ".preview" => open_backup(tab)
+    else => tab.click("How to play")
+  }
+
+  for distance in [-2000.0, 2000.0] {
+    tab.scroll_by(css(dialog), 0.0, distance)
+    wait(1s)
+    expect tab.texts(css("{dialog} > .unsaved")) == [warning]
+    (box, frame) = (tab.bounding_box(css("{dialog} > .unsaved")), tab.bounding_box(css(dialog)))
+    expect box.y >= frame.y and box.y + box.height <= min(frame.y + frame.height, 400.0)
+  }
 }
