@@ -30,6 +30,12 @@ outside the puzzle to move the map, and scroll or pinch to zoom. The help lists 
 Your maps are saved in this browser only. Under Maps you can start one from any words, copy a link
 that gives a friend the same puzzle, save your landscape as a picture, or save and open backups.
 
+**While any work is unsaved,** as when the browser's storage is full, a red warning stays at the foot
+of the panel, on every map, and at the top of any dialog. It can't be dismissed. Play goes on, and a
+backup has the unsaved work too. Each mark tries to save all of it again, and the warning goes once
+that succeeds. If another tab saves in the meantime, this one never saves over it, so its warning
+stays: save a backup, reload, and take that in.
+
 ## Seeds
 
 A seed is easy to tell to a friend, since the box under "Start another" forgives its punctuation:
@@ -210,6 +216,8 @@ that isn't damaged.
   each for that and its preview, and then kills the browser.
 - A browser with no room takes in nothing, and goes on saving marks. Other tabs follow a backup,
   Undo can't take it back, and Maps gives the last one's date and the districts since.
+- The page warns exactly while it has marks that aren't saved, through random runs of marks, backups,
+  other maps and another tab, as the storage fills and empties.
 - A browser makes the same districts as the tests do. That's tried on one or two of each grade.
 - A hint's words have the right numbers, colors, rows and columns. A screen reader is told just the
   cells that it would change, in reading order. That's read from the page's markup, and hasn't been

@@ -54,8 +54,24 @@ h1 {
   user-select: none;
 }
 
-.panel {
+/* The warning takes its room from the panel, so it neither covers the sheet nor moves it. */
+.beside {
   grid-area: panel;
+  display: grid;
+  grid-template: minmax(0, 1fr) auto / minmax(0, 1fr);
+}
+
+.unsaved {
+  margin: 0;
+  padding: 0.5rem 1rem;
+  background: #9c2f24;
+  color: #fff;
+  font-size: 0.85rem;
+  font-weight: 600;
+  line-height: 1.3;
+}
+
+.panel {
   display: flex;
   flex-direction: column;
   gap: 1rem;
@@ -151,7 +167,17 @@ h1 {
 
 #board:focus-visible { outline-offset: -2px }
 
-dialog { background: var(--panel) }
+dialog { --padding: 1.5rem; padding: var(--padding); background: var(--panel) }
+dialog:has(> .unsaved) { padding-top: 0; scroll-padding-top: 4rem }
+
+dialog > .unsaved {
+  position: sticky;
+  top: 0;
+  z-index: 1;
+  margin: 0 calc(-1 * var(--padding)) 0.75rem;
+  padding-inline: var(--padding);
+}
+
 dialog > header { display: flex; align-items: center; justify-content: space-between }
 dialog h2 { font-size: 1.6rem; font-weight: 400 }
 h3 { font-size: 1.1rem; font-style: italic; font-weight: 400 }

@@ -10,6 +10,7 @@ import ./keys
 import ./maps { MapsDialog }
 import ./panel { Panel }
 import ./shelf
+import ./unsaved { UnsavedWarning }
 
 // No handler, action or task changes a saved map, except by `Atlas.write`, which only writes in an
 // open district, or by `Atlas.take_in`, each after taking in the first release's save. The others
@@ -36,7 +37,7 @@ view Page() {
       </button>
     </header>
     <Board/>
-    <Panel/>
+    <div class="beside"><Panel/><UnsavedWarning/></div>
     if @shows_maps { <MapsDialog on.close={@shows_maps = false}/> }
     if @shows_help { <HelpDialog on.close={@shows_help = false}/> }
     <toasts.ToastList/>

@@ -11,7 +11,8 @@ import ./rules/sheet { Marks }
 import ./shelf
 
 // The map that was last played, which is the one to show if the address doesn't name another.
-live last_seed = storage.slot("seed", Text(""))
+// No work is lost with it, so failing to save it needs no notice.
+live last_seed = storage.slot("seed", Text(""), shows_notice: false)
 
 // This is read just once, so that playing in another tab doesn't swap this tab's map.
 var home_seed = seed_from(@last_seed.value) else random_seed()

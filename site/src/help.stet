@@ -7,9 +7,11 @@ import ./keys
 import ./paint/lesson
 import ./paint/postcard
 import ./rules/clue { Shape }
+import ./unsaved { UnsavedWarning }
 
 pub view HelpDialog(on.close) {
   <dialog.Dialog class="help" aria-label="How to play" on.close={on.close()}>
+    <UnsavedWarning/>
     <header>
       <h2>"How to play"</h2>
       <button class="ghost icon" aria-label="Close" on.click={on.close()}>

@@ -7,6 +7,7 @@ import ./backups { Backups }
 import ./game
 import ./paint/poster
 import ./rules/seed { forgiving_seed_from }
+import ./unsaved { UnsavedWarning }
 
 pub view MapsDialog(on.close) {
   var typed = ""
@@ -18,6 +19,7 @@ pub view MapsDialog(on.close) {
   }
 
   <dialog.Dialog class="maps" aria-label="Maps" on.close={on.close()}>
+    <UnsavedWarning/>
     <header>
       <h2>"Maps"</h2>
       <button class="ghost icon" aria-label="Close" on.click={on.close()}>

@@ -8,6 +8,7 @@ import ./rules/land { Land }
 import ./rules/names { name_of }
 import ./rules/sheet { mark_count }
 import ./shelf
+import ./unsaved { UnsavedWarning }
 
 pub view PreviewDialog(backup: Backup, on.close) {
   // The clashes in which the player has chosen the backup's sheet.
@@ -22,6 +23,7 @@ pub view PreviewDialog(backup: Backup, on.close) {
   }
 
   <dialog.AlertDialog class="preview" aria-label="This backup" on.close={on.close()}>
+    <UnsavedWarning/>
     <header><h2>"This backup"</h2></header>
     // It takes the focus so that the keys can scroll it.
     <ul class="arrivals" tabindex="0" aria-label="Its maps" autofocus>

@@ -9,13 +9,18 @@ import ./rules/journey { Clash }
 import ./rules/sheet { Marks }
 
 // This is the one area that outlasts a crash.
-live slot = storage.slot("atlas", Atlas(), from_text: Atlas.read, area: :unsent)
+live slot = storage.slot("atlas", Atlas(), from_text: Atlas.read, area: :unsent, shows_notice: false)
 
 // The first release saved here, and a tab that's still running it may save more. It's only read.
 live first_slot = storage.slot("atlas", Atlas(), from_text: Atlas.read)
 
 pub live atlas = @slot.value.joined_with(@first_slot.value)
 pub live is_unreadable = @slot.is_unreadable or (@slot.found is none and @first_slot.is_unreadable)
+
+// A slot still shows a change that it couldn't save. It may also be left failing by a backup that
+// was refused and put back, which is no work of the player's.
+var has_only_refused = false
+pub live has_unsaved_work = @slot.has_failed and not @has_only_refused
 
 // How many times a backup has changed each map. It's saved so that every tab can tell that from a
 // mark, and go to where the backup left the map.
@@ -28,6 +33,7 @@ pub fn times_taken_in(seed: Str) -> Int { @arrivals.value.counts.get(seed) else 
 // The claim in app.stet lets the next two functions save, and can't see into them, so keep them
 // short.
 pub fn write(seed: Text, district: District, marks: Marks, today: Date) {
+  @has_only_refused = false
   first = copy @first_slot.value
   @slot.change(it => {
     it = it.joined_with(first)
@@ -37,6 +43,7 @@ pub fn write(seed: Text, district: District, marks: Marks, today: Date) {
 
 // Returns false, with nothing taken in, if the result can't be saved.
 pub fn take_in(backup: Backup, yielded: [Clash]) -> Bool {
+  @has_only_refused = not @has_unsaved_work
   first = copy @first_slot.value
   (before, changed) = @slot.change(it => {
     was = copy it
