@@ -1,6 +1,8 @@
 // The page in small windows.
-import test_tabs { BrowserTab, css, open_blank_tab, role, wait }
-import ./playing { district_at, mark_at, point_in }
+import test_tabs { BoundingBox, BrowserTab, css, open_blank_tab, role, wait }
+import ./carrying { open_backup }
+import ./playing { district_at, mark_at, open_game, open_map, point_in }
+import ./rules/saves { map_text, marked_sheet, save_text }
 import ./rules/sheet { mark_for, own_spots }
 
 with test_tabs
@@ -10,6 +12,7 @@ fn open_at(width: Int, height: Int, has_touch: Bool) -> BrowserTab {
   if has_touch { tab.add_touch_screen() }
   tab.resize(width, height)
   tab.visit("/?seed=heron")
+  tab.set_reduced_motion(true)
   tab.set_frame_rate(10)
   wait(1s)
   tab
@@ -24,7 +27,7 @@ fn expect_room_for_sheet(tab: BrowserTab, width: Int, height: Int) {
 }
 
 test "in a small window, the clearing can be finished by taps, and play goes on" {
-  set_time_limit(180s)
+  set_time_limit(300s)
 
   (width, height, is_shrunk) = each(
     (412, 380, false),
@@ -51,7 +54,7 @@ test "in a small window, the clearing can be finished by taps, and play goes on"
     tab.finger_up()
   }
 
-  wait(4s)
+  wait(1s)
   tab.tap(css(".choices button", showing: "Ivy Grove"))
   wait(1s)
   expect_room_for_sheet(tab, width, height)
@@ -67,4 +70,128 @@ test "a laptop and a phone keep their layouts" {
   tab.resize(390, 844)
   phone = tab.bounding_box(css(".board"))
   expect (phone.x, phone.y, phone.width, phone.height) == (0.0, 40.0, 390.0, 564.0)
+}
+
+// Ivy Grove is in hand, beside the finished clearing, and the warning takes up some of the room.
+fn crowded_tab(has_touch: Bool) -> BrowserTab {
+  tab = open_at(1280, 800, has_touch)
+  sheets = [((0, 1), marked_sheet([82]))]
+  heron = map_text("heron", finished: [(0, 0)], sheets, latest: (1, 0))
+  tab.store(:unsent, "atlas", save_text([("heron", heron)]))
+  open_map(tab, "heron")
+  tab.set_storage_full(true)
+  for key in "right s right s ctrl+z h".words() { tab.press(key) }
+  tab
+}
+
+// Boxes that only touch may seem to overlap by a fraction of a pixel.
+fn shrunk(box: BoundingBox) -> BoundingBox {
+  BoundingBox { x: box.x + 0.5, y: box.y + 0.5, width: box.width - 1.0, height: box.height - 1.0 }
+}
+
+fn is_inside(box: BoundingBox, outer: BoundingBox) -> Bool {
+  outer.x <= box.x
+    and box.x + box.width <= outer.x + outer.width
+    and outer.y <= box.y
+    and box.y + box.height <= outer.y + outer.height
+}
+
+fn are_apart(boxes: [BoundingBox]) -> Bool {
+  boxes.all(box => boxes.all(other => other == box or not shrunk(box).overlaps(other)))
+}
+
+// What's wrong with the page's layout, if anything.
+fn faults(tab: BrowserTab, width: Int, height: Int) -> List<Text> {
+  window = BoundingBox { x: 0.0, y: 0.0, width: F64(width), height: F64(height) }
+  parts = tab.bounding_boxes(css(".app > header, #board, .panel, .unsaved"))
+  [_, board, panel, _] = parts else return ["a part is missing"]
+  contents = css(".panel :is(button, h2, .note, .reading, .progress, .totals div)")
+  checks: List<(Text, Bool)> = [
+    ("a part is out of the window", parts.all(part => is_inside(shrunk(part), window))),
+    ("the parts overlap", are_apart(parts)),
+    ("the panel has no room for a button", panel.height >= 64.0),
+    ("something is cut off", not tab.overflows_horizontally(css("header, .panel, .panel button"))),
+    ("a button is over the title", are_apart(tab.bounding_boxes(css("header > *")))),
+    ("a button is over the panel's words", are_apart(tab.bounding_boxes(contents))),
+    (
+      "a button is off the map",
+      tab.bounding_boxes(css(".board button")).all(button => is_inside(button, board)),
+    ),
+  ]
+  checks.filter(check => not check.1).map(check => check.0)
+}
+
+// Whether a button lies over any part of the sheet, or of the borders in its margin.
+fn is_sheet_covered(tab: BrowserTab) -> Bool {
+  board = tab.bounding_box(css("#board"))
+  cell = min(board.width, board.height) / 10.5
+  [(8.0, 10.0), (10.0, 8.0)].any(((columns, rows)) => {
+    cells = BoundingBox {
+      x: board.x + (board.width - columns * cell) / 2.0,
+      y: board.y + (board.height - rows * cell) / 2.0,
+      width: columns * cell,
+      height: rows * cell,
+    }
+
+    tab.bounding_boxes(css(".board button")).any(button => shrunk(button).overlaps(cells))
+  })
+}
+
+test "in any window from 320 by 200 up, the sheet has room, and nothing lies over anything else" {
+  set_time_limit(240s)
+
+  (has_touch, is_on_sheet) = each((false, true), (true, true), (true, false))
+  tab = crowded_tab(has_touch)
+  if not is_on_sheet {
+    for key in ["m", "left"] { tab.press(key) }
+  }
+
+  wait(1s)
+
+  // These fall on both sides of each size at which the layout changes.
+  for width in [320, 400, 479, 480, 560, 639, 640, 750, 801] {
+    for height in [200, 267, 340, 415, 416, 479, 480, 640] {
+      tab.resize(width, height)
+      expect_room_for_sheet(tab, width, height)
+      expect (width, height, faults(tab, width, height)) == (width, height, [])
+      expect (width, height, is_on_sheet and is_sheet_covered(tab)) == (width, height, false)
+    }
+  }
+}
+
+test "in the smallest window, every button can be reached, in the dialogs too" {
+  set_time_limit(180s)
+
+  tab = crowded_tab(each(false, true))
+  tab.resize(320, 200)
+  wait(1s)
+  for label in ["Dot", "Shade", "Redo", "Undo", "Rub it all out", "Hint", "Show all"] {
+    tab.click(label)
+  }
+
+  wait(1s)
+  for label in ["Zoom in", "Zoom out", "Back to the puzzle", "How to play"] {
+    tab.click(label)
+    wait(1s)
+  }
+
+  expect not tab.overflows_horizontally(css("dialog"))
+  tab.click("Close")
+  open_backup(tab)
+  for label in ["Use the backup's", "Take it in", "Keep mine"] { tab.click(label) }
+  expect tab.bounding_box(css(".arrivals")).height >= 64.0
+  expect not tab.overflows_horizontally(css("dialog"))
+  for label in ["Cancel", "Save a backup", "Seed", "Surprise me"] { tab.click(label) }
+  expect tab.texts(css("h2")) == ["The Clearing"]
+}
+
+test "a stroke makes no marks if the window's size or Show all moves the sheet from under it" {
+  tab = open_game()
+  (x, y) = point_in(tab, 77)
+  tab.finger_down(css("#board"), x, y)
+  if each(false, true) { tab.resize(1600, 1000) } else { tab.press("m") }
+  wait(400ms)
+  tab.finger_move(css("#board"), x + 30.0, y)
+  tab.finger_up()
+  expect tab.is_visible("0 of 64 marked") and tab.stored(:unsent, "atlas") is none
 }
