@@ -218,6 +218,8 @@ that isn't damaged.
   Undo can't take it back, and Maps gives the last one's date and the districts since.
 - The page warns exactly while it has marks that aren't saved, through random runs of marks, backups,
   other maps and another tab, as the storage fills and empties.
+- The sheet has its room, and no button is over a word of the panel, in 72 sizes of window, with a
+  mouse and with a touch screen. Those are emulated in Chromium.
 - A browser makes the same districts as the tests do. That's tried on one or two of each grade.
 - A hint's words have the right numbers, colors, rows and columns. A screen reader is told just the
   cells that it would change, in reading order. That's read from the page's markup, and hasn't been
@@ -252,7 +254,11 @@ that isn't damaged.
   marks in it from another tab or a backup.
 - A held key only repeats if it moves, zooms, undoes or redoes.
 - On a small, squarish screen the buttons that zoom in and out are hidden over a sheet, since they
-  would cover its border.
+  would cover its border. They come back with "Show all".
+- In any window from 320 by 200 up, a sheet opens whole, with its margin and cells of 18 pixels or
+  more. The panel gives way: in a small window it's a narrow column that scrolls, and in the smallest
+  the title is hidden.
+- A stroke is dropped if the sheet moves from under it, as when the window changes size.
 - There's no timer, score or streak. The page is always light, like paper.
 
 ## The code

@@ -8,12 +8,14 @@
   --rule: #d9d0b9;
 }
 
-/* The map fills the window, beside a column that has the title and the panel. */
+/* The map fills the window, beside a column that has the title and the panel. It never has less
+   room than a sheet of 18-pixel cells needs, with its margin and the map's own edge. */
 .app {
+  --board: minmax(191px, 1fr);
   position: fixed;
   inset: 0;
   display: grid;
-  grid-template: "title board" auto "panel board" minmax(0, 1fr) / 21.5rem minmax(0, 1fr);
+  grid-template: "title board" auto "panel board" minmax(0, 1fr) / minmax(0, 21.5rem) var(--board);
   background: var(--panel);
 }
 
@@ -42,7 +44,21 @@ h1 {
 }
 
 /* A small board that's nearly square has room for just one button, in the sheet's empty corner. */
-@container (max-width: 40rem) and (max-height: 40rem) and (2/3 <= aspect-ratio <= 2) {
+@container (max-width: 40rem) and (max-height: 40rem) and (aspect-ratio >= 2/3)
+  and ((aspect-ratio <= 2) or (max-width: 28rem)) {
+  .on-sheet .zoomable-buttons {
+    --corner: calc(100cqmin * 1.25 / 10.5);
+    --spare: clamp(0px, var(--corner) - 2rem, 0.5rem);
+    inset: auto var(--spare) var(--spare) auto;
+  }
+
+  .on-sheet .zoomable-buttons button {
+    min-width: 0;
+    max-width: var(--corner);
+    min-height: 0;
+    max-height: var(--corner);
+  }
+
   .on-sheet .zoomable-buttons button:not(:last-child) { display: none }
 }
 
@@ -234,7 +250,7 @@ figcaption { margin-top: 0.4rem; color: var(--muted-foreground); font-size: 0.85
 .postcard canvas { border: 1px solid var(--rule); border-radius: var(--radius) }
 
 .help { width: min(38rem, 100% - 2rem) }
-.help p { line-height: 1.55 }
+.help p:not(.unsaved) { line-height: 1.55 }
 .help h3 + p { margin-top: 0.25rem }
 
 .lessons {
@@ -259,8 +275,8 @@ figcaption { margin-top: 0.4rem; color: var(--muted-foreground); font-size: 0.85
 
 /* On a narrow screen the panel goes under the map. Its height is fixed, so that the sheet never
    moves under a finger. */
-@media (max-width: 50rem) and (orientation: portrait) {
-  .app { grid-template: "title" auto "board" minmax(0, 1fr) "panel" 15rem / minmax(0, 1fr) }
+@media (max-width: 50rem) and (orientation: portrait) and (height >= 30rem) {
+  .app { grid-template: "title" auto "board" var(--board) "panel" minmax(0, 15rem) / minmax(0, 1fr) }
   .app > header { padding: 0.25rem 0.5rem 0.25rem 1rem }
   h1 { font-size: 1.15rem }
 
@@ -270,6 +286,8 @@ figcaption { margin-top: 0.4rem; color: var(--muted-foreground); font-size: 0.85
   .heading { display: flex; align-items: center; justify-content: space-between; border: 0; padding: 0 }
   .heading h2 { font-size: 1.25rem }
   .heading p { flex-direction: row-reverse; margin: 0; font-size: 0.78rem }
+
+  .tools > .icon { flex-shrink: 1; min-width: 0 }
 
   .advice { flex-direction: row; align-items: start; gap: 0.75rem }
   .advice > div { flex: 1 }
@@ -285,4 +303,49 @@ figcaption { margin-top: 0.4rem; color: var(--muted-foreground); font-size: 0.85
   .totals { padding-top: 0.4rem }
   .totals div { display: flex; align-items: baseline; gap: 0.4rem }
   .totals dd { font-size: 1.1rem }
+}
+
+/* In a short window, a preview scrolls as a whole, since its list would have no room. */
+@media (height < 26rem) {
+  .app > header { padding-block: 0.25rem }
+  dialog { --padding: 1rem }
+  .preview[open] { display: block }
+}
+
+/* A small window has no room for the panel's whole width, or to put it under the map. */
+@media (width < 40rem) and ((orientation: landscape) or (height < 30rem)) {
+  .app { grid-template-columns: minmax(0, 40%) var(--board) }
+  .app > header { justify-content: end; padding: 0.25rem 0.5rem }
+  h1 { font-size: 0.9rem }
+
+  .panel { gap: 0.5rem; padding: 0 0.5rem 0.5rem; scrollbar-width: thin }
+  .unsaved { padding: 0.25rem 0.5rem; font-size: 0.75rem; line-height: 1.2 }
+
+  .heading { padding-top: 0.4rem }
+  .heading h2 { font-size: 1.1rem }
+  .heading p { flex-wrap: wrap; gap: 0 0.5rem; margin-top: 0.2rem; font-size: 0.78rem }
+  .progress { flex-wrap: wrap; gap: 0 0.5rem }
+
+  .tools { flex-wrap: wrap }
+  .tools > .icon { flex: 1; min-width: 0 }
+  .tools .segmented { flex-basis: 100% }
+  .segmented button { flex: auto; padding-inline: 0.25rem }
+  .swatch, .postcard { display: none }
+
+  .advice { gap: 0.5rem }
+  .advice button { padding-inline: 0.25rem }
+  .note, .reading { font-size: 0.8rem; line-height: 1.3 }
+
+  .choices button { padding: 0.35rem 0.5rem }
+  .choices b { font-size: 1rem }
+  .choices .grade { padding-inline: 0.4rem; font-size: 0.68rem }
+
+  .totals { grid-template-columns: 1fr; padding-top: 0.4rem }
+  .totals div { display: flex; align-items: baseline; justify-content: space-between }
+  .totals dd { font-size: 1.1rem }
+}
+
+/* The title has no room beside its buttons, though a screen reader still has it. */
+@media (width < 30rem) and (height < 30rem) {
+  h1 { flex: 0 0 1px; height: 1px; overflow: hidden }
 }

@@ -56,6 +56,13 @@ task start_afresh {
   @history.clear()
 }
 
+// If the sheet moves from under a stroke, the rest of it would cross cells that nobody aimed at.
+task hold_still {
+  restart on camera.frame, camera.destination
+
+  drop_stroke()
+}
+
 // The marks that this tab saved last, which are what Undo's steps lead back from.
 var last_written = no_marks
 
