@@ -4,7 +4,7 @@
 import fs from "node:fs"
 import path from "node:path"
 import { setTimeout as sleep } from "node:timers/promises"
-import { crash, expectText, fail, openGame, profile } from "./chromium.mjs"
+import { click, crash, expectText, fail, openGame, profile } from "./chromium.mjs"
 
 const finished = []
 for (let y = -50; y <= 50; y++) {
@@ -15,12 +15,6 @@ const heron = { seed: "heron", finished, drafts: [], latest: { x: 50, y: 50 } }
 const backup = JSON.stringify({ format: "endless-pencil-puzzle-backup", version: 1, journeys: { heron } })
 const file = path.join(profile, "vast.json")
 fs.writeFileSync(file, backup)
-
-function click(tab, label) {
-  const button = `[...document.querySelectorAll("button")]
-    .find(it => (it.ariaLabel ?? it.textContent) === "${label}")`
-  return tab("Runtime.evaluate", { expression: `${button}.click()` })
-}
 
 // The time runs until what the step changed has been painted.
 async function timed(tab, name, step) {

@@ -44,8 +44,8 @@ export function fail(why) {
 }
 
 // Starts the browser on the game, and returns a function that sends its tab a DevTools command.
-export async function openGame() {
-  const flags = ["--headless", "--remote-debugging-pipe", `--user-data-dir=${profile}`]
+export async function openGame(moreFlags = []) {
+  const flags = ["--headless", "--remote-debugging-pipe", `--user-data-dir=${profile}`, ...moreFlags]
   if (process.env.STET_NO_BROWSER_SANDBOX === "1") flags.push("--no-sandbox")  // As stet does.
   const stdio = ["ignore", "ignore", "ignore", "pipe", "pipe"]
   browser = spawn(chromium, flags, { stdio, detached: true })
@@ -74,9 +74,19 @@ export async function openGame() {
 // Kills the browser, before it would have put local storage on disk, which takes five seconds or more.
 export async function crash() {
   await sleep(2500)
+  await quit()
+}
+
+export async function quit() {
   const exited = once(browser, "exit")
   kill()
   await exited
+}
+
+export function click(tab, label) {
+  const button = `[...document.querySelectorAll("button")]
+    .find(it => (it.ariaLabel ?? it.textContent) === "${label}")`
+  return tab("Runtime.evaluate", { expression: `${button}.click()` })
 }
 
 // Waits for the first element that matches `selector` to have this text.
