@@ -22,6 +22,20 @@ async function evaluate(expression) {
 // It's a picture of the window, since a canvas that's read back is moved off the GPU.
 const look = async () => (await tab("Page.captureScreenshot")).data
 
+// The GPU doesn't always smooth an edge the same way twice, and has been seen to differ by 3 in 255.
+async function areAlike(one, other) {
+  const compare = async (...pngs) => {
+    const [a, b] = await Promise.all(pngs.map(async png => {
+      const image = await createImageBitmap(new Blob([Uint8Array.from(atob(png), it => it.charCodeAt(0))]))
+      const pen = new OffscreenCanvas(image.width, image.height).getContext("2d", { willReadFrequently: true })
+      pen.drawImage(image, 0, 0)
+      return pen.getImageData(0, 0, image.width, image.height).data
+    }))
+    return a.length === b.length && a.every((value, i) => Math.abs(value - b[i]) <= 12)
+  }
+  return one === other || await evaluate(`(${compare})("${one}", "${other}")`) === true
+}
+
 async function lookWhenStill() {
   let earlier, later = await look()
   do {
@@ -31,11 +45,14 @@ async function lookWhenStill() {
   return later
 }
 
-// Returns once the browser can draw again.
+// Returns once the browser can draw again, which it tells a canvas that's put in the page for that.
 async function resetGraphics() {
-  await evaluate(`window.restored = new Promise(done => {
-    document.querySelector("#board").addEventListener("contextrestored", () => done())
-  }), null`)
+  await evaluate(`{
+    const witness = document.body.appendChild(document.createElement("canvas"))
+    witness.getContext("2d").fillRect(0, 0, 1, 1)
+    window.restored = new Promise(done => witness.oncontextrestored = () => done(witness.remove()))
+    new Promise(done => requestAnimationFrame(() => requestAnimationFrame(done)))
+  }`)
   await tab("Browser.crashGpuProcess")
   await evaluate("restored")
 }
@@ -48,8 +65,8 @@ async function expectRedrawn(name) {
   do {
     askedAt = performance.now() - began
     if (askedAt > 3000) fail(`${name} doesn't look as it did, 3 seconds after a reset`)
-  } while (await look() !== before)
-  console.log(`${name} was back after ${Math.round(askedAt)} ms`)
+  } while (!await areAlike(await look(), before))
+  console.log(`${name} was back after ${Math.round(performance.now() - began)} ms`)
   if (await evaluate("JSON.stringify(localStorage)") !== saved) fail("a reset changed what's saved")
 }
 
@@ -70,8 +87,55 @@ async function takeIn(places) {
   await expectText(tab, ".totals dd", `${places.length}`)
 }
 
+async function press(keys) {
+  for (const key of keys.split(" ")) {
+    for (const type of ["keyDown", "keyUp"]) await tab("Input.dispatchKeyEvent", { type, key })
+  }
+}
+
+// Gives the picture's bytes, or null if the page says that it couldn't make one.
+async function savePicture(meanwhile = async () => {}) {
+  const downloads = fs.mkdtempSync(path.join(profile, "downloads-"))
+  await tab("Page.setDownloadBehavior", { behavior: "allow", downloadPath: downloads })
+  await click(tab, "Maps")
+  await expectText(tab, ".backups h3", "Backups")
+  await click(tab, "Save a picture")
+  await meanwhile()
+  const file = path.join(downloads, "endless-pencil-puzzle.png")
+  const isRefused = () => evaluate(`document.body.textContent.includes("couldn't make the picture")`)
+  while (!fs.existsSync(file) && !await isRefused()) await sleep(100)
+  await click(tab, "Close")
+  return fs.existsSync(file) ? fs.readFileSync(file, "base64") : null
+}
+
+// Between them, these have every canvas that the page draws.
 await expectText(tab, ".progress small", "0 of 64 marked")
+await press("ArrowRight s ArrowRight d h")
+await expectRedrawn("A new player's sheet and panel")
+await click(tab, "How to play")
+await expectRedrawn("The help")
+await click(tab, "Close")
+
 await takeIn([[0, 0], [1, 0], [0, 1], [-1, 0], [0, -1]])
+const picture = await savePicture()
 await click(tab, "Show all")
 await expectRedrawn("The map")
+if (picture === null || !await areAlike(await savePicture(), picture)) fail("a reset changed the saved picture")
+
+// Reading the board moves it off the GPU, so that only the pictures which it's drawn from are lost.
+await evaluate(`for (let i = 0; i < 20; i++) board.getContext("2d").getImageData(0, 0, 1, 1)`)
+await click(tab, "Zoom in")
+await lookWhenStill()
+await click(tab, "Show all")
+const before = await lookWhenStill()
+await resetGraphics()
+await click(tab, "Zoom out")
+await click(tab, "Show all")
+if (!await areAlike(await lookWhenStill(), before)) fail("the landscape is missing from a board that wasn't lost")
+
+// A long map is painted a little at a time, so a reset can come in the middle.
+await takeIn(Array.from({ length: 100 }, (_, x) => [x, 0]).concat([[0, 1], [-1, 0], [0, -1]]))
+const whole = await savePicture()
+const interrupted = await savePicture(() => tab("Browser.crashGpuProcess"))
+if (interrupted !== null && !await areAlike(interrupted, whole)) fail("a picture was saved with land missing")
 process.exit(0)
