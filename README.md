@@ -220,6 +220,9 @@ that isn't damaged.
   other maps and another tab, as the storage fills and empties.
 - The sheet has its room, and no button is over a word of the panel, in 72 sizes of window, with a
   mouse and with a touch screen. Those are emulated in Chromium.
+- After a reset of the browser's graphics, every canvas is drawn again with no input, and nothing
+  that's saved changes. A picture that's being made at the time is refused, and not saved with land
+  missing. test/graphics.mjs crashes a real GPU process, and allows 3 seconds.
 - A browser makes the same districts as the tests do. That's tried on one or two of each grade.
 - A hint's words have the right numbers, colors, rows and columns. A screen reader is told just the
   cells that it would change, in reading order. That's read from the page's markup, and hasn't been

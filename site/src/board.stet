@@ -17,8 +17,12 @@ import ./travel
 
 var tiles = Tiles()
 
+// How many times the browser has reset its graphics, and given the canvas back blank.
+var resets = 0
+
 task repaint {
-  restart on camera.frame,
+  restart on @resets,
+    camera.frame,
     camera.outlook,
     game.journey,
     game.focus,
@@ -82,9 +86,10 @@ fn paint_desk(pen: Pen, lens: Lens) {
   if cursor.is_ringed and cursor.spot is some(spot) { emphasis.ring(pen, spot, emphasis.amber) }
 }
 
-fn measure(canvas: HTMLCanvasElement) {
+fn watch(canvas: HTMLCanvasElement) {
   ResizeObserver(_ => camera.resize(F64(canvas.client_width), F64(canvas.client_height)))
     .observe(canvas)
+  canvas.on_contextrestored(_ => @resets += 1)
 }
 
 pub view Board() {
@@ -94,7 +99,7 @@ pub view Board() {
       role="application"
       tabindex="0"
       aria-label="The puzzle. The arrow keys move, S shades and D dots."
-      on.mount={measure(element)}
+      on.mount={watch(element)}
       on.pointerdown={pointer.press(event)}
       on.pointermove={pointer.move(event)}
       on.pointerup={pointer.lift(event)}

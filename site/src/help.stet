@@ -5,6 +5,7 @@ import widgets/dialog
 import widgets/shortcuts
 import ./keys
 import ./paint/lesson
+import ./paint/pen { Pen }
 import ./paint/postcard
 import ./rules/clue { Shape }
 import ./unsaved { UnsavedWarning }
@@ -58,12 +59,7 @@ pub view HelpDialog(on.close) {
 
 view Lesson(shape: Shape, shaded: [Int], caption: Str) {
   <figure>
-    <canvas
-      width="288"
-      height="288"
-      aria-hidden="true"
-      on.mount={if element.get_context("2d") is some(pen) { lesson.draw(pen, shape, shaded) }}
-    ></canvas>
+    <Picture width={288} height={288} on.draw={lesson.draw(value, shape, shaded)}/>
     <figcaption>{caption}</figcaption>
   </figure>
 }
@@ -71,14 +67,24 @@ view Lesson(shape: Shape, shaded: [Int], caption: Str) {
 // Shows a newcomer what they're working toward.
 pub view Postcard() {
   <figure class="postcard">
-    <canvas
+    <Picture
       width={postcard.width * 60}
       height={postcard.height * 60}
-      aria-hidden="true"
-      on.mount={if element.get_context("2d") is some(pen) { postcard.draw(pen) }}
-    ></canvas>
+      on.draw={postcard.draw(value)}
+    />
     <figcaption>
       "Each district that you finish turns into landscape, and its border is your way into the next."
     </figcaption>
   </figure>
+}
+
+// A canvas that's drawn when it appears, and again after a reset of the browser's graphics.
+view Picture(width: Int, height: Int, on.draw: Pen) {
+  fn keep_drawn(canvas: HTMLCanvasElement) {
+    pen = canvas.get_context("2d") else return
+    canvas.on_contextrestored(_ => on.draw(pen))
+    on.draw(pen)
+  }
+
+  <canvas width={width} height={height} aria-hidden="true" on.mount={keep_drawn(element)}></canvas>
 }

@@ -73,8 +73,7 @@ fn copy_link() {
 }
 
 fn save_picture() {
-  canvas = await poster.paint(copy game.journey)
-  if await canvas.blob("image/png") is some(picture) {
+  if await poster.png_of(copy game.journey) is some(picture) {
     Files.download(File([picture], "endless-pencil-puzzle.png"))
   } else {
     toasts.show("This browser couldn't make the picture.", kind: :error)

@@ -9,7 +9,8 @@ import ./rules/journey { Clash }
 import ./rules/sheet { Marks }
 
 // This is the one area that outlasts a crash.
-live slot = storage.slot("atlas", Atlas(), from_text: Atlas.read, area: :unsent, shows_notice: false)
+live slot =
+  storage.slot("atlas", Atlas(), from_text: Atlas.read, area: :unsent, shows_notice: false)
 
 // The first release saved here, and a tab that's still running it may save more. It's only read.
 live first_slot = storage.slot("atlas", Atlas(), from_text: Atlas.read)

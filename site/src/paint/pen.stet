@@ -7,12 +7,23 @@ pub type Pen = CanvasRenderingContext2D
 pub const paper = "#f1ead9"
 pub const graphite = "#3c3f48"
 
+// No line here has a mitered corner, so this setting is free to show whether a pen has been reset.
+const miter_limit_when_new = 9.0
+
 // A pen on a new canvas, which isn't in the page.
 pub fn new_pen(width: Int, height: Int) -> Pen {
   canvas = document.create_element("canvas")
   canvas.width = width
   canvas.height = height
-  canvas.get_context("2d") else panic("a new canvas has a 2D context")
+  pen = canvas.get_context("2d") else panic("a new canvas has a 2D context")
+  pen.miter_limit = miter_limit_when_new
+  pen
+}
+
+// Whether a reset of the browser's graphics has taken what a `new_pen` drew. Its canvas is lost for
+// a while, and then comes back blank, with the pen's settings undone. Some browsers can't be asked.
+pub fn is_wiped(pen: Pen) -> Bool {
+  pen.miter_limit != miter_limit_when_new or (pen.is_context_lost() catch _ { false })
 }
 
 pub fn disc(pen: Pen, x: F64, y: F64, radius: F64, color: Str) {

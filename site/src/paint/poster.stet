@@ -3,7 +3,7 @@ import browser
 import ../rules/journey { Journey }
 import ../rules/land { Land, district_size }
 import ./landscape
-import ./pen { Lettering, graphite, new_pen, paper, script, write }
+import ./pen { Lettering, Pen, graphite, is_wiped, new_pen, paper, script, write }
 
 // Some browsers refuse a larger canvas.
 const longest_side = 4000
@@ -12,8 +12,15 @@ const most_pixels_per_district = 400
 // The paper round the land, in pixels. The caption goes below it.
 const margin = 90
 
+// Gives none if the browser can't make it, or if a reset of its graphics took some of it.
+pub fn png_of(journey: Journey) -> Blob? {
+  pen = await paint(journey)
+  png = await pen.canvas.blob("image/png")
+  if is_wiped(pen) { none } else { png }
+}
+
 // A large map takes seconds to paint, so this lets the page draw a frame now and then.
-pub fn paint(journey: Journey) -> HTMLCanvasElement {
+fn paint(journey: Journey) -> Pen {
   places = journey.finished.keys()
   (xs, ys) = (places.map(place => place.x), places.map(place => place.y))
   (left, top) = (xs.min() else 0, ys.min() else 0)
@@ -50,5 +57,5 @@ pub fn paint(journey: Journey) -> HTMLCanvasElement {
   }
 
   write(pen, caption, F64(pen.canvas.width) / 2.0, F64(pen.canvas.height - margin / 2), style)
-  pen.canvas
+  pen
 }

@@ -4,7 +4,7 @@ import ../rules/journey { Journey }
 import ../rules/land { Land, district_size }
 import ../rules/place { Place }
 import ./landscape
-import ./pen { new_pen }
+import ./pen { Pen, is_wiped, new_pen }
 
 // The sizes that a cell is painted at, in pixels.
 const resolutions = [10, 28, 80, 160]
@@ -17,7 +17,7 @@ const most_pixels = 24_000_000
 fn paintings_per_frame(visible: Int) -> Int { 6 + visible / 50 }
 
 // Neighbors are only ever added, so their number says whether a picture is out of date.
-data Tile { picture: HTMLCanvasElement, land: Land, resolution: Int, neighbor_count: Int }
+data Tile { pen: Pen, land: Land, resolution: Int, neighbor_count: Int }
 
 pub type Tiles { kept: Map<Place, Tile> = Map() }
 
@@ -25,7 +25,7 @@ pub fn Tiles.new() -> Tiles { Tiles {} }
 
 pub fn Tiles.picture_of(self, land: Land, place: Place) -> HTMLCanvasElement? {
   tile = try @kept.get(place)
-  if tile.land == land { tile.picture } else { none }
+  if tile.land == land and not is_wiped(tile.pen) { tile.pen.canvas } else { none }
 }
 
 // Paints some of the pictures that these places need, with the first places first. Returns whether
@@ -42,7 +42,8 @@ pub fn Tiles.prepare(edit self, journey: Journey, places: [Place], cell_pixels: 
   for place in places {
     finished = journey.finished_around(place)
     if @kept.get(place) is some(tile)
-        and (tile.land, tile.resolution, tile.neighbor_count) == (land, resolution, finished.size) {
+        and (tile.land, tile.resolution, tile.neighbor_count) == (land, resolution, finished.size)
+        and not is_wiped(tile.pen) {
       continue
     }
 
@@ -50,7 +51,7 @@ pub fn Tiles.prepare(edit self, journey: Journey, places: [Place], cell_pixels: 
     pen = new_pen(resolution * district_size, resolution * district_size)
     pen.scale(resolution, resolution)
     landscape.paint(pen, land, place, finished)
-    @kept[place] = Tile { picture: pen.canvas, land, resolution, neighbor_count: finished.size }
+    @kept[place] = Tile { pen, land, resolution, neighbor_count: finished.size }
     painted += 1
   }
 
