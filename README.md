@@ -27,6 +27,10 @@ Then choose a way. Lakes and fields are gentle, and one clue at a time is enough
 moderate, and mountains are difficult, since there you have to compare clues that overlap. Drag
 outside the puzzle to move the map, and scroll or pinch to zoom. The help lists the keys.
 
+**"Show all" shows all the finished land, on a map of up to 1,000 districts each way across.** On a
+larger one it shows the finished land nearest to the district in hand, and what's within 499
+districts of that each way. From far away the land has a dark outline, or is just a dark line.
+
 Your maps are saved in this browser only. Under Maps you can start one from any words, copy a link
 that gives a friend the same puzzle, save your landscape as a picture, or save and open backups.
 
@@ -162,6 +166,9 @@ that isn't damaged.
   count is wrong.
 - **A closed district's advice works.** Finishing any neighbor that it names would open it, though
   that neighbor may not be open yet.
+- **"Show all" aims at every finished district** of a map that's up to 1,000 each way across, and on
+  any map at the one nearest to the district in hand. Fitting those in the window, clear of its
+  buttons, and drawing them so that they can be seen, are only tested.
 
 ### Proved about saves
 

@@ -11,7 +11,7 @@ import ./paint/pencil
 import ./paint/tiles { Tiles }
 import ./paint/world { Lens }
 import ./pointer
-import ./rules/outlook { closest_span, widest_span }
+import ./rules/outlook { closest_span }
 import ./survey
 import ./travel
 
@@ -54,11 +54,20 @@ fn paint(pen: Pen, lens: Lens) -> Bool {
   finished = game.journey.finished.keys()
     .filter(place => lens.shows(place))
     .sorted_by(place => place.steps_to(game.focus))
-  is_complete = @tiles.prepare(game.journey, finished, lens.scale() * lens.ratio)
+  pictured = if lens.shows_landscape() { finished[..] } else { [] }
+  is_complete = @tiles.prepare(game.journey, pictured, lens.scale() * lens.ratio)
 
   world.draw_paper(pen)
-  world.draw_horizon(pen, lens, game.land, survey.horizon)
-  for place in finished { world.draw_finished(pen, lens, game.land, place, @tiles) }
+  if lens.shows_landscape() { world.draw_horizon(pen, lens, game.land, survey.horizon) }
+  if lens.is_far() { world.draw_outline(pen, lens, finished) }
+  for place in pictured { world.draw_finished(pen, lens, game.land, place, @tiles) }
+
+  // From far away a sheet is only a speck, which would make a gap in the outline.
+  if lens.is_far() {
+    world.draw_far_ring(pen, lens, game.focus)
+    return is_complete
+  }
+
   for district in survey.open {
     if district.place != game.focus and lens.shows(district.place) {
       world.draw_open(pen, lens, game.journey, district)
@@ -115,7 +124,7 @@ pub view Board() {
     }
     <buttons.Buttons
       can_zoom_in={camera.destination.span > closest_span}
-      can_zoom_out={camera.destination.span < widest_span}
+      can_zoom_out={camera.destination.span < camera.widest_span}
       on.zoom={if value == 0.0 { travel.show_whole_map() } else { camera.zoom(value) }}
     />
   </div>

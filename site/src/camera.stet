@@ -1,7 +1,7 @@
 // Where the map is being looked at from, and how that changes.
 import extra/gestures { Motion, Placement }
 import ./game
-import ./rules/outlook { Frame, Outlook, closest_span, widest_span }
+import ./rules/outlook { Frame, Outlook, closest_span, land_to_show }
 import ./rules/sheet { Spot, cell_at, own_spots }
 
 pub var frame = Frame { width: 0.0, height: 0.0 }
@@ -10,6 +10,12 @@ pub var outlook = Outlook.on(game.focus)
 // Where the camera is, or is gliding to. Commands start from here, so that their timing doesn't
 // change what they do.
 pub var destination = @outlook
+
+// What "Show all" goes to.
+pub live overview = Outlook.over(land_to_show(game.journey.finished.keys(), game.focus), @frame)
+
+// A long map can be zoomed out further than a small one, and always to beyond its overview.
+pub live widest_span = max(1600.0, 2.0 * @overview.span)
 
 // A view that's narrower than this is of one sheet, and any other is of the map.
 const map_span = 15.0
@@ -69,12 +75,12 @@ pub fn follow(motion: Motion) {
     scale,
   }
 
-  placement.follow(motion, min_scale: across / widest_span, max_scale: across / closest_span)
+  placement.follow(motion, min_scale: across / @widest_span, max_scale: across / closest_span)
   (x, y) = placement.point_under(middle_x, middle_y)
   jump_to(Outlook { x, y, span: across / placement.scale })
 }
 
 pub fn zoom(factor: F64) {
-  span = (@destination.span / factor).clamp(closest_span, widest_span)
+  span = (@destination.span / factor).clamp(closest_span, @widest_span)
   fly_to(Outlook { ..@destination, span })
 }

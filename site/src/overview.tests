@@ -82,7 +82,8 @@ test "on a map that's too long to show, Show all shows the end that's in hand" {
   // The land at the right end is the last district.
   tab.press("left")
   tab.click("Show all")
-  tab.point_at(css("#board"), 921.0, 400.0)
+  expect tab.texts(css(".heading .muted")) == ["1499 east"]
+  tab.point_at(css("#board"), 920.0, 400.0)
   tab.pointer_down()
   tab.pointer_up()
   expect tab.texts(css(".heading .muted")) == ["1500 east"]

@@ -25,9 +25,7 @@ pub fn glance(place: Place) {
 
 fn among_neighbors(place: Place) -> Outlook { Outlook.on(place, span: neighborhood_span) }
 
-pub fn show_whole_map() {
-  camera.fly_to(Outlook.over(game.journey.finished.keys(), camera.frame))
-}
+pub fn show_whole_map() { camera.fly_to(camera.overview) }
 
 // Colors in a district that has just been finished, and then stands back to show what it opened.
 pub action celebrate(start: Bloom) {

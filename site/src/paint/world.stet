@@ -20,6 +20,15 @@ pub data Lens { outlook: Outlook, frame: Frame, ratio: F64 }
 pub fn Lens.scale(self) -> F64 { @outlook.scale(@frame) }
 pub fn Lens.shows(self, place: Place) -> Bool { @outlook.shows(@frame, place) }
 
+// How many of the page's pixels a district takes up.
+fn Lens.district_width(self) -> F64 { @scale() * F64(district_size) }
+
+// From this far, the land would be hard to tell from the paper without an outline.
+pub fn Lens.is_far(self) -> Bool { @district_width() < 6.0 }
+
+// Further still, there are too few pixels to paint it with, and the outline is all that's left.
+pub fn Lens.shows_landscape(self) -> Bool { @district_width() * @ratio >= 3.0 }
+
 // How strongly the names and the other open districts show, from 0 to 1. They fade as the view
 // closes in on one sheet, where they would only distract.
 fn Lens.map_presence(self) -> F64 { ((@outlook.span - 11.0) / 8.0).clamp(0.0, 1.0) }
@@ -57,6 +66,18 @@ pub fn draw_horizon(pen: Pen, lens: Lens, land: Land, horizon: Map<Place, Int>) 
   }
 
   pen.global_alpha = 1
+}
+
+// A dark patch under each district, and a little larger, so that even the smallest can be seen.
+pub fn draw_outline(pen: Pen, lens: Lens, finished: [Place]) {
+  edge = (1.5 * lens.ratio).ceil()
+  pen.reset_transform()
+  pen.fill_style = "#385a21"
+  for place in finished {
+    (left, top) = lens.pixel_at(place, 0)
+    (right, bottom) = lens.pixel_at(place, district_size)
+    pen.fill_rect(left - edge, top - edge, right - left + 2.0 * edge, bottom - top + 2.0 * edge)
+  }
 }
 
 pub fn draw_finished(pen: Pen, lens: Lens, land: Land, place: Place, tiles: Tiles) {
@@ -105,4 +126,13 @@ pub fn draw_open(pen: Pen, lens: Lens, journey: Journey, district: District) {
 pub fn draw_ring(pen: Pen, lens: Lens, place: Place) {
   lens.aim(pen, place)
   labels.ring(pen, lens.scale())
+}
+
+// From far away the ring keeps a size of its own, or it would hide the district that it's round.
+pub fn draw_far_ring(pen: Pen, lens: Lens, place: Place) {
+  scale = 1.5
+  (x, y) = lens.pixel_at(place, district_size / 2)
+  pen.set_transform(scale * lens.ratio, 0, 0, scale * lens.ratio, x, y)
+  pen.translate(-district_size / 2, -district_size / 2)
+  labels.ring(pen, scale)
 }

@@ -13,7 +13,6 @@ pub data Outlook { x: F64, y: F64, span: F64 }
 pub const sheet_span = 10.5
 pub const neighborhood_span = 26.0
 pub const closest_span = 6.0
-pub const widest_span = 1600.0
 
 pub fn Outlook.on(place: Place, span: F64 = sheet_span) -> Outlook {
   size = F64(district_size)
@@ -66,17 +65,63 @@ pub fn Outlook.toward(self, other: Outlook, share: F64) -> Outlook {
   }
 }
 
+// The pixels that are kept clear round the land. The map's buttons lie above and below it.
+const clear_beside = 14.0
+const clear_above = 60.0
+
 // Takes in all of these districts, and those next to them.
 pub fn Outlook.over(places: [Place], frame: Frame) -> Outlook {
   (xs, ys) = (places.map(place => place.x), places.map(place => place.y))
   first = Outlook.on(Place { x: xs.min() else 0, y: ys.min() else 0 })
   last = Outlook.on(Place { x: xs.max() else 0, y: ys.max() else 0 })
   crowding = max(
-    (last.x - first.x + neighborhood_span) / max(frame.width, 1.0),
-    (last.y - first.y + neighborhood_span) / max(frame.height, 1.0),
+    cells_per_pixel(last.x - first.x, frame.width, clear_beside),
+    cells_per_pixel(last.y - first.y, frame.height, clear_above),
   )
   span = crowding * min(frame.width, frame.height)
-  Outlook { ..first.toward(last, 0.5), span: span.clamp(neighborhood_span, widest_span) }
+  Outlook { ..first.toward(last, 0.5), span: max(span, neighborhood_span) }
+}
+
+// What it takes to fit two districts whose middles are `apart` into this many pixels.
+fn cells_per_pixel(apart: F64, pixels: F64, clear: F64) -> F64 {
+  max(
+    (apart + neighborhood_span) / max(pixels, 1.0),
+    (apart + F64(district_size)) / max(pixels - 2.0 * clear, 1.0),
+  )
+}
+
+// The most districts, each way across, that "Show all" shows.
+const most_across = 1000
+
+// All of the finished land, or if that's too large, the part round where it's nearest to `focus`.
+pub fn land_to_show(finished: [Place], focus: Place) -> List<Place> {
+  claim if are_within(finished, 1000) { result == finished }
+  claim are_within(result, 1000)
+  claim every place in result { finished.has(place) }
+
+  // However large the map is, no finished land is nearer than some that's shown.
+  claim finished.is_empty() or any shown in result {
+    every place in finished { shown.steps_to(focus) <= place.steps_to(focus) }
+  }
+
+  if fits(finished.map(place => place.x)) and fits(finished.map(place => place.y)) {
+    return finished
+  }
+
+  nearest = finished.min_by(place => place.steps_to(focus)) else return []
+  finished.filter(
+    place => 2 * max((place.x - nearest.x).abs(), (place.y - nearest.y).abs()) < most_across
+  )
+}
+
+fn fits(coordinates: [Int]) -> Bool {
+  (coordinates.max() else 0) - (coordinates.min() else 0) < most_across
+}
+
+spec fn are_within(places: [Place], across: Int) -> Bool {
+  every a in places {
+    every b in places { a.x - b.x < across and a.y - b.y < across }
+  }
 }
 
 test "an outlook over some districts shows them and their neighbors" {

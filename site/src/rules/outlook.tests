@@ -10,7 +10,7 @@ test "any map of up to 1,000 districts each way is all in view, and clear of the
 ) {
   frame = Frame { width: F64(width), height: F64(height) }
   places = offsets.map(((x, y)) => Place { x: x + corner.0, y: y + corner.1 })
-  outlook = Outlook.over(places, frame)
+  outlook = Outlook.over(land_to_show(places, Place { x: 0, y: 0 }), frame)
   for place in places {
     first = Cell { x: place.x * 8, y: place.y * 8 }
     (left, top) = outlook.corner_of(frame, first)
