@@ -83,6 +83,10 @@ export async function quit() {
   await exited
 }
 
+export async function evaluate(tab, expression) {
+  return (await tab("Runtime.evaluate", { expression, awaitPromise: true, returnByValue: true })).result.value
+}
+
 export function click(tab, label) {
   const button = `[...document.querySelectorAll("button")]
     .find(it => (it.ariaLabel ?? it.textContent) === "${label}")`

@@ -4,7 +4,7 @@
 import fs from "node:fs"
 import path from "node:path"
 import { setTimeout as sleep } from "node:timers/promises"
-import { click, expectText, fail, openGame, profile } from "./chromium.mjs"
+import { click, evaluate, expectText, fail, openGame, profile } from "./chromium.mjs"
 
 // A canvas is only lost with the GPU's process if that's where it's drawn.
 const onGpu = [
@@ -14,10 +14,6 @@ const onGpu = [
 
 const tab = await openGame(onGpu)
 await tab("Emulation.setDeviceMetricsOverride", { width: 1280, height: 800, deviceScaleFactor: 1, mobile: false })
-
-async function evaluate(expression) {
-  return (await tab("Runtime.evaluate", { expression, awaitPromise: true, returnByValue: true })).result.value
-}
 
 // It's a picture of the window, since a canvas that's read back is moved off the GPU.
 const look = async () => (await tab("Page.captureScreenshot")).data
@@ -33,7 +29,7 @@ async function areAlike(one, other) {
     }))
     return a.length === b.length && a.every((value, i) => Math.abs(value - b[i]) <= 12)
   }
-  return one === other || await evaluate(`(${compare})("${one}", "${other}")`) === true
+  return one === other || await evaluate(tab, `(${compare})("${one}", "${other}")`) === true
 }
 
 async function lookWhenStill() {
@@ -47,18 +43,18 @@ async function lookWhenStill() {
 
 // Returns once the browser can draw again, which it tells a canvas that's put in the page for that.
 async function resetGraphics() {
-  await evaluate(`{
+  await evaluate(tab, `{
     const witness = document.body.appendChild(document.createElement("canvas"))
     witness.getContext("2d").fillRect(0, 0, 1, 1)
     window.restored = new Promise(done => witness.oncontextrestored = () => done(witness.remove()))
     new Promise(done => requestAnimationFrame(() => requestAnimationFrame(done)))
   }`)
   await tab("Browser.crashGpuProcess")
-  await evaluate("restored")
+  await evaluate(tab, "restored")
 }
 
 async function expectRedrawn(name) {
-  const [before, saved] = [await lookWhenStill(), await evaluate("JSON.stringify(localStorage)")]
+  const [before, saved] = [await lookWhenStill(), await evaluate(tab, "JSON.stringify(localStorage)")]
   await resetGraphics()
   const began = performance.now()
   let askedAt
@@ -67,7 +63,7 @@ async function expectRedrawn(name) {
     if (askedAt > 3000) fail(`${name} doesn't look as it did, 3 seconds after a reset`)
   } while (!await areAlike(await look(), before))
   console.log(`${name} was back after ${Math.round(performance.now() - began)} ms`)
-  if (await evaluate("JSON.stringify(localStorage)") !== saved) fail("a reset changed what's saved")
+  if (await evaluate(tab, "JSON.stringify(localStorage)") !== saved) fail("a reset changed what's saved")
 }
 
 async function takeIn(places) {
@@ -102,7 +98,7 @@ async function savePicture(meanwhile = async () => {}) {
   await click(tab, "Save a picture")
   await meanwhile()
   const file = path.join(downloads, "endless-pencil-puzzle.png")
-  const isRefused = () => evaluate(`document.body.textContent.includes("couldn't make the picture")`)
+  const isRefused = () => evaluate(tab, `document.body.textContent.includes("couldn't make the picture")`)
   while (!fs.existsSync(file) && !await isRefused()) await sleep(100)
   await click(tab, "Close")
   return fs.existsSync(file) ? fs.readFileSync(file, "base64") : null
@@ -123,7 +119,7 @@ await expectRedrawn("The map")
 if (picture === null || !await areAlike(await savePicture(), picture)) fail("a reset changed the saved picture")
 
 // Reading the board moves it off the GPU, so that only the pictures which it's drawn from are lost.
-await evaluate(`for (let i = 0; i < 20; i++) board.getContext("2d").getImageData(0, 0, 1, 1)`)
+await evaluate(tab, `for (let i = 0; i < 20; i++) board.getContext("2d").getImageData(0, 0, 1, 1)`)
 await click(tab, "Zoom in")
 await lookWhenStill()
 await click(tab, "Show all")

@@ -1,6 +1,6 @@
 import test_tabs { BrowserTab, css, open_tab, wait }
 import ./carrying { browser_with, open_backup, previewed, show_maps }
-import ./playing { click_cell, mark_at, open_game, shade_answer }
+import ./playing { click_cell, mark_at, open_game, open_map, shade_answer }
 import ./rules/district { District }
 import ./rules/land { Land }
 import ./rules/place { clearing }
@@ -176,4 +176,66 @@ test "a map whose seed has punctuation still opens, by every way but typing" {
 
   open_typed(friend, seed)
   expect seeds_in_maps(friend) == ["fox's den 3 14", seed]
+}
+
+fn words_about_seed(tab: BrowserTab) -> Text {
+  show_maps(tab)
+  words = tab.texts(css(".maps p:has(.seed)"))[0]
+  tab.click("Close")
+  words
+}
+
+const by_seed = "Anyone with the same seed gets the same cells and clues, whichever way they go."
+
+const by_link = "Typing that seed wouldn't open it, so share it by its link. "
+  + "Anyone with the link gets the same cells and clues, whichever way they go."
+
+test "Maps says to share an old map by its link, since typing its seed opens another" {
+  set_time_limit(180s)
+
+  tab = open_game()
+  expect words_about_seed(tab) == "This map grows from the seed heron. {by_seed}"
+  open_map(tab, "amber-otter")
+  finish_clearing(tab, "amber-otter")
+  expect offered(tab, "1 east")[0] == "Dawn Ridge"
+  expect words_about_seed(tab) == "This map grows from the seed amber-otter. {by_link}"
+}
+
+test "a seed that's pasted with a no-break space opens the puzzle that has spaces" {
+  set_time_limit(180s)
+
+  tab = open_game()
+  show_maps(tab)
+  for space in ["\u{3000}", "\u{202f}", "\u{a0}"] {
+    tab.paste("Seed", "amber{space}otter 42")
+    expect line(tab) == "Opens amber otter 42"
+    tab.type("Seed", "")
+  }
+
+  tab.paste("Seed", "amber\u{a0}otter 42")
+  tab.click("Open")
+  wait(1s)
+  finish_clearing(tab, "amber otter 42")
+  expect offered(tab, "1 east")[0] == "Fern Mere"
+}
+
+test "a map whose seed has a no-break space still opens, and is shared by its link" {
+  set_time_limit(180s)
+
+  seed = "amber\u{a0}otter 42"
+  desk = open_game()
+  open_map(desk, "amber%C2%A0otter%2042")
+  finish_clearing(desk, seed)
+  expect offered(desk, "1 east")[0] == "Bell Lea"
+  open_typed(desk, "heron")
+  show_maps(desk)
+  desk.click("Save a backup")
+  friend = open_tab("/?seed=heron", browser: "friend")
+  open_backup(friend, desk.downloads()[0].text())
+  friend.click("Take it in")
+  for tab in [desk, friend] {
+    tab.click(css(".maps .choices button"))
+    wait(2s)
+    expect offered(tab, "1 east")[0] == "Bell Lea" and words_about_seed(tab).ends_with(by_link)
+  }
 }

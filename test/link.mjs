@@ -1,0 +1,37 @@
+#!/usr/bin/env node
+// Has a real browser refuse to copy a map's link, and expects Maps to show it. A page test can't do
+// this, since its clipboard never refuses.
+import { setTimeout as sleep } from "node:timers/promises"
+import { click, evaluate, expectText, fail, openGame } from "./chromium.mjs"
+
+const tab = await openGame()
+await expectText(tab, ".progress small", "0 of 64 marked")
+await tab("Emulation.setDeviceMetricsOverride", { width: 320, height: 400, deviceScaleFactor: 1, mobile: false })
+const origin = await evaluate(tab, "location.origin")
+
+for (const seed of ["heron", "amber-otter", "amber\u00a0otter 42", "é".repeat(30)]) {
+  const link = `${origin}/?seed=${encodeURIComponent(seed)}`
+  await evaluate(tab, "document.body.replaceChildren()")
+  await tab("Page.navigate", { url: link })
+  await expectText(tab, ".progress small", "0 of 64 marked")
+  await evaluate(tab, `navigator.clipboard.writeText = () => Promise.reject(new DOMException("", "NotAllowedError"))`)
+  await click(tab, "Maps")
+  await expectText(tab, ".maps .seed", seed)
+  await click(tab, "Copy a link")
+  await expectText(tab, ".address", link)
+  if (await evaluate(tab, "getSelection().toString()") !== link) fail("the link isn't selected")
+  const isWhole = `[".maps", ".address"].map(it => document.querySelector(it))
+    .every(it => it.scrollWidth <= it.clientWidth)`
+  if (!await evaluate(tab, isWhole)) fail("the link is cut off")
+
+  // A toast would have gone by now.
+  if (seed === "heron") await sleep(6000)
+  await expectText(tab, ".address", link)
+  await click(tab, "Close")
+  await expectText(tab, ".maps", undefined)
+  await click(tab, "Maps")
+  await expectText(tab, ".maps .seed", seed)
+  await expectText(tab, ".address", undefined)
+}
+
+process.exit(0)
