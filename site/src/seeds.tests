@@ -239,3 +239,26 @@ test "a map whose seed has a no-break space still opens, and is shared by its li
     expect offered(tab, "1 east")[0] == "Bell Lea" and words_about_seed(tab).ends_with(by_link)
   }
 }
+
+test "Maps offers a map's seed to pass on exactly when typing it opens that map" {
+  set_time_limit(300s)
+
+  tab = open_game()
+  var seen = Set<Bool>()
+
+  // Each is as it's written in a link.
+  for link in "fox's fox%E2%80%99s 3.14 %3F! a%E3%80%80b a%09b A%20%20b %C3%A9%26c a%E2%80%A6".words() {
+    tab.visit("/?seed={link}")
+    is_offered = words_about_seed(tab).ends_with(by_seed)
+    expect is_offered != words_about_seed(tab).ends_with(by_link)
+    seed = seeds_in_maps(tab)[0]
+    tab.visit("/?seed=heron")
+    show_maps(tab)
+    tab.paste("Seed", seed)
+    tab.click(if tab.is_enabled("Open") { "Open" } else { "Close" })
+    expect (link, is_offered) == (link, seeds_in_maps(tab)[0] == seed)
+    seen.add(is_offered)
+  }
+
+  expect seen.size == 2
+}

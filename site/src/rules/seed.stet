@@ -39,6 +39,13 @@ fn counts_as(char: Char) -> Char {
 
 // What each character should count as, by its code point.
 spec fn plain_code(code: Int) -> Int {
+  // These are all of Unicode's White_Space.
+  if 0x9 <= code <= 0xd
+      or 0x2000 <= code <= 0x200a
+      or [0x20, 0x85, 0xa0, 0x1680, 0x2028, 0x2029, 0x202f, 0x205f, 0x3000].has(code) {
+    return 0x20
+  }
+
   if [0x2d, 0x2013, 0x2014, 0x5f, 0x2e, 0x2c, 0x21, 0x3f, 0x22, 0x201c, 0x201d].has(code) {
     return 0x20
   }

@@ -1,4 +1,7 @@
-const spacers = `-–—_.,!?"“”`
+const white_space = "\t\n\u{b}\u{c}\r\u{85}\u{a0}\u{1680}\u{2000}\u{2001}\u{2002}\u{2003}\u{2004}"
+  + "\u{2005}\u{2006}\u{2007}\u{2008}\u{2009}\u{200a}\u{2028}\u{2029}\u{202f}\u{205f}\u{3000}"
+
+const spacers = `-–—_.,!?"“”` + white_space
 
 test forgiving_seed_from {
   "Amber-Otter-42"     => "amber otter 42"
@@ -15,6 +18,14 @@ test forgiving_seed_from {
   "?!...7"             => "7"
   "’"                  => "'"
   "a…b‐c−d„e«f»;:¿¡´"  => "a…b‐c−d„e«f»;:¿¡´"
+}
+
+test "what only looks like white space counts as itself, and a link keeps even the real thing" {
+  for unseen in ["a\u{200b}b", "a\u{180e}b", "a\u{2060}b", "a\u{feff}b"] {
+    expect forgiving_seed_from(unseen) == unseen
+  }
+
+  expect seed_from("amber\u{a0}otter\u{3000}42") == "amber\u{a0}otter\u{3000}42"
 }
 
 test "the limit on length applies once the punctuation is forgiven" {
