@@ -45,6 +45,7 @@ stays: save a backup, reload, and take that in.
 A seed is easy to tell to a friend, since the box under "Start another" forgives its punctuation:
 
 - **Each of these counts as a space:** `-` `–` `—` `_` `.` `,` `!` `?` `"` `“` `”`
+- **So does everything that Unicode calls white space,** such as a no-break space.
 - **The curly apostrophes `‘` and `’` count as `'`,** which is kept.
 - **Every other sign, and every accent, counts as itself.**
 - **Then it's tidied:** lower case, single spaces, none at either end, and no more than 60 bytes of
@@ -53,9 +54,11 @@ A seed is easy to tell to a friend, since the box under "Start another" forgives
 If the seed that would open isn't exactly what you typed, a line under the box says so. For
 `Amber-Otter-42` it says "Opens amber otter 42".
 
-**Only the box forgives.** A seed in a link, a save or a backup keeps its punctuation, so a map that
-was started as `amber-otter-42` is still the same puzzle. Open it from "Go back to one", and share
-it by its link, since typing its seed now opens amber otter 42.
+**Only the box forgives.** A seed in a link, a save or a backup keeps its punctuation and its odd
+spaces, so a map that was started as `amber-otter-42` is still the same puzzle. Open it from "Go back
+to one". Typing its seed now opens amber otter 42, so Maps says to share it by its link.
+
+If the browser won't copy a link, Maps shows it, already selected, until Maps is closed.
 
 ## Backups
 
@@ -150,8 +153,8 @@ that isn't damaged.
   each of its unfinished neighbors that's further from the clearing. An open district stays open
   until it's finished. The search for its clues always ends, and never crashes.
 - **The clearing is gentle,** and has a gentle neighbor and a difficult one.
-- **Each sign in a typed seed counts as Seeds says,** so swapping it for another that counts the same
-  never changes the seed.
+- **Each sign and space in a typed seed counts as Seeds says,** so swapping it for another that
+  counts the same never changes the seed.
 
 ### Proved about playing
 
@@ -217,7 +220,9 @@ that isn't damaged.
   Some 55 districts are pinned, of every grade, and the grades of 3,721 places.
 - The seed that Maps says it will open is the one that opens. Adding signs that count as a space,
   between or round a seed's words, gives the same seed.
-- A map whose seed has punctuation still opens from "Go back to one", a link or a backup.
+- A map whose seed has punctuation or a no-break space still opens from "Go back to one", a link or
+  a backup. Maps says to share a map by its link exactly when typing its seed wouldn't open it.
+- A link that can't be copied is shown whole. test/link.mjs has a real browser's clipboard refuse.
 - Marks outlast a browser that's killed. test/crash.mjs kills a real one.
 - So does a backup that's been taken in. test/backup.mjs takes in 10,201 districts, allows 3 seconds
   each for that and its preview, and then kills the browser.

@@ -202,7 +202,16 @@ h3 { font-size: 1.1rem; font-style: italic; font-weight: 400 }
 .maps form { gap: 0 }
 .maps form input { flex: 1 1 9rem; width: auto }
 .backups .note { margin-bottom: 0.6rem }
-.seed, .opens { overflow-wrap: anywhere }
+.seed, .opens, .address { overflow-wrap: anywhere }
+
+.address {
+  margin: 0.4rem 0 0;
+  padding: 0.5rem 0.75rem;
+  border: 1px solid var(--rule);
+  border-radius: var(--radius);
+  background: #fffdf7;
+  user-select: all;
+}
 
 /* This line comes and goes at each space. It keeps its room, so that the box stays still. */
 .opens { flex-basis: 100%; min-height: 1lh; margin-block: -0.25rem; font-size: 0.85rem }

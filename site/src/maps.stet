@@ -6,12 +6,24 @@ import widgets/toasts
 import ./backups { Backups }
 import ./game
 import ./paint/poster
-import ./rules/seed { forgiving_seed_from }
+import ./rules/seed { forgiving_seed_from, opens_when_typed }
 import ./unsaved { UnsavedWarning }
 
 pub view MapsDialog(on.close) {
   var typed = ""
   live typed_seed = forgiving_seed_from(@typed)
+
+  // The page's own address, once the browser has refused to copy a link.
+  var uncopied: Text? = none
+
+  fn copy_link() {
+    page = "{window.location.origin}{window.location.pathname}"
+    if await Clipboard.write("{page}{game.address_of(game.seed)}") {
+      toasts.show("The link is copied.", kind: :success)
+    } else {
+      @uncopied = page
+    }
+  }
 
   fn open(seed: Str) {
     game.open_map(seed)
@@ -28,7 +40,12 @@ pub view MapsDialog(on.close) {
     </header>
     <p>
       "This map grows from the seed " <b class="seed">{game.seed}</b>
-      ". Anyone with the same seed gets the same cells and clues, whichever way they go."
+      if opens_when_typed(game.seed) {
+        ". Anyone with the same seed"
+      } else {
+        ". Typing that seed wouldn't open it, so share it by its link. Anyone with the link"
+      }
+      " gets the same cells and clues, whichever way they go."
     </p>
     <div class="row">
       <button on.click={await copy_link()}><Icon name={icons.link}/>"Copy a link"</button>
@@ -36,6 +53,12 @@ pub view MapsDialog(on.close) {
         <Icon name={icons.image_down}/>"Save a picture"
       </button>
     </div>
+    if @uncopied is some(page) {
+      <div role="alert">
+        <p class="note">"This browser wouldn't copy the link, so copy it from here:"</p>
+        <p class="address" on.mount={select(element)}>"{page}{game.address_of(game.seed)}"</p>
+      </div>
+    }
     <Backups/>
     <form on.submit={if @typed_seed is some(seed) { open(seed) }}>
       <h3>"Start another"</h3>
@@ -63,13 +86,10 @@ pub view MapsDialog(on.close) {
   </dialog.Dialog>
 }
 
-fn copy_link() {
-  link = "{window.location.origin}{window.location.pathname}{game.address_of(game.seed)}"
-  if await Clipboard.write(link) {
-    toasts.show("The link is copied.", kind: :success)
-  } else {
-    toasts.show("This browser wouldn't copy the link. Send the seed instead.", kind: :error)
-  }
+// It's brought into sight and selected, so that the keys can copy it at once.
+fn select(link: HTMLElement) {
+  link.scroll_into_view(block: :nearest)
+  if document.get_selection() is some(selection) { selection.select_all_children(link) }
 }
 
 fn save_picture() {

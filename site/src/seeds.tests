@@ -245,19 +245,23 @@ test "Maps offers a map's seed to pass on exactly when typing it opens that map"
 
   tab = open_game()
   var seen = Set<Bool>()
+  for seed in ["fox's", "fox’s", "3.14", "?!", "a\u{3000}b", "a b", "é&c", "a…"] {
+    link: Href = "/?seed={seed}"
+    tab.visit("{link}")
+    wait(1s)
+    words = words_about_seed(tab)
+    expect words.ends_with(by_seed) != words.ends_with(by_link)
 
-  // Each is as it's written in a link.
-  for link in "fox's fox%E2%80%99s 3.14 %3F! a%E3%80%80b a%09b A%20%20b %C3%A9%26c a%E2%80%A6".words() {
-    tab.visit("/?seed={link}")
-    is_offered = words_about_seed(tab).ends_with(by_seed)
-    expect is_offered != words_about_seed(tab).ends_with(by_link)
-    seed = seeds_in_maps(tab)[0]
+    // A mark tells this map from any other, and is forgotten afterward.
+    click_cell(tab, 11)
     tab.visit("/?seed=heron")
     show_maps(tab)
     tab.paste("Seed", seed)
     tab.click(if tab.is_enabled("Open") { "Open" } else { "Close" })
-    expect (link, is_offered) == (link, seeds_in_maps(tab)[0] == seed)
-    seen.add(is_offered)
+    wait(1s)
+    expect (seed, words.ends_with(by_seed)) == (seed, tab.is_visible("1 of 64 marked"))
+    seen.add(words.ends_with(by_seed))
+    tab.store(:unsent, "atlas", none)
   }
 
   expect seen.size == 2

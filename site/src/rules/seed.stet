@@ -15,6 +15,9 @@ pub fn seed_from(typed: Str) -> Text? {
 // The seed that opens when this is typed into Maps, where "Amber-Otter!" is "amber otter" too.
 pub fn forgiving_seed_from(typed: Str) -> Text? { seed_from(forgiven(typed)) }
 
+// Whether typing a map's seed into Maps opens that map. One from a link or an old save may not.
+pub fn opens_when_typed(seed: Str) -> Bool { forgiving_seed_from(seed) == seed }
+
 fn forgiven(typed: Str) -> Text {
   claim utf8_chars(result) == utf8_chars(typed).map(plain_code)
 
@@ -33,6 +36,7 @@ fn counts_as(char: Char) -> Char {
   match char {
     '-' | '–' | '—' | '_' | '.' | ',' | '!' | '?' | '"' | '“' | '”' => ' '
     '‘' | '’' => '\''
+    _ if char.is_space() => ' '
     else => char
   }
 }
