@@ -18,7 +18,8 @@ cell. Click or drag to shade, and click again to dot a cell that you know is cle
 finished as soon as its shading is right, so dots are optional. A clue turns red if it can't be met.
 Hint points out a wrong mark, or explains the next step. It names each clue by its color, row and
 column, counted from 1 at the top left as the cursor counts them. A screen reader is also told each
-cell that the hint would shade, dot or rub out, in reading order.
+cell that the hint would shade, dot or rub out, in reading order. While a hint shows, the keys'
+cursor is wider, and lies beneath it.
 
 Clues often reach over a border. A finished neighbor shows its cells there. A question mark is a
 cell that counts, but that you can't know yet.
@@ -239,6 +240,7 @@ that isn't damaged.
 - A hint's words have the right numbers, colors, rows and columns. A screen reader is told just the
   cells that it would change, in reading order. That's read from the page's markup, and hasn't been
   tried with a real screen reader.
+- The cursor hides nothing that a hint draws, and can be seen on each of the hint's cells.
 - Just the damaged maps are warned of, each until it's marked or taken in.
 - From any one border that faces the clearing, moderate districts take 2 to 4 comparisons, and
   difficult ones 6 or more. At least a quarter of the clues straddle a border, and the solver, at a

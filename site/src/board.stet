@@ -86,13 +86,18 @@ fn paint_desk(pen: Pen, lens: Lens) {
   pencil.draw_margin(pen, district.clues, desk.marks)
   pencil.draw_marks(pen, district.clues, desk.marks)
   pencil.draw_clues(pen, district.clues, desk.marks)
+  ringed = if cursor.is_ringed { cursor.spot } else { none }
   if desk.hint is some(hint) {
-    emphasis.draw_hint(pen, hint, district, desk.marks)
-  } else if cursor.clue is some(clue) and clue.standing(desk.marks) == :pending {
+    // The hint is drawn last, so that nothing can hide it.
+    if ringed is some(spot) { emphasis.wide_ring(pen, spot, emphasis.amber) }
+    return emphasis.draw_hint(pen, hint, district, desk.marks)
+  }
+
+  if cursor.clue is some(clue) and clue.standing(desk.marks) == :pending {
     emphasis.draw_shape(pen, clue, emphasis.blue)
   }
 
-  if cursor.is_ringed and cursor.spot is some(spot) { emphasis.ring(pen, spot, emphasis.amber) }
+  if ringed is some(spot) { emphasis.ring(pen, spot, emphasis.amber) }
 }
 
 fn watch(canvas: HTMLCanvasElement) {

@@ -57,3 +57,11 @@ pub fn ring(pen: Pen, spot: Spot, color: Str) {
   pen.round_rect(x + 0.03, y + 0.03, 0.94, 0.94, [0.1])
   trace_path(pen, 0.08, color)
 }
+
+// It reaches further out than anything that a hint draws on a cell's edge, so it shows from beneath.
+pub fn wide_ring(pen: Pen, spot: Spot, color: Str) {
+  (x, y) = corner_of(spot)
+  pen.begin_path()
+  pen.round_rect(x - 0.05, y - 0.05, 1.1, 1.1, [0.15])
+  trace_path(pen, 0.22, color)
+}
