@@ -156,3 +156,21 @@ test "a dialog, which may hide the page, has the warning in sight however it's s
     expect box.y >= frame.y and box.y + box.height <= min(frame.y + frame.height, 400.0)
   }
 }
+
+test "a toast doesn't lie over the warning" {
+  set_time_limit(180s)
+
+  (width, height) = each((360, 640), (844, 340), (320, 200))
+  tab = open_game()
+  tab.resize(width, height)
+  tab.set_storage_full(true)
+  for key in ["right", "s"] { tab.press(key) }
+  show_maps(tab)
+  tab.click("Copy a link")
+  for is_in_maps in [true, false] {
+    if not is_in_maps { tab.press("escape") }
+    wait(1s)
+    toast = tab.bounding_box(css("[data-kind=success]"))
+    expect tab.bounding_boxes(css(".unsaved")).all(box => not box.overlaps(toast))
+  }
+}
