@@ -87,6 +87,9 @@ h1 {
   line-height: 1.3;
 }
 
+/* Toasts would otherwise lie over it. */
+.app:has(.unsaved) .toasts { --toasts-inset: auto 1rem 4.5rem auto }
+
 .panel {
   display: flex;
   flex-direction: column;
