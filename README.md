@@ -35,11 +35,11 @@ districts of that each way. From far away the land has a dark outline, or is jus
 Your maps are saved in this browser only. Under Maps you can start one from any words, copy a link
 that gives a friend the same puzzle, save your landscape as a picture, or save and open backups.
 
-**While any work is unsaved,** as when the browser's storage is full, a red warning stays at the foot
-of the panel, on every map, and at the top of any dialog. It can't be dismissed. Play goes on, and a
-backup has the unsaved work too. Each mark tries to save all of it again, and the warning goes once
-that succeeds. If another tab saves in the meantime, this one never saves over it, so its warning
-stays: save a backup, reload, and take that in.
+**While any work is unsaved,** as when the browser's storage is full, a red warning stays at the
+foot of the panel, on every map, and at the top of any dialog. It can't be dismissed. Play goes on,
+and a backup has the unsaved work too. Each mark tries to save all of it again, and the warning goes
+once that succeeds. If another tab saves in the meantime, this one never saves over it, so its
+warning stays: save a backup, reload, and take that in.
 
 ## Seeds
 
@@ -56,8 +56,8 @@ If the seed that would open isn't exactly what you typed, a line under the box s
 `Amber-Otter-42` it says "Opens amber otter 42".
 
 **Only the box forgives.** A seed in a link, a save or a backup keeps its punctuation and its odd
-spaces, so a map that was started as `amber-otter-42` is still the same puzzle. Open it from "Go back
-to one". Typing its seed now opens amber otter 42, so Maps says to share it by its link.
+spaces, so a map that was started as `amber-otter-42` is still the same puzzle. Open it from "Go
+back to one". Typing its seed now opens amber otter 42, so Maps says to share it by its link.
 
 If the browser won't copy a link, Maps shows it, already selected, until Maps is closed.
 
@@ -171,8 +171,8 @@ that isn't damaged.
 - **A closed district's advice works.** Finishing any neighbor that it names would open it, though
   that neighbor may not be open yet.
 - **"Show all" aims at every finished district** of a map that's up to 1,000 each way across, and on
-  any map at the one nearest to the district in hand. Fitting those in the window, clear of its
-  buttons, and drawing them so that they can be seen, are only tested.
+  any map at the one nearest to the district in hand. Fitting those in the window, clear of the
+  map's buttons, and drawing them so that they can be seen, are only tested.
 
 ### Proved about saves
 
@@ -208,9 +208,9 @@ that isn't damaged.
   only tested, and so is what becomes of two maps that it files under one seed.
 - **Tidying a seed** is only tested, and so is that the page plays only tidy seeds. The rules about
   backups rely on both.
-- **The browser's storage** isn't covered. Marks can be lost if it's full, or if two tabs save at
-  the same instant, even on different maps. A browser that's killed may forget which map was played
-  last, which is then under Maps.
+- **The browser's storage** isn't covered. Marks can be lost if it's full, which the page warns of,
+  or if two tabs save at the same instant, even on different maps. A browser that's killed may
+  forget which map was played last, which is then under Maps.
 - **A sound map is believed,** though anyone can edit one in their own browser or in a backup.
 - **Time and size.** Nothing is proved about how long the search for clues takes, about running out
   of memory, or about places so far away that a 64-bit number overflows.
@@ -229,8 +229,8 @@ that isn't damaged.
   each for that and its preview, and then kills the browser.
 - A browser with no room takes in nothing, and goes on saving marks. Other tabs follow a backup,
   Undo can't take it back, and Maps gives the last one's date and the districts since.
-- The page warns exactly while it has marks that aren't saved, through random runs of marks, backups,
-  other maps and another tab, as the storage fills and empties.
+- The page warns exactly while it has marks that aren't saved, through random runs of marks,
+  backups, other maps and another tab, as the storage fills and empties.
 - The sheet has its room, and no button is over a word of the panel, in 72 sizes of window, with a
   mouse and with a touch screen. Those are emulated in Chromium.
 - After a reset of the browser's graphics, every canvas is drawn again with no input, and nothing
@@ -273,8 +273,8 @@ that isn't damaged.
 - On a small, squarish screen the buttons that zoom in and out are hidden over a sheet, since they
   would cover its border. They come back with "Show all".
 - In any window from 320 by 200 up, a sheet opens whole, with its margin and cells of 18 pixels or
-  more. The panel gives way: in a small window it's a narrow column that scrolls, and in the smallest
-  the title is hidden.
+  more. The panel gives way: in a small window it's a narrow column that scrolls, and in the
+  smallest the title is hidden.
 - A stroke is dropped if the sheet moves from under it, as when the window changes size.
 - There's no timer, score or streak. The page is always light, like paper.
 
@@ -287,7 +287,7 @@ that isn't damaged.
 | shelf | The saved maps, and the two functions that change them |
 | game, survey, desk, cursor, camera, travel | The page's state |
 | pointer, keys | Input |
-| app, board, panel, tools, maps, backups, preview, help | The views |
+| app, board, panel, tools, unsaved, maps, backups, preview, help | The views |
 
 Saved maps hold no cells or clues, so any change to how those are made would break them. The pins in
 district.tests catch that, so never update them to make a change pass.

@@ -58,7 +58,7 @@ pub fn ring(pen: Pen, spot: Spot, color: Str) {
   trace_path(pen, 0.08, color)
 }
 
-// It reaches further out than anything that a hint draws on a cell's edge, so it shows from beneath.
+// It reaches further out than what a hint draws on a cell's edge, so it shows from beneath that.
 pub fn wide_ring(pen: Pen, spot: Spot, color: Str) {
   (x, y) = corner_of(spot)
   pen.begin_path()
