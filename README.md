@@ -48,7 +48,8 @@ A seed is easy to tell to a friend, since the box under "Start another" forgives
 - **Each of these counts as a space:** `-` `–` `—` `_` `.` `,` `!` `?` `"` `“` `”`
 - **So does everything that Unicode calls white space,** such as a no-break space.
 - **The curly apostrophes `‘` and `’` count as `'`,** which is kept.
-- **Every other sign, and every accent, counts as itself.**
+- **Every other sign, and every accent, counts as itself.** An accent that's typed as a character of
+  its own makes another seed, so `étang` can be two puzzles that look alike in the box.
 - **Then it's tidied:** lower case, single spaces, none at either end, and no more than 60 bytes of
   UTF-8. If nothing is left, there's nothing to open.
 
@@ -243,9 +244,10 @@ that isn't damaged.
 - The cursor hides nothing that a hint draws, and can be seen on each of the hint's cells.
 - Just the damaged maps are warned of, each until it's marked or taken in.
 - From any one border that faces the clearing, moderate districts take 2 to 4 comparisons, and
-  difficult ones 6 or more. At least a quarter of the clues straddle a border, and the solver, at a
-  district's own grade, can't finish it with no border at all. The setter aims for these, and a
-  sample of 48 districts meets them, but a rare one may be easier.
+  difficult ones 6 or more. The solver, at a district's own grade, can't finish it with no border at
+  all. The setter aims for these, and a sample of 48 districts meets them, but a rare one may be
+  easier. Over that whole sample, at least a quarter of the clues straddle a border, though a single
+  district may have fewer.
 - All that the page does with the rules: the drawing, the pointer, the keys, Undo, several tabs, and
   handing the right district to the right sheet. The tests read the canvas back by its pixels.
 
@@ -259,6 +261,19 @@ that isn't damaged.
   solved, or on those dates, and anyone can edit the file.
 - **A tab that saves before it hears of another tab's save may lose marks.** All maps share one
   save, so this can happen when two tabs save within some 20 milliseconds.
+
+## Known faults
+
+- After a zoom by the keys, S can mark a cell that's out of sight.
+- With reduced motion, a double click on a district also marks a cell.
+- "Show all" is grayed at the furthest zoom, though it works.
+- Neither Maps nor saving a backup names a damaged map. In a short window its warning needs
+  scrolling to.
+- A stray tap on a neighbor empties Undo, which makes "Rub it all out" final.
+- Maps records a backup even if the browser refused the download.
+- After a reload, Back to the bare address keeps the newer map.
+- "Days played" counts only days with a finished district.
+- If the worker's script stalls, the panel stays at "Sharpening the pencil…".
 
 ## Choices where the brief was silent
 
