@@ -1,10 +1,9 @@
 import test_tabs { BoundingBox, BrowserTab, TestColor, css, open_blank_tab, wait }
-import ./playing {
-  click_cell, color_in, district_at, journey_through, mark_at, open_game, point_at, point_in,
-  resume,
-}
 import ./rules/district { District }
 import ./rules/sheet { Spot, all_spots, border_of, is_own, own_spots }
+import ./test_helpers/canvas { click_cell, color_in, mark_at, point_at, point_in }
+import ./test_helpers/game_tab { open_game, resume }
+import ./test_helpers/journeys { district_at, journey_through }
 
 with test_tabs
 

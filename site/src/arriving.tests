@@ -1,13 +1,13 @@
 // How taking in a backup meets other tabs, Undo and damaged saves.
 import clock { FakeClock }
 import json
-import test_tabs { TabStorageArea, css, wait }
-import ./carrying {
-  answer, browser_with, clashes, expect_desk_heron, january_9, open_backup, phone_with, previewed,
-  shown,
+import test_tabs { TabStorageArea, css }
+import ./test_helpers/canvas { click_cell, marks_at }
+import ./test_helpers/game_tab {
+  browser_with, expect_desk_heron, january_9, open_game, open_map, phone_with, shown,
 }
-import ./playing { click_cell, marks_at, open_game, open_map }
-import ./rules/saves { backup_of, desk_otter, map_text, marked_sheet, save_text, sheet_text }
+import ./test_helpers/maps_dialog { answer, clashes, open_backup }
+import ./test_helpers/saves { backup_of, desk_otter, map_text, marked_sheet, save_text, sheet_text }
 
 with test_tabs, Clock = FakeClock { ms: january_9 }
 

@@ -1,8 +1,10 @@
 import clock { FakeClock }
 import test_tabs { TabStorageArea, css, open_blank_tab, role, wait }
-import ./carrying { browser_with, january_9, last_backup, show_maps }
-import ./playing { click_cell, district_at, open_map, shade_answer }
-import ./rules/saves { backup_of, desk_maps }
+import ./test_helpers/canvas { click_cell, shade_answer }
+import ./test_helpers/game_tab { browser_with, january_9, open_map }
+import ./test_helpers/journeys { district_at }
+import ./test_helpers/maps_dialog { last_backup, show_maps }
+import ./test_helpers/saves { backup_of, desk_maps }
 
 with test_tabs, Clock = FakeClock { ms: january_9 }
 

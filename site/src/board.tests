@@ -1,11 +1,13 @@
 import json
 import test_tabs { TestColor, css, wait }
-import ./playing { click_cell, color_in, district_at, journey_through, mark_at, open_game, resume }
 import ./rules/journey { Journey }
 import ./rules/land { Land }
 import ./rules/place { Place, clearing }
 import ./rules/scenery { feature }
 import ./rules/sheet { cell_at }
+import ./test_helpers/canvas { click_cell, color_in, mark_at }
+import ./test_helpers/game_tab { open_game, resume }
+import ./test_helpers/journeys { district_at, journey_through }
 
 with test_tabs
 

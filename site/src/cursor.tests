@@ -1,8 +1,10 @@
 import test_tabs { BrowserTab, TestColor, css, wait }
 import time
-import ./playing { color_in, district_at, journey_through, mark_at, open_game, point_in, resume }
 import ./rules/hint { hint_for }
 import ./rules/sheet { Spot, is_own, mark_for }
+import ./test_helpers/canvas { color_in, mark_at, point_in }
+import ./test_helpers/game_tab { open_game, resume }
+import ./test_helpers/journeys { district_at, journey_through }
 
 with test_tabs
 

@@ -1,10 +1,9 @@
 import random
 import test_tabs { BrowserTab, css, open_tab, wait }
-import ./playing {
-  click_cell, district_at, mark_at, marks_at, open_game, point_at, point_in, shade_answer,
-}
-
 import ./rules/sheet { Mark, column_of, own_spots, row_of }
+import ./test_helpers/canvas { click_cell, mark_at, marks_at, point_at, point_in, shade_answer }
+import ./test_helpers/game_tab { open_game }
+import ./test_helpers/journeys { district_at }
 
 with test_tabs
 

@@ -1,9 +1,9 @@
 import random
 import test_tabs { BrowserTab, TestColor, css, wait }
-import ./playing {
-  click_cell, color_in, district_at, journey_through, marks_at, open_game, point_at, resume,
-}
 import ./rules/journey { Journey }
+import ./test_helpers/canvas { click_cell, color_in, marks_at, point_at }
+import ./test_helpers/game_tab { open_game, resume }
+import ./test_helpers/journeys { district_at, journey_through }
 
 with test_tabs
 

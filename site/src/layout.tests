@@ -1,9 +1,11 @@
 // The page in small windows.
 import test_tabs { BoundingBox, BrowserTab, css, open_blank_tab, role, wait }
-import ./carrying { open_backup }
-import ./playing { district_at, mark_at, open_game, open_map, point_in }
-import ./rules/saves { map_text, marked_sheet, save_text }
 import ./rules/sheet { mark_for, own_spots }
+import ./test_helpers/canvas { mark_at, point_in }
+import ./test_helpers/game_tab { open_game, open_map }
+import ./test_helpers/journeys { district_at }
+import ./test_helpers/maps_dialog { open_backup }
+import ./test_helpers/saves { map_text, marked_sheet, save_text }
 
 with test_tabs
 

@@ -2,7 +2,9 @@ import json
 import test_tabs {
   BrowserTab, TabStorageArea, TestColor, becomes_true, css, open_blank_tab, open_tab, role, wait,
 }
-import ./playing { click_cell, color_in, journey_through, mark_at, open_game, resume }
+import ./test_helpers/canvas { click_cell, color_in, mark_at }
+import ./test_helpers/game_tab { open_game, resume }
+import ./test_helpers/journeys { journey_through }
 
 with test_tabs
 

@@ -1,8 +1,9 @@
 // What "Show all" shows of a long map.
 import test_tabs { BrowserTab, css, wait }
-import ./carrying { answer, browser_with, open_backup }
-import ./playing { click_cell, mark_at }
-import ./rules/saves { backup_of, map_text }
+import ./test_helpers/canvas { click_cell, mark_at }
+import ./test_helpers/game_tab { browser_with }
+import ./test_helpers/maps_dialog { answer, open_backup }
+import ./test_helpers/saves { backup_of, map_text }
 
 with test_tabs
 

@@ -1,5 +1,7 @@
 import test_tabs { css, wait }
-import ./playing { click_cell, click_neighbor, district_at, journey_through, resume, shade_answer }
+import ./test_helpers/canvas { click_cell, click_neighbor, shade_answer }
+import ./test_helpers/game_tab { resume }
+import ./test_helpers/journeys { district_at, journey_through }
 
 with test_tabs
 

@@ -1,13 +1,17 @@
 import clock { FakeClock }
 import json
 import test_tabs { css, in_row, open_tab, role, wait }
-import ./carrying {
-  answer, browser_with, choose_file, clashes, desk_backup, expect_desk_heron, january_9,
-  open_backup, phone_with, previewed, show_maps, shown,
+import ./test_helpers/canvas { click_cell, marks_at }
+import ./test_helpers/game_tab {
+  browser_with, expect_desk_heron, january_9, open_map, phone_with, shown,
 }
-import ./playing { click_cell, journey_through, marks_at, open_map }
-import ./rules/saves {
-  backup_of, bad_otters, dated, desk_heron, map_text, marked_sheet, save_text, vast_heron,
+import ./test_helpers/journeys { journey_through }
+import ./test_helpers/maps_dialog {
+  answer, choose_file, clashes, open_backup, previewed, show_maps,
+}
+import ./test_helpers/saves {
+  backup_of, bad_otters, dated, desk_backup, desk_heron, map_text, marked_sheet, save_text,
+  vast_heron,
 }
 
 with test_tabs, Clock = FakeClock { ms: january_9 }

@@ -1,10 +1,11 @@
 import test_tabs { BrowserTab, css, open_tab, wait }
-import ./carrying { browser_with, open_backup, previewed, show_maps }
-import ./playing { click_cell, mark_at, open_game, open_map, shade_answer }
 import ./rules/district { District }
 import ./rules/land { Land }
 import ./rules/place { clearing }
-import ./rules/saves { map_text, marked_sheet }
+import ./test_helpers/canvas { click_cell, mark_at, shade_answer }
+import ./test_helpers/game_tab { browser_with, open_game, open_map }
+import ./test_helpers/maps_dialog { open_backup, previewed, show_maps }
+import ./test_helpers/saves { map_text, marked_sheet }
 
 with test_tabs
 

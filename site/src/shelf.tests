@@ -1,13 +1,12 @@
 import json
 import test_tabs { BrowserTab, TabStorageArea, css, open_blank_tab, open_tab, role, wait }
-import ./playing {
-  click_cell, click_neighbor, district_at, journey_through, marks_at, open_game, open_map, point_in,
-  resume, shade_answer,
-}
 import ./rules/district { District }
 import ./rules/land { Land }
 import ./rules/place { clearing }
-import ./rules/saves { map_text, save_text, sheet_text }
+import ./test_helpers/canvas { click_cell, click_neighbor, marks_at, point_in, shade_answer }
+import ./test_helpers/game_tab { open_game, open_map, resume }
+import ./test_helpers/journeys { district_at, journey_through }
+import ./test_helpers/saves { map_text, save_text, sheet_text }
 
 with test_tabs
 

@@ -1,12 +1,11 @@
 import test_tabs { BrowserTab, TestColor, css, wait }
 import time
-import ./playing {
-  click_cell, click_neighbor, color_in, district_at, journey_through, mark_at, marks_at, open_game,
-  point_at, resume,
-}
-import ./rules/listening { changes_heard, clue_heard }
 import ./rules/sheet { Mark, Spot, mark_for, no_marks, own_spots }
 import ./rules/solver { next_step, solve }
+import ./test_helpers/canvas { click_cell, click_neighbor, color_in, mark_at, marks_at, point_at }
+import ./test_helpers/game_tab { open_game, resume }
+import ./test_helpers/hint_words { changes_heard, clue_heard }
+import ./test_helpers/journeys { district_at, journey_through }
 
 with test_tabs
 

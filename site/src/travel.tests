@@ -1,9 +1,10 @@
 import test_tabs { TestColor, css, wait }
-import ./playing {
-  click_cell, click_neighbor, color_in, district_at, journey_through, mark_at, open_game, point_at,
-  point_in, resume, shade_answer,
-}
 import ./rules/sheet { mark_for }
+import ./test_helpers/canvas {
+  click_cell, click_neighbor, color_in, mark_at, point_at, point_in, shade_answer,
+}
+import ./test_helpers/game_tab { open_game, resume }
+import ./test_helpers/journeys { district_at, journey_through }
 
 with test_tabs
 

@@ -1,12 +1,14 @@
 // What the page says while it shows work that the browser wouldn't save.
 import random
 import test_tabs { BrowserTab, css, wait }
-import ./carrying { answer, open_backup, show_maps, shown }
-import ./playing { click_cell, district_at, mark_at, open_game, open_map, shade_answer }
 import ./rules/backup { Backup }
 import ./rules/place { clearing }
-import ./rules/saves { backup_of, map_text }
 import ./rules/sheet { own_spots }
+import ./test_helpers/canvas { click_cell, mark_at, shade_answer }
+import ./test_helpers/game_tab { open_game, open_map, shown }
+import ./test_helpers/journeys { district_at }
+import ./test_helpers/maps_dialog { answer, open_backup, show_maps }
+import ./test_helpers/saves { backup_of, map_text }
 
 with test_tabs
 

@@ -1,5 +1,5 @@
 import json { Sample }
-import ./saves { map_text, save_text, sheet_text }
+import ../test_helpers/saves { map_text, save_text, sheet_text }
 import ./sheet { no_marks, own_spots }
 
 const monday = Date.parse("2027-03-01") else panic("it's a date")

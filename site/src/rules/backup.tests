@@ -1,9 +1,9 @@
 import json { Sample }
-import ./atlas { Atlas }
-import ./saves {
-  backup_of, bad_otters, desk_heron, desk_maps, map_text, marked_sheet, save_text, sheet_text,
-  solved_sheet,
+import ../test_helpers/saves {
+  backup_of, bad_otters, desk_backup, desk_heron, desk_maps, map_text, marked_sheet, save_text,
+  sheet_text, solved_sheet,
 }
+import ./atlas { Atlas }
 
 fn journeys_of(maps: [(Text, Text)]) -> Map<Text, Journey> {
   (Atlas.read(save_text(maps)) else panic("it can be split into maps")).journeys
@@ -17,8 +17,6 @@ test "districts since a backup are counted over all maps, and a lost map hides n
     journeys_of([("heron", each("null", map_text("heron"))), ("otter", otter), ("stoat", stoat)])
   expect receipt.districts_since(later) == 3
 }
-
-const desk_backup = backup_of(desk_maps)
 
 test "version 1 opens, however it's spaced" {
   backup = Backup.read(each(desk_backup, json.pretty(desk_backup) + "\n"))

@@ -1,4 +1,4 @@
-import ./pictures { marks_of, shading_of }
+import ../test_helpers/pictures { marks_of, shading_of }
 
 fn cells_of(kind: Kind, turn: Int) -> List<Spot> {
   Clue(shading_of(""), 22, Shape { kind, turn }).cells

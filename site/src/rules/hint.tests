@@ -1,8 +1,8 @@
 import random
+import ../test_helpers/hint_words { changes_heard }
+import ../test_helpers/pictures { marks_of, shading_of }
 import ./clue { Shape }
 import ./land { Land }
-import ./listening { changes_heard }
-import ./pictures { marks_of, shading_of }
 import ./place { Place, Side, clearing }
 import ./sheet { all_spots, evidence, is_full, no_marks }
 

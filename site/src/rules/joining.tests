@@ -1,10 +1,12 @@
 // Compares taking in a backup with a slow model, on maps that often overlap.
 import json
+import ../test_helpers/saves {
+  backup_of, dated, desk_heron, desk_maps, map_text, marked_sheet, save_text,
+}
 import ./atlas { Atlas }
 import ./backup { Backup, backup_text }
 import ./journey { Clash, Journey }
 import ./place { Place }
-import ./saves { backup_of, dated, desk_heron, desk_maps, map_text, marked_sheet, save_text }
 import ./sheet { Mark }
 
 // The clearing's neighbors, which can be played in any order.

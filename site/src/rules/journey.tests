@@ -1,11 +1,10 @@
 import random
+import ../test_helpers/journeys { district_at }
 import ./sheet { own_spots }
 import ./solver { solve }
 
 const monday = Date.parse("2027-03-01") else panic("it's a date")
 const tuesday = Date.parse("2027-03-02") else panic("it's a date")
-
-fn district_at(x: Int, y: Int) -> District { District(Land("heron"), Place { x, y }) }
 
 // Solves it from just what a player would see.
 fn Journey.play(edit self, district: District, day: Date = monday) {

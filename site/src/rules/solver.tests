@@ -1,5 +1,5 @@
+import ../test_helpers/pictures { marks_of, shading_of }
 import ./clue { Kind, Shape }
-import ./pictures { marks_of, shading_of }
 import ./sheet { evidence, no_marks, own_spots }
 
 fn line(answer: Shading, at: Spot) -> Clue { Clue(answer, at, Shape { kind: :line }) }

@@ -1,4 +1,4 @@
-import ./pictures { marks_of }
+import ../test_helpers/pictures { marks_of }
 
 fn after_drag(tool: Tool, picture: Str, from: Spot, to: Spot) -> Marks {
   place = Place { x: -2, y: 3 }

@@ -1,5 +1,5 @@
 // Reads a hint's words back, as someone would who has nothing else to go on.
-import ./sheet { Mark, Spot }
+import ../rules/sheet { Mark, Spot }
 
 fn number_in(word: Str) -> Int { word.first_bytes(1).to_int() else panic("it's a number") }
 

@@ -1,6 +1,6 @@
 // Lets tests write a sheet as a picture. Its rows begin at the sheet's top left corner, which is in
 // the margin, and it can stop short. # is shaded, o is clear and . is blank.
-import ./sheet { Marks, Shading, no_marks, sheet_size, sheet_width }
+import ../rules/sheet { Marks, Shading, no_marks, sheet_size, sheet_width }
 
 pub fn marks_of(picture: Str) -> Marks {
   var marks = no_marks

@@ -1,52 +1,7 @@
-// Helpers for the page's tests, which play as a person would and read the canvas back.
-import json
-import test_tabs { BrowserTab, TestColor, css, open_blank_tab, open_tab, wait }
-import time { Date }
-import ./rules/district { District }
-import ./rules/journey { Journey }
-import ./rules/land { Land }
-import ./rules/place { Place }
-import ./rules/sheet { Mark, Spot, no_marks, own_spots }
-
-pub fn district_at(x: Int, y: Int) -> District { District(Land("heron"), Place { x, y }) }
-
-pub fn open_game() -> BrowserTab {
-  tab = open_tab("/?seed=heron")
-  tab.set_frame_rate(10)
-  wait(1s)
-  tab
-}
-
-pub fn open_map(tab: BrowserTab, seed: Str) {
-  tab.visit("/?seed={seed}")
-  tab.set_frame_rate(10)
-  wait(2s)
-}
-
-// A journey in which these districts were finished, in this order, some days before the test.
-pub fn journey_through(places: [(Int, Int)]) -> Journey {
-  var journey = Journey("heron"), marks = no_marks
-  for (x, y) in places {
-    district = district_at(x, y)
-    for spot in own_spots {
-      marks[spot] = if district.answer[spot] { :shaded } else { :blank }
-    }
-
-    journey.write(district, marks, Date.parse("2027-02-20") else panic("it's a date"))
-  }
-
-  expect journey.finished.size == places.size
-  journey
-}
-
-pub fn resume(journey: Journey, browser: Str = "tab") -> BrowserTab {
-  tab = open_blank_tab(browser)
-  tab.store(:local, "atlas", `{"journeys":{"heron":` + json.encode(journey) + "}}")
-  tab.visit("/?seed=heron")
-  tab.set_frame_rate(10)
-  wait(2s)
-  tab
-}
+// Plays on the canvas as a person would, and reads it back by its pixels.
+import test_tabs { BrowserTab, TestColor, css, wait }
+import ../rules/district { District }
+import ../rules/sheet { Mark, Spot, own_spots }
 
 // A point in a cell of the district that's in the middle of the canvas, as fractions of that cell.
 // `span` is how many cells fit across the canvas, which is 26 if it shows the neighbors too.

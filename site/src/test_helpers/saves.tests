@@ -1,8 +1,8 @@
 // Helpers that write a save out by hand, so that a test can damage it.
 import json
-import ./land { Land }
-import ./place { Place }
-import ./sheet { answer_for, own_spots }
+import ../rules/land { Land }
+import ../rules/place { Place }
+import ../rules/sheet { answer_for, own_spots }
 
 // A sheet of this many marks, which should be 100. Its first cell, spot 11, is shaded.
 pub fn sheet_text(size: Size) -> Text {
@@ -64,6 +64,8 @@ pub const desk_maps: List<(Text, Text)> = [("heron", desk_heron), ("otter", desk
 pub fn backup_of(maps: [(Text, Text)]) -> Text {
   `{"format":"endless-pencil-puzzle-backup","version":1,` + save_text(maps)[1..]
 }
+
+pub const desk_backup = backup_of(desk_maps)
 
 // A sheet that has just the right cells shaded.
 pub fn solved_sheet(seed: Str, x: Int, y: Int) -> Text {
