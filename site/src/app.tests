@@ -2,8 +2,8 @@ import test_tabs { BoundingBox, BrowserTab, TestColor, css, open_blank_tab, wait
 import ./rules/district { District }
 import ./rules/sheet { Spot, all_spots, border_of, is_own, own_spots }
 import ./test_helpers/canvas { click_cell, color_in, mark_at, point_at, point_in }
-import ./test_helpers/game_tab { open_game, resume }
-import ./test_helpers/journeys { district_at, journey_through }
+import ./test_helpers/game_tab { open_game }
+import ./test_helpers/journeys { district_at, played }
 
 with test_tabs
 
@@ -66,7 +66,7 @@ test "two clues are written alike exactly when they have the same count" {
 test "a district has the same clues whichever way it's reached" {
   set_time_limit(120s)
 
-  tab = resume(journey_through([(0, 0), each((1, 0), (0, 1))]))
+  tab = open_game(played([(0, 0), each((1, 0), (0, 1))]))
   tab.click(css(".choices button", showing: "1 south, 1 east"))
   wait(1s)
   expect_drawn(tab, district_at(1, 1))
@@ -76,7 +76,7 @@ test "a browser makes the same gentle and difficult districts as the tests do" {
   set_time_limit(120s)
 
   (way, y) = each(("1 south", 1), ("1 north", -1))
-  tab = resume(journey_through([(0, 0)]))
+  tab = open_game(played([(0, 0)]))
   tab.click(css(".choices button", showing: way))
   wait(1s)
   expect_drawn(tab, district_at(0, y))
@@ -85,7 +85,7 @@ test "a browser makes the same gentle and difficult districts as the tests do" {
 test "in a finished clearing, the woods stand where the shaded cells were" {
   set_time_limit(120s)
 
-  tab = resume(journey_through([(0, 0)]))
+  tab = open_game(played([(0, 0)]))
   district = district_at(0, 0)
   var woods = List<Int>(), meadows = List<Int>()
   for spot in own_spots {
@@ -141,7 +141,7 @@ fn covered_spots(tab: BrowserTab) -> List<Spot> {
 }
 
 test "on a short phone, no button hides the border that's needed as evidence" {
-  tab = resume(journey_through([(0, 0)]))
+  tab = open_game(played([(0, 0)]))
   tab.click(css(".choices button", showing: "1 north"))
   tab.resize(375, 553)
   wait(1s)

@@ -1,10 +1,11 @@
 // How taking in a backup meets other tabs, Undo and damaged saves.
 import clock { FakeClock }
 import json
-import test_tabs { TabStorageArea, css }
+import test_tabs { css }
 import ./test_helpers/canvas { click_cell, marks_at }
 import ./test_helpers/game_tab {
-  browser_with, expect_desk_heron, january_9, open_game, open_map, phone_with, shown,
+  expect_desk_heron, first_release_save, january_9, open_game, open_map, phone_with, present_save,
+  shown,
 }
 import ./test_helpers/maps_dialog { answer, clashes, open_backup }
 import ./test_helpers/saves { backup_of, desk_otter, map_text, marked_sheet, save_text, sheet_text }
@@ -50,7 +51,7 @@ test "a mark that this tab hasn't heard of yet isn't lost to a backup" {
   open_backup(tab)
   sheets = [((0, 1), marked_sheet([11, 82]))]
   heron = map_text("heron", finished: [(0, 0)], sheets, latest: (0, 1))
-  tab.store(:unsent, "atlas", save_text([("heron", heron)]), is_heard: false)
+  tab.store(present_save, "atlas", save_text([("heron", heron)]), is_heard: false)
   answer(tab, "Take it in")
   expect shown(tab)[..3] == ["Raven Farm", "2 of 64 marked", "2"]
 }
@@ -58,7 +59,7 @@ test "a mark that this tab hasn't heard of yet isn't lost to a backup" {
 test "every tab goes to where the backup left a map, but only if that map changed" {
   set_time_limit(180s)
 
-  tab = browser_with([("heron", map_text("heron", finished: [(0, 0)]))])
+  tab = open_game([("heron", map_text("heron", finished: [(0, 0)]))])
   other = open_game()
   for it in [tab, other] { it.press("left") }
   open_backup(tab, backup_of([("otter", desk_otter), ("heron", map_text("heron"))]))
@@ -91,14 +92,14 @@ test "taking in a damaged map ends its warning, and what was stored for it stays
   set_time_limit(180s)
 
   short = map_text("heron", finished: [(0, 0)], sheets: [((0, 1), sheet_text(99))])
-  tab = browser_with([("heron", short)], area: each(TabStorageArea.unsent, :local))
+  tab = open_game([("heron", short)], save: each(present_save, first_release_save))
   expect shown(tab) == ["The Clearing", "0 of 64 marked", "This map's save couldn't be read."]
   open_backup(tab)
   answer(tab, "Take it in")
   expect_desk_heron(tab)
   open_map(tab, "heron")
   expect_desk_heron(tab)
-  saved = json.parse(tab.stored(:unsent, "atlas") else "")
+  saved = json.parse(tab.stored(present_save, "atlas") else "")
   expect saved.at("damaged").list(f: it => it.at("text").text()) == [short]
 }
 
@@ -107,23 +108,23 @@ test "a sheet in the first release's save clashes as any other does" {
 
   sheets = [((0, 1), marked_sheet([82]))]
   maps = [(Text("heron"), map_text("heron", finished: [(0, 0)], sheets))]
-  tab = browser_with(maps, area: :local)
+  tab = open_game(maps, save: first_release_save)
   open_backup(tab)
   is_yielded = each(false, true)
   if is_yielded { tab.click("Use the backup's") }
   answer(tab, "Take it in")
   open_map(tab, "heron")
   expect shown(tab)[..2] == ["Raven Farm", "{if is_yielded { 3 } else { 1 }} of 64 marked"]
-  expect tab.stored(:local, "atlas") == save_text(maps)
+  expect tab.stored(first_release_save, "atlas") == save_text(maps)
 }
 
 test "a save that can't be read at all is kept when a backup is taken in" {
   set_time_limit(180s)
 
-  tab = browser_with([])
-  tab.store(:unsent, "atlas", "not JSON")
+  tab = open_game()
+  tab.store(present_save, "atlas", "not JSON")
   open_backup(tab)
   answer(tab, "Take it in")
   expect_desk_heron(tab)
-  expect tab.stored(:unsent, "atlas.unread") == "not JSON"
+  expect tab.stored(present_save, "atlas.unread") == "not JSON"
 }

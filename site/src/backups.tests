@@ -1,7 +1,7 @@
 import clock { FakeClock }
-import test_tabs { TabStorageArea, css, open_blank_tab, role, wait }
+import test_tabs { css, open_blank_tab, role, wait }
 import ./test_helpers/canvas { click_cell, shade_answer }
-import ./test_helpers/game_tab { browser_with, january_9, open_map }
+import ./test_helpers/game_tab { first_release_save, january_9, open_game, open_map, present_save }
 import ./test_helpers/journeys { district_at }
 import ./test_helpers/maps_dialog { last_backup, show_maps }
 import ./test_helpers/saves { backup_of, desk_maps }
@@ -11,7 +11,7 @@ with test_tabs, Clock = FakeClock { ms: january_9 }
 test "a backup has today's date and every map, from either save" {
   set_time_limit(120s)
 
-  tab = browser_with(desk_maps, area: each(TabStorageArea.unsent, :local))
+  tab = open_game(desk_maps, save: each(present_save, first_release_save))
   show_maps(tab)
   tab.click("Save a backup")
   wait(1s)
@@ -22,7 +22,7 @@ test "a backup has today's date and every map, from either save" {
 test "Maps says when the last backup was saved, and how many districts have been finished since" {
   set_time_limit(120s)
 
-  tab = browser_with(desk_maps)
+  tab = open_game(desk_maps)
   show_maps(tab)
   expect last_backup(tab) == "This browser has never saved a backup."
   tab.click("Save a backup")
@@ -40,7 +40,7 @@ test "Maps says when the last backup was saved, and how many districts have been
 test "a backup leaves out damaged maps, and can't be saved until there's a sound one" {
   set_time_limit(120s)
 
-  tab = browser_with(if each(false, true) { [("otter", "null")] } else { [] })
+  tab = open_game(if each(false, true) { [("otter", "null")] } else { [] })
   show_maps(tab)
   expect tab.is_disabled("Save a backup")
   tab.click("Close")
@@ -65,7 +65,7 @@ test "a backup is dated by the player's own clock" {
 }
 
 test "the help mentions backups, on a phone too" {
-  tab = browser_with([])
+  tab = open_game()
   tab.resize(390, 800)
   tab.click(role(:button, "How to play"))
   expect tab.is_visible("Backups") and tab.has_text(css(".help"), "Under Maps, save a backup")

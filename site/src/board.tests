@@ -6,8 +6,8 @@ import ./rules/place { Place, clearing }
 import ./rules/scenery { feature }
 import ./rules/sheet { cell_at }
 import ./test_helpers/canvas { click_cell, color_in, mark_at }
-import ./test_helpers/game_tab { open_game, resume }
-import ./test_helpers/journeys { district_at, journey_through }
+import ./test_helpers/game_tab { first_release_save, open_game, present_save }
+import ./test_helpers/journeys { district_at, filed, played }
 
 with test_tabs
 
@@ -24,7 +24,7 @@ fn long_journey() -> Journey {
 test "a map of years is drawn whole, and can still be played at its edge" {
   set_time_limit(180s)
 
-  tab = resume(long_journey())
+  tab = open_game(filed(long_journey()), save: each(present_save, first_release_save))
   expect tab.texts(css(".totals dd"))[0] == "1,513"
   tab.click("Show all")
   wait(2s)
@@ -38,7 +38,7 @@ test "a map of years is drawn whole, and can still be played at its edge" {
 }
 
 test "with reduced motion, the map doesn't glide" {
-  tab = resume(journey_through([(0, 0)]))
+  tab = open_game(played([(0, 0)]))
   tab.set_reduced_motion(true)
   tab.click(css(".choices button", showing: "1 east"))
   click_cell(tab, 44)
@@ -56,13 +56,13 @@ test "when the browser's storage is full, the page says so and play goes on" {
 test "random clicks, keys and reloads break nothing" {
   set_time_limit(180s)
 
-  tab = resume(journey_through([(0, 0)]))
+  tab = open_game(played([(0, 0)]), save: each(present_save, first_release_save))
   tab.run_random_steps(80)
   expect tab.count(css("#board")) == 1
 }
 
 test "a question mark stands on each unknown cell that a clue counts, and on no other" {
-  tab = resume(journey_through([(0, 0)]))
+  tab = open_game(played([(0, 0)]))
   tab.click(css(".choices button", showing: "1 south"))
   wait(1s)
   card = TestColor { r: 0xf7, g: 0xf3, b: 0xe8, a: 255 }
@@ -92,7 +92,7 @@ test "a lake only runs across a border once both sides are finished" {
   is_joined = each(false, true)
   route: List<(Int, Int)> = [(0, 0), (-1, 0), (-1, 1)]
   detour: List<(Int, Int)> = if is_joined { [(-2, 1), (-2, 2)] } else { [] }
-  tab = resume(journey_through(route + detour + [(-1, 2)]))
+  tab = open_game(played(route + detour + [(-1, 2)]))
   deep_water = TestColor { r: 0x69, g: 0xb2, b: 0xd0, a: 255 }
   expect (color_in(tab, spot, 0.14, 1.0, span: 26.0) == deep_water) == is_joined
 }

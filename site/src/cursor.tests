@@ -3,8 +3,8 @@ import time
 import ./rules/hint { hint_for }
 import ./rules/sheet { Spot, is_own, mark_for }
 import ./test_helpers/canvas { color_in, mark_at, point_in }
-import ./test_helpers/game_tab { open_game, resume }
-import ./test_helpers/journeys { district_at, journey_through }
+import ./test_helpers/game_tab { open_game }
+import ./test_helpers/journeys { district_at, filed, journey_through }
 
 with test_tabs
 
@@ -73,7 +73,7 @@ test "on each clue and cell of any hint, the cursor is seen, and hides nothing t
   spots = Set.of(hint.changes(marks) + hint.clues(district).flat_map(clue => clue.cells))
     .keys()
     .filter(spot => is_own(spot))
-  tab = resume(journey)
+  tab = open_game(filed(journey))
   tab.click("Hint")
   wait(1s)
   depths = [-0.02, 0.02, 0.05, 0.12]

@@ -1,9 +1,8 @@
 import random
 import test_tabs { BrowserTab, TestColor, css, wait }
-import ./rules/journey { Journey }
 import ./test_helpers/canvas { click_cell, color_in, marks_at, point_at }
-import ./test_helpers/game_tab { open_game, resume }
-import ./test_helpers/journeys { district_at, journey_through }
+import ./test_helpers/game_tab { open_game }
+import ./test_helpers/journeys { district_at, played }
 
 with test_tabs
 
@@ -22,7 +21,7 @@ test "the keys move a cursor that stays inside the district, and mark its cell" 
 }
 
 test "pointing at a clue outlines its shape, and says how it stands" {
-  tab = resume(journey_through([(0, 0)]))
+  tab = open_game(played([(0, 0)]))
   tab.click(css(".choices button", showing: "1 south"))
   wait(1s)
 
@@ -41,7 +40,7 @@ test "pointing at a clue outlines its shape, and says how it stands" {
 }
 
 test "on the map the arrows go from district to district, and M opens one" {
-  tab = resume(journey_through([(0, 0)]))
+  tab = open_game(played([(0, 0)]))
   press_all(tab, "down right left")
   expect tab.texts(css("h2")) == ["Raven Farm"]
   tab.press("s")
@@ -52,7 +51,7 @@ test "on the map the arrows go from district to district, and M opens one" {
 }
 
 test "N goes on to the nearest open district, and H gives and takes a hint" {
-  tab = resume(journey_through([(0, 0)]))
+  tab = open_game(played([(0, 0)]))
   press_all(tab, "h n")
   wait(1s)
   tab.press("h")
@@ -79,7 +78,7 @@ test "each sign in the help works whether or not a keyboard needs Shift for it" 
 }
 
 test "an arrow that's pressed while the map glides to a puzzle moves its cursor" {
-  tab = resume(journey_through([(0, 0)]))
+  tab = open_game(played([(0, 0)]))
   press_all(tab, "n down")
   wait(1s)
   expect tab.texts(css("h2")) == ["Willow Ridge"]
@@ -105,12 +104,12 @@ fn whereabouts(tab: BrowserTab) -> List<Text> { tab.texts(css(".heading, .progre
 test "the same keys do the same things, however fast they come and however large the screen is" {
   set_time_limit(180s)
 
-  journey = journey_through([(0, 0)])
+  maps = played([(0, 0)])
 
   // With reduced motion, the map has always arrived before the next key.
-  steady = resume(journey)
+  steady = open_game(maps)
   steady.set_reduced_motion(true)
-  other = resume(journey, browser: "other")
+  other = open_game(maps, browser: "other")
   if each(false, true) {
     other.set_reduced_motion(true)
     other.resize(1600, 1200)
@@ -200,7 +199,7 @@ test "holding H shows a hint, and doesn't go on to solve the puzzle" {
 test "holding a letter does what one press does, and holding an arrow goes on moving" {
   set_time_limit(120s)
 
-  (pressed, held) = (resume(Journey("heron")), resume(Journey("heron"), browser: "other"))
+  (pressed, held) = (open_game(), open_game(browser: "other"))
   press_all(pressed, "right right right")
   hold(held, "right", 2)
   for command in commands.filter(it => it.keys.size == 1 and it.keys[0] is 'a'..='z') {

@@ -2,7 +2,7 @@
 import test_tabs { BoundingBox, BrowserTab, css, open_blank_tab, role, wait }
 import ./rules/sheet { mark_for, own_spots }
 import ./test_helpers/canvas { mark_at, point_in }
-import ./test_helpers/game_tab { open_game, open_map }
+import ./test_helpers/game_tab { open_game, open_map, present_save }
 import ./test_helpers/journeys { district_at }
 import ./test_helpers/maps_dialog { open_backup }
 import ./test_helpers/saves { map_text, marked_sheet, save_text }
@@ -13,10 +13,8 @@ fn open_at(width: Int, height: Int, has_touch: Bool) -> BrowserTab {
   tab = open_blank_tab()
   if has_touch { tab.add_touch_screen() }
   tab.resize(width, height)
-  tab.visit("/?seed=heron")
   tab.set_reduced_motion(true)
-  tab.set_frame_rate(10)
-  wait(1s)
+  open_map(tab, "heron")
   tab
 }
 
@@ -79,7 +77,7 @@ fn crowded_tab(has_touch: Bool) -> BrowserTab {
   tab = open_at(1280, 800, has_touch)
   sheets = [((0, 1), marked_sheet([82]))]
   heron = map_text("heron", finished: [(0, 0)], sheets, latest: (1, 0))
-  tab.store(:unsent, "atlas", save_text([("heron", heron)]))
+  tab.store(present_save, "atlas", save_text([("heron", heron)]))
   open_map(tab, "heron")
   tab.set_storage_full(true)
   for key in "right s right s ctrl+z h".words() { tab.press(key) }
@@ -195,5 +193,5 @@ test "a stroke makes no marks if the window's size or Show all moves the sheet f
   wait(400ms)
   tab.finger_move(css("#board"), x + 30.0, y)
   tab.finger_up()
-  expect tab.is_visible("0 of 64 marked") and tab.stored(:unsent, "atlas") is none
+  expect tab.is_visible("0 of 64 marked") and tab.stored(present_save, "atlas") is none
 }

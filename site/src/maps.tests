@@ -1,10 +1,8 @@
 import json
-import test_tabs {
-  BrowserTab, TabStorageArea, TestColor, becomes_true, css, open_blank_tab, open_tab, role, wait,
-}
+import test_tabs { BrowserTab, TestColor, becomes_true, css, open_tab, role, wait }
 import ./test_helpers/canvas { click_cell, color_in, mark_at }
-import ./test_helpers/game_tab { open_game, resume }
-import ./test_helpers/journeys { journey_through }
+import ./test_helpers/game_tab { first_release_save, open_game, present_save }
+import ./test_helpers/journeys { journey_through, played }
 
 with test_tabs
 
@@ -25,7 +23,7 @@ test "a first visit gets a seed of its own, and keeps it" {
 test "each map keeps its own progress, and Back returns to the one before" {
   set_time_limit(120s)
 
-  tab = resume(journey_through([(0, 0), (1, 0)]))
+  tab = open_game(played([(0, 0), (1, 0)]), save: each(present_save, first_release_save))
   tab.click(role(:button, "Maps"))
   tab.type("Seed", "   ")
   expect tab.is_disabled("Open")
@@ -66,14 +64,10 @@ test "going back to a map shows its own landscape, and not the last one's" {
   set_time_limit(120s)
 
   heron = json.encode(journey_through([(0, 0)]))
-  tab = open_blank_tab()
-  tab.store(
-    :local,
-    "atlas",
-    `{"journeys":{"heron":` + heron + `,"otter":` + heron.replace("heron", "otter") + "}}",
+  tab = open_game(
+    [("heron", heron), ("otter", heron.replace("heron", "otter"))],
+    save: first_release_save,
   )
-  tab.visit("/?seed=heron")
-  wait(2s)
   before = clearing_colors(tab)
   tab.click(role(:button, "Maps"))
   tab.click(css("dialog .choices button"))
@@ -117,7 +111,7 @@ test "typing a seed doesn't set off the game's keys" {
 
 test "a save that can't be read is reported, and the game still plays" {
   // The first release's save is left where it is.
-  (area, kept_as) = each((TabStorageArea.unsent, "atlas.unread"), (TabStorageArea.local, "atlas"))
+  (area, kept_as) = each((present_save, "atlas.unread"), (first_release_save, "atlas"))
   tab = open_game()
   tab.store(area, "atlas", "not JSON")
   tab.reload()
@@ -135,7 +129,7 @@ test "the saved picture is as large as the finished land, and there's none befor
   empty.click(role(:button, "Maps"))
   expect empty.is_disabled("Save a picture")
 
-  tab = resume(journey_through([(0, 0), (-1, 0), (-2, 0), (0, 1)]))
+  tab = open_game(played([(0, 0), (-1, 0), (-2, 0), (0, 1)]))
   tab.click(role(:button, "Maps"))
   tab.click("Save a picture")
   expect becomes_true(10s, () => tab.downloads().size == 1)

@@ -1,7 +1,7 @@
 // What "Show all" shows of a long map.
 import test_tabs { BrowserTab, css, wait }
 import ./test_helpers/canvas { click_cell, mark_at }
-import ./test_helpers/game_tab { browser_with }
+import ./test_helpers/game_tab { open_game, present_save }
 import ./test_helpers/maps_dialog { answer, open_backup }
 import ./test_helpers/saves { backup_of, map_text }
 
@@ -14,16 +14,16 @@ fn arms(east: Size, south: Size) -> List<(Int, Int)> {
 
 // The last of these districts is in hand.
 fn showing_all(finished: [(Int, Int)], width: Int, height: Int) -> BrowserTab {
-  tab = browser_with([])
+  tab = open_game()
   tab.resize(width, height)
   tab.set_reduced_motion(true)
   heron = map_text("heron", finished, latest: finished[finished.size - 1])
   open_backup(tab, backup_of([("heron", heron)]))
   answer(tab, "Take it in")
-  saved = tab.stored(:unsent, "atlas")
+  saved = tab.stored(present_save, "atlas")
   tab.click("Show all")
   wait(1s)
-  expect tab.stored(:unsent, "atlas") == saved
+  expect tab.stored(present_save, "atlas") == saved
   tab
 }
 

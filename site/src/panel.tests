@@ -1,12 +1,12 @@
 import test_tabs { css, wait }
 import ./test_helpers/canvas { click_cell, click_neighbor, shade_answer }
-import ./test_helpers/game_tab { resume }
-import ./test_helpers/journeys { district_at, journey_through }
+import ./test_helpers/game_tab { first_release_save, open_game, present_save }
+import ./test_helpers/journeys { district_at, played }
 
 with test_tabs
 
 test "the clearing's four neighbors are offered with their grades" {
-  tab = resume(journey_through([(0, 0)]))
+  tab = open_game(played([(0, 0)]))
   expect tab.texts(css(".choices small")) == ["1 north", "1 east", "1 south", "1 west"]
   expect tab.texts(css(".choices .grade")) == ["Difficult", "Moderate", "Gentle", "Moderate"]
   tab.click(css(".choices button", showing: "1 north"))
@@ -16,7 +16,7 @@ test "the clearing's four neighbors are offered with their grades" {
 test "deep in the mountains, a gentle district is still offered" {
   set_time_limit(120s)
 
-  tab = resume(journey_through([(0, 0), (0, -1), (0, -2), (1, -2)]))
+  tab = open_game(played([(0, 0), (0, -1), (0, -2), (1, -2)]))
   expect tab.texts(css(".choices .grade")) == ["Difficult", "Difficult", "Moderate", "Gentle"]
   expect tab.texts(css(".choices small"))[3] == "1 south"
 }
@@ -24,7 +24,7 @@ test "deep in the mountains, a gentle district is still offered" {
 test "finishing a district adds to the totals, and offers the next ones out" {
   set_time_limit(120s)
 
-  tab = resume(journey_through([(0, 0), (1, 0)]))
+  tab = open_game(played([(0, 0), (1, 0)]), save: each(present_save, first_release_save))
   expect tab.texts(css(".totals dd")) == ["2", "0", "1"]
   click_neighbor(tab, -1.0, 1.0)
   shade_answer(tab, district_at(0, 1))
@@ -39,7 +39,7 @@ test "finishing a district adds to the totals, and offers the next ones out" {
 }
 
 test "a district that's closed says why" {
-  tab = resume(journey_through([(0, 0), (1, 0), (1, 1), (1, 2)]))
+  tab = open_game(played([(0, 0), (1, 0), (1, 1), (1, 2)]))
   click_neighbor(tab, -1.0, 0.0)
   expect tab.texts(css(".note")) == [
     "Not open yet. The borders so far aren't enough to solve it. Finish the district to its north.",
@@ -49,7 +49,7 @@ test "a district that's closed says why" {
 }
 
 test "Undo doesn't carry marks from one district to another" {
-  tab = resume(journey_through([(0, 0)]))
+  tab = open_game(played([(0, 0)]))
   click_neighbor(tab, 1.0, 0.0)
   click_cell(tab, 11)
   tab.click("Show all")
@@ -59,7 +59,7 @@ test "Undo doesn't carry marks from one district to another" {
 }
 
 test "there's a way back to the puzzle from wherever the map has been moved" {
-  tab = resume(journey_through([(0, 0)]))
+  tab = open_game(played([(0, 0)]))
   click_neighbor(tab, 1.0, 0.0)
   expect not tab.is_visible("Back to the puzzle")
   tab.scroll_by(css("#board"), 0.0, 5000.0)

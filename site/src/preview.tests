@@ -1,11 +1,10 @@
 import clock { FakeClock }
-import json
 import test_tabs { css, in_row, open_tab, role, wait }
 import ./test_helpers/canvas { click_cell, marks_at }
 import ./test_helpers/game_tab {
-  browser_with, expect_desk_heron, january_9, open_map, phone_with, shown,
+  expect_desk_heron, january_9, open_game, open_map, phone_with, present_save, shown,
 }
-import ./test_helpers/journeys { journey_through }
+import ./test_helpers/journeys { played }
 import ./test_helpers/maps_dialog {
   answer, choose_file, clashes, open_backup, previewed, show_maps,
 }
@@ -32,7 +31,7 @@ test "an empty browser previews a backup, and only has its maps once it's taken 
   answer(tab, "Cancel")
   open_map(tab, "wren")
   open_backup(tab)
-  expect not tab.is_visible("Go back to one") and tab.stored(:unsent, "atlas") is none
+  expect not tab.is_visible("Go back to one") and tab.stored(present_save, "atlas") is none
   tab.click("Take it in")
   expect tab.is_visible("Go back to one") and tab.texts(css("p .seed")) == ["wren"]
 
@@ -52,7 +51,7 @@ test "a district that's finished in either is finished, and keeps this browser's
     latest: (1, 0),
   )
   stoat = map_text("stoat", sheets: [((0, 0), marked_sheet([11]))])
-  tab = browser_with([("heron", dated(heron, [5, 6, 6])), ("stoat", stoat)])
+  tab = open_game([("heron", dated(heron, [5, 6, 6])), ("stoat", stoat)])
   open_backup(tab)
   expect previewed(tab)[1] == "1 new district, and 0 sheets would change." and clashes(tab) == []
   answer(tab, "Take it in")
@@ -62,11 +61,11 @@ test "a district that's finished in either is finished, and keeps this browser's
   tab.press("right")
   expect shown(tab)[..2] == ["Ivy Grove", "Finished on Jan 2, 2027."]
 
-  saved = tab.stored(:unsent, "atlas")
+  saved = tab.stored(present_save, "atlas")
   open_backup(tab)
   expect previewed(tab) == ["heron", "There's nothing new.", "otter", "There's nothing new."]
   answer(tab, "Take it in")
-  expect shown(tab)[0] == "Ivy Grove" and tab.stored(:unsent, "atlas") == saved
+  expect shown(tab)[0] == "Ivy Grove" and tab.stored(present_save, "atlas") == saved
   open_map(tab, "stoat")
   expect shown(tab) == ["The Clearing", "1 of 64 marked"]
 }
@@ -109,7 +108,7 @@ test "a file that's refused is explained, and changes nothing" {
   set_time_limit(180s)
 
   tab = phone_with([11])
-  saved = tab.stored(:unsent, "atlas")
+  saved = tab.stored(present_save, "atlas")
   show_maps(tab)
   picture: List<u8> = [0x89, 0x50, 0x4e, 0x47, 0x0d, 0x0a, 0x1a, 0x0a]
   files: List<(List<u8>, Str)> = [
@@ -126,7 +125,7 @@ test "a file that's refused is explained, and changes nothing" {
 
   choose_file(tab, desk_backup.bytes)
   expect tab.is_visible("Take it in") and tab.count(css(".backups [role=alert]")) == 0
-  expect tab.stored(:unsent, "atlas") == saved
+  expect tab.stored(present_save, "atlas") == saved
 }
 
 test "a map that's left out is named, and the rest are taken in" {
@@ -139,16 +138,16 @@ test "a map that's left out is named, and the rest are taken in" {
     (3, "it's damaged"),
     (4, "typing couldn't give its seed"),
   )
-  tab = browser_with([])
+  tab = open_game()
   open_backup(tab, backup_of([("heron", desk_heron), bad_otters[which]]))
   expect previewed(tab) == [bad_otters[which].0, "Left out, because {why}.", "heron", desk_news[1]]
   answer(tab, "Take it in")
   expect_desk_heron(tab)
-  expect not (tab.stored(:unsent, "atlas") else panic("it's saved")).contains("tter")
+  expect not (tab.stored(present_save, "atlas") else panic("it's saved")).contains("tter")
 }
 
 test "a backup with no map that passes can't be taken in" {
-  tab = browser_with([])
+  tab = open_game()
   open_backup(tab, backup_of([("otter", "null")]))
   expect previewed(tab)[2] == "It has no maps that can be taken in."
   expect tab.is_disabled("Take it in")
@@ -158,14 +157,15 @@ test "a map that came round to a district from its far side is restored" {
   set_time_limit(180s)
 
   way = [(0, 0), (0, -1), (0, -2), (0, -3), (0, -4), (1, -4), (2, -4), (3, -4), (3, -3)]
-  desk = browser_with([("heron", json.encode(journey_through(way)))], name: "desk")
+  desk = open_game(played(way), browser: "desk")
   show_maps(desk)
   desk.click("Save a backup")
   wait(1s)
-  tab = browser_with([])
+  tab = open_game()
   open_backup(tab, desk.downloads()[0].text())
   answer(tab, "Take it in")
-  expect shown(tab)[2] == "9" and tab.stored(:unsent, "atlas") == desk.stored(:unsent, "atlas")
+  expect shown(tab)[2] == "9"
+    and tab.stored(present_save, "atlas") == desk.stored(present_save, "atlas")
 }
 
 test "a browser with no room says so, takes in nothing, and goes on saving marks" {
@@ -174,7 +174,7 @@ test "a browser with no room says so, takes in nothing, and goes on saving marks
   // Chromium has room for 5,242,880 characters, and this leaves some 40,000 of them.
   tab = phone_with([11])
   tab.store(:local, "ballast", "x".repeat(5_200_000))
-  saved = tab.stored(:unsent, "atlas")
+  saved = tab.stored(present_save, "atlas")
   open_backup(tab, backup_of([("otter", map_text("otter")), ("heron", vast_heron())]))
   expect previewed(tab)[3] == "10,200 new districts, and 0 sheets would change."
   tab.click("Take it in")
@@ -182,7 +182,7 @@ test "a browser with no room says so, takes in nothing, and goes on saving marks
     == ["This browser has no room to save the result, so nothing was taken in."]
   answer(tab, "Cancel")
   expect shown(tab) == ["Raven Farm", "1 of 64 marked", "1", "0", "1"]
-  expect tab.stored(:unsent, "atlas") == saved
+  expect tab.stored(present_save, "atlas") == saved
 
   click_cell(tab, 82)
   open_map(tab, "heron")
@@ -234,7 +234,7 @@ test "the keys alone can save a backup, cancel a preview, choose a sheet and tak
 test "none of Maps shows round a short preview, and Cancel brings it back as it was" {
   set_time_limit(180s)
 
-  tab = browser_with([("otter", map_text("otter"))])
+  tab = open_game([("otter", map_text("otter"))])
   tab.resize(1280, 800)
   show_maps(tab)
   tab.type("Seed", "Wren")
@@ -259,7 +259,7 @@ fn twenty_maps(spot: Int) -> List<(Text, Text)> {
 test "twenty clashes fit a phone, with the buttons in sight, and each is chosen by itself" {
   set_time_limit(180s)
 
-  tab = browser_with(twenty_maps(11))
+  tab = open_game(twenty_maps(11))
   tab.resize(390, 800)
   open_backup(tab, backup_of(twenty_maps(12)))
   expect tab.count(css(".clash")) == 20
@@ -272,5 +272,6 @@ test "twenty clashes fit a phone, with the buttons in sight, and each is chosen 
 
   tab.click(in_row("map 19", "Use the backup's"))
   answer(tab, "Take it in")
-  expect tab.stored(:unsent, "atlas") == save_text(twenty_maps(11)[..19] + twenty_maps(12)[19..])
+  expect tab.stored(present_save, "atlas")
+    == save_text(twenty_maps(11)[..19] + twenty_maps(12)[19..])
 }

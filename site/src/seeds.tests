@@ -3,7 +3,7 @@ import ./rules/district { District }
 import ./rules/land { Land }
 import ./rules/place { clearing }
 import ./test_helpers/canvas { click_cell, mark_at, shade_answer }
-import ./test_helpers/game_tab { browser_with, open_game, open_map }
+import ./test_helpers/game_tab { first_release_save, open_game, open_map, present_save }
 import ./test_helpers/maps_dialog { open_backup, previewed, show_maps }
 import ./test_helpers/saves { map_text, marked_sheet }
 
@@ -149,9 +149,9 @@ test "a map whose seed has punctuation still opens, by every way but typing" {
   set_time_limit(180s)
 
   seed = "fox’s-den_3.14"
-  desk = browser_with(
+  desk = open_game(
     [(seed, map_text(seed, sheets: [((0, 0), marked_sheet([11]))]))],
-    area: each(:unsent, :local),
+    save: each(present_save, first_release_save),
   )
   show_maps(desk)
   desk.click(css(".maps .choices button"))
@@ -262,7 +262,7 @@ test "Maps offers a map's seed to pass on exactly when typing it opens that map"
     wait(1s)
     expect (seed, words.ends_with(by_seed)) == (seed, tab.is_visible("1 of 64 marked"))
     seen.add(words.ends_with(by_seed))
-    tab.store(:unsent, "atlas", none)
+    tab.store(present_save, "atlas", none)
   }
 
   expect seen.size == 2

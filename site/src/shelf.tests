@@ -1,27 +1,28 @@
 import json
-import test_tabs { BrowserTab, TabStorageArea, css, open_blank_tab, open_tab, role, wait }
+import test_tabs { BrowserTab, css, open_blank_tab, open_tab, role, wait }
 import ./rules/district { District }
 import ./rules/land { Land }
 import ./rules/place { clearing }
 import ./test_helpers/canvas { click_cell, click_neighbor, marks_at, point_in, shade_answer }
-import ./test_helpers/game_tab { open_game, open_map, resume }
-import ./test_helpers/journeys { district_at, journey_through }
+import ./test_helpers/game_tab { first_release_save, open_game, open_map, present_save }
+import ./test_helpers/journeys { district_at, played }
 import ./test_helpers/saves { map_text, save_text, sheet_text }
 
 with test_tabs
 
 // Written by the first release: the clearing is finished, and two marks are made to its south.
-const first_save = `{"journeys":{"heron":{"seed":"heron","finished":[[{"x":0,"y":0},"2027-02-20"]],`
-  + `"drafts":[[{"x":0,"y":1},["blank","clear","clear","clear","clear","shaded","shaded","clear",`
-  + `"shaded","blank","blank","blank","shaded",`
-  + `"blank",`.repeat(8)
-  + `"clear"`
-  + `,"blank"`.repeat(78)
-  + `]]],"latest":{"x":0,"y":1}}}}`
+const first_heron =
+  `{"journeys":{"heron":{"seed":"heron","finished":[[{"x":0,"y":0},"2027-02-20"]],`
+    + `"drafts":[[{"x":0,"y":1},["blank","clear","clear","clear","clear","shaded","shaded","clear",`
+    + `"shaded","blank","blank","blank","shaded",`
+    + `"blank",`.repeat(8)
+    + `"clear"`
+    + `,"blank"`.repeat(78)
+    + `]]],"latest":{"x":0,"y":1}}}}`
 
 test "a map that the first release saved opens as it was left" {
   tab = open_blank_tab()
-  tab.store(:local, "atlas", first_save)
+  tab.store(first_release_save, "atlas", first_heron)
   tab.store(:local, "seed", `"heron"`)
   tab.visit("/")
   wait(2s)
@@ -33,14 +34,13 @@ test "play goes on from the first release's save, and takes in what an old tab f
   set_time_limit(120s)
 
   tab = open_blank_tab()
-  tab.store(:local, "atlas", first_save)
+  tab.store(first_release_save, "atlas", first_heron)
   tab.visit("/?seed=heron")
   wait(2s)
   click_cell(tab, 88)
-  expect tab.is_visible("3 of 64 marked") and tab.stored(:local, "atlas") == first_save
+  expect tab.is_visible("3 of 64 marked") and tab.stored(first_release_save, "atlas") == first_heron
 
-  later = json.encode(journey_through([(0, 0), (1, 0)]))
-  tab.store(:local, "atlas", `{"journeys":{"heron":` + later + "}}")
+  tab.store(first_release_save, "atlas", save_text(played([(0, 0), (1, 0)])))
   tab.reload()
   wait(2s)
   expect tab.is_visible("3 of 64 marked") and tab.texts(css(".totals dd"))[0] == "2"
@@ -49,7 +49,7 @@ test "play goes on from the first release's save, and takes in what an old tab f
 test "all that's played is saved where a crash can't undo it" {
   set_time_limit(180s)
 
-  tab = resume(journey_through([(0, 0)]))
+  tab = open_game(played([(0, 0)]), save: each(present_save, first_release_save))
   click_neighbor(tab, 0.0, 1.0)
   for key in "down s right d ctrl+z ctrl+shift+z h h".words() { tab.press(key) }
   if each(false, true) {
@@ -67,13 +67,13 @@ test "all that's played is saved where a crash can't undo it" {
 }
 
 fn all_saved(tab: BrowserTab) -> List<Text> {
-  [TabStorageArea.unsent, :local].filter_map(area => tab.stored(area, "atlas"))
+  [present_save, first_release_save].filter_map(area => tab.stored(area, "atlas"))
 }
 
 test "nothing is saved by keys or clicks in a district that's finished or closed" {
   set_time_limit(120s)
 
-  tab = resume(journey_through([(0, 0)]))
+  tab = open_game(played([(0, 0)]), save: each(present_save, first_release_save))
   saved = all_saved(tab)
   (way, name) = each((0.0, "The Clearing"), (1.0, "1 south, 1 east"))
   click_neighbor(tab, way, way)
@@ -90,7 +90,7 @@ test "nothing is saved by keys or clicks in a district that's finished or closed
 test "three tabs that take turns, in two districts and on another map, lose no marks" {
   set_time_limit(120s)
 
-  east = resume(journey_through([(0, 0)]))
+  east = open_game(played([(0, 0)]), save: each(present_save, first_release_save))
   south = open_game()
   otter = open_tab("/?seed=otter")
   click_neighbor(east, 1.0, 0.0)
@@ -110,7 +110,7 @@ test "another tab takes Undo away exactly when it changes this district's marks"
 
   // The other tab marks this district, marks its neighbor, or finishes that and so adds a border.
   (right, down, finishes) = each((0.0, 1.0, false), (-1.0, 1.0, false), (-1.0, 1.0, true))
-  tab = resume(journey_through([(0, 0), (1, 0)]))
+  tab = open_game(played([(0, 0), (1, 0)]), save: each(present_save, first_release_save))
   other = open_game()
   click_neighbor(tab, 0.0, 1.0)
   click_neighbor(other, right, down)
@@ -128,7 +128,7 @@ test "a stroke that's under way when another tab finishes the district changes n
   (x, y) = point_in(tab, 11)
   tab.finger_down(css("#board"), x, y)
   expect tab.is_visible("1 of 64 marked")
-  saved = all_saved(resume(journey_through([(0, 0)])))
+  saved = all_saved(open_game(played([(0, 0)]), save: each(present_save, first_release_save)))
   tab.finger_up()
   expect tab.is_visible("Finished on Feb 20, 2027.") and all_saved(tab) == saved
 }
@@ -138,12 +138,7 @@ const heron = map_text("heron", finished: [(0, 0), (1, 0), (0, 1)], latest: (1, 
 const short_otter =
   map_text("otter", finished: [(0, 0), (1, 0)], sheets: [((0, 1), sheet_text(99))], latest: (0, 1))
 
-// A tab whose save has heron beside this otter.
-fn tab_with_otter(area: TabStorageArea, otter: Text) -> BrowserTab {
-  tab = open_game()
-  tab.store(area, "atlas", save_text([("otter", otter), ("heron", heron)]))
-  tab
-}
+fn heron_beside(otter: Text) -> List<(Text, Text)> { [("otter", otter), ("heron", heron)] }
 
 // The district in hand, its marks, the count of finished districts, and any warning.
 fn summary(tab: BrowserTab) -> List<Text> {
@@ -152,7 +147,7 @@ fn summary(tab: BrowserTab) -> List<Text> {
 
 // What's kept of damaged maps, where README.md says that it is.
 fn kept_maps(tab: BrowserTab) -> List<Text> {
-  saved = json.parse(tab.stored(:unsent, "atlas") else "")
+  saved = json.parse(tab.stored(present_save, "atlas") else "")
   saved.at("damaged").list(f: it => it.at("text").text())
 }
 
@@ -161,8 +156,10 @@ const warning = "This map's save couldn't be read."
 test "a map that can't be read doesn't cost another its districts" {
   set_time_limit(180s)
 
-  tab = tab_with_otter(each(TabStorageArea.unsent, :local), each(short_otter, "null"))
-  open_map(tab, "heron")
+  tab = open_game(
+    heron_beside(each(short_otter, "null")),
+    save: each(present_save, first_release_save),
+  )
   expect summary(tab) == ["Sparrow Grove", "0 of 64 marked", "3"]
   click_cell(tab, 11)
   open_map(tab, "heron")
@@ -172,8 +169,7 @@ test "a map that can't be read doesn't cost another its districts" {
 test "a map that can't be read starts afresh, warns until it's marked, and stays in the browser" {
   set_time_limit(180s)
 
-  tab = tab_with_otter(each(TabStorageArea.unsent, :local), short_otter)
-  open_map(tab, "heron")
+  tab = open_game(heron_beside(short_otter), save: each(present_save, first_release_save))
   click_cell(tab, 11)
   open_map(tab, "otter")
   expect summary(tab) == ["The Clearing", "0 of 64 marked", warning]
@@ -190,8 +186,9 @@ test "a map that can't be read starts afresh, warns until it's marked, and stays
 test "a damaged map's seed opens from the other save's copy, and warns until it's marked" {
   set_time_limit(180s)
 
-  (damaged_in, sound_in) = each((TabStorageArea.unsent, TabStorageArea.local), (:local, :unsent))
-  tab = tab_with_otter(damaged_in, short_otter)
+  (damaged_in, sound_in) =
+    each((present_save, first_release_save), (first_release_save, present_save))
+  tab = open_game(heron_beside(short_otter), save: damaged_in)
   tab.store(sound_in, "atlas", save_text([
     ("otter", map_text("otter", sheets: [((0, 0), sheet_text(100))])),
   ]))
@@ -214,8 +211,7 @@ fn listed_maps(tab: BrowserTab) -> List<Text> {
 test "a map that's filed under another's seed starts afresh, and can be finished" {
   set_time_limit(180s)
 
-  tab = tab_with_otter(each(TabStorageArea.unsent, :local), map_text("stoat"))
-  open_map(tab, "heron")
+  tab = open_game(heron_beside(map_text("stoat")), save: each(present_save, first_release_save))
   expect summary(tab) == ["Sparrow Grove", "0 of 64 marked", "3"] and listed_maps(tab) == []
   open_map(tab, "otter")
   expect summary(tab) == ["The Clearing", "0 of 64 marked", warning]
@@ -229,14 +225,12 @@ test "a map that names a place too far away starts afresh" {
   set_time_limit(180s)
 
   far = (9223372036854775807, 0)
-  tab = tab_with_otter(
-    :unsent,
-    each(
-      map_text("otter", latest: far),
-      map_text("otter", finished: [far]),
-      map_text("otter", sheets: [(far, sheet_text(100))]),
-    ),
+  otter = each(
+    map_text("otter", latest: far),
+    map_text("otter", finished: [far]),
+    map_text("otter", sheets: [(far, sheet_text(100))]),
   )
+  tab = open_game(heron_beside(otter))
   open_map(tab, "otter")
   expect summary(tab) == ["The Clearing", "0 of 64 marked", warning]
   expect listed_maps(tab) == ["heron", "3 districts"]
@@ -246,7 +240,7 @@ test "a map that reaches as far as a sound one can is still played" {
   set_time_limit(180s)
 
   finished = [(0, 0), (999_999, -1_000_000)]
-  tab = tab_with_otter(:unsent, map_text("otter", finished, latest: (1_000_000, -1_000_000)))
+  tab = open_game(heron_beside(map_text("otter", finished, latest: (1_000_000, -1_000_000))))
   open_map(tab, "otter")
   click_cell(tab, 11)
   open_map(tab, "otter")
@@ -258,7 +252,7 @@ test "a mark that's newer than the first release's save outlasts a mark on anoth
   set_time_limit(120s)
 
   tab = open_blank_tab()
-  tab.store(:local, "atlas", first_save)
+  tab.store(first_release_save, "atlas", first_heron)
   open_map(tab, "heron")
   click_cell(tab, 88)
   open_map(tab, "otter")
@@ -275,12 +269,12 @@ test "where the two saves differ, a mark anywhere else leaves the present one's 
   present = map_text("heron", finished: [(0, 0)], sheets: [((0, 1), sheet)], latest: (1, 0))
   first = map_text("heron", finished: [(0, 0)], sheets: [((0, 1), sheet.replace("blank", "clear"))])
   tab = open_game()
-  tab.store(:unsent, "atlas", save_text([("heron", present)]))
-  tab.store(:local, "atlas", save_text([("heron", first.replace("02-20", "02-19"))]))
+  tab.store(present_save, "atlas", save_text([("heron", present)]))
+  tab.store(first_release_save, "atlas", save_text([("heron", first.replace("02-20", "02-19"))]))
   seed = each("heron", "otter")
   open_map(tab, seed)
   click_cell(tab, 11)
-  saved = json.parse(tab.stored(:unsent, "atlas") else "")
+  saved = json.parse(tab.stored(present_save, "atlas") else "")
   for part in ["finished", "latest"] {
     expect saved.at("journeys").at("heron").at(part).json() == json.parse(present).at(part).json()
   }

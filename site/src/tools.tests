@@ -3,9 +3,9 @@ import time
 import ./rules/sheet { Mark, Spot, mark_for, no_marks, own_spots }
 import ./rules/solver { next_step, solve }
 import ./test_helpers/canvas { click_cell, click_neighbor, color_in, mark_at, marks_at, point_at }
-import ./test_helpers/game_tab { open_game, resume }
+import ./test_helpers/game_tab { open_game }
 import ./test_helpers/hint_words { changes_heard, clue_heard }
-import ./test_helpers/journeys { district_at, journey_through }
+import ./test_helpers/journeys { district_at, filed, journey_through, played }
 
 with test_tabs
 
@@ -51,7 +51,7 @@ test "a full sheet that's wrong, though no clue is red, says so, and a hint find
   }
 
   journey.write(district, marks, time.date(Clock.now()))
-  tab = resume(journey)
+  tab = open_game(filed(journey))
   expect tab.is_visible("64 of 64 marked")
   expect tab.texts(css(".note"))
     == ["Every cell is marked, but something is wrong. A hint will find it."]
@@ -70,7 +70,7 @@ test "a full sheet that's wrong, though no clue is red, says so, and a hint find
 test "hints alone finish a difficult district, and some of them compare two clues" {
   set_time_limit(120s)
 
-  tab = resume(journey_through([(0, 0)]))
+  tab = open_game(played([(0, 0)]))
   click_neighbor(tab, 0.0, -1.0)
   var comparisons = 0
   while tab.count(css(".advice")) == 1 {
@@ -91,7 +91,7 @@ test "the clue that a comparison calls orange is drawn in orange, and the other 
   journey.write(district, marks, time.date(Clock.now()))
   step = next_step(district.clues, marks) else panic("there's a step")
   :compared(first, second) = step.reason else panic("it has to compare")
-  tab = resume(journey)
+  tab = open_game(filed(journey))
   tab.click("Hint")
   expect tab.has_text(
     css(".note"),
@@ -144,7 +144,7 @@ test "a screen reader is told which wrong marks a hint would rub out" {
 test "a comparison says where both clues are, and on a phone its words cover nothing" {
   set_time_limit(120s)
 
-  tab = resume(journey_through([(0, 0)]))
+  tab = open_game(played([(0, 0)]))
   click_neighbor(tab, 1.0, 0.0)
   tab.resize(390, 800)
   wait(1s)
@@ -175,7 +175,7 @@ fn expect_clue(tab: BrowserTab, at: Spot, red: Int) {
 test "all through a district, hints name the clues that they color and the cells that they change" {
   set_time_limit(240s)
 
-  tab = resume(journey_through([(0, 0)]))
+  tab = open_game(played([(0, 0)]))
   click_neighbor(tab, 0.0, -1.0)
   district = district_at(0, -1)
   var marks = no_marks, comparisons = 0, made = Set<Mark>()

@@ -3,13 +3,13 @@ import ./rules/sheet { mark_for }
 import ./test_helpers/canvas {
   click_cell, click_neighbor, color_in, mark_at, point_at, point_in, shade_answer,
 }
-import ./test_helpers/game_tab { open_game, resume }
-import ./test_helpers/journeys { district_at, journey_through }
+import ./test_helpers/game_tab { first_release_save, open_game, present_save }
+import ./test_helpers/journeys { district_at, played }
 
 with test_tabs
 
 test "a click on an open district brings it close, with the finished border as evidence" {
-  tab = resume(journey_through([(0, 0)]))
+  tab = open_game(played([(0, 0)]))
   click_neighbor(tab, 0.0, 1.0)
   expect tab.is_visible("0 of 64 marked")
   answer = district_at(0, 0).answer
@@ -24,7 +24,7 @@ test "a finished border is shown cell for cell, to the east, the west and the so
 
   // Each is a neighbor, the first spot of its margin, and the step along it.
   (x, y, first, step) = each((1, 0, 10, 10), (-1, 0, 19, 10), (0, -1, 91, 1))
-  tab = resume(journey_through([(0, 0)]))
+  tab = open_game(played([(0, 0)]))
   click_neighbor(tab, F64(x), F64(y))
   answer = district_at(0, 0).answer
   for spot in List.filled_by(8, i => first + i * step) {
@@ -33,7 +33,7 @@ test "a finished border is shown cell for cell, to the east, the west and the so
 }
 
 test "a district that isn't open can't be written in" {
-  tab = resume(journey_through([(0, 0)]))
+  tab = open_game(played([(0, 0)]))
   click_neighbor(tab, 1.0, 1.0)
   click_cell(tab, 55)
   expect tab.count(css("progress")) == 0
@@ -79,7 +79,7 @@ test "a pinch that begins on the sheet makes no marks" {
 }
 
 test "a visit begins in the district where the last mark was made" {
-  tab = resume(journey_through([(0, 0)]))
+  tab = open_game(played([(0, 0)]), save: each(present_save, first_release_save))
   click_neighbor(tab, -1.0, 0.0)
   click_cell(tab, 44)
   tab.reload()
@@ -125,7 +125,7 @@ test "zooming out while the color spreads isn't interrupted" {
 }
 
 test "a press while the map is gliding makes no mark" {
-  tab = resume(journey_through([(0, 0)]))
+  tab = open_game(played([(0, 0)]))
   tab.click(css(".choices button", showing: "1 east"))
   wait(650ms)
   click_cell(tab, 55)

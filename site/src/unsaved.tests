@@ -5,7 +5,7 @@ import ./rules/backup { Backup }
 import ./rules/place { clearing }
 import ./rules/sheet { own_spots }
 import ./test_helpers/canvas { click_cell, mark_at, shade_answer }
-import ./test_helpers/game_tab { open_game, open_map, shown }
+import ./test_helpers/game_tab { open_game, open_map, present_save, shown }
 import ./test_helpers/journeys { district_at }
 import ./test_helpers/maps_dialog { answer, open_backup, show_maps }
 import ./test_helpers/saves { backup_of, map_text }
@@ -95,7 +95,7 @@ type Step = fill | make_room | mark | switch_map | take_in | mark_elsewhere | di
 
 // The tab that's watched only shades and the other only dots, so this counts the first one's marks.
 fn saved_marks(tab: BrowserTab) -> Int {
-  (tab.stored(:unsent, "atlas") else "").split_text(`"shaded"`).list().size - 1
+  (tab.stored(present_save, "atlas") else "").split_text(`"shaded"`).list().size - 1
 }
 
 test "whatever is done, the page warns exactly while it has marks that the browser hasn't" {

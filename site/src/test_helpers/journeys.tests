@@ -1,4 +1,5 @@
 // Districts and maps that are made by the rules themselves. saves.tests has those written by hand.
+import json
 import time { Date }
 import ../rules/district { District }
 import ../rules/journey { Journey }
@@ -23,3 +24,9 @@ pub fn journey_through(places: [(Int, Int)]) -> Journey {
   expect journey.finished.size == places.size
   journey
 }
+
+// The maps of a browser that has just this one.
+pub fn filed(journey: Journey) -> List<(Text, Text)> { [(journey.seed, json.encode(journey))] }
+
+// The maps of a browser in which just these districts of heron were finished.
+pub fn played(places: [(Int, Int)]) -> List<(Text, Text)> { filed(journey_through(places)) }
