@@ -1,14 +1,15 @@
 // How taking in a backup meets other tabs, Undo and damaged saves.
 import clock { FakeClock }
-import json
 import test_tabs { css }
 import ./test_helpers/canvas { click_cell, marks_at }
 import ./test_helpers/game_tab {
   expect_desk_heron, first_release_save, january_9, open_game, open_map, phone_with, present_save,
-  shown,
+  saved_text, shown,
 }
 import ./test_helpers/maps_dialog { answer, clashes, open_backup }
-import ./test_helpers/saves { backup_of, desk_otter, map_text, marked_sheet, save_text, sheet_text }
+import ./test_helpers/saves {
+  backup_of, damaged_texts, desk_otter, map_text, marked_sheet, save_text, sheet_text,
+}
 
 with test_tabs, Clock = FakeClock { ms: january_9 }
 
@@ -99,8 +100,7 @@ test "taking in a damaged map ends its warning, and what was stored for it stays
   expect_desk_heron(tab)
   open_map(tab, "heron")
   expect_desk_heron(tab)
-  saved = json.parse(tab.stored(present_save, "atlas") else "")
-  expect saved.at("damaged").list(f: it => it.at("text").text()) == [short]
+  expect damaged_texts(saved_text(tab)) == [short]
 }
 
 test "a sheet in the first release's save clashes as any other does" {

@@ -3,7 +3,7 @@ import time
 import ./rules/hint { hint_for }
 import ./rules/sheet { Spot, is_own, mark_for }
 import ./test_helpers/canvas { color_in, mark_at, point_in }
-import ./test_helpers/game_tab { open_game }
+import ./test_helpers/game_tab { open_game, press_all }
 import ./test_helpers/journeys { district_at, filed, journey_through }
 
 with test_tabs
@@ -15,7 +15,7 @@ fn is_amber(color: TestColor) -> Bool { color.r > 220 and 145 < color.g < 170 an
 
 test "a wrong mark under the cursor shows both the red ring and the cursor" {
   tab = open_game()
-  for key in ["right", "s", "h"] { tab.press(key) }
+  press_all(tab, "right s h")
   expect tab.texts(css(".note")) == ["The mark that's ringed in red is wrong."]
   edge = List.filled_by(12, i => color_in(tab, 11, 0.5, -0.15 + 0.025 * F64(i)))
   expect edge.has(red) and edge.any(is_amber)

@@ -1,14 +1,10 @@
 import random
 import test_tabs { BrowserTab, TestColor, css, wait }
 import ./test_helpers/canvas { click_cell, color_in, marks_at, point_at }
-import ./test_helpers/game_tab { open_game }
+import ./test_helpers/game_tab { open_game, press_all }
 import ./test_helpers/journeys { district_at, played }
 
 with test_tabs
-
-fn press_all(tab: BrowserTab, keys: Str) {
-  for key in keys.words() { tab.press(key) }
-}
 
 test "the keys move a cursor that stays inside the district, and mark its cell" {
   tab = open_game()

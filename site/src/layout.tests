@@ -2,7 +2,7 @@
 import test_tabs { BoundingBox, BrowserTab, css, open_blank_tab, role, wait }
 import ./rules/sheet { mark_for, own_spots }
 import ./test_helpers/canvas { mark_at, point_in }
-import ./test_helpers/game_tab { open_game, open_map, present_save }
+import ./test_helpers/game_tab { open_game, open_map, present_save, press_all }
 import ./test_helpers/journeys { district_at }
 import ./test_helpers/maps_dialog { open_backup }
 import ./test_helpers/saves { map_text, marked_sheet, save_text }
@@ -80,7 +80,7 @@ fn crowded_tab(has_touch: Bool) -> BrowserTab {
   tab.store(present_save, "atlas", save_text([("heron", heron)]))
   open_map(tab, "heron")
   tab.set_storage_full(true)
-  for key in "right s right s ctrl+z h".words() { tab.press(key) }
+  press_all(tab, "right s right s ctrl+z h")
   tab
 }
 
@@ -143,7 +143,7 @@ test "in any window from 320 by 200 up, the sheet has room, and nothing lies ove
   (has_touch, is_on_sheet) = each((false, true), (true, true), (true, false))
   tab = crowded_tab(has_touch)
   if not is_on_sheet {
-    for key in ["m", "left"] { tab.press(key) }
+    press_all(tab, "m left")
   }
 
   wait(1s)

@@ -1,43 +1,37 @@
 import json
-import test_tabs { BrowserTab, TestColor, becomes_true, css, open_tab, role, wait }
+import test_tabs { BrowserTab, TestColor, becomes_true, css, open_tab, wait }
 import ./test_helpers/canvas { click_cell, color_in, mark_at }
 import ./test_helpers/game_tab { first_release_save, open_game, present_save }
 import ./test_helpers/journeys { journey_through, played }
+import ./test_helpers/maps_dialog { listed_maps, show_maps, type_seed }
 
 with test_tabs
 
-fn seed_of(tab: BrowserTab) -> Text {
-  tab.click(role(:button, "Maps"))
-  seed = tab.texts(css("p .seed"))[0]
-  tab.click("Close")
-  seed
-}
-
 test "a first visit gets a seed of its own, and keeps it" {
   tab = open_tab("/")
-  seed = seed_of(tab)
+  seed = listed_maps(tab)[0]
   tab.reload()
-  expect seed_of(tab) == seed and seed.words().list().size == 3
+  expect listed_maps(tab)[0] == seed and seed.words().list().size == 3
 }
 
 test "each map keeps its own progress, and Back returns to the one before" {
   set_time_limit(120s)
 
   tab = open_game(played([(0, 0), (1, 0)]), save: each(present_save, first_release_save))
-  tab.click(role(:button, "Maps"))
+  show_maps(tab)
   tab.type("Seed", "   ")
   expect tab.is_disabled("Open")
   tab.type("Seed", " Sand  Dunes")
   tab.press("enter")
   wait(1s)
   expect tab.texts(css("h2")) == ["The Clearing"] and tab.is_visible("0 of 64 marked")
-  expect seed_of(tab) == "sand dunes"
+  expect listed_maps(tab)[0] == "sand dunes"
   click_cell(tab, 11)
   tab.back()
   wait(1s)
   expect tab.texts(css("h2")) == ["Ivy Grove"] and tab.texts(css(".totals dd"))[0] == "2"
 
-  tab.click(role(:button, "Maps"))
+  show_maps(tab)
   expect tab.texts(css("dialog .choices small")) == ["0 districts"]
   tab.click(css("dialog .choices button"))
   wait(1s)
@@ -49,7 +43,7 @@ test "Undo doesn't carry marks from one map's clearing to another's" {
   click_cell(tab, 11)
   click_cell(tab, 12)
   expect tab.is_enabled("Undo")
-  tab.click(role(:button, "Maps"))
+  show_maps(tab)
   tab.click("Surprise me")
   wait(1s)
   tab.press("ctrl+z")
@@ -69,7 +63,7 @@ test "going back to a map shows its own landscape, and not the last one's" {
     save: first_release_save,
   )
   before = clearing_colors(tab)
-  tab.click(role(:button, "Maps"))
+  show_maps(tab)
   tab.click(css("dialog .choices button"))
   wait(2s)
   after = clearing_colors(tab)
@@ -82,27 +76,26 @@ test "looking at a friend's link doesn't replace the map that's played every day
   tab = open_game()
   click_cell(tab, 11)
   tab.visit("/?seed=otter")
-  expect seed_of(tab) == "otter"
+  expect listed_maps(tab)[0] == "otter"
   tab.visit("/")
-  expect seed_of(tab) == "heron"
+  expect listed_maps(tab)[0] == "heron"
 }
 
 test "a copied link opens the same map in another browser" {
   tab = open_game()
-  tab.click(role(:button, "Maps"))
-  tab.type("Seed", "salt & pepper #1")
+  type_seed(tab, "salt & pepper #1")
   tab.click("Open")
-  tab.click(role(:button, "Maps"))
+  show_maps(tab)
   tab.click("Copy a link")
   expect tab.is_visible("The link is copied.")
   (_, query) = (tab.copied() else "").cut('?')
-  expect seed_of(open_tab("/?{query else ""}", browser: "friend")) == "salt & pepper #1"
+  expect listed_maps(open_tab("/?{query else ""}", browser: "friend")) == ["salt & pepper #1"]
 }
 
 test "typing a seed doesn't set off the game's keys" {
   tab = open_game()
   tab.press("down")
-  tab.click(role(:button, "Maps"))
+  show_maps(tab)
   tab.type("Seed", "sh")
   tab.press_in("Close", "d")
   tab.click("Close")
@@ -126,11 +119,11 @@ test "the saved picture is as large as the finished land, and there's none befor
   set_time_limit(120s)
 
   empty = open_tab("/", browser: "new")
-  empty.click(role(:button, "Maps"))
+  show_maps(empty)
   expect empty.is_disabled("Save a picture")
 
   tab = open_game(played([(0, 0), (-1, 0), (-2, 0), (0, 1)]))
-  tab.click(role(:button, "Maps"))
+  show_maps(tab)
   tab.click("Save a picture")
   expect becomes_true(10s, () => tab.downloads().size == 1)
 
@@ -141,16 +134,16 @@ test "the saved picture is as large as the finished land, and there's none befor
 
 test "a new map doesn't reuse the last one's districts" {
   tab = open_game()
-  tab.click(role(:button, "Maps"))
+  show_maps(tab)
   tab.click("Surprise me")
   wait(1s)
   click_cell(tab, 11)
-  expect mark_at(tab, 11) == :shaded and seed_of(tab) != "heron"
+  expect mark_at(tab, 11) == :shaded and listed_maps(tab)[0] != "heron"
 }
 
 test "the gap under Start another is the same as under Backups" {
   tab = open_game()
-  tab.click(role(:button, "Maps"))
+  show_maps(tab)
   wait(1s)
   headings = tab.bounding_boxes(css(".maps h3"))
   under = tab.bounding_boxes(css(".maps h3 + *"))

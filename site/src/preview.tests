@@ -1,17 +1,10 @@
 import clock { FakeClock }
 import test_tabs { css, in_row, open_tab, role, wait }
 import ./test_helpers/canvas { click_cell, marks_at }
-import ./test_helpers/game_tab {
-  expect_desk_heron, january_9, open_game, open_map, phone_with, present_save, shown,
-}
+import ./test_helpers/game_tab { expect_desk_heron, january_9, open_game, open_map, phone_with, present_save, press_all, saved_text, shown }
 import ./test_helpers/journeys { played }
-import ./test_helpers/maps_dialog {
-  answer, choose_file, clashes, open_backup, previewed, show_maps,
-}
-import ./test_helpers/saves {
-  backup_of, bad_otters, dated, desk_backup, desk_heron, map_text, marked_sheet, save_text,
-  vast_heron,
-}
+import ./test_helpers/maps_dialog { answer, choose_file, clashes, open_backup, previewed, show_maps }
+import ./test_helpers/saves { backup_of, bad_otters, dated, desk_backup, desk_heron, map_text, marked_sheet, save_text, vast_heron }
 
 with test_tabs, Clock = FakeClock { ms: january_9 }
 
@@ -143,7 +136,7 @@ test "a map that's left out is named, and the rest are taken in" {
   expect previewed(tab) == [bad_otters[which].0, "Left out, because {why}.", "heron", desk_news[1]]
   answer(tab, "Take it in")
   expect_desk_heron(tab)
-  expect not (tab.stored(present_save, "atlas") else panic("it's saved")).contains("tter")
+  expect not saved_text(tab).contains("tter")
 }
 
 test "a backup with no map that passes can't be taken in" {
@@ -222,7 +215,7 @@ test "the keys alone can save a backup, cancel a preview, choose a sheet and tak
     expect tab.is_focused("Keep mine") and tab.is_checked("Keep mine")
     tab.press("right")
     expect tab.is_checked("Use the backup's") and shown(tab)[1] == "1 of 64 marked"
-    for key in (if takes_it { "tab tab enter" } else { "escape" }).words() { tab.press(key) }
+    press_all(tab, if takes_it { "tab tab enter" } else { "escape" })
     expect not tab.is_visible("Take it in") and tab.is_focused(role(:button, "Open a backup"))
   }
 

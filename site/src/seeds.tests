@@ -4,32 +4,15 @@ import ./rules/land { Land }
 import ./rules/place { clearing }
 import ./test_helpers/canvas { click_cell, mark_at, shade_answer }
 import ./test_helpers/game_tab { first_release_save, open_game, open_map, present_save }
-import ./test_helpers/maps_dialog { open_backup, previewed, show_maps }
+import ./test_helpers/maps_dialog {
+  listed_maps, open_backup, open_typed, previewed, read_maps, show_maps, type_seed,
+}
 import ./test_helpers/saves { map_text, marked_sheet }
 
 with test_tabs
 
-fn type_seed(tab: BrowserTab, typed: Str) {
-  show_maps(tab)
-  tab.type("Seed", typed)
-}
-
-fn open_typed(tab: BrowserTab, typed: Str) {
-  type_seed(tab, typed)
-  tab.press("enter")
-  wait(1s)
-}
-
 // What's said under the box, which is "" if there's no line.
 fn line(tab: BrowserTab) -> Text { tab.texts(css(".maps form [role=status]")).join("") }
-
-// This map's seed, and then those under "Go back to one".
-fn seeds_in_maps(tab: BrowserTab) -> List<Text> {
-  show_maps(tab)
-  seeds = tab.texts(css(".maps b.seed"))
-  tab.click("Close")
-  seeds
-}
 
 // The name, place and grade of the district that's offered there.
 fn offered(tab: BrowserTab, place: Str) -> List<Text> {
@@ -50,10 +33,10 @@ test "a seed that's typed with hyphens starts the puzzle that has spaces" {
   type_seed(tab, "Amber-Otter-42")
   expect line(tab) == "Opens amber otter 42" and tab.value("Seed") == "Amber-Otter-42"
   tab.click("Open")
-  expect seeds_in_maps(tab) == ["amber otter 42"]
+  expect listed_maps(tab) == ["amber otter 42"]
   tab.reload()
   wait(1s)
-  expect seeds_in_maps(tab) == ["amber otter 42"]
+  expect listed_maps(tab) == ["amber otter 42"]
   finish_clearing(tab, "amber otter 42")
   expect offered(tab, "1 east")[0] == "Fern Mere" and offered(tab, "1 west")[0] == "Badger Scar"
 }
@@ -69,10 +52,10 @@ test "a seed with other punctuation goes back to the same map, with its marks" {
   click_cell(tab, 11)
   open_typed(tab, "heron")
   open_typed(tab, "“Amber_otter, 42!”")
-  expect seeds_in_maps(tab) == ["amber otter 42"]
+  expect listed_maps(tab) == ["amber otter 42"]
   expect tab.is_visible("1 of 64 marked") and mark_at(tab, 11) == :shaded
   open_typed(tab, "heron")
-  expect seeds_in_maps(tab) == ["heron", "amber otter 42"]
+  expect listed_maps(tab) == ["heron", "amber otter 42", "0 districts"]
 }
 
 test "a curly apostrophe counts as a straight one, which is kept" {
@@ -86,7 +69,7 @@ test "a curly apostrophe counts as a straight one, which is kept" {
   finish_clearing(tab, "fox's den")
   expect offered(tab, "1 east") == ["Ember Ridge", "1 east", "Difficult"]
   open_typed(tab, "foxs den")
-  expect seeds_in_maps(tab) == ["foxs den", "fox's den"]
+  expect listed_maps(tab) == ["foxs den", "fox's den", "1 district"]
   expect tab.is_visible("0 of 64 marked") and tab.count(css(".totals")) == 0
 }
 
@@ -120,7 +103,7 @@ test "the seed that the line names is the one that opens" {
     tab.paste("Seed", typed)
     expect line(tab) == "Opens {seed}" and tab.value("Seed") == typed
     tab.press("enter")
-    expect seeds_in_maps(tab) == [seed]
+    expect listed_maps(tab) == [seed]
   }
 }
 
@@ -156,10 +139,10 @@ test "a map whose seed has punctuation still opens, by every way but typing" {
   show_maps(desk)
   desk.click(css(".maps .choices button"))
   wait(1s)
-  expect seeds_in_maps(desk) == [seed] and desk.is_visible("1 of 64 marked")
+  expect listed_maps(desk) == [seed] and desk.is_visible("1 of 64 marked")
   desk.visit("/")
   wait(1s)
-  expect seeds_in_maps(desk) == [seed] and desk.is_visible("1 of 64 marked")
+  expect listed_maps(desk) == [seed] and desk.is_visible("1 of 64 marked")
 
   show_maps(desk)
   desk.click("Copy a link")
@@ -167,7 +150,7 @@ test "a map whose seed has punctuation still opens, by every way but typing" {
   wait(1s)
   (_, query) = (desk.copied() else panic("it's copied")).cut('?')
   friend = open_tab("/?{query else panic("it names a seed")}", browser: "friend")
-  expect seeds_in_maps(friend) == [seed]
+  expect listed_maps(friend) == [seed]
   open_backup(friend, desk.downloads()[0].text())
   expect previewed(friend) == [seed, "0 new districts, and 1 sheet would change."]
   friend.click("Take it in")
@@ -176,15 +159,10 @@ test "a map whose seed has punctuation still opens, by every way but typing" {
   expect friend.is_visible("1 of 64 marked")
 
   open_typed(friend, seed)
-  expect seeds_in_maps(friend) == ["fox's den 3 14", seed]
+  expect listed_maps(friend) == ["fox's den 3 14", seed, "0 districts"]
 }
 
-fn words_about_seed(tab: BrowserTab) -> Text {
-  show_maps(tab)
-  words = tab.texts(css(".maps p:has(.seed)"))[0]
-  tab.click("Close")
-  words
-}
+fn words_about_seed(tab: BrowserTab) -> Text { read_maps(tab, "p:has(.seed)")[0] }
 
 const by_seed = "Anyone with the same seed gets the same cells and clues, whichever way they go."
 

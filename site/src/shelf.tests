@@ -1,12 +1,15 @@
 import json
-import test_tabs { BrowserTab, css, open_blank_tab, open_tab, role, wait }
+import test_tabs { BrowserTab, css, open_blank_tab, open_tab, wait }
 import ./rules/district { District }
 import ./rules/land { Land }
 import ./rules/place { clearing }
 import ./test_helpers/canvas { click_cell, click_neighbor, marks_at, point_in, shade_answer }
-import ./test_helpers/game_tab { first_release_save, open_game, open_map, present_save }
+import ./test_helpers/game_tab {
+  first_release_save, open_game, open_map, present_save, press_all, saved_text, shown,
+}
 import ./test_helpers/journeys { district_at, played }
-import ./test_helpers/saves { map_text, save_text, sheet_text }
+import ./test_helpers/maps_dialog { listed_maps }
+import ./test_helpers/saves { damaged_texts, map_text, save_text, sheet_text }
 
 with test_tabs
 
@@ -51,7 +54,7 @@ test "all that's played is saved where a crash can't undo it" {
 
   tab = open_game(played([(0, 0)]), save: each(present_save, first_release_save))
   click_neighbor(tab, 0.0, 1.0)
-  for key in "down s right d ctrl+z ctrl+shift+z h h".words() { tab.press(key) }
+  press_all(tab, "down s right d ctrl+z ctrl+shift+z h h")
   if each(false, true) {
     while tab.is_visible("Shade") { tab.press("h") }
   }
@@ -82,7 +85,7 @@ test "nothing is saved by keys or clicks in a district that's finished or closed
   // Zooming in makes the cells large enough to write in.
   tab.click("Zoom in")
   wait(1s)
-  for key in "s d h h ctrl+z ctrl+shift+z".words() { tab.press(key) }
+  press_all(tab, "s d h h ctrl+z ctrl+shift+z")
   click_cell(tab, 55)
   expect not saved.is_empty() and all_saved(tab) == saved
 }
@@ -140,17 +143,6 @@ const short_otter =
 
 fn heron_beside(otter: Text) -> List<(Text, Text)> { [("otter", otter), ("heron", heron)] }
 
-// The district in hand, its marks, the count of finished districts, and any warning.
-fn summary(tab: BrowserTab) -> List<Text> {
-  tab.texts(css("h2, .progress, .totals div:first-child dd")) + tab.texts(css(".alert"))
-}
-
-// What's kept of damaged maps, where README.md says that it is.
-fn kept_maps(tab: BrowserTab) -> List<Text> {
-  saved = json.parse(tab.stored(present_save, "atlas") else "")
-  saved.at("damaged").list(f: it => it.at("text").text())
-}
-
 const warning = "This map's save couldn't be read."
 
 test "a map that can't be read doesn't cost another its districts" {
@@ -160,10 +152,10 @@ test "a map that can't be read doesn't cost another its districts" {
     heron_beside(each(short_otter, "null")),
     save: each(present_save, first_release_save),
   )
-  expect summary(tab) == ["Sparrow Grove", "0 of 64 marked", "3"]
+  expect shown(tab) == ["Sparrow Grove", "0 of 64 marked", "3", "0", "1"]
   click_cell(tab, 11)
   open_map(tab, "heron")
-  expect summary(tab) == ["Sparrow Grove", "1 of 64 marked", "3"]
+  expect shown(tab) == ["Sparrow Grove", "1 of 64 marked", "3", "0", "1"]
 }
 
 test "a map that can't be read starts afresh, warns until it's marked, and stays in the browser" {
@@ -172,15 +164,15 @@ test "a map that can't be read starts afresh, warns until it's marked, and stays
   tab = open_game(heron_beside(short_otter), save: each(present_save, first_release_save))
   click_cell(tab, 11)
   open_map(tab, "otter")
-  expect summary(tab) == ["The Clearing", "0 of 64 marked", warning]
+  expect shown(tab) == ["The Clearing", "0 of 64 marked", warning]
   click_cell(tab, 11)
-  expect summary(tab) == ["The Clearing", "1 of 64 marked"]
+  expect shown(tab) == ["The Clearing", "1 of 64 marked"]
   open_map(tab, "otter")
-  expect summary(tab) == ["The Clearing", "1 of 64 marked"]
+  expect shown(tab) == ["The Clearing", "1 of 64 marked"]
   open_map(tab, "heron")
-  expect summary(tab) == ["Sparrow Grove", "1 of 64 marked", "3"]
+  expect shown(tab) == ["Sparrow Grove", "1 of 64 marked", "3", "0", "1"]
   click_cell(tab, 12)
-  expect kept_maps(tab) == [short_otter]
+  expect damaged_texts(saved_text(tab)) == [short_otter]
 }
 
 test "a damaged map's seed opens from the other save's copy, and warns until it's marked" {
@@ -195,30 +187,26 @@ test "a damaged map's seed opens from the other save's copy, and warns until it'
   open_map(tab, "heron")
   click_cell(tab, 11)
   open_map(tab, "otter")
-  expect summary(tab) == ["The Clearing", "1 of 64 marked", warning]
+  expect shown(tab) == ["The Clearing", "1 of 64 marked", warning]
   click_cell(tab, 12)
   open_map(tab, "otter")
-  expect summary(tab) == ["The Clearing", "2 of 64 marked"] and kept_maps(tab) == [short_otter]
-}
-
-fn listed_maps(tab: BrowserTab) -> List<Text> {
-  tab.click(role(:button, "Maps"))
-  listed = tab.texts(css("dialog .choices :is(b, small)"))
-  tab.click("Close")
-  listed
+  expect shown(tab) == ["The Clearing", "2 of 64 marked"]
+    and damaged_texts(saved_text(tab)) == [short_otter]
 }
 
 test "a map that's filed under another's seed starts afresh, and can be finished" {
   set_time_limit(180s)
 
   tab = open_game(heron_beside(map_text("stoat")), save: each(present_save, first_release_save))
-  expect summary(tab) == ["Sparrow Grove", "0 of 64 marked", "3"] and listed_maps(tab) == []
+  expect shown(tab) == ["Sparrow Grove", "0 of 64 marked", "3", "0", "1"]
+    and listed_maps(tab) == ["heron"]
   open_map(tab, "otter")
-  expect summary(tab) == ["The Clearing", "0 of 64 marked", warning]
+  expect shown(tab) == ["The Clearing", "0 of 64 marked", warning]
   shade_answer(tab, District(Land("otter"), clearing))
   open_map(tab, "otter")
-  expect summary(tab) == ["The Clearing", "1"] and tab.is_visible("Finished on Mar 1, 2027.")
-  expect listed_maps(tab) == ["heron", "3 districts"] and kept_maps(tab) == [map_text("stoat")]
+  expect shown(tab) == ["The Clearing", "Finished on Mar 1, 2027.", "1", "1", "1"]
+  expect listed_maps(tab) == ["otter", "heron", "3 districts"]
+    and damaged_texts(saved_text(tab)) == [map_text("stoat")]
 }
 
 test "a map that names a place too far away starts afresh" {
@@ -232,8 +220,8 @@ test "a map that names a place too far away starts afresh" {
   )
   tab = open_game(heron_beside(otter))
   open_map(tab, "otter")
-  expect summary(tab) == ["The Clearing", "0 of 64 marked", warning]
-  expect listed_maps(tab) == ["heron", "3 districts"]
+  expect shown(tab) == ["The Clearing", "0 of 64 marked", warning]
+  expect listed_maps(tab) == ["otter", "heron", "3 districts"]
 }
 
 test "a map that reaches as far as a sound one can is still played" {
@@ -244,7 +232,7 @@ test "a map that reaches as far as a sound one can is still played" {
   open_map(tab, "otter")
   click_cell(tab, 11)
   open_map(tab, "otter")
-  expect summary(tab)[1..] == ["1 of 64 marked", "2"]
+  expect shown(tab)[1..] == ["1 of 64 marked", "2", "0", "1"]
     and marks_at(tab, [11, 12]) == [:shaded, :blank]
 }
 
@@ -258,7 +246,7 @@ test "a mark that's newer than the first release's save outlasts a mark on anoth
   open_map(tab, "otter")
   click_cell(tab, 11)
   open_map(tab, "heron")
-  expect summary(tab) == ["Raven Farm", "3 of 64 marked", "1"]
+  expect shown(tab) == ["Raven Farm", "3 of 64 marked", "1", "0", "1"]
 }
 
 test "where the two saves differ, a mark anywhere else leaves the present one's map as it was" {
@@ -274,7 +262,7 @@ test "where the two saves differ, a mark anywhere else leaves the present one's 
   seed = each("heron", "otter")
   open_map(tab, seed)
   click_cell(tab, 11)
-  saved = json.parse(tab.stored(present_save, "atlas") else "")
+  saved = json.parse(saved_text(tab))
   for part in ["finished", "latest"] {
     expect saved.at("journeys").at("heron").at(part).json() == json.parse(present).at(part).json()
   }

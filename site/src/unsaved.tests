@@ -5,9 +5,9 @@ import ./rules/backup { Backup }
 import ./rules/place { clearing }
 import ./rules/sheet { own_spots }
 import ./test_helpers/canvas { click_cell, mark_at, shade_answer }
-import ./test_helpers/game_tab { open_game, open_map, present_save, shown }
+import ./test_helpers/game_tab { open_game, open_map, present_save, press_all, shown }
 import ./test_helpers/journeys { district_at }
-import ./test_helpers/maps_dialog { answer, open_backup, show_maps }
+import ./test_helpers/maps_dialog { answer, open_backup, open_typed, show_maps }
 import ./test_helpers/saves { backup_of, map_text }
 
 with test_tabs
@@ -15,13 +15,6 @@ with test_tabs
 const warning = "Your work isn't saved. Save a backup, under Maps, to keep it."
 
 fn is_warned(tab: BrowserTab) -> Bool { tab.texts(css(".beside > [role=alert]")) == [warning] }
-
-fn go_to_map(tab: BrowserTab, seed: Str) {
-  show_maps(tab)
-  tab.type("Seed", seed)
-  tab.press("enter")
-  wait(1s)
-}
 
 test "a warning stays on every map while work is unsaved, until a save succeeds" {
   set_time_limit(180s)
@@ -40,7 +33,7 @@ test "a warning stays on every map while work is unsaved, until a save succeeds"
   wait(4s)
   expect shown(tab)[2] == "1" and is_warned(tab)
   for seed in ["otter", "heron"] {
-    go_to_map(tab, seed)
+    open_typed(tab, seed)
     expect is_warned(tab)
   }
 
@@ -116,7 +109,7 @@ test "whatever is done, the page warns exactly while it has marks that the brows
       }
       :switch_map => {
         is_on_heron = not is_on_heron
-        go_to_map(tab, if is_on_heron { "heron" } else { "otter" })
+        open_typed(tab, if is_on_heron { "heron" } else { "otter" })
       }
       :take_in => {
         open_backup(tab, backup_of([("wren {turn}", map_text("wren {turn}"))]))
@@ -142,7 +135,7 @@ test "a dialog, which may hide the page, has the warning in sight however it's s
   tab = open_game()
   tab.resize(360, 400)
   tab.set_storage_full(true)
-  for key in ["right", "s"] { tab.press(key) }
+  press_all(tab, "right s")
   dialog = each(".maps", ".preview", ".help")
   match dialog {
     ".maps" => show_maps(tab)
@@ -166,7 +159,7 @@ test "a toast doesn't lie over the warning" {
   tab = open_game()
   tab.resize(width, height)
   tab.set_storage_full(true)
-  for key in ["right", "s"] { tab.press(key) }
+  press_all(tab, "right s")
   show_maps(tab)
   tab.click("Copy a link")
   for is_in_maps in [true, false] {

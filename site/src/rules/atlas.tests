@@ -1,4 +1,5 @@
 import json { Sample }
+import ../test_helpers/journeys { atlas_in, atlas_of }
 import ../test_helpers/saves { map_text, save_text, sheet_text }
 import ./sheet { no_marks, own_spots }
 
@@ -54,11 +55,9 @@ fn Filed.is_damaged(self) -> Bool { @condition is :damaged(_) }
 
 fn save_of(maps: [Filed]) -> Text { save_text(maps.map(it => (Text(it.seed.name), it.text()))) }
 
-fn opened(save: Str) -> Atlas { Atlas.read(save) else panic("it can be split into maps") }
-
 // Writes one mark in a clearing as the shelf does, and gives the new save.
 fn marked(save: Str, first: Str, seed: Seed) -> Text {
-  var atlas = opened(save).joined_with(opened(first)), marks = no_marks
+  var atlas = atlas_in(save).joined_with(atlas_in(first)), marks = no_marks
   marks[own_spots[9]] = :clear
   atlas.write(seed.name, District(Land(seed.name), clearing), marks, monday)
   json.encode(atlas)
@@ -75,7 +74,7 @@ test "play goes on as if the damaged maps weren't there, and what was stored for
   var save = save_of(present), sound = save_of(present.filter(it => not it.is_damaged()))
   for seed in turns {
     (save, sound) = (marked(save, first_save, seed), marked(sound, sound_first, seed))
-    expect opened(save).journeys == opened(sound).journeys
+    expect atlas_in(save).journeys == atlas_in(sound).journeys
     for it in (present + first).filter(it => it.is_damaged()) {
       expect save.contains(json.quote(it.text()))
     }
@@ -91,7 +90,7 @@ test "just the seeds that have a damaged map are warned of, each until it's mark
 
   var save = save_of(present)
   for seed in turns { save = marked(save, save_of(first), seed) }
-  atlas = opened(save).joined_with(opened(save_of(first)))
+  atlas = atlas_in(save).joined_with(atlas_in(save_of(first)))
   for seed in Seed.all {
     is_damaged = (present + first).any(it => it.seed == seed and it.is_damaged())
     expect atlas.warns_of(seed.name) == (is_damaged and not turns.has(seed))
@@ -102,7 +101,7 @@ const heron = map_text("heron", finished: [(0, 0)])
 
 test "whatever is stored for one map, the others open as they were left" (otter: Sample) {
   stoat = map_text("stoat", sheets: [((0, 0), sheet_text(100))])
-  atlas = opened(save_text([("heron", heron), ("otter", otter.tree().json()), ("stoat", stoat)]))
+  atlas = atlas_of([("heron", heron), ("otter", otter.tree().json()), ("stoat", stoat)])
   expect json.encode(atlas.journey("heron")) == heron
   expect json.encode(atlas.journey("stoat")) == stoat
 }
@@ -110,24 +109,24 @@ test "whatever is stored for one map, the others open as they were left" (otter:
 test "a map that's damaged again warns again, and both copies are kept" {
   again = each("null", "7")
   save = marked(save_text([("otter", "null")]), "\{}", :otter)
-  atlas = opened(save.replace(json.encode(opened(save).journey("otter")), again))
+  atlas = atlas_in(save.replace(json.encode(atlas_in(save).journey("otter")), again))
   expect atlas.warns_of("otter") and atlas.damaged.map(it => it.text) == ["null", again]
 }
 
 test "damage to the list of damaged maps costs no map, and is kept too" {
-  atlas = opened(`{"damaged":[{"seed":7}],"journeys":{"heron":` + heron + "}}")
+  atlas = atlas_in(`{"damaged":[{"seed":7}],"journeys":{"heron":` + heron + "}}")
   expect json.encode(atlas.journey("heron")) == heron and not atlas.warns_of("heron")
   expect atlas.damaged.map(it => it.text) == [`[{"seed":7}]`]
 }
 
 test "a map is only damaged, however deep it goes or whatever its text holds" {
   otter = each("[".repeat(20_000) + "]".repeat(20_000), `{ "seed": "\ud800", "latest": 1e999 }`)
-  atlas = opened(save_text([("otter", otter), ("heron", heron)]))
+  atlas = atlas_of([("otter", otter), ("heron", heron)])
   expect atlas.journeys.keys() == ["heron"] and atlas.damaged.map(it => it.text) == [otter]
 }
 
 test "two sound maps that are filed under one seed are joined" {
-  atlas = opened(save_text([("heron", heron), ("heron", map_text("heron", finished: [(0, 1)]))]))
+  atlas = atlas_of([("heron", heron), ("heron", map_text("heron", finished: [(0, 1)]))])
   expect atlas.journey("heron").finished.size == 2 and not atlas.warns_of("heron")
 }
 
@@ -139,7 +138,7 @@ test "a place is too far once it's over a million districts away, in any directi
     map_text("otter", finished: [place]),
     map_text("otter", sheets: [(place, sheet_text(100))]),
   )
-  atlas = opened(save_text([("otter", otter)]))
+  atlas = atlas_of([("otter", otter)])
   expect (atlas.warns_of("otter"), atlas.journeys.has("otter")) == (is_damaged, not is_damaged)
 }
 
@@ -152,5 +151,5 @@ test "a save that can't be split into maps can't be read at all" {
 
 test "a save with no damage is written just as it always was" {
   save = save_text([("heron", heron), ("otter", map_text("otter"))])
-  expect json.encode(opened(save)) == save
+  expect json.encode(atlas_in(save)) == save
 }

@@ -1,26 +1,26 @@
 import json { Sample }
+import ../test_helpers/journeys { atlas_of }
 import ../test_helpers/saves {
   backup_of, bad_otters, desk_backup, desk_heron, desk_maps, map_text, marked_sheet, save_text,
   sheet_text, solved_sheet,
 }
-import ./atlas { Atlas }
-
-fn journeys_of(maps: [(Text, Text)]) -> Map<Text, Journey> {
-  (Atlas.read(save_text(maps)) else panic("it can be split into maps")).journeys
-}
 
 test "districts since a backup are counted over all maps, and a lost map hides none of them" {
-  receipt = Receipt(Date.parse("2027-01-09") else panic("it's a date"), journeys_of(desk_maps))
+  receipt =
+    Receipt(Date.parse("2027-01-09") else panic("it's a date"), atlas_of(desk_maps).journeys)
   otter = map_text("otter", finished: [(0, 0), (0, 1), (0, 2)])
   stoat = map_text("stoat", finished: [(0, 0)])
-  later =
-    journeys_of([("heron", each("null", map_text("heron"))), ("otter", otter), ("stoat", stoat)])
+  later = atlas_of([
+    ("heron", each("null", map_text("heron"))),
+    ("otter", otter),
+    ("stoat", stoat),
+  ]).journeys
   expect receipt.districts_since(later) == 3
 }
 
 test "version 1 opens, however it's spaced" {
   backup = Backup.read(each(desk_backup, json.pretty(desk_backup) + "\n"))
-  expect backup.journeys == journeys_of(desk_maps) and backup.left_out == []
+  expect backup.journeys == atlas_of(desk_maps).journeys and backup.left_out == []
 }
 
 test "a file that isn't a backup is refused, even if it's a save" {

@@ -1,7 +1,8 @@
 // Compares taking in a backup with a slow model, on maps that often overlap.
 import json
+import ../test_helpers/journeys { atlas_of }
 import ../test_helpers/saves {
-  backup_of, dated, desk_heron, desk_maps, map_text, marked_sheet, save_text,
+  backup_of, damaged_texts, dated, desk_heron, desk_maps, map_text, marked_sheet, save_text,
 }
 import ./atlas { Atlas }
 import ./backup { Backup, backup_text }
@@ -71,10 +72,6 @@ fn joined(mine: Seen, theirs: Seen) -> Seen? {
     (:marked(ours), :marked(others)) if ours.all(mark => others.has(mark)) => theirs
     else => none
   }
-}
-
-fn atlas_of(maps: [(Text, Text)]) -> Atlas {
-  Atlas.read(save_text(maps)) else panic("it can be split into maps")
 }
 
 test "a map is joined as the model says, as was foretold, and only once" (
@@ -150,6 +147,5 @@ test "taking in a damaged map ends its warning and no other's, even if there's n
   var atlas = atlas_of(maps)
   _ = atlas.take_in(Backup.read(backup_of([("heron", desk_heron), ("otter", "null")])), [])
   expect not atlas.warns_of("heron") and atlas.warns_of("otter")
-  expect json.parse(json.encode(atlas)).at("damaged").list(f: it => it.at("text").text())
-    == ["7", "8"]
+  expect damaged_texts(json.encode(atlas)) == ["7", "8"]
 }

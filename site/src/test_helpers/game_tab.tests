@@ -33,6 +33,14 @@ pub fn open_map(tab: BrowserTab, seed: Str) {
   wait(1s)
 }
 
+pub fn press_all(tab: BrowserTab, keys: Str) {
+  for key in keys.words() { tab.press(key) }
+}
+
+pub fn saved_text(tab: BrowserTab) -> Text {
+  tab.stored(present_save, "atlas") else panic("something is saved")
+}
+
 // Its heron has finished only the clearing, and has these marks in Raven Farm.
 pub fn phone_with(shaded: [Int], dotted: [Int] = []) -> BrowserTab {
   sheets = [((0, 1), marked_sheet(shaded, dotted))]

@@ -4,6 +4,28 @@ import ./saves { desk_backup }
 
 pub fn show_maps(tab: BrowserTab) { tab.click(role(:button, "Maps")) }
 
+// Opens Maps just to read these parts of it.
+pub fn read_maps(tab: BrowserTab, selector: Str) -> List<Text> {
+  show_maps(tab)
+  texts = tab.texts(css(".maps {selector}"))
+  tab.click("Close")
+  texts
+}
+
+// This map's seed, and then the seed and the size of each under "Go back to one".
+pub fn listed_maps(tab: BrowserTab) -> List<Text> { read_maps(tab, ":is(.seed, .choices small)") }
+
+pub fn type_seed(tab: BrowserTab, typed: Str) {
+  show_maps(tab)
+  tab.type("Seed", typed)
+}
+
+pub fn open_typed(tab: BrowserTab, typed: Str) {
+  type_seed(tab, typed)
+  tab.press("enter")
+  wait(1s)
+}
+
 pub fn last_backup(tab: BrowserTab) -> Text { tab.texts(css(".backups [role=status]"))[0] }
 
 // Chooses a file that has these bytes, in the Maps dialog.

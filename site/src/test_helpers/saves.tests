@@ -86,3 +86,8 @@ pub const bad_otters: List<(Text, Text)> = [
   ("otter", map_text("otter", finished: [(0, 0)], latest: (9223372036854775807, 0))),
   ("Otter", desk_otter.replace("otter", "Otter")),
 ]
+
+// What a save keeps of its damaged maps, where README.md says that it is.
+pub fn damaged_texts(save: Str) -> List<Text> {
+  json.parse(save).at("damaged").list(f: it => it.at("text").text())
+}
