@@ -4,17 +4,15 @@
 import fs from "node:fs"
 import path from "node:path"
 import { setTimeout as sleep } from "node:timers/promises"
-import { click, crash, expectText, fail, openGame, profile } from "./chromium.mjs"
+import { catchDownloads, click, crash, expectText, fail, openGame } from "./chromium.mjs"
+import { backupOf, previewBackup, showMaps, takeIn } from "./maps.mjs"
 
-const finished = []
+const places = []
 for (let y = -50; y <= 50; y++) {
-  for (let x = -50; x <= 50; x++) finished.push([{ x, y }, "2027-01-01"])
+  for (let x = -50; x <= 50; x++) places.push([x, y])
 }
 
-const heron = { seed: "heron", finished, drafts: [], latest: { x: 50, y: 50 } }
-const backup = JSON.stringify({ format: "endless-pencil-puzzle-backup", version: 1, journeys: { heron } })
-const file = path.join(profile, "vast.json")
-fs.writeFileSync(file, backup)
+const backup = backupOf(places, [50, 50])
 
 // The time runs until what the step changed has been painted.
 async function timed(tab, name, step) {
@@ -29,26 +27,19 @@ async function timed(tab, name, step) {
 
 let tab = await openGame()
 await expectText(tab, ".progress small", "0 of 64 marked")
-await click(tab, "Maps")
-await expectText(tab, ".backups h3", "Backups")
-const field = await tab("Runtime.evaluate", { expression: `document.querySelector("[type=file]")` })
+await showMaps(tab)
 await timed(tab, "The preview", async () => {
-  await tab("DOM.setFileInputFiles", { files: [file], objectId: field.result.objectId })
+  await previewBackup(tab, backup)
   await expectText(tab, ".arrivals p", "10,201 new districts, and 0 sheets would change.")
 })
-await timed(tab, "Taking it in", async () => {
-  await click(tab, "Take it in")
-  await expectText(tab, ".totals dd", "10,201")
-})
+await timed(tab, "Taking it in", () => takeIn(tab, "10,201"))
 
 await crash()
 tab = await openGame()
 await expectText(tab, ".totals dd", "10,201")
 
-const downloads = fs.mkdtempSync(path.join(profile, "downloads-"))
-await tab("Page.setDownloadBehavior", { behavior: "allow", downloadPath: downloads })
-await click(tab, "Maps")
-await expectText(tab, ".backups h3", "Backups")
+const downloads = await catchDownloads(tab)
+await showMaps(tab)
 await click(tab, "Save a backup")
 const downloaded = () => fs.readdirSync(downloads).find(name => name.endsWith(".json"))
 while (!downloaded()) await sleep(100)

@@ -23,7 +23,7 @@ const server = http.createServer((request, response) => {
 })
 await once(server.listen(0, "127.0.0.1"), "listening")
 
-export const profile = fs.mkdtempSync(path.join(os.tmpdir(), "pencil-crash-"))
+export const profile = fs.mkdtempSync(path.join(os.tmpdir(), "pencil-"))
 let browser = null
 
 function kill() {
@@ -91,6 +91,23 @@ export function click(tab, label) {
   const button = `[...document.querySelectorAll("button")]
     .find(it => (it.ariaLabel ?? it.textContent) === "${label}")`
   return tab("Runtime.evaluate", { expression: `${button}.click()` })
+}
+
+export async function press(tab, keys) {
+  for (const key of keys.split(" ")) {
+    for (const type of ["keyDown", "keyUp"]) await tab("Input.dispatchKeyEvent", { type, key })
+  }
+}
+
+export function resize(tab, width, height) {
+  return tab("Emulation.setDeviceMetricsOverride", { width, height, deviceScaleFactor: 1, mobile: false })
+}
+
+// Sends the tab's downloads to a new folder, and returns that.
+export async function catchDownloads(tab) {
+  const downloadPath = fs.mkdtempSync(path.join(profile, "downloads-"))
+  await tab("Page.setDownloadBehavior", { behavior: "allow", downloadPath })
+  return downloadPath
 }
 
 // Waits for the first element that matches `selector` to have this text.

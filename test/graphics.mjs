@@ -4,7 +4,8 @@
 import fs from "node:fs"
 import path from "node:path"
 import { setTimeout as sleep } from "node:timers/promises"
-import { click, evaluate, expectText, fail, openGame, profile } from "./chromium.mjs"
+import { catchDownloads, click, evaluate, expectText, fail, openGame, press, resize } from "./chromium.mjs"
+import { backupOf, previewBackup, showMaps, takeIn } from "./maps.mjs"
 
 // A canvas is only lost with the GPU's process if that's where it's drawn.
 const onGpu = [
@@ -13,7 +14,7 @@ const onGpu = [
 ]
 
 const tab = await openGame(onGpu)
-await tab("Emulation.setDeviceMetricsOverride", { width: 1280, height: 800, deviceScaleFactor: 1, mobile: false })
+await resize(tab, 1280, 800)
 
 // It's a picture of the window, since a canvas that's read back is moved off the GPU.
 const look = async () => (await tab("Page.captureScreenshot")).data
@@ -66,35 +67,19 @@ async function expectRedrawn(name) {
   if (await evaluate(tab, "JSON.stringify(localStorage)") !== saved) fail("a reset changed what's saved")
 }
 
-async function takeIn(places) {
-  const finished = places.map(([x, y]) => [{ x, y }, "2027-01-01"])
-  const heron = { seed: "heron", finished, drafts: [], latest: { x: 0, y: 0 } }
-  const file = path.join(profile, "backup.json")
-  fs.writeFileSync(file, JSON.stringify({ format: "endless-pencil-puzzle-backup", version: 1, journeys: { heron } }))
-  await click(tab, "Maps")
-  await expectText(tab, ".backups h3", "Backups")
-  const field = await tab("Runtime.evaluate", { expression: `document.querySelector("[type=file]")` })
-  await tab("DOM.setFileInputFiles", { files: [file], objectId: field.result.objectId })
-  await expectText(tab, ".preview h2", "This backup")
-  await click(tab, "Take it in")
-  await expectText(tab, ".totals dd", `${places.length}`)
+async function reloadWith(places) {
+  await showMaps(tab)
+  await previewBackup(tab, backupOf(places))
+  await takeIn(tab, `${places.length}`)
   await tab("Page.reload")
   await expectText(tab, ".maps h2", undefined)
   await expectText(tab, ".totals dd", `${places.length}`)
 }
 
-async function press(keys) {
-  for (const key of keys.split(" ")) {
-    for (const type of ["keyDown", "keyUp"]) await tab("Input.dispatchKeyEvent", { type, key })
-  }
-}
-
 // Gives the picture's bytes, or null if the page says that it couldn't make one.
 async function savePicture(meanwhile = async () => {}) {
-  const downloads = fs.mkdtempSync(path.join(profile, "downloads-"))
-  await tab("Page.setDownloadBehavior", { behavior: "allow", downloadPath: downloads })
-  await click(tab, "Maps")
-  await expectText(tab, ".backups h3", "Backups")
+  const downloads = await catchDownloads(tab)
+  await showMaps(tab)
   await click(tab, "Save a picture")
   await meanwhile()
   const file = path.join(downloads, "endless-pencil-puzzle.png")
@@ -106,13 +91,13 @@ async function savePicture(meanwhile = async () => {}) {
 
 // Between them, these have every canvas that the page draws.
 await expectText(tab, ".progress small", "0 of 64 marked")
-await press("ArrowRight s ArrowRight d h")
+await press(tab, "ArrowRight s ArrowRight d h")
 await expectRedrawn("A new player's sheet and panel")
 await click(tab, "How to play")
 await expectRedrawn("The help")
 await click(tab, "Close")
 
-await takeIn([[0, 0], [1, 0], [0, 1], [-1, 0], [0, -1]])
+await reloadWith([[0, 0], [1, 0], [0, 1], [-1, 0], [0, -1]])
 const picture = await savePicture()
 await click(tab, "Show all")
 await expectRedrawn("The map")
@@ -130,7 +115,7 @@ await click(tab, "Show all")
 if (!await areAlike(await lookWhenStill(), before)) fail("the landscape is missing from a board that wasn't lost")
 
 // A long map is painted a little at a time, so a reset can come in the middle.
-await takeIn(Array.from({ length: 100 }, (_, x) => [x, 0]).concat([[0, 1], [-1, 0], [0, -1]]))
+await reloadWith(Array.from({ length: 100 }, (_, x) => [x, 0]).concat([[0, 1], [-1, 0], [0, -1]]))
 const whole = await savePicture()
 const interrupted = await savePicture(() => tab("Browser.crashGpuProcess"))
 if (interrupted !== null && !await areAlike(interrupted, whole)) fail("a picture was saved with land missing")

@@ -2,11 +2,12 @@
 // Has a real browser refuse to copy a map's link, and expects Maps to show it. A page test can't do
 // this, since its clipboard never refuses.
 import { setTimeout as sleep } from "node:timers/promises"
-import { click, evaluate, expectText, fail, openGame } from "./chromium.mjs"
+import { click, evaluate, expectText, fail, openGame, resize } from "./chromium.mjs"
+import { showMaps } from "./maps.mjs"
 
 const tab = await openGame()
 await expectText(tab, ".progress small", "0 of 64 marked")
-await tab("Emulation.setDeviceMetricsOverride", { width: 320, height: 400, deviceScaleFactor: 1, mobile: false })
+await resize(tab, 320, 400)
 const origin = await evaluate(tab, "location.origin")
 
 for (const seed of ["heron", "amber-otter", "amber\u00a0otter 42", "é".repeat(30)]) {
@@ -15,7 +16,7 @@ for (const seed of ["heron", "amber-otter", "amber\u00a0otter 42", "é".repeat(3
   await tab("Page.navigate", { url: link })
   await expectText(tab, ".progress small", "0 of 64 marked")
   await evaluate(tab, `navigator.clipboard.writeText = () => Promise.reject(new DOMException("", "NotAllowedError"))`)
-  await click(tab, "Maps")
+  await showMaps(tab)
   await expectText(tab, ".maps .seed", seed)
   await click(tab, "Copy a link")
   await expectText(tab, ".address", link)
@@ -29,7 +30,7 @@ for (const seed of ["heron", "amber-otter", "amber\u00a0otter 42", "é".repeat(3
   await expectText(tab, ".address", link)
   await click(tab, "Close")
   await expectText(tab, ".maps", undefined)
-  await click(tab, "Maps")
+  await showMaps(tab)
   await expectText(tab, ".maps .seed", seed)
   await expectText(tab, ".address", undefined)
 }

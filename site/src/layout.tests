@@ -142,9 +142,7 @@ test "in any window from 320 by 200 up, the sheet has room, and nothing lies ove
 
   (has_touch, is_on_sheet) = each((false, true), (true, true), (true, false))
   tab = crowded_tab(has_touch)
-  if not is_on_sheet {
-    press_all(tab, "m left")
-  }
+  if not is_on_sheet { press_all(tab, "m left") }
 
   wait(1s)
 

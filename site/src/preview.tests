@@ -1,10 +1,18 @@
 import clock { FakeClock }
 import test_tabs { css, in_row, open_tab, role, wait }
 import ./test_helpers/canvas { click_cell, marks_at }
-import ./test_helpers/game_tab { expect_desk_heron, january_9, open_game, open_map, phone_with, present_save, press_all, saved_text, shown }
+import ./test_helpers/game_tab {
+  expect_desk_heron, january_9, open_game, open_map, phone_with, present_save, press_all,
+  saved_text, shown,
+}
 import ./test_helpers/journeys { played }
-import ./test_helpers/maps_dialog { answer, choose_file, clashes, open_backup, previewed, show_maps }
-import ./test_helpers/saves { backup_of, bad_otters, dated, desk_backup, desk_heron, map_text, marked_sheet, save_text, vast_heron }
+import ./test_helpers/maps_dialog {
+  answer, choose_file, clashes, open_backup, previewed, show_maps,
+}
+import ./test_helpers/saves {
+  backup_of, bad_otters, dated, desk_backup, desk_heron, map_text, marked_sheet, save_text,
+  vast_heron,
+}
 
 with test_tabs, Clock = FakeClock { ms: january_9 }
 

@@ -1,6 +1,8 @@
 import test_tabs { TestColor, css, wait }
 import ./rules/sheet { mark_for }
-import ./test_helpers/canvas { click_cell, click_neighbor, color_in, mark_at, point_at, point_in, shade_answer }
+import ./test_helpers/canvas {
+  click_cell, click_neighbor, color_in, mark_at, point_at, point_in, shade_answer,
+}
 import ./test_helpers/game_tab { first_release_save, open_game, present_save }
 import ./test_helpers/journeys { district_at, played }
 
