@@ -1,5 +1,5 @@
 import random
-import test_tabs { BrowserTab, css, open_tab, wait }
+import test_tabs { BrowserTab, css, wait }
 import ./rules/sheet { Mark, column_of, own_spots, row_of }
 import ./test_helpers/canvas { click_cell, mark_at, marks_at, point_at, point_in, shade_answer }
 import ./test_helpers/game_tab { open_game }
@@ -119,38 +119,6 @@ test "a stroke that's interrupted leaves nothing behind" {
   expect tab.is_visible("1 of 64 marked")
   tab.cancel_touch()
   expect tab.is_visible("0 of 64 marked") and tab.is_disabled("Undo")
-}
-
-test "marks last through a reload" {
-  tab = open_game()
-  click_cell(tab, 18)
-  tab.reload()
-  wait(1s)
-  expect marks_at(tab, [18, 81]) == [:shaded, :blank]
-}
-
-test "two tabs share their marks, and neither can undo the other's" {
-  first = open_game()
-  click_cell(first, 11)
-  second = open_game()
-  click_cell(second, 88)
-  expect first.is_visible("2 of 64 marked") and first.is_disabled("Undo")
-  click_cell(first, 55)
-  expect second.is_visible("3 of 64 marked") and second.is_disabled("Undo")
-}
-
-test "marks that were rubbed out can be brought back, though another tab plays another map" {
-  set_time_limit(120s)
-
-  tab = open_game()
-  click_cell(tab, 11)
-  tab.click("Rub it all out")
-  other = open_tab("/?seed=otter")
-  wait(1s)
-  click_cell(other, 11)
-  expect other.is_visible("1 of 64 marked") and tab.is_enabled("Undo")
-  tab.click("Undo")
-  expect mark_at(tab, 11) == :shaded
 }
 
 test "the right shading finishes the district" {

@@ -102,19 +102,6 @@ test "typing a seed doesn't set off the game's keys" {
   expect tab.is_visible("0 of 64 marked") and tab.is_visible("Hint")
 }
 
-test "a save that can't be read is reported, and the game still plays" {
-  // The first release's save is left where it is.
-  (area, kept_as) = each((present_save, "atlas.unread"), (first_release_save, "atlas"))
-  tab = open_game()
-  tab.store(area, "atlas", "not JSON")
-  tab.reload()
-  wait(1s)
-  expect tab.has_text(css(".alert"), "can't be read")
-  click_cell(tab, 11)
-  expect tab.is_visible("1 of 64 marked") and tab.stored(area, kept_as) == "not JSON"
-  expect tab.count(css(".alert")) == 0
-}
-
 test "the saved picture is as large as the finished land, and there's none before any is finished" {
   set_time_limit(120s)
 

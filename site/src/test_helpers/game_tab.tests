@@ -41,6 +41,11 @@ pub fn saved_text(tab: BrowserTab) -> Text {
   tab.stored(present_save, "atlas") else panic("something is saved")
 }
 
+// The text of each of the two saves that there is.
+pub fn all_saved(tab: BrowserTab) -> List<Text> {
+  [present_save, first_release_save].filter_map(area => tab.stored(area, "atlas"))
+}
+
 // Its heron has finished only the clearing, and has these marks in Raven Farm.
 pub fn phone_with(shaded: [Int], dotted: [Int] = []) -> BrowserTab {
   sheets = [((0, 1), marked_sheet(shaded, dotted))]
