@@ -232,7 +232,7 @@ that isn't damaged.
   Undo can't take it back, and Maps gives the last one's date and the districts since.
 - The page warns exactly while it has marks that aren't saved, through random runs of marks,
   backups, other maps and another tab, as the storage fills and empties.
-- The sheet has its room, and no button is over a word of the panel, in 72 sizes of window, with a
+- The sheet has its room, and no button is over a word of the panel, in 120 sizes of window, with a
   mouse and with a touch screen. Those are emulated in Chromium.
 - After a reset of the browser's graphics, every canvas is drawn again with no input, and nothing
   that's saved changes. A picture that's being made at the time is refused, and not saved with land
@@ -273,6 +273,7 @@ that isn't damaged.
 - Maps records a backup even if the browser refused the download.
 - After a reload, Back to the bare address keeps the newer map.
 - "Days played" counts only days with a finished district.
+- In some windows, such as 1024 by 700, a zoom button clips the corner of one border cell.
 - If the worker's script stalls, the panel stays at "Sharpening the pencil…".
 
 ## Choices where the brief was silent

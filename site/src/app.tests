@@ -1,7 +1,7 @@
-import test_tabs { BoundingBox, BrowserTab, TestColor, css, open_blank_tab, wait }
+import test_tabs { BrowserTab, TestColor, css, wait }
 import ./rules/district { District }
-import ./rules/sheet { Spot, all_spots, border_of, is_own, own_spots }
-import ./test_helpers/canvas { click_cell, color_in, mark_at, point_at, point_in }
+import ./rules/sheet { own_spots }
+import ./test_helpers/canvas { color_in, point_at, point_in }
 import ./test_helpers/game_tab { open_game }
 import ./test_helpers/journeys { district_at, played }
 
@@ -107,59 +107,4 @@ test "the help's examples are drawn as their captions say, and Escape closes it"
   expect tab.is_visible("All three of a corner") and shaded == [0, 1, 0, 0, 1, 1, 0, 0, 0]
   tab.press("escape")
   expect tab.count(css("dialog")) == 0
-}
-
-test "on a phone the sheet and its tools fit, and a hint doesn't move the sheet" {
-  tab = open_game()
-  tab.resize(360, 720, pixel_ratio: 3.0)
-  wait(1s)
-  board = tab.bounding_box(css("#board"))
-  click_cell(tab, 88)
-  tab.click("Hint")
-  expect mark_at(tab, 88) == :shaded and tab.bounding_box(css("#board")) == board
-  expect board.width == 360.0 and board.height >= 360.0
-  expect not tab.overflows_horizontally(css(".panel"))
-  note = tab.bounding_box(css(".note"))
-  expect note.y + note.height <= 720.0
-}
-
-// The cells of the sheet and its borders that have a button over their middle.
-fn covered_spots(tab: BrowserTab) -> List<Spot> {
-  board = tab.bounding_box(css("#board"))
-  buttons = tab.bounding_boxes(css(".board button"))
-  cell = min(board.width, board.height) / 10.5
-  all_spots.filter(spot => {
-    middle = BoundingBox {
-      x: board.x + board.width / 2.0 + (F64(spot % 10) - 4.6) * cell,
-      y: board.y + board.height / 2.0 + (F64(spot / 10) - 4.6) * cell,
-      width: 0.2 * cell,
-      height: 0.2 * cell,
-    }
-
-    (is_own(spot) or border_of(spot) is not none) and buttons.any(it => it.overlaps(middle))
-  })
-}
-
-test "on a short phone, no button hides the border that's needed as evidence" {
-  tab = open_game(played([(0, 0)]))
-  tab.click(css(".choices button", showing: "1 north"))
-  tab.resize(375, 553)
-  wait(1s)
-  expect covered_spots(tab) == []
-}
-
-test "no button hides a cell or a border in a window of any size, and the map can still be reached" {
-  set_time_limit(180s)
-
-  tab = open_blank_tab()
-  if each(false, true) { tab.add_touch_screen() }
-  tab.visit("/?seed=heron")
-  wait(1s)
-  for width in [320, 375, 430, 568, 667, 844, 932, 1024] {
-    for height in [320, 390, 553, 620, 700, 820] {
-      tab.resize(width, height)
-      expect (width, height, covered_spots(tab)) == (width, height, [])
-      expect tab.is_visible("Show all")
-    }
-  }
 }

@@ -1,9 +1,9 @@
-// The page in small windows.
+// The page in windows of every size.
 import test_tabs { BoundingBox, BrowserTab, css, open_blank_tab, role, wait }
 import ./rules/sheet { mark_for, own_spots }
-import ./test_helpers/canvas { mark_at, point_in }
+import ./test_helpers/canvas { click_cell, mark_at, point_in }
 import ./test_helpers/game_tab { open_game, open_map, present_save, press_all }
-import ./test_helpers/journeys { district_at }
+import ./test_helpers/journeys { district_at, played }
 import ./test_helpers/maps_dialog { open_backup }
 import ./test_helpers/saves { map_text, marked_sheet, save_text }
 
@@ -72,6 +72,20 @@ test "a laptop and a phone keep their layouts" {
   expect (phone.x, phone.y, phone.width, phone.height) == (0.0, 40.0, 390.0, 564.0)
 }
 
+test "on a phone the sheet and its tools fit, and a hint doesn't move the sheet" {
+  tab = open_game()
+  tab.resize(360, 720, pixel_ratio: 3.0)
+  wait(1s)
+  board = tab.bounding_box(css("#board"))
+  click_cell(tab, 88)
+  tab.click("Hint")
+  expect mark_at(tab, 88) == :shaded and tab.bounding_box(css("#board")) == board
+  expect board.width == 360.0 and board.height >= 360.0
+  expect not tab.overflows_horizontally(css(".panel"))
+  note = tab.bounding_box(css(".note"))
+  expect note.y + note.height <= 720.0
+}
+
 // Ivy Grove is in hand, beside the finished clearing, and the warning takes up some of the room.
 fn crowded_tab(has_touch: Bool) -> BrowserTab {
   tab = open_at(1280, 800, has_touch)
@@ -101,13 +115,15 @@ fn are_apart(boxes: [BoundingBox]) -> Bool {
 }
 
 // What's wrong with the page's layout, if anything.
-fn faults(tab: BrowserTab, width: Int, height: Int) -> List<Text> {
+fn faults(tab: BrowserTab, width: Int, height: Int, has_warning: Bool) -> List<Text> {
   window = BoundingBox { x: 0.0, y: 0.0, width: F64(width), height: F64(height) }
   parts = tab.bounding_boxes(css(".app > header, #board, .panel, .unsaved"))
-  [_, board, panel, _] = parts else return ["a part is missing"]
+  if parts.size != 3 + Int(has_warning) { return ["a part is missing, or the warning is extra"] }
+  (board, panel) = (parts[1], parts[2])
   contents = css(".panel :is(button, h2, .note, .reading, .progress, .totals div)")
   checks: List<(Text, Bool)> = [
     ("a part is out of the window", parts.all(part => is_inside(shrunk(part), window))),
+    ("the map can't be reached", tab.is_visible("Show all")),
     ("the parts overlap", are_apart(parts)),
     ("the panel has no room for a button", panel.height >= 64.0),
     ("something is cut off", not tab.overflows_horizontally(css("header, .panel, .panel button"))),
@@ -121,11 +137,13 @@ fn faults(tab: BrowserTab, width: Int, height: Int) -> List<Text> {
   checks.filter(check => not check.1).map(check => check.0)
 }
 
-// Whether a button lies over any part of the sheet, or of the borders in its margin.
-fn is_sheet_covered(tab: BrowserTab) -> Bool {
+// Whether a button lies over the sheet, or over the borders in its margin, by more than `reach`
+// of a cell.
+fn is_sheet_covered(tab: BrowserTab, reach: F64 = 0.0) -> Bool {
   board = tab.bounding_box(css("#board"))
   cell = min(board.width, board.height) / 10.5
-  [(8.0, 10.0), (10.0, 8.0)].any(((columns, rows)) => {
+  (short, long) = (8.0 - 2.0 * reach, 10.0 - 2.0 * reach)
+  [(short, long), (long, short)].any(((columns, rows)) => {
     cells = BoundingBox {
       x: board.x + (board.width - columns * cell) / 2.0,
       y: board.y + (board.height - rows * cell) / 2.0,
@@ -137,23 +155,52 @@ fn is_sheet_covered(tab: BrowserTab) -> Bool {
   })
 }
 
+test "on a short phone, no button hides the border that's needed as evidence" {
+  tab = open_game(played([(0, 0)]))
+  tab.click(css(".choices button", showing: "1 north"))
+  tab.resize(375, 553)
+  wait(1s)
+  expect not is_sheet_covered(tab)
+}
+
+fn sizes_of(widths: [Int], heights: [Int]) -> List<(Int, Int)> {
+  widths.flat_map(width => heights.map(height => (width, height)))
+}
+
+// These fall on both sides of each size at which the layout changes.
+const edge_sizes =
+  sizes_of([320, 400, 479, 480, 560, 639, 640, 750, 801], [200, 267, 340, 415, 416, 479, 480, 640])
+
+// These are the windows of common phones and tablets, held either way.
+const device_sizes =
+  sizes_of([320, 375, 430, 568, 667, 844, 932, 1024], [320, 390, 553, 620, 700, 820])
+
+// In these, a button clips the corner of one border cell, as README.md says, but not its middle.
+const clipped_sizes = [(1024, 620), (1024, 700)]
+
+type Scene = new_sheet | crowded_sheet | crowded_map
+
 test "in any window from 320 by 200 up, the sheet has room, and nothing lies over anything else" {
   set_time_limit(240s)
 
-  (has_touch, is_on_sheet) = each((false, true), (true, true), (true, false))
-  tab = crowded_tab(has_touch)
+  (scene, has_touch) = each(
+    (Scene.new_sheet, false),
+    (Scene.new_sheet, true),
+    (Scene.crowded_sheet, false),
+    (Scene.crowded_sheet, true),
+    (Scene.crowded_map, true),
+  )
+  (is_crowded, is_on_sheet) = (scene != :new_sheet, scene != :crowded_map)
+  tab = if is_crowded { crowded_tab(has_touch) } else { open_at(1280, 800, has_touch) }
   if not is_on_sheet { press_all(tab, "m left") }
-
   wait(1s)
-
-  // These fall on both sides of each size at which the layout changes.
-  for width in [320, 400, 479, 480, 560, 639, 640, 750, 801] {
-    for height in [200, 267, 340, 415, 416, 479, 480, 640] {
-      tab.resize(width, height)
-      expect_room_for_sheet(tab, width, height)
-      expect (width, height, faults(tab, width, height)) == (width, height, [])
-      expect (width, height, is_on_sheet and is_sheet_covered(tab)) == (width, height, false)
-    }
+  for (width, height) in edge_sizes + device_sizes {
+    tab.resize(width, height)
+    expect_room_for_sheet(tab, width, height)
+    expect (width, height, faults(tab, width, height, has_warning: is_crowded))
+      == (width, height, [])
+    reach = if clipped_sizes.has((width, height)) { 0.35 } else { 0.0 }
+    expect (width, height, is_on_sheet and is_sheet_covered(tab, reach)) == (width, height, false)
   }
 }
 
