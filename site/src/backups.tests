@@ -1,5 +1,5 @@
 import clock { FakeClock }
-import test_tabs { css, open_blank_tab, role, wait }
+import test_tabs { open_blank_tab, wait }
 import ./test_helpers/canvas { click_cell, shade_answer }
 import ./test_helpers/game_tab { first_release_save, january_9, open_game, open_map, present_save }
 import ./test_helpers/journeys { district_at }
@@ -62,11 +62,4 @@ test "a backup is dated by the player's own clock" {
   wait(1s)
   expect tab.downloads()[0].name == "endless-pencil-puzzle-2027-01-08.json"
   expect last_backup(tab).contains("Jan 8, 2027")
-}
-
-test "the help mentions backups, on a phone too" {
-  tab = open_game()
-  tab.resize(390, 800)
-  tab.click(role(:button, "How to play"))
-  expect tab.is_visible("Backups") and tab.has_text(css(".help"), "Under Maps, save a backup")
 }

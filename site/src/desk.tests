@@ -2,7 +2,7 @@ import random
 import test_tabs { BrowserTab, css, wait }
 import ./rules/sheet { Mark, column_of, own_spots, row_of }
 import ./test_helpers/canvas { click_cell, mark_at, marks_at, point_at, point_in, shade_answer }
-import ./test_helpers/game_tab { open_game }
+import ./test_helpers/game_tab { open_game, present_save }
 import ./test_helpers/journeys { district_at }
 
 with test_tabs
@@ -119,6 +119,17 @@ test "a stroke that's interrupted leaves nothing behind" {
   expect tab.is_visible("1 of 64 marked")
   tab.cancel_touch()
   expect tab.is_visible("0 of 64 marked") and tab.is_disabled("Undo")
+}
+
+test "a stroke makes no marks if the window's size or Show all moves the sheet from under it" {
+  tab = open_game()
+  (x, y) = point_in(tab, 77)
+  tab.finger_down(css("#board"), x, y)
+  if each(false, true) { tab.resize(1600, 1000) } else { tab.press("m") }
+  wait(400ms)
+  tab.finger_move(css("#board"), x + 30.0, y)
+  tab.finger_up()
+  expect tab.is_visible("0 of 64 marked") and tab.stored(present_save, "atlas") is none
 }
 
 test "the right shading finishes the district" {

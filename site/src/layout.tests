@@ -229,14 +229,3 @@ test "in the smallest window, every button can be reached, in the dialogs too" {
   for label in ["Cancel", "Save a backup", "Seed", "Surprise me"] { tab.click(label) }
   expect tab.texts(css("h2")) == ["The Clearing"]
 }
-
-test "a stroke makes no marks if the window's size or Show all moves the sheet from under it" {
-  tab = open_game()
-  (x, y) = point_in(tab, 77)
-  tab.finger_down(css("#board"), x, y)
-  if each(false, true) { tab.resize(1600, 1000) } else { tab.press("m") }
-  wait(400ms)
-  tab.finger_move(css("#board"), x + 30.0, y)
-  tab.finger_up()
-  expect tab.is_visible("0 of 64 marked") and tab.stored(present_save, "atlas") is none
-}

@@ -132,3 +132,11 @@ test "a press while the map is gliding makes no mark" {
   wait(1s)
   expect tab.is_visible("0 of 64 marked")
 }
+
+test "with reduced motion, the map doesn't glide" {
+  tab = open_game(played([(0, 0)]))
+  tab.set_reduced_motion(true)
+  tab.click(css(".choices button", showing: "1 east"))
+  click_cell(tab, 44)
+  expect mark_at(tab, 44) == :shaded
+}

@@ -53,6 +53,14 @@ test "a warning stays on every map while work is unsaved, until a save succeeds"
   expect shown(tab)[..3] == ["Ivy Grove", "1 of 64 marked", "1"] and mark_at(tab, 44) == :shaded
 }
 
+test "play goes on while the browser's storage is full" {
+  tab = open_game()
+  tab.set_storage_full(true)
+  click_cell(tab, 11)
+  click_cell(tab, 12)
+  expect tab.is_visible("2 of 64 marked") and is_warned(tab)
+}
+
 test "a backup that there's no room for brings no warning, if all else is saved" {
   set_time_limit(180s)
 
