@@ -110,13 +110,13 @@ export async function catchDownloads(tab) {
   return downloadPath
 }
 
-// Waits for the first element that matches `selector` to have this text.
+// Waits for the first element that matches `selector` to have this text, or match this pattern.
 export async function expectText(tab, selector, text) {
   const expression = `document.querySelector(${JSON.stringify(selector)})?.textContent`
   let shown
   for (let tries = 0; tries < 300; tries++) {
     shown = (await tab("Runtime.evaluate", { expression }))?.result.value
-    if (shown === text) return
+    if (text instanceof RegExp ? text.test(shown) : shown === text) return
     await sleep(100)
   }
 

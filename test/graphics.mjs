@@ -1,11 +1,9 @@
 #!/usr/bin/env node
 // Resets a real browser's graphics, as a driver does, and expects the page to look as it did with no
 // input. A page test can't do this, since its canvases never lose what's drawn on them.
-import fs from "node:fs"
-import path from "node:path"
 import { setTimeout as sleep } from "node:timers/promises"
-import { catchDownloads, click, evaluate, expectText, fail, openGame, press, resize } from "./chromium.mjs"
-import { backupOf, previewBackup, showMaps, takeIn } from "./maps.mjs"
+import { click, evaluate, expectText, fail, openGame, press, resize } from "./chromium.mjs"
+import { backupOf, previewBackup, savePicture, showMaps, takeIn } from "./maps.mjs"
 
 // A canvas is only lost with the GPU's process if that's where it's drawn.
 const onGpu = [
@@ -76,19 +74,6 @@ async function reloadWith(places) {
   await expectText(tab, ".totals dd", `${places.length}`)
 }
 
-// Gives the picture's bytes, or null if the page says that it couldn't make one.
-async function savePicture(meanwhile = async () => {}) {
-  const downloads = await catchDownloads(tab)
-  await showMaps(tab)
-  await click(tab, "Save a picture")
-  await meanwhile()
-  const file = path.join(downloads, "endless-pencil-puzzle.png")
-  const isRefused = () => evaluate(tab, `document.body.textContent.includes("couldn't make the picture")`)
-  while (!fs.existsSync(file) && !await isRefused()) await sleep(100)
-  await click(tab, "Close")
-  return fs.existsSync(file) ? fs.readFileSync(file, "base64") : null
-}
-
 // Between them, these have every canvas that the page draws.
 await expectText(tab, ".progress small", "0 of 64 marked")
 await press(tab, "ArrowRight s ArrowRight d h")
@@ -98,10 +83,10 @@ await expectRedrawn("The help")
 await click(tab, "Close")
 
 await reloadWith([[0, 0], [1, 0], [0, 1], [-1, 0], [0, -1]])
-const picture = await savePicture()
+const picture = await savePicture(tab)
 await click(tab, "Show all")
 await expectRedrawn("The map")
-if (picture === null || !await areAlike(await savePicture(), picture)) fail("a reset changed the saved picture")
+if (picture === null || !await areAlike(await savePicture(tab), picture)) fail("a reset changed the saved picture")
 
 // Reading the board moves it off the GPU, so that only the pictures which it's drawn from are lost.
 await evaluate(tab, `for (let i = 0; i < 20; i++) board.getContext("2d").getImageData(0, 0, 1, 1)`)
@@ -116,7 +101,7 @@ if (!await areAlike(await lookWhenStill(), before)) fail("the landscape is missi
 
 // A long map is painted a little at a time, so a reset can come in the middle.
 await reloadWith(Array.from({ length: 100 }, (_, x) => [x, 0]).concat([[0, 1], [-1, 0], [0, -1]]))
-const whole = await savePicture()
-const interrupted = await savePicture(() => tab("Browser.crashGpuProcess"))
+const whole = await savePicture(tab)
+const interrupted = await savePicture(tab, () => tab("Browser.crashGpuProcess"))
 if (interrupted !== null && !await areAlike(interrupted, whole)) fail("a picture was saved with land missing")
 process.exit(0)

@@ -35,4 +35,12 @@ for (const seed of ["heron", "amber-otter", "amber\u00a0otter 42", "é".repeat(3
   await expectText(tab, ".address", undefined)
 }
 
+// The link that's shown is always this map's, even if Back changes the map behind the dialog.
+await click(tab, "Surprise me")
+await expectText(tab, ".maps", undefined)
+await showMaps(tab)
+await click(tab, "Copy a link")
+await expectText(tab, ".address", await evaluate(tab, "location.href"))
+await evaluate(tab, "history.back()")
+await expectText(tab, ".address", `${origin}/?seed=${encodeURIComponent("é".repeat(30))}`)
 process.exit(0)

@@ -1,7 +1,8 @@
 // Works the Maps dialog, for the scripts beside it.
 import fs from "node:fs"
 import path from "node:path"
-import { click, expectText, profile } from "./chromium.mjs"
+import { setTimeout as sleep } from "node:timers/promises"
+import { catchDownloads, click, evaluate, expectText, profile } from "./chromium.mjs"
 
 export async function showMaps(tab) {
   await click(tab, "Maps")
@@ -29,4 +30,17 @@ export async function previewBackup(tab, backup) {
 export async function takeIn(tab, districts) {
   await click(tab, "Take it in")
   await expectText(tab, ".totals dd", districts)
+}
+
+// Gives the picture in base 64, or null if the page says that it couldn't make one.
+export async function savePicture(tab, meanwhile = async () => {}) {
+  const downloads = await catchDownloads(tab)
+  await showMaps(tab)
+  await click(tab, "Save a picture")
+  await meanwhile()
+  const file = path.join(downloads, "endless-pencil-puzzle.png")
+  const isRefused = () => evaluate(tab, `document.body.textContent.includes("couldn't make the picture")`)
+  while (!fs.existsSync(file) && !await isRefused()) await sleep(100)
+  await click(tab, "Close")
+  return fs.existsSync(file) ? fs.readFileSync(file, "base64") : null
 }

@@ -1,7 +1,7 @@
 import random
 import test_tabs { BrowserTab, TestColor, css, wait }
 import ./test_helpers/canvas { click_cell, color_in, marks_at, point_at }
-import ./test_helpers/game_tab { open_game, press_all }
+import ./test_helpers/game_tab { all_saved, open_game, press_all }
 import ./test_helpers/journeys { district_at, played }
 
 with test_tabs
@@ -44,6 +44,15 @@ test "on the map the arrows go from district to district, and M opens one" {
   wait(1s)
   press_all(tab, "down s")
   expect tab.is_visible("1 of 64 marked") and tab.texts(css("h2")) == ["Raven Farm"]
+}
+
+test "the arrows go no further than four districts from the finished land, and save nothing" {
+  tab = open_game(played([(0, 0)]))
+  saved = all_saved(tab)
+  press_all(tab, "right ".repeat(6) + "down")
+  wait(1s)
+  expect tab.texts(css(".heading :is(h2, .muted)")) == ["Silver Wood", "4 east"]
+  expect tab.has_text(css(".note"), "None of its neighbors is finished") and all_saved(tab) == saved
 }
 
 test "N goes on to the nearest open district, and H gives and takes a hint" {

@@ -1,7 +1,7 @@
 import json
 import test_tabs { BrowserTab, TestColor, becomes_true, css, open_tab, wait }
 import ./test_helpers/canvas { click_cell, color_in, mark_at }
-import ./test_helpers/game_tab { first_release_save, open_game, present_save }
+import ./test_helpers/game_tab { first_release_save, open_game, open_map, present_save }
 import ./test_helpers/journeys { journey_through, played }
 import ./test_helpers/maps_dialog { listed_maps, show_maps, type_seed }
 
@@ -79,6 +79,20 @@ test "looking at a friend's link doesn't replace the map that's played every day
   expect listed_maps(tab)[0] == "otter"
   tab.visit("/")
   expect listed_maps(tab)[0] == "heron"
+}
+
+test "a link with a blank seed opens the map that was played last, and any other seed is tidied" {
+  set_time_limit(120s)
+
+  tab = open_game()
+  open_map(tab, "otter")
+  click_cell(tab, 11)
+  for (linked, seed, marks) in [
+    ("", "otter", 1), ("%20%20", "otter", 1), ("%20HERON%20", "heron", 0),
+  ] {
+    open_map(tab, linked)
+    expect listed_maps(tab)[0] == seed and tab.is_visible("{marks} of 64 marked")
+  }
 }
 
 test "a copied link opens the same map in another browser" {

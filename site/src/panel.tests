@@ -38,6 +38,20 @@ test "finishing a district adds to the totals, and offers the next ones out" {
   expect tab.texts(css(".totals dd")) == ["3", "0", "2"]
 }
 
+test "a new player has a little picture if the window is tall enough, until the totals replace it" {
+  set_time_limit(120s)
+
+  tab = open_game()
+  for (height, has_picture) in [(705, true), (704, false), (800, true)] {
+    tab.resize(1280, height)
+    expect tab.is_visible(css(".postcard canvas")) == has_picture and tab.count(css(".totals")) == 0
+  }
+
+  wait(1s)
+  shade_answer(tab, district_at(0, 0))
+  expect tab.count(css(".postcard")) == 0 and tab.is_visible(css(".totals"))
+}
+
 test "a district that's closed says why" {
   tab = open_game(played([(0, 0), (1, 0), (1, 1), (1, 2)]))
   click_neighbor(tab, -1.0, 0.0)

@@ -39,6 +39,19 @@ test "a clue that can't be met turns red" {
   expect color.r > 200 and color.g < 100
 }
 
+test "a new district says how to begin for as long as it has no marks" {
+  tab = open_game(played([(0, 0)]))
+  tab.click(css(".choices button", showing: "Raven Farm"))
+  wait(1s)
+  words = "Begin with the clues that reach across a finished border. "
+    + "A question mark counts too, but it could be shaded or clear."
+  expect tab.texts(css(".note")) == [words]
+  click_cell(tab, 11)
+  expect tab.is_visible("1 of 64 marked") and not tab.has_text(css(".panel"), "Begin with")
+  tab.click("Undo")
+  expect tab.texts(css(".note")) == [words]
+}
+
 // Several clues count the same cells of an unfinished neighbor. On this sheet each of them could be
 // met by itself, though not all at once.
 test "a full sheet that's wrong, though no clue is red, says so, and a hint finds the mistakes" {

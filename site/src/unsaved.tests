@@ -4,10 +4,12 @@ import test_tabs { BrowserTab, css, wait }
 import ./rules/backup { Backup }
 import ./rules/place { clearing }
 import ./rules/sheet { own_spots }
-import ./test_helpers/canvas { click_cell, mark_at, shade_answer }
-import ./test_helpers/game_tab { open_game, open_map, present_save, press_all, shown }
-import ./test_helpers/journeys { district_at }
-import ./test_helpers/maps_dialog { answer, open_backup, open_typed, show_maps }
+import ./test_helpers/canvas { click_cell, mark_at, marks_at, shade_answer }
+import ./test_helpers/game_tab { open_game, open_map, present_save, press_all, saved_text, shown }
+import ./test_helpers/journeys { atlas_in, district_at, played }
+import ./test_helpers/maps_dialog {
+  answer, listed_maps, open_backup, open_typed, previewed, show_maps,
+}
 import ./test_helpers/saves { backup_of, map_text }
 
 with test_tabs
@@ -74,6 +76,48 @@ test "a backup that there's no room for brings no warning, if all else is saved"
   expect not is_warned(tab) and not tab.is_visible("Dismiss")
   click_cell(tab, 12)
   expect is_warned(tab)
+}
+
+test "opening another map in a full browser brings no warning, until a mark is made" {
+  set_time_limit(120s)
+
+  tab = open_game(played([(0, 0)]))
+  tab.set_storage_full(true)
+  open_typed(tab, "amber otter 42")
+  expect listed_maps(tab)[0] == "amber otter 42"
+  expect not is_warned(tab) and not tab.is_visible("Dismiss")
+  click_cell(tab, 11)
+  expect is_warned(tab)
+}
+
+fn saved_seeds(tab: BrowserTab) -> List<Text> { atlas_in(saved_text(tab)).journeys.keys() }
+
+test "once another tab has saved, unsaved work is kept by a backup and a reload" {
+  set_time_limit(180s)
+
+  tab = open_game()
+  tab.set_storage_full(true)
+  click_cell(tab, 11)
+  expect is_warned(tab)
+  tab.set_storage_full(false)
+  other = open_game()
+  open_map(other, "otter")
+  click_cell(other, 12)
+  click_cell(tab, 13)
+  expect tab.is_visible("2 of 64 marked") and is_warned(tab) and saved_seeds(tab) == ["otter"]
+
+  show_maps(tab)
+  tab.click("Save a backup")
+  wait(1s)
+  backup = tab.downloads()[0].text()
+  open_map(tab, "heron")
+  expect tab.is_visible("0 of 64 marked") and not is_warned(tab)
+  open_backup(tab, backup)
+  expect previewed(tab) == ["heron", "0 new districts, and 1 sheet would change."]
+  answer(tab, "Take it in")
+  expect tab.is_visible("2 of 64 marked") and marks_at(tab, [11, 13]) == [:shaded, :shaded]
+  open_map(tab, "otter")
+  expect tab.is_visible("1 of 64 marked") and mark_at(tab, 12) == :shaded
 }
 
 test "the warning is in sight, covers no cell and doesn't move the sheet" {
