@@ -1,5 +1,5 @@
 // What a player has done on one seed's map. This is all that's saved. Which districts are open is
-// never saved, and is always worked out from it.
+// never saved, and is always worked out from it. This file has play, and its parts have the rest.
 import json { Json }
 import time { Date }
 import ./clue { all_fit }
@@ -12,6 +12,8 @@ import ./sheet {
   mark_for, no_marks, sheet_size,
 }
 import ./solver { endless_patience, is_solvable, solve }
+
+part journey/joining, journey/taking_in, journey/judging, journey/totals, journey/horizon
 
 pub type Journey {
   pub readonly seed: Text,
@@ -103,6 +105,8 @@ pub fn Journey.is_open(self, district: District) -> Bool {
     and not @finished.has(district.place)
     and district.opens_with(@finished_sides(district.place))
 }
+
+pub fn Journey.sheet_at(self, place: Place) -> Marks { @drafts.get(place) else no_marks }
 
 // The player's own marks, inside the borders of the neighbors that are finished.
 pub fn Journey.marks_on(self, district: District) -> Marks {
@@ -207,292 +211,6 @@ pub fn Journey.write(edit self, district: District, marks: Marks, today: Date) {
   } else {
     @drafts[district.place] = marks
   }
-}
-
-// Adds what was done on another copy of this map. Where both have something, this one's is kept.
-pub fn Journey.joined_with(self, other: Journey) -> Journey {
-  claim result.seed == @seed and result.latest == @latest
-  claim every place: Place {
-    result.finished.get(place)
-      == (if @finished.has(place) { @finished.get(place) } else { other.finished.get(place) })
-  }
-
-  claim every place: Place {
-    result.drafts.get(place)
-      == if @drafts.has(place) or @finished.has(place) {
-        @drafts.get(place)
-      } else {
-        other.drafts.get(place)
-      }
-  }
-
-  var finished = @finished, drafts = @drafts
-  for place, day in other.finished {
-    if not @finished.has(place) { finished[place] = day }
-  }
-
-  for place, marks in other.drafts {
-    if not @drafts.has(place) and not @finished.has(place) { drafts[place] = marks }
-  }
-
-  Journey { ..self, finished, drafts }
-}
-
-pub fn Journey.sheet_at(self, place: Place) -> Marks { @drafts.get(place) else no_marks }
-
-// Two sheets for an unfinished district, each with a mark that the other lacks. It holds the sheets
-// themselves, so a choice that was made between them says nothing about any others.
-pub data Clash { seed: Text, place: Place, mine: Marks, theirs: Marks }
-
-// What a backup's copy of a map would add to this one.
-pub data News { districts: List<Place>, sheets: List<Place>, clashes: List<Clash> }
-
-pub fn News.changes_map(self) -> Bool { not @districts.is_empty() or not @sheets.is_empty() }
-
-// `yielded` has the clashes in which the player chose the backup's sheet.
-pub fn Journey.news_in(self, other: Journey, yielded: [Clash]) -> News {
-  // Each district is listed once, so the sizes of these lists are the preview's counts.
-  claim result.districts.all_distinct(it => it) and result.sheets.all_distinct(it => it)
-  claim every place: Place {
-    result.districts.has(place) == (other.finished.has(place) and not @finished.has(place))
-  }
-
-  claim every place: Place {
-    result.sheets.has(place) == @gives_way(other, place, yielded)
-  }
-
-  claim result.changes_map() == @gains_from(other, yielded)
-  claim every clash: Clash { result.clashes.has(clash) == @clashes_with(other, clash) }
-
-  var sheets = List<Place>(), clashes = List<Clash>()
-  for place, theirs in other.drafts {
-    invariant sheets.all_distinct(it => it) and every it: Place {
-      sheets.has(it) == (@gives_way(other, it, yielded) and not _rest.has(it))
-    }
-
-    invariant every it: Clash {
-      clashes.has(it) == (@clashes_with(other, it) and not _rest.has(it.place))
-    }
-
-    mine = @sheet_at(place)
-    if @finished.has(place) or other.finished.has(place) or covers(mine, theirs) { continue }
-    clash = Clash { seed: @seed, place, mine, theirs }
-    if covers(theirs, mine) or yielded.has(clash) { sheets.push(place) }
-    if not covers(theirs, mine) { clashes.push(clash) }
-  }
-
-  News {
-    districts: other.finished.keys().filter(place => not @finished.has(place)),
-    sheets,
-    clashes,
-  }
-}
-
-spec fn Journey.pairing(self, other: Journey, place: Place) -> Clash {
-  Clash { seed: @seed, place, mine: @sheet_at(place), theirs: other.sheet_at(place) }
-}
-
-spec fn Journey.clashes_with(self, other: Journey, pair: Clash) -> Bool {
-  pair == @pairing(other, pair.place)
-    and not @finished.has(pair.place)
-    and not other.finished.has(pair.place)
-    and not covers(pair.mine, pair.theirs)
-    and not covers(pair.theirs, pair.mine)
-}
-
-// The backup's sheet has a mark that this one lacks, and either has all of this one's or was
-// chosen.
-spec fn Journey.gives_way(self, other: Journey, place: Place, yielded: [Clash]) -> Bool {
-  pair = @pairing(other, place)
-  not @finished.has(place)
-    and not other.finished.has(place)
-    and not covers(pair.mine, pair.theirs)
-    and (covers(pair.theirs, pair.mine) or yielded.has(pair))
-}
-
-pub spec fn Journey.gains_from(self, other: Journey, yielded: [Clash]) -> Bool {
-  any place: Place {
-    (other.finished.has(place) and not @finished.has(place)) or @gives_way(other, place, yielded)
-  }
-}
-
-// A district that's finished in either is finished, with my date first, and any other has one whole
-// sheet or the other. If nothing is gained, the map is exactly as it was.
-pub spec fn Journey.is_join_of(self, mine: Journey, theirs: Journey, yielded: [Clash]) -> Bool {
-  if not mine.gains_from(theirs, yielded) { return identical(self, mine) }
-  @seed == mine.seed and @latest == theirs.latest and every place: Place {
-    if mine.finished.has(place) {
-      @finished.get(place) == mine.finished.get(place)
-        and @drafts.get(place) == mine.drafts.get(place)
-    } else if theirs.finished.has(place) {
-      @finished.get(place) == theirs.finished.get(place) and not @drafts.has(place)
-    } else if mine.gives_way(theirs, place, yielded) {
-      not @finished.has(place) and @drafts.get(place) == theirs.drafts.get(place)
-    } else {
-      not @finished.has(place) and @drafts.get(place) == mine.drafts.get(place)
-    }
-  }
-}
-
-// This map, with the news from a backup's copy of it.
-pub fn Journey.taking_in(self, other: Journey, yielded: [Clash]) -> Journey {
-  claim result.is_join_of(self, other, yielded)
-  claim if @is_sound_for(@seed) and other.is_sound_for(@seed) { result.is_sound_for(@seed) }
-
-  news = @news_in(other, yielded)
-  if not news.changes_map() { return self }
-  var finished = @finished, drafts = @drafts
-  for i, place in news.districts {
-    invariant every it: Place {
-      if news.districts[..i].has(it) {
-        finished.get(it) == other.finished.get(it) and not drafts.has(it)
-      } else {
-        finished.get(it) == @finished.get(it) and drafts.get(it) == @drafts.get(it)
-      }
-    }
-
-    finished[place] = other.finished[place]
-    _ = drafts.swap_remove(place)
-  }
-
-  spec kept = drafts
-  for i, place in news.sheets {
-    invariant every it: Place {
-      drafts.get(it) == if news.sheets[..i].has(it) { other.drafts.get(it) } else { kept.get(it) }
-    }
-
-    prove @gives_way(other, place, yielded)
-    prove other.drafts.get(place) == other.sheet_at(place)
-    drafts[place] = other.sheet_at(place)
-  }
-
-  Journey { ..self, finished, drafts, latest: other.latest }
-}
-
-// A backup's copy has nothing more to give, unless another of its sheets is chosen.
-pub proof fn joining_is_complete(
-  joined: Journey,
-  mine: Journey,
-  theirs: Journey,
-  yielded: [Clash],
-  again: [Clash],
-) {
-  require joined.is_join_of(mine, theirs, yielded) and every clash in again { yielded.has(clash) }
-
-  claim not joined.gains_from(theirs, again)
-}
-
-// Whether it could be the map of this seed, and names no place that's too far away.
-pub fn Journey.is_sound_for(self, seed: Str) -> Bool {
-  @seed == seed
-    and @latest.is_in_range()
-    and @finished.all((place, _) => place.is_in_range())
-    and @drafts.all((place, _) => place.is_in_range())
-}
-
-// Whether each place that it names can be reached from the clearing, through finished districts.
-pub fn Journey.is_in_one_piece(self) -> Bool {
-  claim result == @is_connected()
-
-  reached = reachable(@finished)
-  reached.has(@latest)
-    and @finished.all((place, _) => reached.has(place))
-    and @drafts.all((place, _) => reached.has(place))
-}
-
-spec fn Journey.is_connected(self) -> Bool {
-  is_reachable(@latest, @finished)
-    and (every place, _ in @finished { is_reachable(place, @finished) })
-    and every place, _ in @drafts { is_reachable(place, @finished) }
-}
-
-pub spec fn Journey.is_plausible(self) -> Bool { @is_connected() and @sheets_are_unsolved() }
-
-// Play would have finished such a district. A sheet on one that is finished is never looked at.
-pub fn Journey.has_solved_sheet(self) -> Bool {
-  claim result == not @sheets_are_unsolved()
-
-  any place, marks in @drafts {
-    not @finished.has(place) and is_solution(marks, answer_for(Land(@seed), place))
-  }
-}
-
-spec fn Journey.sheets_are_unsolved(self) -> Bool {
-  every place, marks in @drafts {
-    @finished.has(place) or not is_solution(marks, answer_for(Land(@seed), place))
-  }
-}
-
-// It has finished enough districts to have reached each place that it names.
-pub spec fn Journey.is_earned(self) -> Bool {
-  is_within(@latest, @finished.size)
-    and (every place, _ in @finished { is_within(place, @finished.size - 1) })
-    and every place, _ in @drafts { is_within(place, @finished.size) }
-}
-
-spec fn is_within(place: Place, reach: Int) -> Bool {
-  -reach <= place.x <= reach and -reach <= place.y <= reach
-}
-
-// Two copies of a map have finished at least as many districts between them as either has.
-pub proof fn joining_is_earned(one: Journey, other: Journey) {
-  require one.is_earned() and other.is_earned()
-
-  spec joined = one.joined_with(other)
-  claim joined.is_earned()
-
-  pigeonhole(one.finished.keys(), place => place, joined.finished.keys())
-  pigeonhole(other.finished.keys(), place => place, joined.finished.keys())
-}
-
-// Nor does joining the two saves give a backup any reason to leave a map out.
-pub proof fn joining_is_plausible(one: Journey, other: Journey) {
-  require one.seed == other.seed and one.is_plausible() and other.is_plausible()
-
-  spec joined = one.joined_with(other)
-  claim joined.is_plausible()
-
-  reach_only_grows(one.finished, joined.finished)
-  reach_only_grows(other.finished, joined.finished)
-  prove joined.is_connected()
-}
-
-// A map that has taken in another that was made by playing is as good as one that was.
-pub proof fn taking_in_is_like_play(
-  joined: Journey,
-  mine: Journey,
-  theirs: Journey,
-  yielded: [Clash],
-) {
-  require joined.is_join_of(mine, theirs, yielded) and mine.seed == theirs.seed
-
-  claim if mine.is_earned() and theirs.is_earned() { joined.is_earned() }
-  claim if mine.is_plausible() and theirs.is_plausible() { joined.is_plausible() }
-
-  pigeonhole(mine.finished.keys(), place => place, joined.finished.keys())
-  pigeonhole(theirs.finished.keys(), place => place, joined.finished.keys())
-}
-
-pub fn Journey.finished_on(self, day: Date) -> Int { @finished.count((_, it) => it == day) }
-
-pub fn Journey.days_played(self) -> Int { Set.of(@finished.values()).size }
-
-// How many steps each nearby district is from the finished land, up to `reach`. Before anything is
-// finished, it's measured from the clearing.
-pub fn Journey.horizon(self, reach: Int) -> Map<Place, Int> {
-  var ring: List<Place> = if @finished.is_empty() { [clearing] } else { @finished.keys() }
-  var steps = Map.of(ring, place => (place, 0))
-  for distance in 1..=reach {
-    beyond = ring.flat_map(place => Side.all.map(side => place.beside(side)))
-    ring.clear()
-    for place in beyond {
-      if steps.has(place) { continue }
-      steps[place] = distance
-      ring.push(place)
-    }
-  }
-
-  steps
 }
 
 // What's saved is read back as it was, with every finished district and every mark.
