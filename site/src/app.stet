@@ -13,7 +13,7 @@ import ./shelf
 import ./unsaved { UnsavedWarning }
 
 // No handler, action or task changes a saved map, except by `Atlas.write`, which only writes in an
-// open district, or by `Atlas.take_in`, each after taking in the first release's save. The others
+// open district, or by `Atlas.take_in`, each after joining the first release's save. The others
 // here save which map was played last, and when a backup was saved.
 claim never uses Storage.set except [shelf.write, shelf.take_in, game.remember_seed, backups.save]
 

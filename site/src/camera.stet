@@ -25,12 +25,12 @@ pub live is_close = @outlook.span < map_span or @outlook.scale(@frame) >= 44.0
 
 pub live is_on_sheet = @destination.span < map_span and @destination.place() == game.focus
 
-pub live shows_whole_sheet = @is_on_sheet and own_spots.all(spot => taking_in(spot) == @destination)
+pub live shows_whole_sheet = @is_on_sheet and own_spots.all(spot => panned_to(spot) == @destination)
 
-fn taking_in(spot: Spot) -> Outlook { @destination.taking_in(@frame, cell_at(game.focus, spot)) }
+fn panned_to(spot: Spot) -> Outlook { @destination.panned_to(@frame, cell_at(game.focus, spot)) }
 
 pub fn bring_into_sight(spot: Spot) {
-  if taking_in(spot) != @destination { fly_to(taking_in(spot)) }
+  if panned_to(spot) != @destination { fly_to(panned_to(spot)) }
 }
 
 pub fn resize(width: F64, height: F64) { @frame = Frame { width, height } }

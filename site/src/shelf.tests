@@ -39,7 +39,7 @@ test "a map that the first release saved opens as it was left" {
   expect tab.is_visible("2 of 64 marked") and marks_at(tab, [12, 21]) == [:shaded, :clear]
 }
 
-test "play goes on from the first release's save, and takes in what an old tab finishes later" {
+test "play goes on from the first release's save, and gains what an old tab finishes later" {
   set_time_limit(120s)
 
   tab = open_blank_tab()

@@ -4,7 +4,7 @@ import time { Date }
 import ./backup { Backup }
 import ./district { District }
 import ./filing { DamagedMap, FiledMap, split }
-import ./journey { Clash, Journey, joining_is_complete }
+import ./journey { Clash, Journey, taking_in_is_complete }
 import ./land { Land, cell_in, district_size }
 import ./place { Place, clearing }
 import ./sheet { Marks, is_own, sheet_size }
@@ -136,10 +136,10 @@ pub fn Atlas.write(edit self, seed: Str, district: District, marks: Marks, today
   }
 }
 
-// Joins a backup's maps to these, and gives the seeds of those that changed. `yielded` has the
+// Takes in a backup's maps, and gives the seeds of those that changed. `yielded` has the
 // clashes in which the player chose the backup's sheet.
 pub fn Atlas.take_in(edit self, backup: Backup, yielded: [Clash]) -> List<Text> {
-  // Each of the backup's maps is joined to this seed's, or taken whole. Others stay as they were.
+  // Each of the backup's maps is taken into this seed's, or taken whole. Others stay as they were.
   claim every seed: Text { is_taken_in(@journeys, old @journeys, backup, yielded, seed) }
 
   // It gives the seeds of just the maps that are new here, or have gained something.
@@ -205,7 +205,7 @@ spec fn is_taken_in(
 ) -> Bool {
   match (before.get(seed), backup.journeys.get(seed)) {
     (some(ours), some(theirs)) =>
-      after.get(seed) is some(joined) and joined.is_join_of(ours, theirs, yielded)
+      after.get(seed) is some(combined) and combined.results_from_taking_in(ours, theirs, yielded)
     (ours, none) => identical(after.get(seed), ours)
     (none, theirs) => identical(after.get(seed), theirs)
   }
@@ -232,7 +232,7 @@ pub proof fn taking_in_again(atlas: Atlas, backup: Backup, yielded: [Clash], aga
     not once.journey(seed).gains_from(theirs, again)
   } by {
     if atlas.journeys.get(seed) is some(ours) {
-      joining_is_complete(once.journey(seed), ours, theirs, yielded, again)
+      taking_in_is_complete(once.journey(seed), ours, theirs, yielded, again)
     }
   }
 }

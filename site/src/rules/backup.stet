@@ -64,8 +64,8 @@ pub fn Backup.read(text: Str) -> Backup fails Refusal {
 }
 
 // A backup of maps that were made by playing is never refused, and has them all as they were. A
-// new map is earned and plausible, and stays so when it's written in, or joined with another that
-// is.
+// new map is earned and plausible, and stays so when it's written in, or joins or takes in another
+// that is.
 pub proof fn played_maps_come_back(journeys: Map<Text, Journey>) {
   require every seed, journey in journeys {
     journey.seed == seed

@@ -12,7 +12,7 @@ pub fn FiledMap.journey(self) -> Journey? {
 }
 
 // A map that was made by playing is never called damaged. A new map is earned, and stays so when
-// it's written in, or joined with another that is.
+// it's written in, or joins or takes in another that is.
 pub proof fn played_map_is_sound(journey: Journey) {
   require journey.is_earned() and journey.finished.size <= 1_000_000
 

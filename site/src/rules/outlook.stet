@@ -49,7 +49,7 @@ pub fn Outlook.shows(self, frame: Frame, place: Place) -> Bool {
 }
 
 // Moves no further than it must to show this cell and those that touch it, which a clue may count.
-pub fn Outlook.taking_in(self, frame: Frame, cell: Cell) -> Outlook {
+pub fn Outlook.panned_to(self, frame: Frame, cell: Cell) -> Outlook {
   slack_x = max(frame.width / @scale(frame) / 2.0 - 1.5, 0.0)
   slack_y = max(frame.height / @scale(frame) / 2.0 - 1.5, 0.0)
   (x, y) = (F64(cell.x) + 0.5, F64(cell.y) + 0.5)
@@ -69,7 +69,7 @@ pub fn Outlook.toward(self, other: Outlook, share: F64) -> Outlook {
 const clear_beside = 14.0
 const clear_above = 60.0
 
-// Takes in all of these districts, and those next to them.
+// Shows all of these districts, and those next to them.
 pub fn Outlook.over(places: [Place], frame: Frame) -> Outlook {
   (xs, ys) = (places.map(place => place.x), places.map(place => place.y))
   first = Outlook.on(Place { x: xs.min() else 0, y: ys.min() else 0 })
@@ -143,6 +143,6 @@ test "pixels and cells convert both ways, west and north of the clearing too" {
 test "an outlook only moves for a cell that's near its edge, or beyond it" {
   frame = Frame { width: 800.0, height: 600.0 }
   (whole, close) = (Outlook.on(Place { x: -1, y: 0 }), Outlook { x: -4.0, y: 4.0, span: 6.0 })
-  expect whole.taking_in(frame, Cell { x: -8, y: 7 }) == whole
-  expect close.taking_in(frame, Cell { x: -8, y: 7 }) == Outlook { x: -5.0, y: 6.0, span: 6.0 }
+  expect whole.panned_to(frame, Cell { x: -8, y: 7 }) == whole
+  expect close.panned_to(frame, Cell { x: -8, y: 7 }) == Outlook { x: -5.0, y: 6.0, span: 6.0 }
 }

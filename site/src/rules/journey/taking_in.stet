@@ -80,7 +80,12 @@ pub spec fn Journey.gains_from(self, other: Journey, yielded: [Clash]) -> Bool {
 
 // A district that's finished in either is finished, with my date first, and any other has one whole
 // sheet or the other. If nothing is gained, the map is exactly as it was.
-pub spec fn Journey.is_join_of(self, mine: Journey, theirs: Journey, yielded: [Clash]) -> Bool {
+pub spec fn Journey.results_from_taking_in(
+  self,
+  mine: Journey,
+  theirs: Journey,
+  yielded: [Clash],
+) -> Bool {
   if not mine.gains_from(theirs, yielded) { return identical(self, mine) }
   @seed == mine.seed and @latest == theirs.latest and every place: Place {
     if mine.finished.has(place) {
@@ -98,7 +103,7 @@ pub spec fn Journey.is_join_of(self, mine: Journey, theirs: Journey, yielded: [C
 
 // This map, with the news from a backup's copy of it.
 pub fn Journey.taking_in(self, other: Journey, yielded: [Clash]) -> Journey {
-  claim result.is_join_of(self, other, yielded)
+  claim result.results_from_taking_in(self, other, yielded)
   claim if @is_sound_for(@seed) and other.is_sound_for(@seed) { result.is_sound_for(@seed) }
 
   news = @news_in(other, yielded)
@@ -132,30 +137,31 @@ pub fn Journey.taking_in(self, other: Journey, yielded: [Clash]) -> Journey {
 }
 
 // A backup's copy has nothing more to give, unless another of its sheets is chosen.
-pub proof fn joining_is_complete(
-  joined: Journey,
+pub proof fn taking_in_is_complete(
+  after: Journey,
   mine: Journey,
   theirs: Journey,
   yielded: [Clash],
   again: [Clash],
 ) {
-  require joined.is_join_of(mine, theirs, yielded) and every clash in again { yielded.has(clash) }
+  require after.results_from_taking_in(mine, theirs, yielded)
+    and every clash in again { yielded.has(clash) }
 
-  claim not joined.gains_from(theirs, again)
+  claim not after.gains_from(theirs, again)
 }
 
 // A map that has taken in another that was made by playing is as good as one that was.
 pub proof fn taking_in_is_like_play(
-  joined: Journey,
+  after: Journey,
   mine: Journey,
   theirs: Journey,
   yielded: [Clash],
 ) {
-  require joined.is_join_of(mine, theirs, yielded) and mine.seed == theirs.seed
+  require after.results_from_taking_in(mine, theirs, yielded) and mine.seed == theirs.seed
 
-  claim if mine.is_earned() and theirs.is_earned() { joined.is_earned() }
-  claim if mine.is_plausible() and theirs.is_plausible() { joined.is_plausible() }
+  claim if mine.is_earned() and theirs.is_earned() { after.is_earned() }
+  claim if mine.is_plausible() and theirs.is_plausible() { after.is_plausible() }
 
-  pigeonhole(mine.finished.keys(), place => place, joined.finished.keys())
-  pigeonhole(theirs.finished.keys(), place => place, joined.finished.keys())
+  pigeonhole(mine.finished.keys(), place => place, after.finished.keys())
+  pigeonhole(theirs.finished.keys(), place => place, after.finished.keys())
 }

@@ -1,14 +1,11 @@
 // Compares taking in a backup with a slow model, on maps that often overlap.
-import json
-import ../test_helpers/journeys { atlas_of }
-import ../test_helpers/saves {
+import ../../test_helpers/journeys { atlas_of }
+import ../../test_helpers/saves {
   backup_of, damaged_texts, dated, desk_heron, desk_maps, map_text, marked_sheet, save_text,
 }
-import ./atlas { Atlas }
-import ./backup { Backup, backup_text }
-import ./journey { Clash, Journey }
-import ./place { Place }
-import ./sheet { Mark }
+import ../atlas { Atlas }
+import ../backup { Backup, backup_text }
+import ../sheet { Mark }
 
 // The clearing's neighbors, which can be played in any order.
 const neighbors: List<(Int, Int)> = [(0, -1), (1, 0), (0, 1)]
@@ -63,8 +60,8 @@ fn seen_on(journey: Journey, neighbor: Int) -> Seen {
   :marked([(11, sheet[11]), (88, sheet[88])].filter(it => it.1 != :blank))
 }
 
-// The ticket's rule for one district, which gives none if the sheets clash.
-fn joined(mine: Seen, theirs: Seen) -> Seen? {
+// What README.md, under Backups, says of one district. It gives none if the sheets clash.
+fn kept(mine: Seen, theirs: Seen) -> Seen? {
   match (mine, theirs) {
     (:finished(_), _) => mine
     (_, :finished(_)) => theirs
@@ -74,7 +71,7 @@ fn joined(mine: Seen, theirs: Seen) -> Seen? {
   }
 }
 
-test "a map is joined as the model says, as was foretold, and only once" (
+test "a map is taken in as the model says, as was foretold, and only once" (
   here: Drawn,
   there: Drawn,
   yields: [Bool; 3],
@@ -94,8 +91,8 @@ test "a map is joined as the model says, as was foretold, and only once" (
   var districts = List<Place>(), sheets = List<Place>(), clashing = List<Place>()
   for i in 0..3 {
     (mine, theirs) = (here.plots[i].seen(), there.plots[i].seen())
-    if joined(mine, theirs) is none { clashing.push(place_of(i)) }
-    expected = joined(mine, theirs) else if yields[i] { theirs } else { mine }
+    if kept(mine, theirs) is none { clashing.push(place_of(i)) }
+    expected = kept(mine, theirs) else if yields[i] { theirs } else { mine }
     expect seen_on(after, i) == expected
     if expected == mine { continue }
     if expected is :finished(_) { districts.push(place_of(i)) } else { sheets.push(place_of(i)) }
