@@ -11,7 +11,7 @@ import ./paint/pencil
 import ./paint/tiles { Tiles }
 import ./paint/world { Lens }
 import ./pointer
-import ./rules/outlook { closest_span }
+import ./rules/zoom { closest_span }
 import ./survey
 import ./travel
 

@@ -1,8 +1,9 @@
 // Where the map is being looked at from, and how that changes.
 import extra/gestures { Motion, Placement }
 import ./game
-import ./rules/outlook { Frame, Outlook, closest_span, land_to_show }
+import ./rules/outlook { Frame, Outlook, land_to_show }
 import ./rules/sheet { Spot, cell_at, own_spots }
+import ./rules/zoom { closest_span, map_span, small_map_widest_span, writing_scale }
 
 pub var frame = Frame { width: 0.0, height: 0.0 }
 pub var outlook = Outlook.on(game.focus)
@@ -15,13 +16,10 @@ pub var destination = @outlook
 pub live overview = Outlook.over(land_to_show(game.journey.finished.keys(), game.focus), @frame)
 
 // A long map can be zoomed out further than a small one, and always to beyond its overview.
-pub live widest_span = max(1600.0, 2.0 * @overview.span)
-
-// A view that's narrower than this is of one sheet, and any other is of the map.
-const map_span = 15.0
+pub live widest_span = max(small_map_widest_span, 2.0 * @overview.span)
 
 // Whether the cells are large enough to write in. Further out, a press moves the map.
-pub live is_close = @outlook.span < map_span or @outlook.scale(@frame) >= 44.0
+pub live is_close = @outlook.span < map_span or @outlook.scale(@frame) >= writing_scale
 
 pub live is_on_sheet = @destination.span < map_span and @destination.place() == game.focus
 

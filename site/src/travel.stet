@@ -2,8 +2,9 @@
 import ./camera
 import ./game
 import ./paint/bloom { Bloom }
-import ./rules/outlook { Outlook, neighborhood_span }
+import ./rules/outlook { Outlook }
 import ./rules/place { Place }
+import ./rules/zoom { neighborhood_span }
 import ./shelf
 import ./survey
 

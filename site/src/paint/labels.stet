@@ -6,9 +6,6 @@ import ./sketch
 
 const size = F64(district_size)
 
-// With fewer pixels to a cell than this, there's no room for names or other fine detail.
-pub const least_scale = 11.0
-
 // `scale` is how many of the page's pixels a cell takes up.
 pub fn name_finished(pen: Pen, name: Str, scale: F64) {
   style = Lettering { size: 15.0 / scale, color: "#2c3326", font: script, halo: "#f8f5e4d8" }

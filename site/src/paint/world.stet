@@ -6,6 +6,7 @@ import ../rules/land { Land, cell_in, district_size }
 import ../rules/names { name_of }
 import ../rules/outlook { Frame, Outlook }
 import ../rules/place { Place }
+import ../rules/zoom
 import ./bloom { Bloom }
 import ./color { ground }
 import ./labels
@@ -24,14 +25,19 @@ pub fn Lens.shows(self, place: Place) -> Bool { @outlook.shows(@frame, place) }
 fn Lens.district_width(self) -> F64 { @scale() * F64(district_size) }
 
 // From this far, the land would be hard to tell from the paper without an outline.
-pub fn Lens.is_far(self) -> Bool { @district_width() < 6.0 }
+pub fn Lens.is_far(self) -> Bool { @district_width() < zoom.far_district_width }
 
 // Further still, there are too few pixels to paint it with, and the outline is all that's left.
-pub fn Lens.shows_landscape(self) -> Bool { @district_width() * @ratio >= 3.0 }
+pub fn Lens.shows_landscape(self) -> Bool {
+  @district_width() * @ratio >= zoom.landscape_district_width
+}
 
 // How strongly the names and the other open districts show, from 0 to 1. They fade as the view
 // closes in on one sheet, where they would only distract.
-fn Lens.map_presence(self) -> F64 { ((@outlook.span - 11.0) / 8.0).clamp(0.0, 1.0) }
+fn Lens.map_presence(self) -> F64 {
+  share = (@outlook.span - zoom.fading_in_span) / (zoom.faded_in_span - zoom.fading_in_span)
+  share.clamp(0.0, 1.0)
+}
 
 // Puts the origin at the district's top left corner, with a cell as the unit. The corners fall on
 // whole pixels, so that no hairline shows between two districts.
@@ -62,7 +68,7 @@ pub fn draw_horizon(pen: Pen, lens: Lens, land: Land, horizon: Map<Place, Int>) 
     pen.global_alpha = 1.15 - 0.24 * F64(steps)
     grade = land.grade(place)
     sketch.draw_wash(pen, grade)
-    if lens.scale() > 4.0 { sketch.draw_symbols(pen, land, place, grade) }
+    if lens.scale() > zoom.sketch_symbol_scale { sketch.draw_symbols(pen, land, place, grade) }
   }
 
   pen.global_alpha = 1
@@ -89,7 +95,7 @@ pub fn draw_finished(pen: Pen, lens: Lens, land: Land, place: Place, tiles: Tile
     pen.fill_rect(0, 0, district_size, district_size)
   }
 
-  if lens.scale() < 1.6 * labels.least_scale { return }
+  if lens.scale() < zoom.finished_name_scale { return }
   pen.global_alpha = lens.map_presence()
   labels.name_finished(pen, name_of(land, place), lens.scale())
   pen.global_alpha = 1
@@ -111,12 +117,12 @@ pub fn draw_open(pen: Pen, lens: Lens, journey: Journey, district: District) {
   pen.global_alpha = presence
   marks = journey.marks_on(district)
   pencil.draw_marks(pen, district.clues, marks)
-  if lens.scale() > 16.0 { pencil.draw_clues(pen, district.clues, marks) }
+  if lens.scale() > zoom.open_clue_scale { pencil.draw_clues(pen, district.clues, marks) }
   pen.global_alpha = 0.62 * presence
   pen.fill_style = sketch.wash(district.grade)
   pen.fill_rect(0, 0, district_size, district_size)
   pen.global_alpha = presence
-  if lens.scale() >= labels.least_scale {
+  if lens.scale() >= zoom.open_name_scale {
     labels.name_open(pen, name_of(district.land, district.place), district.grade, lens.scale())
   }
 

@@ -1,6 +1,7 @@
 // Which part of the endless grid is on the screen.
 import ./land { Cell, district_size }
 import ./place { Place }
+import ./zoom { neighborhood_span, sheet_span }
 
 // The canvas's size, in the page's pixels.
 pub data Frame { width: F64, height: F64 }
@@ -8,11 +9,6 @@ pub data Frame { width: F64, height: F64 }
 // (`x`, `y`) is in the middle of the frame, and `span` is what fits across its shorter side. All
 // three are in cells, so an outlook doesn't change when the window does.
 pub data Outlook { x: F64, y: F64, span: F64 }
-
-// A district with its margin, and a little room to spare.
-pub const sheet_span = 10.5
-pub const neighborhood_span = 26.0
-pub const closest_span = 6.0
 
 pub fn Outlook.on(place: Place, span: F64 = sheet_span) -> Outlook {
   size = F64(district_size)
