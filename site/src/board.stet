@@ -11,6 +11,8 @@ import ./paint/pencil
 import ./paint/tiles { Tiles }
 import ./paint/world { Lens }
 import ./pointer
+import ./rules/district { District }
+import ./rules/place { Place }
 import ./rules/zoom { closest_span }
 import ./survey
 import ./travel
@@ -58,16 +60,25 @@ fn paint(pen: Pen, lens: Lens) -> Bool {
   is_complete = @tiles.prepare(game.journey, pictured, lens.scale() * lens.ratio)
 
   world.draw_paper(pen)
-  if lens.shows_landscape() { world.draw_horizon(pen, lens, game.land, survey.horizon) }
-  if lens.is_far() { world.draw_outline(pen, lens, finished) }
-  for place in pictured { world.draw_finished(pen, lens, game.land, place, @tiles) }
-
-  // From far away a sheet is only a speck, which would make a gap in the outline.
+  world.draw_horizon(pen, lens, game.land, survey.horizon)
   if lens.is_far() {
-    world.draw_far_ring(pen, lens, game.focus)
-    return is_complete
+    paint_far(pen, lens, finished, pictured)
+  } else {
+    paint_near(pen, lens, pictured)
   }
 
+  is_complete
+}
+
+// From far away a sheet is only a speck, which would make a gap in the outline, so none is drawn.
+fn paint_far(pen: Pen, lens: Lens, finished: [Place], pictured: [Place]) {
+  world.draw_outline(pen, lens, finished)
+  for place in pictured { world.draw_finished(pen, lens, game.land, place, @tiles) }
+  world.draw_far_ring(pen, lens, game.focus)
+}
+
+fn paint_near(pen: Pen, lens: Lens, pictured: [Place]) {
+  for place in pictured { world.draw_finished(pen, lens, game.land, place, @tiles) }
   for district in survey.open {
     if district.place != game.focus and lens.shows(district.place) {
       world.draw_open(pen, lens, game.journey, district)
@@ -75,29 +86,29 @@ fn paint(pen: Pen, lens: Lens) -> Bool {
   }
 
   if travel.bloom is some(bloom) { world.draw_bloom(pen, lens, bloom, @tiles) }
-  if desk.district is none { world.draw_ring(pen, lens, game.focus) }
-  paint_desk(pen, lens)
-  is_complete
+  if desk.district is some(district) {
+    paint_desk(pen, lens, district)
+  } else {
+    world.draw_ring(pen, lens, game.focus)
+  }
 }
 
-fn paint_desk(pen: Pen, lens: Lens) {
-  district = desk.district else return
+fn paint_desk(pen: Pen, lens: Lens, district: District) {
   lens.aim(pen, district.place)
   pencil.draw_margin(pen, district.clues, desk.marks)
   pencil.draw_marks(pen, district.clues, desk.marks)
   pencil.draw_clues(pen, district.clues, desk.marks)
-  ringed = if cursor.is_ringed { cursor.spot } else { none }
-  if desk.hint is some(hint) {
-    // The hint is drawn last, so that nothing can hide it.
-    if ringed is some(spot) { emphasis.wide_ring(pen, spot, emphasis.amber) }
-    return emphasis.draw_hint(pen, hint, district, desk.marks)
-  }
-
-  if cursor.clue is some(clue) and clue.standing(desk.marks) == :pending {
+  has_hint = desk.hint is not none
+  if not has_hint and cursor.clue is some(clue) and clue.standing(desk.marks) == :pending {
     emphasis.draw_shape(pen, clue, emphasis.blue)
   }
 
-  if ringed is some(spot) { emphasis.ring(pen, spot, emphasis.amber) }
+  if cursor.is_ringed and cursor.spot is some(spot) {
+    emphasis.draw_cursor(pen, spot, is_under_hint: has_hint)
+  }
+
+  // The hint is drawn last, so that nothing can hide it.
+  if desk.hint is some(hint) { emphasis.draw_hint(pen, hint, district, desk.marks) }
 }
 
 fn watch(canvas: HTMLCanvasElement) {

@@ -10,7 +10,7 @@ import ./pencil { corner_of }
 import ./shore
 
 pub const blue = "#2f6fc0"
-pub const amber = "#f0a500"
+const amber = "#f0a500"
 const hint_colors = ["#d96f0a", "#8a4fc7"]
 const red = "#d6453a"
 
@@ -51,15 +51,20 @@ fn suggest(pen: Pen, spot: Spot, color: Str) {
   pen.restore()
 }
 
-pub fn ring(pen: Pen, spot: Spot, color: Str) {
+// Under a hint it reaches further out than what that draws on a cell's edge, so that it still
+// shows.
+pub fn draw_cursor(pen: Pen, spot: Spot, is_under_hint: Bool) {
+  if is_under_hint { wide_ring(pen, spot, amber) } else { ring(pen, spot, amber) }
+}
+
+fn ring(pen: Pen, spot: Spot, color: Str) {
   (x, y) = corner_of(spot)
   pen.begin_path()
   pen.round_rect(x + 0.03, y + 0.03, 0.94, 0.94, [0.1])
   trace_path(pen, 0.08, color)
 }
 
-// It reaches further out than what a hint draws on a cell's edge, so it shows from beneath that.
-pub fn wide_ring(pen: Pen, spot: Spot, color: Str) {
+fn wide_ring(pen: Pen, spot: Spot, color: Str) {
   (x, y) = corner_of(spot)
   pen.begin_path()
   pen.round_rect(x - 0.05, y - 0.05, 1.1, 1.1, [0.15])

@@ -7,8 +7,9 @@ pub type Pen = CanvasRenderingContext2D
 pub const paper = "#f1ead9"
 pub const graphite = "#3c3f48"
 
-// No line here has a mitered corner, so this setting is free to show whether a pen has been reset.
-const miter_limit_when_new = 9.0
+// A new pen is marked by setting its miter limit to this, which isn't the browser's default, so a
+// pen that has lost the mark has been wiped. No line here has a mitered corner for it to change.
+const unwiped_mark = 9.0
 
 // A pen on a new canvas, which isn't in the page.
 pub fn new_pen(width: Int, height: Int) -> Pen {
@@ -16,14 +17,14 @@ pub fn new_pen(width: Int, height: Int) -> Pen {
   canvas.width = width
   canvas.height = height
   pen = canvas.get_context("2d") else panic("a new canvas has a 2D context")
-  pen.miter_limit = miter_limit_when_new
+  pen.miter_limit = unwiped_mark
   pen
 }
 
 // Whether a reset of the browser's graphics has taken what a `new_pen` drew. Its canvas is lost for
 // a while, and then comes back blank, with the pen's settings undone. Some browsers can't be asked.
 pub fn is_wiped(pen: Pen) -> Bool {
-  pen.miter_limit != miter_limit_when_new or (pen.is_context_lost() catch _ { false })
+  pen.miter_limit != unwiped_mark or (pen.is_context_lost() catch _ { false })
 }
 
 pub fn disc(pen: Pen, x: F64, y: F64, radius: F64, color: Str) {

@@ -60,8 +60,9 @@ pub fn draw_paper(pen: Pen) {
   pen.fill_rect(0, 0, pen.canvas.width, pen.canvas.height)
 }
 
-// The sketches fade with each step from the finished land.
+// The sketches fade with each step from the finished land, and only show beside its landscape.
 pub fn draw_horizon(pen: Pen, lens: Lens, land: Land, horizon: Map<Place, Int>) {
+  if not lens.shows_landscape() { return }
   for place, steps in horizon {
     if steps == 0 or not lens.shows(place) { continue }
     lens.aim(pen, place)
