@@ -2,6 +2,7 @@
 import browser
 import ../rules/journey { Journey }
 import ../rules/land { Land, district_size }
+import ../rules/place { Bounds }
 import ./landscape
 import ./pen { Lettering, Pen, graphite, is_wiped, new_pen, paper, script, write }
 
@@ -22,9 +23,8 @@ pub fn png_of(journey: Journey) -> Blob? {
 // A large map takes seconds to paint, so this lets the page draw a frame now and then.
 fn paint(journey: Journey) -> Pen {
   places = journey.finished.keys()
-  (xs, ys) = (places.map(place => place.x), places.map(place => place.y))
-  (left, top) = (xs.min() else 0, ys.min() else 0)
-  (columns, rows) = ((xs.max() else 0) - left + 1, (ys.max() else 0) - top + 1)
+  bounds = Bounds.of(places)
+  (columns, rows) = (bounds.columns(), bounds.rows())
   size = ((longest_side - 2 * margin) / max(columns, rows)).clamp(1, most_pixels_per_district)
   pen = new_pen(columns * size + 2 * margin, rows * size + 2 * margin)
   pen.fill_style = paper
@@ -39,8 +39,8 @@ fn paint(journey: Journey) -> Pen {
       0,
       0,
       scale,
-      margin + (place.x - left) * size,
-      margin + (place.y - top) * size,
+      margin + (place.x - bounds.first.x) * size,
+      margin + (place.y - bounds.first.y) * size,
     )
     pen.begin_path()
     pen.rect(0, 0, district_size, district_size)

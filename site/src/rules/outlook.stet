@@ -1,6 +1,6 @@
 // Which part of the endless grid is on the screen.
 import ./land { Cell, district_size }
-import ./place { Place }
+import ./place { Bounds, Place }
 import ./zoom { neighborhood_span, sheet_span }
 
 // The canvas's size, in the page's pixels.
@@ -67,9 +67,8 @@ const clear_above = 60.0
 
 // Shows all of these districts, and those next to them.
 pub fn Outlook.over(places: [Place], frame: Frame) -> Outlook {
-  (xs, ys) = (places.map(place => place.x), places.map(place => place.y))
-  first = Outlook.on(Place { x: xs.min() else 0, y: ys.min() else 0 })
-  last = Outlook.on(Place { x: xs.max() else 0, y: ys.max() else 0 })
+  bounds = Bounds.of(places)
+  (first, last) = (Outlook.on(bounds.first), Outlook.on(bounds.last))
   crowding = max(
     cells_per_pixel(last.x - first.x, frame.width, clear_beside),
     cells_per_pixel(last.y - first.y, frame.height, clear_above),
@@ -100,18 +99,12 @@ pub fn land_to_show(finished: [Place], focus: Place) -> List<Place> {
     every place in finished { shown.steps_to(focus) <= place.steps_to(focus) }
   }
 
-  if fits(finished.map(place => place.x)) and fits(finished.map(place => place.y)) {
-    return finished
-  }
-
+  bounds = Bounds.of(finished)
+  if max(bounds.columns(), bounds.rows()) <= most_across { return finished }
   nearest = finished.min_by(place => place.steps_to(focus)) else return []
   finished.filter(
     place => 2 * max((place.x - nearest.x).abs(), (place.y - nearest.y).abs()) < most_across
   )
-}
-
-fn fits(coordinates: [Int]) -> Bool {
-  (coordinates.max() else 0) - (coordinates.min() else 0) < most_across
 }
 
 spec fn are_within(places: [Place], across: Int) -> Bool {

@@ -47,6 +47,21 @@ pub fn Place.surroundings(self, reach: Int) -> List<Place> {
   places
 }
 
+// A rectangle of districts, from its northwest corner to its southeast one.
+pub data Bounds { first: Place, last: Place }
+
+// The smallest that holds all of these places. If there are none, it's just the clearing.
+pub fn Bounds.of(places: [Place]) -> Bounds {
+  (xs, ys) = (places.map(place => place.x), places.map(place => place.y))
+  Bounds {
+    first: Place { x: xs.min() else 0, y: ys.min() else 0 },
+    last: Place { x: xs.max() else 0, y: ys.max() else 0 },
+  }
+}
+
+pub fn Bounds.columns(self) -> Int { @last.x - @first.x + 1 }
+pub fn Bounds.rows(self) -> Int { @last.y - @first.y + 1 }
+
 // The way here from the clearing, such as "2 north, 1 west".
 pub fn Place.directions(self) -> Text {
   var legs = List<Text>()
@@ -64,3 +79,6 @@ pub fn Place.directions(self) -> Text {
 expect Place { x: -1, y: -2 }.directions() == "2 north, 1 west"
 expect Place { x: 3, y: 0 }.directions() == "3 east"
 expect clearing.surroundings(1).size == 9
+
+expect Bounds.of([Place { x: 2, y: -1 }, Place { x: -3, y: 4 }])
+  == Bounds { first: Place { x: -3, y: -1 }, last: Place { x: 2, y: 4 } }
