@@ -18,10 +18,10 @@ live first_slot = storage.slot("atlas", Atlas(), from_text: Atlas.read)
 pub live atlas = @slot.value.joined_with(@first_slot.value)
 pub live is_unreadable = @slot.is_unreadable or (@slot.found is none and @first_slot.is_unreadable)
 
-// A slot still shows a change that it couldn't save. It may also be left failing by a backup that
-// was refused and put back, which is no work of the player's.
-var has_only_refused = false
-pub live has_unsaved_work = @slot.has_failed and not @has_only_refused
+// It's true from a mark that the browser wouldn't save until the next save that succeeds. The slot
+// goes on showing such marks, and tries to save them with each later change. Its own `has_failed`
+// won't do, since a backup that there's no room for sets that too, and no work is lost with one.
+pub var has_unsaved_work = false
 
 // How many times a backup has changed each map. It's saved so that every tab can tell that from a
 // mark, and go to where the backup left the map.
@@ -34,17 +34,17 @@ pub fn times_taken_in(seed: Str) -> Int { @arrivals.value.counts.get(seed) else 
 // The claim in app.stet lets the next two functions save, and can't see into them, so keep them
 // short.
 pub fn write(seed: Text, district: District, marks: Marks, today: Date) {
-  @has_only_refused = false
   first = copy @first_slot.value
   @slot.change(it => {
     it = it.joined_with(first)
     it.write(seed, district, marks, today)
   })
+
+  @has_unsaved_work = @slot.has_failed
 }
 
 // Returns false, with nothing taken in, if the result can't be saved.
 pub fn take_in(backup: Backup, yielded: [Clash]) -> Bool {
-  @has_only_refused = not @has_unsaved_work
   first = copy @first_slot.value
   (before, changed) = @slot.change(it => {
     was = copy it
@@ -53,11 +53,12 @@ pub fn take_in(backup: Backup, yielded: [Clash]) -> Bool {
   })
 
   // A slot holds on to a change that it couldn't save, and then no later mark would fit either.
-  if @slot.has_failed {
-    @slot.change(it => it = copy before)
-    return false
-  }
+  is_refused = @slot.has_failed
+  if is_refused { @slot.change(it => it = copy before) }
 
+  // Whichever of those two changes was saved, any unsaved marks were saved with it.
+  if not @slot.has_failed { @has_unsaved_work = false }
+  if is_refused { return false }
   @arrivals.change(it => for seed in changed { it.counts.get_or_insert(seed, 0) += 1 })
   true
 }
