@@ -1,24 +1,15 @@
 // How to play.
 import browser
-import icons { Icon }
-import widgets/dialog
 import widgets/shortcuts
+import ./dialogs { Dialog }
 import ./keys
 import ./paint/lesson
 import ./paint/pen { Pen }
 import ./paint/postcard
 import ./rules/clue { Shape }
-import ./unsaved { UnsavedWarning }
 
 pub view HelpDialog(on.close) {
-  <dialog.Dialog class="help" aria-label="How to play" on.close={on.close()}>
-    <UnsavedWarning/>
-    <header>
-      <h2>"How to play"</h2>
-      <button class="ghost icon" aria-label="Close" on.click={on.close()}>
-        <Icon name={icons.x}/>
-      </button>
-    </header>
+  <Dialog class="help" title="How to play" on.close={on.close()}>
     <p>
       "Each number counts the shaded cells in the little shape that's drawn round it. "
       "The cell that the number sits in always counts too."
@@ -54,7 +45,7 @@ pub view HelpDialog(on.close) {
       <p>"The arrows move from cell to cell, or from district to district on the map."</p>
       <shortcuts.Sheet commands={keys.commands}/>
     </div>
-  </dialog.Dialog>
+  </Dialog>
 }
 
 view Lesson(shape: Shape, shaded: [Int], caption: Str) {

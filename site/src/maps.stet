@@ -1,13 +1,12 @@
 // The dialog for sharing this map, backing them all up, going back to another, or starting one.
 import browser
 import icons { Icon }
-import widgets/dialog
 import widgets/toasts
 import ./backups { Backups }
+import ./dialogs { Dialog }
 import ./game
 import ./paint/poster
 import ./rules/seed { forgiving_seed_from, opens_when_typed }
-import ./unsaved { UnsavedWarning }
 
 pub view MapsDialog(on.close) {
   var typed = ""
@@ -30,14 +29,7 @@ pub view MapsDialog(on.close) {
     on.close()
   }
 
-  <dialog.Dialog class="maps" aria-label="Maps" on.close={on.close()}>
-    <UnsavedWarning/>
-    <header>
-      <h2>"Maps"</h2>
-      <button class="ghost icon" aria-label="Close" on.click={on.close()}>
-        <Icon name={icons.x}/>
-      </button>
-    </header>
+  <Dialog class="maps" title="Maps" on.close={on.close()}>
     <p>
       "This map grows from the seed " <b class="seed">{game.seed}</b>
       if opens_when_typed(game.seed) {
@@ -83,7 +75,7 @@ pub view MapsDialog(on.close) {
         }
       </div>
     }
-  </dialog.Dialog>
+  </Dialog>
 }
 
 // It's brought into sight and selected, so that the keys can copy it at once.

@@ -1,14 +1,13 @@
 // The dialog that shows what a backup would change, and takes it in.
 import page
-import widgets/dialog
 import widgets/toasts
+import ./dialogs { Question }
 import ./rules/backup { Backup, Fault }
 import ./rules/journey { Clash, Journey }
 import ./rules/land { Land }
 import ./rules/names { name_of }
 import ./rules/sheet { mark_count }
 import ./shelf
-import ./unsaved { UnsavedWarning }
 
 pub view PreviewDialog(backup: Backup, on.close) {
   // The clashes in which the player has chosen the backup's sheet.
@@ -22,9 +21,7 @@ pub view PreviewDialog(backup: Backup, on.close) {
     on.close()
   }
 
-  <dialog.AlertDialog class="preview" aria-label="This backup" on.close={on.close()}>
-    <UnsavedWarning/>
-    <header><h2>"This backup"</h2></header>
+  <Question class="preview" title="This backup" on.close={on.close()}>
     // It takes the focus so that the keys can scroll it.
     <ul class="arrivals" tabindex="0" aria-label="Its maps" autofocus>
       for i, map in backup.left_out key i {
@@ -49,7 +46,7 @@ pub view PreviewDialog(backup: Backup, on.close) {
         "Take it in"
       </button>
     </footer>
-  </dialog.AlertDialog>
+  </Question>
 }
 
 table reason_for(fault: Fault) -> Str {

@@ -1,7 +1,6 @@
 // The warning that stays for as long as there's work that the browser wouldn't save.
 import ./shelf
 
-// A dialog may hide the page's warning, so each has its own.
 pub view UnsavedWarning() {
   if shelf.has_unsaved_work {
     <p class="unsaved" role="alert">
