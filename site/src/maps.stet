@@ -12,15 +12,16 @@ pub view MapsDialog(on.close) {
   var typed = ""
   live typed_seed = forgiving_seed_from(@typed)
 
-  // The page's own address, once the browser has refused to copy a link.
-  var uncopied: Text? = none
+  // The link follows the seed, since Back can change the map while this is open.
+  var page_address = "{window.location.origin}{window.location.pathname}"
+  live link = "{@page_address}{game.address_of(game.seed)}"
+  var is_copy_refused = false
 
   fn copy_link() {
-    page = "{window.location.origin}{window.location.pathname}"
-    if await Clipboard.write("{page}{game.address_of(game.seed)}") {
+    if await Clipboard.write(@link) {
       toasts.show("The link is copied.", kind: :success)
     } else {
-      @uncopied = page
+      @is_copy_refused = true
     }
   }
 
@@ -45,10 +46,10 @@ pub view MapsDialog(on.close) {
         <Icon name={icons.image_down}/>"Save a picture"
       </button>
     </div>
-    if @uncopied is some(page) {
+    if @is_copy_refused {
       <div role="alert">
         <p class="note">"This browser wouldn't copy the link, so copy it from here:"</p>
-        <p class="address" on.mount={select(element)}>"{page}{game.address_of(game.seed)}"</p>
+        <p class="address" on.mount={select(element)}>{@link}</p>
       </div>
     }
     <Backups/>
