@@ -1,11 +1,9 @@
 // How to play.
-import browser
 import widgets/shortcuts
 import ./dialogs { Dialog }
 import ./keys
 import ./paint/lesson
-import ./paint/pen { Pen }
-import ./paint/postcard
+import ./picture { Picture }
 import ./rules/clue { Shape }
 
 pub view HelpDialog(on.close) {
@@ -53,29 +51,4 @@ view Lesson(shape: Shape, shaded: [Int], caption: Str) {
     <Picture width={288} height={288} on.draw={lesson.draw(value, shape, shaded)}/>
     <figcaption>{caption}</figcaption>
   </figure>
-}
-
-// Shows a newcomer what they're working toward.
-pub view Postcard() {
-  <figure class="postcard">
-    <Picture
-      width={postcard.width * 60}
-      height={postcard.height * 60}
-      on.draw={postcard.draw(value)}
-    />
-    <figcaption>
-      "Each district that you finish turns into landscape, and its border is your way into the next."
-    </figcaption>
-  </figure>
-}
-
-// A canvas that's drawn when it appears, and again after a reset of the browser's graphics.
-view Picture(width: Int, height: Int, on.draw: Pen) {
-  fn keep_drawn(canvas: HTMLCanvasElement) {
-    pen = canvas.get_context("2d") else return
-    canvas.on_contextrestored(_ => on.draw(pen))
-    on.draw(pen)
-  }
-
-  <canvas width={width} height={height} aria-hidden="true" on.mount={keep_drawn(element)}></canvas>
 }

@@ -4,7 +4,8 @@ import locale
 import ./cursor
 import ./desk
 import ./game
-import ./help { Postcard }
+import ./paint/postcard
+import ./picture { Picture }
 import ./rules/district { District }
 import ./rules/land { Grade }
 import ./rules/names { name_of }
@@ -88,6 +89,20 @@ view Choices() {
       </button>
     }
   </nav>
+}
+
+// Shows a newcomer what they're working toward.
+view Postcard() {
+  <figure class="postcard">
+    <Picture
+      width={postcard.width * 60}
+      height={postcard.height * 60}
+      on.draw={postcard.draw(value)}
+    />
+    <figcaption>
+      "Each district that you finish turns into landscape, and its border is your way into the next."
+    </figcaption>
+  </figure>
 }
 
 view Totals() {
