@@ -6,12 +6,15 @@
   --font-heading: "Iowan Old Style", Palatino, Georgia, "Liberation Serif", serif;
   --panel: #faf6ea;
   --rule: #d9d0b9;
+
+  /* How many cells fit across the map when it shows a sheet. It's sheet_span in rules/zoom.stet. */
+  --sheet-span: 10.5;
 }
 
 /* The map fills the window, beside a column that has the title and the panel. It never has less
-   room than a sheet of 18-pixel cells needs, with its margin and the map's own edge. */
+   room than a sheet of 18-pixel cells needs, with 2 pixels for the map's own edges. */
 .app {
-  --board: minmax(191px, 1fr);
+  --board: minmax(calc(var(--sheet-span) * 18px + 2px), 1fr);
   position: fixed;
   inset: 0;
   display: grid;
@@ -47,7 +50,7 @@ h1 {
 @container (max-width: 40rem) and (max-height: 40rem) and (aspect-ratio >= 2/3)
   and ((aspect-ratio <= 2) or (max-width: 28rem)) {
   .on-sheet .zoomable-buttons {
-    --corner: calc(100cqmin * 1.25 / 10.5);
+    --corner: calc(100cqmin * 1.25 / var(--sheet-span));
     --spare: clamp(0px, var(--corner) - 2rem, 0.5rem);
     inset: auto var(--spare) var(--spare) auto;
   }
@@ -285,6 +288,22 @@ figcaption { margin-top: 0.4rem; color: var(--muted-foreground); font-size: 0.85
   .postcard { display: none }
 }
 
+/* The panel is tighter both on a narrow screen and in a small window, which are each laid out below. */
+@media (width < 40rem), (max-width: 50rem) and (orientation: portrait) and (height >= 30rem) {
+  .panel { gap: 0.5rem }
+  .heading p { font-size: 0.78rem }
+  .tools > .icon { min-width: 0 }
+  .postcard { display: none }
+
+  .choices button { padding: 0.35rem 0.5rem }
+  .choices b { font-size: 1rem }
+  .choices .grade { padding-inline: 0.4rem; font-size: 0.68rem }
+
+  .totals { padding-top: 0.4rem }
+  .totals div { display: flex; align-items: baseline }
+  .totals dd { font-size: 1.1rem }
+}
+
 /* On a narrow screen the panel goes under the map. Its height is fixed, so that the sheet never
    moves under a finger. */
 @media (max-width: 50rem) and (orientation: portrait) and (height >= 30rem) {
@@ -293,28 +312,23 @@ figcaption { margin-top: 0.4rem; color: var(--muted-foreground); font-size: 0.85
   h1 { font-size: 1.15rem }
 
   .board { border-left: 0; border-block: 1px solid var(--rule) }
-  .panel { gap: 0.5rem; padding: 0.6rem 1rem }
+  .panel { padding: 0.6rem 1rem }
 
   .heading { display: flex; align-items: center; justify-content: space-between; border: 0; padding: 0 }
   .heading h2 { font-size: 1.25rem }
-  .heading p { flex-direction: row-reverse; margin: 0; font-size: 0.78rem }
+  .heading p { flex-direction: row-reverse; margin: 0 }
 
-  .tools > .icon { flex-shrink: 1; min-width: 0 }
+  .tools > .icon { flex-shrink: 1 }
 
   .advice { flex-direction: row; align-items: start; gap: 0.75rem }
   .advice > div { flex: 1 }
   .note { font-size: 0.85rem; line-height: 1.35 }
 
   .choices { grid-template-columns: repeat(2, minmax(0, 1fr)) }
-  .panel .choices h3, .postcard { display: none }
+  .panel .choices h3 { display: none }
   .choices h3 { grid-column: 1 / -1 }
-  .choices button { padding: 0.35rem 0.5rem }
-  .choices b { font-size: 1rem }
-  .choices .grade { padding-inline: 0.4rem; font-size: 0.68rem }
 
-  .totals { padding-top: 0.4rem }
-  .totals div { display: flex; align-items: baseline; gap: 0.4rem }
-  .totals dd { font-size: 1.1rem }
+  .totals div { gap: 0.4rem }
 }
 
 /* In a short window, a preview scrolls as a whole, since its list would have no room. */
@@ -330,31 +344,26 @@ figcaption { margin-top: 0.4rem; color: var(--muted-foreground); font-size: 0.85
   .app > header { justify-content: end; padding: 0.25rem 0.5rem }
   h1 { font-size: 0.9rem }
 
-  .panel { gap: 0.5rem; padding: 0 0.5rem 0.5rem; scrollbar-width: thin }
+  .panel { padding: 0 0.5rem 0.5rem; scrollbar-width: thin }
   .unsaved { padding: 0.25rem 0.5rem; font-size: 0.75rem; line-height: 1.2 }
 
   .heading { padding-top: 0.4rem }
   .heading h2 { font-size: 1.1rem }
-  .heading p { flex-wrap: wrap; gap: 0 0.5rem; margin-top: 0.2rem; font-size: 0.78rem }
+  .heading p { flex-wrap: wrap; gap: 0 0.5rem; margin-top: 0.2rem }
   .progress { flex-wrap: wrap; gap: 0 0.5rem }
 
   .tools { flex-wrap: wrap }
-  .tools > .icon { flex: 1; min-width: 0 }
+  .tools > .icon { flex: 1 }
   .tools .segmented { flex-basis: 100% }
   .segmented button { flex: auto; padding-inline: 0.25rem }
-  .swatch, .postcard { display: none }
+  .swatch { display: none }
 
   .advice { gap: 0.5rem }
   .advice button { padding-inline: 0.25rem }
   .note, .reading { font-size: 0.8rem; line-height: 1.3 }
 
-  .choices button { padding: 0.35rem 0.5rem }
-  .choices b { font-size: 1rem }
-  .choices .grade { padding-inline: 0.4rem; font-size: 0.68rem }
-
-  .totals { grid-template-columns: 1fr; padding-top: 0.4rem }
-  .totals div { display: flex; align-items: baseline; justify-content: space-between }
-  .totals dd { font-size: 1.1rem }
+  .totals { grid-template-columns: 1fr }
+  .totals div { justify-content: space-between }
 }
 
 /* The title has no room beside its buttons, though a screen reader still has it. */
