@@ -288,7 +288,7 @@ figcaption { margin-top: 0.4rem; color: var(--muted-foreground); font-size: 0.85
   .postcard { display: none }
 }
 
-/* The panel is tighter both on a narrow screen and in a small window, which are each laid out below. */
+/* The panel is tighter on a narrow screen and in a small window. Each is laid out below. */
 @media (width < 40rem), (max-width: 50rem) and (orientation: portrait) and (height >= 30rem) {
   .panel { gap: 0.5rem }
   .heading p { font-size: 0.78rem }
